@@ -1,0 +1,13 @@
+// Why a message wasn't carried out. The negative codes are JSON-RPC's own.
+pub table Reason  | code: Int {
+  parse_error     | -32700
+  invalid_request | -32600
+  unknown_method  | -32601
+  invalid_params  | -32602
+  wrong_product   | 4
+  not_saved       | 8
+}
+
+pub data Refusal { reason: Reason, message: Text }
+
+pub fn Refusal.new(reason: Reason, take message: Text) -> Refusal { Refusal { reason, message } }

@@ -1,0 +1,32 @@
+test "a request's id goes back as it came" {
+  id = each(`7`, `"seven"`, `12345678901234567890.0`)
+  :request(request) =
+    parse(`{"jsonrpc":"2.0","method":"m","id":` + id + "}") else panic("no request")
+  expect success(request.id, true) == `{"jsonrpc":"2.0","id":` + id + `,"result":true}` + "\n"
+}
+
+test "responses and notifications are told from requests" {
+  expect parse(`{"jsonrpc":"2.0","id":1,"result":null}`)
+    is :response(Response { answer: :value(_), .. })
+  expect parse(`{"jsonrpc":"2.0","id":1,"error":{"code":1,"message":"spilled"}}`)
+    is :response(Response { answer: :error("spilled"), .. })
+  expect parse(`{"jsonrpc":"2.0","method":"ping"}`) is :notification
+}
+
+test "JSON that isn't JSON-RPC is refused" {
+  line = each(
+    `[]`,
+    `{"id":1,"method":"m"}`,
+    `{"jsonrpc":"1.0","id":1,"method":"m"}`,
+    `{"jsonrpc":"2.0","result":1}`,
+    `{"jsonrpc":"2.0","id":{},"method":"m"}`,
+    `{"jsonrpc":"2.0","id":1}`,
+    `{"jsonrpc":"2.0","id":1,"result":1,"error":{"message":""}}`,
+  )
+  expect parse(line) fails Refusal { reason: :invalid_request, .. }
+}
+
+test "broken JSON is refused, and so is a name that's given twice" {
+  line = each("hello", `{"jsonrpc":"2.0"`, `{"jsonrpc":"2.0","id":1,"result":1,"result":2}`)
+  expect parse(line) fails Refusal { reason: :parse_error, .. }
+}

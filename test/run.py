@@ -1,0 +1,18 @@
+#!/usr/bin/env python3
+"""Runs the built server on real sockets. The test runner sets PROGRAM and PORT."""
+import json
+import os
+import socket
+import subprocess
+
+PORT = int(os.environ["PORT"])
+
+server = subprocess.Popen([os.environ["PROGRAM"], "--listen", f"127.0.0.1:{PORT}"], stdout=subprocess.PIPE)
+try:
+    assert server.stdout.readline().startswith(b"listening")
+    lines = socket.create_connection(("127.0.0.1", PORT), timeout=60).makefile("rw")
+    params = {"batch": "A1", "product": "tablets"}
+    print(json.dumps({"jsonrpc": "2.0", "id": 1, "method": "release", "params": params}), file=lines, flush=True)
+    assert json.loads(lines.readline())["result"]["verdict"] == "hold"
+finally:
+    server.kill()
