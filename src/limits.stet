@@ -1,0 +1,136 @@
+// The limits that a team can put on a sample. Every bound is inclusive.
+//
+// A mean or a standard deviation seldom has an exact decimal, so no comparison here divides or
+// takes a root. Both sides are multiplied out instead.
+must only panic explicitly
+
+import big
+import json { Json }
+import ./statistics { Reading, exact_scatter, exact_sum, scatter, square, sum }
+
+pub type Limit =
+  | mean(Bounds)
+  | individual(IndividualBounds)
+  | range(Spread)  // the highest result less the lowest
+  | sd(Spread)     // the sample standard deviation, which divides by n - 1
+  | rsd(Spread)    // the same, as a percentage of the mean
+
+pub Limit is Json { tag = :member("of") }
+
+pub data Bounds { min: Reading? = none, max: Reading? = none }
+  where are_bounds(min, max), "needs a min or a max, and min can't be over max"
+
+pub data IndividualBounds { min: Reading? = none, max: Reading? = none, allowed_outside: Size = 0 }
+  where are_bounds(min, max), "needs a min or a max, and min can't be over max"
+
+pub data Spread { max: Reading } where max >= 0, "max can't be negative"
+
+fn are_bounds(low: Reading?, high: Reading?) -> Bool {
+  match (low, high) {
+    (none, none) => false
+    (some(lowest), some(highest)) => lowest <= highest
+    else => true
+  }
+}
+
+pub fn Limit.is_met(self, values: [Reading]) -> Bool {
+  spec n = values.size
+  spec total = exact_sum(values)
+
+  // **Exact decimals.** A claim's arithmetic is that of whole numbers with no bound.
+  claim if self is :mean(bounds) {
+    result
+      == ((if bounds.min is some(low) { n * low.units <= total })
+        and (if bounds.max is some(high) { total <= n * high.units }))
+  }
+
+  claim if self is :individual(bounds) {
+    result == (values.count(value => bounds.excludes(value)) <= bounds.allowed_outside)
+  }
+
+  claim if self is :range(spread) {
+    result == every a in values {
+      every b in values { a.units - b.units <= spread.max.units }
+    }
+  }
+
+  claim if self is :sd(spread) {
+    result == (exact_scatter(values) <= spread.max.units * spread.max.units * n * (n - 1))
+  }
+
+  claim if self is :rsd(spread) {
+    result
+      == (total != 0
+        and exact_scatter(values) * n * 100_000_000_000 * 100_000_000_000
+          <= spread.max.units * spread.max.units * (total * total) * (n - 1))
+  }
+
+  match self {
+    :mean(bounds) => bounds.contains_mean(values)
+    :individual(bounds) => values.count(value => bounds.excludes(value)) <= bounds.allowed_outside
+    :range(spread) => spread.contains_range(values)
+    :sd(spread) => spread.sd_sides(values).holds()
+    // A mean of zero has no relative deviation.
+    :rsd(spread) => sum(values) != 0 and spread.rsd_sides(values).holds()
+  }
+}
+
+// Whether these values break the limit whatever is added to them.
+pub fn Limit.is_out_of_reach(self, values: [Reading]) -> Bool {
+  match self {
+    :individual(_) | :range(_) => not @is_met(values)
+    :mean(_) | :sd(_) | :rsd(_) => false
+  }
+}
+
+// The smallest sample that could break the limit. On a smaller one it would check nothing.
+pub fn Limit.smallest_sample(self) -> Int {
+  match self {
+    :mean(_) => 1
+    :individual(bounds) => bounds.allowed_outside + 1
+    :range(_) | :sd(_) | :rsd(_) => 2
+  }
+}
+
+fn Bounds.contains_mean(self, values: [Reading]) -> Bool {
+  total = sum(values)
+  if @min is some(low) and total < sum_at_mean(low, values.size) { return false }
+  if @max is some(high) and total > sum_at_mean(high, values.size) { return false }
+  true
+}
+
+pub fn sum_at_mean(mean: Reading, count: Size) -> i128 { i128(mean.units) * count }
+
+pub fn IndividualBounds.excludes(self, value: Reading) -> Bool {
+  claim result == not ((@min else value) <= value <= (@max else value))
+
+  (@min is some(low) and value < low) or (@max is some(high) and value > high)
+}
+
+fn Spread.contains_range(self, values: [Reading]) -> Bool {
+  (some(lowest), some(highest)) = (values.min(), values.max()) else return true
+  i128(highest.units) - lowest.units <= @max.units
+}
+
+// The two sides of `observed <= allowed`.
+pub data Sides { observed: big.Integer, allowed: big.Integer }
+
+fn Sides.holds(self) -> Bool { @observed.compare(@allowed) <= 0 }
+
+// sd <= max, squared and multiplied by n(n - 1). The sides have twice a Reading's places.
+pub fn Spread.sd_sides(self, values: [Reading]) -> Sides {
+  Sides {
+    observed: scatter(values),
+    allowed: square(@max.units).mul_int(values.size).mul_int(values.size - 1),
+  }
+}
+
+// 100 sd <= max |mean|, squared and multiplied by n²(n - 1). The sides have four times a Reading's
+// places.
+pub fn Spread.rsd_sides(self, values: [Reading]) -> Sides {
+  hundred: Reading = 100
+  Sides {
+    observed: scatter(values).mul_int(values.size).mul(square(hundred.units)),
+    allowed: square(@max.units).mul(square(sum(values))).mul_int(values.size - 1),
+  }
+}

@@ -1,0 +1,66 @@
+fn limit(text: Str) -> Limit { json.decode_strict<Limit>(text) }
+
+test "a mean exactly on its bound meets it, where floats would miss" {
+  exactly = limit(`{"of":"mean","min":0.15,"max":0.15}`)
+  expect exactly.is_met([0.1, 0.2])
+  expect not exactly.is_met([0.1, 0.200000001])
+  expect not exactly.is_met([0.1, 0.199999999])
+}
+
+test "a mean isn't rounded to its limit" {
+  expect not limit(`{"of":"mean","min":95.0}`).is_met([95, 95, 94.999999999])
+}
+
+test "only the allowed number of results may be outside" {
+  bounds = limit(`{"of":"individual","min":85,"max":115,"allowed_outside":1}`)
+  expect bounds.is_met([85, 115, 84.999999999])
+  expect not bounds.is_met([85, 115.000000001, 84.999999999])
+}
+
+// The mean is 50, the range 0.2, the standard deviation 0.1 and the relative one 0.2%.
+test "a spread exactly on its bound meets it" {
+  values: List<Reading> = [50.1, 49.9, 50]
+  expect limit(`{"of":"range","max":0.2}`).is_met(values)
+  expect not limit(`{"of":"range","max":0.199999999}`).is_met(values)
+  expect limit(`{"of":"sd","max":0.1}`).is_met(values)
+  expect not limit(`{"of":"sd","max":0.099999999}`).is_met(values)
+  expect limit(`{"of":"rsd","max":0.2}`).is_met(values)
+  expect not limit(`{"of":"rsd","max":0.199999999}`).is_met(values)
+}
+
+test "a relative deviation goes by the mean's size, and a mean of zero has none" {
+  expect limit(`{"of":"rsd","max":10}`).is_met([-9, -10, -11])
+  expect not limit(`{"of":"rsd","max":9}`).is_met([-9, -10, -11])
+  expect not limit(`{"of":"rsd","max":10}`).is_met([0, 0])
+}
+
+test "the largest readings don't overflow" {
+  (lowest, highest) = (Reading.units(Int.min_value()), Reading.units(Int.max_value()))
+  expect not Limit.range(Spread { max: highest }).is_met([lowest, highest])
+  expect not Limit.sd(Spread { max: highest }).is_met([lowest, highest])
+  expect Limit.rsd(Spread { max: 0 }).is_met(List.filled(1000, highest))
+  expect Limit.mean(Bounds { min: highest }).is_met(List.filled(1000, highest))
+}
+
+test "a standard deviation agrees with the textbook's formula" (numbers: List<i8>, most: u8) {
+  n = numbers.size
+  total = numbers.sum(x => Int(x))
+
+  // Σ(x - mean)² <= max²(n - 1), with each deviation multiplied by n to keep it whole.
+  deviations = numbers.sum(x => (n * x - total) * (n * x - total))
+  values = numbers.map(x => Reading.units(x))
+  expect Limit.sd(Spread { max: Reading.units(most) }).is_met(values)
+    == (deviations <= Int(most) * most * n * n * (n - 1))
+}
+
+test "a limit that's empty, backward, misspelled or too precise is refused" {
+  text = each(
+    `{"of":"mean"}`,
+    `{"of":"individual","min":2,"max":1}`,
+    `{"of":"mean","min":1,"maximum":2}`,
+    `{"of":"sd","max":-1}`,
+    `{"of":"median","max":1}`,
+    `{"of":"mean","min":0.0000000001}`,
+  )
+  expect limit(text) fails json.Error { .. }
+}

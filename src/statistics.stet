@@ -1,0 +1,52 @@
+// Exact totals of measurements. They're counted in a Reading's smallest unit, so nothing is
+// rounded.
+must only panic explicitly
+
+import big
+
+pub type Reading = Decimal(9)
+
+// Σx
+pub spec fn exact_sum(values: [Reading]) -> Int { values.sum(value => value.units) }
+
+// Σx²
+pub spec fn exact_squares(values: [Reading]) -> Int {
+  values.sum(value => value.units * value.units)
+}
+
+// nΣx² - (Σx)², which is the sample variance times n(n - 1).
+pub spec fn exact_scatter(values: [Reading]) -> Int {
+  values.size * exact_squares(values) - exact_sum(values) * exact_sum(values)
+}
+
+pub fn sum(values: [Reading]) -> i128 {
+  claim result == exact_sum(values)
+
+  values.sum(value => i128(value.units))
+}
+
+pub fn sum_of_squares(values: [Reading]) -> big.Integer {
+  claim result.value() == exact_squares(values)
+
+  var total = big.Integer.from_int(0)
+  for done, value in values {
+    invariant total.value() == exact_squares(values[..done])
+
+    total = total.add(big.Integer.from_i128(i128(value.units) * value.units))
+  }
+
+  total
+}
+
+pub fn scatter(values: [Reading]) -> big.Integer {
+  claim result.value() == exact_scatter(values)
+
+  sum_of_squares(values).mul_int(values.size).sub(square(sum(values)))
+}
+
+pub fn square(number: i128) -> big.Integer {
+  claim result.value() == number * number
+
+  wide = big.Integer.from_i128(number)
+  wide.mul(wide)
+}
