@@ -1,0 +1,30 @@
+import ./samples
+
+// Returns what's wrong with the example, once `from` in it has been changed to `to`.
+fn complaint(from: Str, to: Str) -> Text {
+  changed = samples.catalog_json.replace(from, to)
+  _ = json.decode_strict<Catalog>(changed) catch e { return "{e}" }
+  "nothing"
+}
+
+test "specifications that couldn't mean what they say are refused" {
+  water_limit = `{"of": "individual", "max": 0.5}`
+  expect complaint(`"capsules"`, `"tablets"`).contains("two products have the same name")
+  expect complaint(`"water"`, `"assay"`).contains("two tests have the same name")
+  expect complaint(`"sample_size": 12`, `"sample_size": 6`).contains("larger sample_size")
+  expect complaint(`"sample_size": 24`, `"sample_size": 2001`).contains("at most 2,000")
+  expect complaint(`"sample_size": 1,`, `"sample_size": 0,`).contains("too small")
+  expect complaint(water_limit, `{"of": "sd", "max": 0.5}`).contains("too small")
+  expect complaint(`"allowed_outside": 2`, `"allowed_outside": 24`).contains("too small")
+  expect complaint(water_limit, "").contains("pass_if needs a limit")
+  expect complaint(water_limit, water_limit + `], "widen_if": [` + water_limit)
+    .contains("last stage")
+  expect complaint("widen_if", "widen_when").contains("Did you mean widen_if?")
+}
+
+test "a product can't be without tests, or a test without stages" {
+  tests = each(`[]`, `[{"name":"assay","unit":"%","stages":[]}]`)
+  expect json.decode_strict<Catalog>(
+    `{"products":[{"name":"air","tests":` + tests + "}]}"
+  ) fails json.Error { .. }
+}

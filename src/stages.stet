@@ -1,0 +1,86 @@
+// One laboratory test, and how its results take it from stage to stage.
+must only panic explicitly
+
+import ./limits { Limit }
+import ./names { Name }
+import ./statistics { Reading }
+
+// A test has a place for each sample's result, so the order of arrival leaves no trace.
+pub type Result = Reading?
+
+pub data Stage {
+  sample_size: Size,  // in all, counting the samples of the earlier stages
+  pass_if: List<Limit>,
+  // what a sample that doesn't pass has to meet, to count as borderline
+  widen_if: List<Limit> = [],
+}
+  where not pass_if.is_empty(), "pass_if needs a limit",
+    suit(pass_if, sample_size) and suit(widen_if, sample_size),
+    "the sample is too small to break one of its limits"
+
+fn suit(limits: [Limit], sample_size: Size) -> Bool {
+  limits.all(limit => limit.smallest_sample() <= sample_size)
+}
+
+pub data Test { name: Name, unit: Text, stages: List<Stage> }
+  where not stages.is_empty(), "a test needs a stage",
+    every i in 1..stages.size { stages[i - 1].sample_size < stages[i].sample_size },
+    "each stage needs a larger sample_size than the one before",
+    stages[stages.size - 1].widen_if.is_empty(), "the last stage can't have widen_if"
+
+pub type Decision = pass | fail | widen | wait
+
+pub fn received(results: [Result]) -> List<Reading> { results.filter_map(result => result) }
+
+// The values that the stage is judged on. They start at the test's first sample, in every stage.
+pub fn Stage.values(self, results: [Result]) -> List<Reading> {
+  received(results.first_items(@sample_size))
+}
+
+pub fn Test.decide_stage(self, index: Size, results: [Result]) -> Decision {
+  require index < @stages.size
+
+  stage = @stages[index]
+  values = stage.values(results)
+  if values.size < stage.sample_size {
+    could_widen = could_meet(stage.widen_if, values) and @could_pass_after(index, values)
+    return if could_meet(stage.pass_if, values) or could_widen { :wait } else { :fail }
+  }
+
+  if meets(stage.pass_if, values) { return :pass }
+  if meets(stage.widen_if, values) and @could_pass_after(index, values) { :widen } else { :fail }
+}
+
+fn meets(limits: [Limit], values: [Reading]) -> Bool { limits.all(limit => limit.is_met(values)) }
+
+fn could_meet(limits: [Limit], values: [Reading]) -> Bool {
+  limits.all(limit => not limit.is_out_of_reach(values))
+}
+
+fn Test.could_pass_after(self, index: Size, values: [Reading]) -> Bool {
+  any later in index + 1..@stages.size { could_meet(@stages[later].pass_if, values) }
+}
+
+// The index of the stage that the test has reached.
+pub fn Test.current_stage(self, results: [Result]) -> Size {
+  claim result < @stages.size and @decide_stage(result, results) is not :widen
+  claim every earlier in 0..result { @decide_stage(earlier, results) is :widen }
+
+  last = @stages.size - 1
+  for index in 0..last {
+    if @decide_stage(index, results) is not :widen { return index }
+  }
+
+  last
+}
+
+pub fn Test.decide(self, results: [Result]) -> Decision {
+  @decide_stage(@current_stage(results), results)
+}
+
+// How many samples the test has called for so far.
+pub fn Test.required_samples(self, results: [Result]) -> Size {
+  @stages[@current_stage(results)].sample_size
+}
+
+pub fn Test.most_samples(self) -> Size { @stages[@stages.size - 1].sample_size }
