@@ -83,6 +83,12 @@ pub fn Limit.is_out_of_reach(self, values: [Reading]) -> Bool {
   }
 }
 
+pub proof fn cannot_be_outweighed(limit: Limit, values: [Reading], more: [Reading]) {
+  require (values + more).size <= Size.max_items()
+
+  claim if limit.is_out_of_reach(values) { not limit.is_met(values + more) }
+}
+
 // The smallest sample that could break the limit. On a smaller one it would check nothing.
 pub fn Limit.smallest_sample(self) -> Int {
   match self {

@@ -1,6 +1,8 @@
 // One laboratory test, and how its results take it from stage to stage.
 must only panic explicitly
 
+part stage_proofs
+
 import ./limits { Limit }
 import ./names { Name }
 import ./statistics { Reading }

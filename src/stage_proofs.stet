@@ -1,0 +1,130 @@
+// What holds of every test, whatever its limits and results are.
+part of stages
+
+// The rule as a pharmacopoeia would give it, with no looking ahead: the stage's whole sample is in,
+// from the very first result, it meets the stage's limits, and each earlier stage allowed widening.
+pub spec fn Test.passes_at(self, index: Int, results: [Result]) -> Bool {
+  0 <= index < @stages.size
+    and has_first(results, @stages[index].sample_size)
+    and meets(@stages[index].pass_if, received(results[..@stages[index].sample_size]))
+    and every earlier in 0..index {
+      meets(@stages[earlier].widen_if, received(results.first_items(@stages[earlier].sample_size)))
+    }
+}
+
+pub spec fn has_first(results: [Result], count: Int) -> Bool {
+  count <= results.size and every i in 0..count { results[i] is not none }
+}
+
+// `later` has every result that `earlier` has, and perhaps more.
+pub fn extends(later: [Result], earlier: [Result]) -> Bool {
+  later.size == earlier.size and every i, result in earlier { result is none or later[i] == result }
+}
+
+pub proof fn passes_by_the_rule(test: Test, results: [Result]) {
+  // **Passing.** A test passes exactly when one of its stages passes by the plain rule.
+  claim (test.decide(results) is :pass)
+    == any index in 0..test.stages.size { test.passes_at(index, results) }
+
+  prove every stage in test.stages {
+    (stage.values(results).size >= stage.sample_size) == has_first(results, stage.sample_size)
+  } by {
+    all_received(results.first_items(stage.sample_size))
+  }
+
+  prove every index in 0..test.stages.size {
+    if test.passes_at(index, results) { test.decide(results) is :pass }
+  } by {
+    current = test.current_stage(results)
+    if test.passes_at(index, results) and current < index {
+      leads_on_to(test, current, index, results)
+    }
+  }
+}
+
+// Looking ahead never cuts off a stage that would pass.
+proof fn leads_on_to(test: Test, earlier: Size, index: Size, results: [Result]) {
+  require earlier < index, test.passes_at(index, results)
+
+  claim test.decide_stage(earlier, results) is (:pass | :widen)
+
+  small = test.stages[earlier].sample_size
+  large = test.stages[index].sample_size
+  prove small < large
+  all_received(results[..small])
+  prove results[..large] == results[..small] + results[small..large]
+  prove received(results[..large]) == received(results[..small]) + received(results[small..large])
+  prove every limit in test.stages[index].pass_if {
+    not limit.is_out_of_reach(received(results[..small]))
+  } by {
+    limits.cannot_be_outweighed(limit, received(results[..small]), received(results[small..large]))
+  }
+}
+
+pub proof fn decision_is_final(test: Test, earlier: [Result], later: [Result]) {
+  require extends(later, earlier)
+
+  // **Finality.** Once a test has passed or failed, no further result changes that.
+  claim if test.decide(earlier) is not :wait { test.decide(later) == test.decide(earlier) }
+
+  prove every index in 0..test.stages.size {
+    if test.decide_stage(index, earlier) is not :wait {
+      test.decide_stage(index, later) == test.decide_stage(index, earlier)
+    }
+  } by {
+    stage_decision_is_final(test, index, earlier, later)
+  }
+}
+
+proof fn stage_decision_is_final(test: Test, index: Size, earlier: [Result], later: [Result]) {
+  require index < test.stages.size, extends(later, earlier)
+
+  claim if test.decide_stage(index, earlier) is not :wait {
+    test.decide_stage(index, later) == test.decide_stage(index, earlier)
+  }
+
+  size = test.stages[index].sample_size
+  received_grows(earlier.first_items(size), later.first_items(size))
+  prove every limit: Limit {
+    if limit.is_out_of_reach(received(earlier.first_items(size))) {
+      limit.is_out_of_reach(received(later.first_items(size)))
+    }
+  } by {
+    stays_out_of_reach(limit, earlier.first_items(size), later.first_items(size))
+  }
+}
+
+proof fn stays_out_of_reach(limit: Limit, earlier: [Result], later: [Result]) {
+  require extends(later, earlier)
+
+  claim if limit.is_out_of_reach(received(earlier)) { limit.is_out_of_reach(received(later)) }
+
+  received_grows(earlier, later)
+  if limit is :individual(bounds) { count_grows(earlier, later, value => bounds.excludes(value)) }
+}
+
+proof fn count_grows(earlier: [Result], later: [Result], counts: fn(Reading) -> Bool) {
+  require extends(later, earlier)
+
+  claim received(earlier).count(counts) <= received(later).count(counts)
+
+  if earlier.size > 0 {
+    count_grows(earlier[..earlier.size - 1], later[..later.size - 1], counts)
+  }
+}
+
+proof fn received_grows(earlier: [Result], later: [Result]) {
+  require extends(later, earlier)
+
+  claim every value in received(earlier) { received(later).has(value) }
+  claim if received(earlier).size == earlier.size { later == earlier }
+
+  all_received(earlier)
+}
+
+proof fn all_received(results: [Result]) {
+  claim received(results).size <= results.size
+  claim (received(results).size == results.size) == every result in results { result is not none }
+
+  if results.size > 0 { all_received(results[..results.size - 1]) }
+}
