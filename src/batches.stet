@@ -1,0 +1,59 @@
+// A batch: a sheet for each of its product's tests, and the verdict that they add up to.
+must only panic explicitly
+
+import server/store
+import ./names { Name }
+import ./products { Product }
+import ./sheets { Receipt, Reply, Sheet }
+
+// The sheets have their own copy of the tests, so new specifications apply only to new batches.
+pub type Batch {
+  pub readonly product: Name,
+  pub readonly sheets: List<Sheet>,
+  pub readonly revision: Int = 0,  // counts the replies, so that an open call can notice one
+}
+
+pub Batch is store.Row
+
+pub type Verdict = pass | reject | hold
+
+// One sample of one test. Both are counted from 0.
+pub data Sample { sheet: Size, index: Size }
+
+pub fn Batch.new(product: Product) -> Batch {
+  Batch { product: product.name, sheets: product.tests.map(test => Sheet(test)) }
+}
+
+pub fn Batch.verdict(self) -> Verdict {
+  if @sheets.any(sheet => sheet.decision() is :fail) { return :reject }
+  if @sheets.all(sheet => sheet.decision() is :pass and sheet.disputes.is_empty()) { return :pass }
+  :hold
+}
+
+// The samples to ask the laboratory for.
+pub fn Batch.wanted(self) -> List<Sample> {
+  if @verdict() is :reject { return [] }
+
+  var samples = List<Sample>()
+  for position, sheet in @sheets {
+    for index in sheet.missing() { samples.push(Sample { sheet: position, index }) }
+  }
+
+  samples
+}
+
+// A rejected batch still takes replies, since they may have been on their way.
+pub fn Batch.record(edit self, test: Str, index: Size, reply: Reply) -> Receipt {
+  claim @keeps(old self)
+
+  position = @sheets.find_where(sheet => sheet.test.name == test) else return :not_requested
+  receipt = @sheets[position].record(index, reply)
+  if receipt is not :not_requested { @revision += 1 }
+  receipt
+}
+
+pub fn Batch.keeps(self, earlier: Batch) -> Bool {
+  @product == earlier.product
+    and @sheets.size == earlier.sheets.size
+    and every position, sheet in @sheets { sheet.keeps(earlier.sheets[position]) }
+}

@@ -1,0 +1,92 @@
+// What the laboratory has reported for one test of one batch. Nothing here takes a result back.
+must only panic explicitly
+
+import server/store
+import ./stages { Decision, Result, Test, extends }
+import ./statistics { Reading }
+
+// How often the laboratory has said that it couldn't measure a sample.
+pub data Failures { count: Int, last_reason: Text }
+
+pub type Sheet {
+  pub readonly test: Test,
+  pub readonly results: List<Result>,
+  pub readonly failures: Map<Int, Failures> = Map(),
+  pub readonly disputes: Map<Int, Reading> = Map(),  // the first value to contradict each result
+} where results.size == test.most_samples()
+
+pub Sheet is store.Row
+
+pub fn Sheet.new(test: Test) -> Sheet {
+  claim every place in result.results { place is none }
+
+  Sheet { test, results: List<Result>.filled(test.most_samples(), none) }
+}
+
+pub fn Sheet.decision(self) -> Decision { @test.decide(@results) }
+
+// The places of the samples that the test has called for so far.
+pub fn Sheet.required(self) -> [Result] { @results.first_items(@test.required_samples(@results)) }
+
+pub fn Sheet.missing(self) -> List<Size> {
+  claim every index: Size {
+    result.has(index) == (index < @required().size and @results[index] is none)
+  }
+
+  var indexes = List<Size>()
+  for index, place in @required() {
+    if place is none { indexes.push(index) }
+  }
+
+  indexes
+}
+
+pub type Reply = measured(Reading) | failed(reason: Text)
+pub type Receipt = recorded | disputed | not_requested
+
+pub fn Sheet.record(edit self, index: Size, reply: Reply) -> Receipt {
+  // **No testing away.** No reply changes or removes a result, a dispute or the limits.
+  claim @keeps(old self)
+
+  // A reply is taken only for a sample that the stages have called for.
+  claim (result is :not_requested) == (index >= (old self).required().size)
+
+  // The first value for a sample fills its place, and nothing else fills any.
+  claim if result is not :not_requested
+      and reply is :measured(value)
+      and (old @results)[index] is none {
+    @results == (old @results).with_item_at(index, some(value))
+  } else {
+    @results == old @results
+  }
+
+  // A value that contradicts a result is never just dropped.
+  claim if result is not :not_requested and reply is :measured(value) {
+    @results[index] == some(value) or @disputes.has(index)
+  }
+
+  if index >= @required().size { return :not_requested }
+
+  match (reply, @results[index]) {
+    (:measured(value), none) => @results[index] = value
+    (:measured(value), some(first)) => if value != first {
+      if not @disputes.has(index) { @disputes[index] = value }
+      return :disputed
+    }
+    (:failed(reason), _) => {
+      count = @failure_count(index).checked_add(1) else panic("no sample gets 2^63 replies")
+      @failures[index] = Failures { count, last_reason: reason }
+    }
+  }
+
+  :recorded
+}
+
+pub fn Sheet.failure_count(self, index: Size) -> Int { @failures.get(index)?.count else 0 }
+
+// Whether this sheet has all that counted for or against the earlier one.
+pub fn Sheet.keeps(self, earlier: Sheet) -> Bool {
+  @test == earlier.test
+    and extends(@results, earlier.results)
+    and every index, value in earlier.disputes { @disputes.get(index) == value }
+}
