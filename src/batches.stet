@@ -1,10 +1,13 @@
 // A batch: a sheet for each of its product's tests, and the verdict that they add up to.
 must only panic explicitly
 
+part batch_proofs
+
 import server/store
 import ./names { Name }
 import ./products { Product }
 import ./sheets { Receipt, Reply, Sheet }
+import ./stages
 
 // The sheets have their own copy of the tests, so new specifications apply only to new batches.
 pub type Batch {
@@ -32,6 +35,10 @@ pub fn Batch.verdict(self) -> Verdict {
 
 // The samples to ask the laboratory for.
 pub fn Batch.wanted(self) -> List<Sample> {
+  claim every sample: Sample {
+    result.has(sample) == (@verdict() is not :reject and @lacks(sample))
+  }
+
   if @verdict() is :reject { return [] }
 
   var samples = List<Sample>()
@@ -40,6 +47,12 @@ pub fn Batch.wanted(self) -> List<Sample> {
   }
 
   samples
+}
+
+pub spec fn Batch.lacks(self, sample: Sample) -> Bool {
+  @sheets.get(sample.sheet) is some(sheet)
+    and sample.index < sheet.required().size
+    and sheet.results[sample.index] is none
 }
 
 // A rejected batch still takes replies, since they may have been on their way.

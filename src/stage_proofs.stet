@@ -76,6 +76,37 @@ pub proof fn decision_is_final(test: Test, earlier: [Result], later: [Result]) {
   }
 }
 
+// A test that's waiting goes on waiting until it gets a result that it called for.
+pub proof fn waits_for_what_is_required(test: Test, earlier: [Result], later: [Result]) {
+  require extends(later, earlier), test.decide(earlier) is :wait
+  require every i, place in earlier.first_items(test.required_samples(earlier)) {
+    later[i] == place
+  }
+
+  claim test.decide(later) is :wait
+
+  current = test.current_stage(earlier)
+  size = test.stages[current].sample_size
+  prove later.first_items(size) == earlier.first_items(size)
+  prove test.decide_stage(current, later) is :wait
+  prove every index in 0..current { test.decide_stage(index, later) is :widen } by {
+    stage_decision_is_final(test, index, earlier, later)
+  }
+}
+
+pub proof fn widens_only_when_borderline(test: Test, results: [Result], earlier: Size) {
+  require earlier < test.current_stage(results)
+
+  spec stage = test.stages[earlier]
+
+  // **Widening.** A test only leaves a stage that was complete, didn't pass and allowed widening.
+  claim has_first(results, stage.sample_size)
+  claim not meets(stage.pass_if, received(results.first_items(stage.sample_size)))
+  claim meets(stage.widen_if, received(results.first_items(stage.sample_size)))
+
+  all_received(results.first_items(stage.sample_size))
+}
+
 proof fn stage_decision_is_final(test: Test, index: Size, earlier: [Result], later: [Result]) {
   require index < test.stages.size, extends(later, earlier)
 
@@ -122,7 +153,7 @@ proof fn received_grows(earlier: [Result], later: [Result]) {
   all_received(earlier)
 }
 
-proof fn all_received(results: [Result]) {
+pub proof fn all_received(results: [Result]) {
   claim received(results).size <= results.size
   claim (received(results).size == results.size) == every result in results { result is not none }
 

@@ -32,7 +32,13 @@ pub data Test { name: Name, unit: Text, stages: List<Stage> }
 
 pub type Decision = pass | fail | widen | wait
 
-pub fn received(results: [Result]) -> List<Reading> { results.filter_map(result => result) }
+pub fn received(results: [Result]) -> List<Reading> {
+  claim if results.all(place => place is not none) {
+    result.size == results.size and every i, value in result { results[i] == some(value) }
+  }
+
+  results.filter_map(place => place)
+}
 
 // The values that the stage is judged on. They start at the test's first sample, in every stage.
 pub fn Stage.values(self, results: [Result]) -> List<Reading> {
@@ -53,7 +59,11 @@ pub fn Test.decide_stage(self, index: Size, results: [Result]) -> Decision {
   if meets(stage.widen_if, values) and @could_pass_after(index, values) { :widen } else { :fail }
 }
 
-fn meets(limits: [Limit], values: [Reading]) -> Bool { limits.all(limit => limit.is_met(values)) }
+fn meets(limits: [Limit], values: [Reading]) -> Bool {
+  claim result == every limit in limits { limit.is_met(values) }
+
+  limits.all(limit => limit.is_met(values))
+}
 
 fn could_meet(limits: [Limit], values: [Reading]) -> Bool {
   limits.all(limit => not limit.is_out_of_reach(values))
