@@ -1,3 +1,5 @@
+import sim
+import ./limits { Bounds, IndividualBounds, Limit, Spread }
 import ./samples
 import ./statistics { Reading }
 
@@ -50,4 +52,92 @@ test "a better second value doesn't lift a rejection" {
   var batch = tablets([90, 100])
   expect batch.record("assay", 0, :measured(100)) == :disputed
   expect batch.verdict() == :reject
+}
+
+// ## A plain model
+//
+// It judges whole numbers in the textbook's way, and calls none of the real code. A laboratory has
+// a fixed answer for each sample, which is none if it can't measure it.
+
+type Small = Int where 0 <= it <= 5
+type Kind = mean | individual | one_outside | range | sd | rsd
+data Rule { kind: Kind, bound: Small }
+data PlainStage { first: Rule, second: Rule?, widen_if: Rule? }
+
+const sample_sizes = [2, 3, 5]
+
+fn Rule.holds(self, xs: [Int]) -> Bool {
+  (n, total, bound) = (xs.size, xs.sum(), Int(@bound))
+  deviations = xs.sum(x => (n * x - total).pow(2))  // n² times Σ(x - mean)²
+  match @kind {
+    :mean => total >= bound * n
+    :individual => xs.all(x => x >= bound)
+    :one_outside => xs.count(x => x > bound) <= 1
+    :range => xs.all(a => xs.all(b => a - b <= bound))
+    :sd => deviations <= (bound * n).pow(2) * (n - 1)
+    :rsd => total != 0 and 100 * deviations <= (bound * total).pow(2) * (n - 1)
+  }
+}
+
+fn plainly_passes(plan: [PlainStage], answers: [Small?]) -> Bool {
+  var xs = List<Int>()
+  for index, stage in plan {
+    while xs.size < sample_sizes[index] { xs.push(answers[xs.size] else return false) }
+    if stage.first.holds(xs) and (stage.second?.holds(xs) else true) { return true }
+    if not (stage.widen_if?.holds(xs) else true) { return false }
+  }
+
+  false
+}
+
+fn Rule.limit(self) -> Limit {
+  bound = Reading.units(@bound * 1_000_000_000)
+  match @kind {
+    :mean => :mean(Bounds { min: bound })
+    :individual => :individual(IndividualBounds { min: bound })
+    :one_outside => :individual(IndividualBounds { max: bound, allowed_outside: 1 })
+    :range => :range(Spread { max: bound })
+    :sd => :sd(Spread { max: bound })
+    :rsd => :rsd(Spread { max: bound * 10 })
+  }
+}
+
+fn real_test(name: Name, plan: [PlainStage]) -> stages.Test {
+  real_stages = List.filled_by(plan.size, index => stages.Stage {
+    sample_size: sample_sizes[index],
+    pass_if: [some(plan[index].first), plan[index].second].filter_map(rule => rule?.limit()),
+    widen_if: if index < plan.size - 1 and plan[index].widen_if is some(rule) {
+      [rule.limit()]
+    } else {
+      []
+    },
+  })
+
+  stages.Test { name, unit: "", stages: real_stages }
+}
+
+data Trial { plan: [PlainStage; 3], values: [Small; 5], lost: Small }
+
+fn Trial.answers(self) -> List<Small?> {
+  List.filled_by(5, index => if index == @lost { none } else { some(@values[index]) })
+}
+
+// Answers the wanted samples one at a time. `choose` picks one of so many.
+fn run_to_end(trials: [Trial], choose: fn(Int) -> Int) -> Verdict {
+  tests = List.filled_by(trials.size, index => real_test("{index}", trials[index].plan))
+  var batch = Batch(Product { name: "trial", tests })
+  loop {
+    open = batch.wanted().filter(sample => sample.index != trials[sample.sheet].lost)
+    if open.is_empty() { return batch.verdict() }
+    Sample { sheet, index } = open[choose(open.size)]
+    value = Reading.units(trials[sheet].values[index] * 1_000_000_000)
+    expect batch.record("{sheet}", index, :measured(value)) == :recorded
+  }
+}
+
+test "in any order, a batch passes just when the plain model does" (first: Trial, second: Trial?) {
+  trials = [some(first), second].filter_map(trial => trial)
+  verdict = run_to_end(trials, count => Sim.below(count))
+  expect (verdict is :pass) == trials.all(trial => plainly_passes(trial.plan, trial.answers()))
+  expect verdict == run_to_end(trials, _ => 0)
 }
