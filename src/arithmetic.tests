@@ -1,0 +1,30 @@
+test "a mean is compared as a sum" {
+  limit = Limit.mean(Bounds { min: 98, max: 102.5 })
+  expect describe(limit) == "mean at least 98 and at most 102.5"
+  expect steps(limit, [97, 97, 98]) == [
+    "mean = 292 / 3 = 97.333333333...",
+    "sum = 292 < 3 * 98 = 294",
+    "sum = 292 < 3 * 102.5 = 307.5",
+  ]
+}
+
+test "the results that are outside their bounds are listed" {
+  limit = Limit.individual(IndividualBounds { min: 65, allowed_outside: 1 })
+  expect describe(limit) == "all but 1 at least 65"
+  expect steps(limit, [60, 65, 64.5]) == ["outside = [60, 64.5]", "2 outside > 1 allowed"]
+}
+
+test "a spread shows both sides of its comparison" {
+  values: List<Reading> = [50.1, 49.9, 50]
+  expect steps(:range(Spread { max: 0.1 }), values) == ["range = 50.1 - 49.9 = 0.2 > 0.1"]
+  expect steps(:sd(Spread { max: 0.1 }), values)
+    == ["sd = 0.1", "3 * sum_of_squares - sum^2 = 0.06 = 0.1^2 * 3 * 2 = 0.06"]
+  expect steps(:rsd(Spread { max: 2 }), values)
+    == ["rsd = 0.2%", "100^2 * 3 * (3 * sum_of_squares - sum^2) = 1800 < 2^2 * sum^2 * 2 = 180000"]
+  expect steps(:sd(Spread { max: 2 }), [1, 3])[0] == "sd = 1.414213562..."
+  expect steps(:rsd(Spread { max: 2 }), [1, -1]) == ["the mean is 0, so there is no rsd"]
+}
+
+test "a sum reads back as what was added" (value: Reading) {
+  expect Reading.read(sum([value])) == value
+}
