@@ -1,13 +1,7 @@
 import sim
 import ./limits { Bounds, IndividualBounds, Limit, Spread }
-import ./samples
+import ./samples { tablets }
 import ./statistics { Reading }
-
-fn tablets(assay: [Reading]) -> Batch {
-  var batch = Batch(samples.product("tablets"))
-  for index, value in assay { _ = batch.record("assay", index, :measured(value)) }
-  batch
-}
 
 fn Batch.wanted_names(self) -> List<Text> {
   @wanted().map(sample => "{@sheets[sample.sheet].test.name} {sample.index + 1}")

@@ -1,0 +1,137 @@
+// A batch's verdict and all that led to it, as a client gets it. Decimals are sent as strings,
+// since many JSON readers would round a number.
+import json { Json }
+import ./arithmetic
+import ./batches { Batch, Verdict }
+import ./limits { Limit }
+import ./names { BatchId, Name }
+import ./sheets { Sheet }
+import ./stages { Decision }
+import ./statistics { Reading }
+
+pub data Report is Json {
+  batch: BatchId,
+  product: Name,
+  verdict: Verdict,
+  reasons: List<Text>,  // why it didn't pass
+  tests: List<TestReport>,
+}
+
+pub data TestReport {
+  name: Name,
+  unit: Text,
+  decision: Decision,
+  results: List<Text?>,
+  incidents: List<Text>,
+  stages: List<StageReport>,
+}
+
+pub data StageReport {
+  stage: Int,
+  sample_size: Int,
+  received: Int,
+  sum: Text,
+  sum_of_squares: Text,
+  pass_if: List<Check>,
+  widen_if: List<Check>,
+  out_of_reach: List<Check>,  // the limits of later stages that are already broken
+  decision: Decision,
+}
+
+pub data Check { limit: Text, status: Status, arithmetic: List<Text> }
+pub type Status = met | broken | undecided
+
+pub fn of(id: BatchId, batch: Batch) -> Report {
+  claim result.verdict == batch.verdict()
+
+  Report {
+    batch: id,
+    product: batch.product,
+    verdict: batch.verdict(),
+    reasons: reasons(batch),
+    tests: batch.sheets.map(sheet => report_test(sheet)),
+  }
+}
+
+fn reasons(batch: Batch) -> List<Text> {
+  is_held = batch.verdict() is :hold
+  var found = List<Text>()
+  for sheet in batch.sheets {
+    name = sheet.test.name
+    if sheet.decision() is :fail {
+      found.push("{name} failed at stage {sheet.test.current_stage(sheet.results) + 1}")
+    }
+
+    if sheet.decision() is :wait and is_held {
+      found.push("{name} is missing {sheet.missing().size.with_noun("result", "results")}")
+    }
+
+    if not sheet.disputes.is_empty() { found.push("{name} has a disputed result") }
+  }
+
+  found
+}
+
+fn report_test(sheet: Sheet) -> TestReport {
+  stage_count = sheet.test.current_stage(sheet.results) + 1
+  TestReport {
+    name: sheet.test.name,
+    unit: sheet.test.unit,
+    decision: sheet.decision(),
+    results: sheet.required().map(place => place.map(value => arithmetic.number(value))),
+    incidents: incidents(sheet),
+    stages: List.filled_by(stage_count, index => report_stage(sheet, index)),
+  }
+}
+
+fn incidents(sheet: Sheet) -> List<Text> {
+  var found = List<Text>()
+  for index in 0..sheet.results.size {
+    if sheet.failures.get(index) is some(failures) {
+      attempts = failures.count.with_noun("failed attempt", "failed attempts")
+      found.push("sample {index + 1} had {attempts}: {failures.last_reason}")
+    }
+
+    if sheet.disputes.get(index) is some(value) {
+      found.push("sample {index + 1} was also reported as {arithmetic.number(value)}")
+    }
+  }
+
+  found
+}
+
+fn report_stage(sheet: Sheet, index: Size) -> StageReport {
+  stage = sheet.test.stages[index]
+  values = stage.values(sheet.results)
+  is_complete = values.size == stage.sample_size
+
+  var out_of_reach = List<Check>()
+  for later in index + 1..sheet.test.stages.size {
+    for limit in sheet.test.stages[later].pass_if.filter(each => each.is_out_of_reach(values)) {
+      broken = check(limit, values, false)
+      out_of_reach.push(Check { ..broken, limit: "stage {later + 1}: {broken.limit}" })
+    }
+  }
+
+  StageReport {
+    stage: index + 1,
+    sample_size: stage.sample_size,
+    received: values.size,
+    sum: arithmetic.sum(values),
+    sum_of_squares: arithmetic.sum_of_squares(values),
+    pass_if: stage.pass_if.map(limit => check(limit, values, is_complete)),
+    widen_if: stage.widen_if.map(limit => check(limit, values, is_complete)),
+    out_of_reach,
+    decision: sheet.test.decide_stage(index, sheet.results),
+  }
+}
+
+fn check(limit: Limit, values: [Reading], is_complete: Bool) -> Check {
+  description = arithmetic.describe(limit)
+  if not is_complete and not limit.is_out_of_reach(values) {
+    return Check { limit: description, status: :undecided, arithmetic: [] }
+  }
+
+  status: Status = if limit.is_met(values) { :met } else { :broken }
+  Check { limit: description, status, arithmetic: arithmetic.steps(limit, values) }
+}

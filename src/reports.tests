@@ -1,0 +1,37 @@
+import ./samples { tablets }
+
+test "a widened test shows each stage, and the second sums all four results" {
+  stages = of("A1", tablets([97, 98, 99, 100])).tests[0].stages
+  expect stages.map(stage => stage.decision) == [:widen, :pass]
+  expect stages.map(stage => stage.sum) == ["195", "394"]
+  expect stages[1].sum_of_squares == "38814"
+  expect stages[0].pass_if.map(each => each.status) == [:broken, :met]
+  expect stages[0].widen_if.map(each => each.status) == [:met]
+}
+
+test "a borderline test that no later stage could pass says which limit is out of reach" {
+  report = of("A1", tablets([94, 102]))
+  expect report.reasons == ["assay failed at stage 1"]
+  expect report.tests[0].stages[0].out_of_reach == [
+    Check {
+      limit: "stage 2: each at least 95 and at most 105",
+      status: :broken,
+      arithmetic: ["outside = [94]", "1 outside > 0 allowed"],
+    },
+  ]
+}
+
+test "a hold says what's missing or disputed, and calls no limit met on part of a sample" {
+  var batch = tablets([100])
+  _ = batch.record("assay", 1, :failed("spilled"))
+  _ = batch.record("assay", 0, :measured(99.5))
+  report = of("A1", batch)
+  expect report.reasons
+    == ["assay is missing 1 result", "assay has a disputed result", "water is missing 1 result"]
+
+  assay = report.tests[0]
+  expect json.encode(assay.results) == `["100",null]`
+  expect assay.incidents
+    == ["sample 1 was also reported as 99.5", "sample 2 had 1 failed attempt: spilled"]
+  expect assay.stages[0].pass_if.all(each => each.status is :undecided)
+}
