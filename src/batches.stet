@@ -27,6 +27,10 @@ pub fn Batch.new(product: Product) -> Batch {
   Batch { product: product.name, sheets: product.tests.map(test => Sheet(test)) }
 }
 
+pub fn Batch.sheet_of(self, sample: Sample) -> read Sheet {
+  @sheets.get(sample.sheet) else panic("the sample came from this batch")
+}
+
 pub fn Batch.verdict(self) -> Verdict {
   if @sheets.any(sheet => sheet.decision() is :fail) { return :reject }
   if @sheets.all(sheet => sheet.decision() is :pass and sheet.disputes.is_empty()) { return :pass }
