@@ -1,17 +1,20 @@
-// batch-release --listen HOST:PORT [--data DIR]
+// batch-release --listen HOST:PORT --products FILE [--data DIR]
 //
 // Recommends whether to pass, reject or hold each batch of a medicine. README.md has the protocol.
 import cli
 import net
+import settings
 import system
 import tasks
 import server/listener
 import server/saved_state
+import ./products { Catalog }
 import ./state { database }
 import ./talk
 
 data Options is cli.Cli {
   listen: net.Address,  // where clients connect
+  products: cli.File,   // the team's specifications
   data: cli.File?,      // the folder that holds the batches (data by default)
 }
 
@@ -20,19 +23,20 @@ data Options is cli.Cli {
 fn main() {
   system.private_file_modes()
   options = cli.read<Options>("batch-release")
+  catalog = settings.json_file<Catalog>(options.products.path())
   data: Path = options.data?.path() else "data"
   with saved_state.Store = database.open_in(data, saved_state.Options {}) {
-    database.upkeep().run(() => serve(options.listen))
+    database.upkeep().run(() => serve(options.listen, catalog))
   }
 }
 
-fn serve(address: net.Address) {
+fn serve(address: net.Address, catalog: Catalog) {
   has_listened = listener.serve(
     address.host,
     address.port,
     talk.options,
     port => Console.line("listening on {address.line_with_port(port)}"),
-    connection => talk.handle_connection(edit connection),
+    connection => talk.handle_connection(edit connection, catalog),
     talk.send_goodbye,
   )
   if not has_listened { tasks.quit(1) }

@@ -1,34 +1,140 @@
 // These tests run the real main on a simulated network, disk and clock.
 import json
-import server/scenarios { power_loss, start, write_bytes }
+import server/scenarios { wait, write_bytes }
+import ./samples
 
 with scenarios
 
 fn with_server(scene: fn()) {
-  scenarios.run(main, settings: ["--listen", "127.0.0.1:8090"], scene)
+  scenarios.run(
+    main,
+    settings: ["--listen", "127.0.0.1:8090", "--products", "products.json"],
+    files: [("products.json", samples.catalog_json)],
+    scene,
+  )
 }
 
-fn send(connection: Str, text: Str) -> Text {
-  write_bytes(connection, text, 1s).bytes().utf8_lossy()
+fn message() -> json.Writer { json.object().put("jsonrpc", "2.0") }
+
+fn request(id: Str, method: Str, take params: json.Writer) -> Text {
+  message().put("id", id).put("method", method).put("params", params.finish_raw()).finish() + "\n"
 }
 
-fn release(batch: Str, product: Str) -> Text {
-  params = json.object().put("batch", batch).put("product", product).finish()
-  `{"jsonrpc":"2.0","id":1,"method":"release","params":` + params + "}\n"
+fn release(batch: Str, product: Str = "tablets", timeout_seconds: Int = 86_400) -> Text {
+  params = json.object().put("batch", batch).put("product", product)
+  request(batch, "release", params.put("timeout_seconds", timeout_seconds))
 }
 
-test "a batch with no results is held, and keeps its product through a power failure" {
+fn report(batch: Str) -> Text { request(batch, "report", json.object().put("batch", batch)) }
+
+fn result(sample: Str, value: Str) -> Text {
+  message().put("id", sample).raw("result", value).finish() + "\n"
+}
+
+fn spilled(sample: Str) -> Text {
+  message().put("id", sample).raw("error", `{"code":1,"message":"spilled"}`).finish() + "\n"
+}
+
+// Sends lines on the named connection, and returns a few words for each line that comes back.
+fn send(connection: Str, lines: Str) -> List<Text> {
+  reply = write_bytes(connection, lines, 1s)
+  var heard = reply.bytes().utf8_lossy().lines().map(line => summary(line))
+  if reply.is_closed() { heard.push("closed") }
+  heard
+}
+
+fn summary(line: Str) -> Text {
+  received = json.parse(line)
+  if received.at("error").at("code").as_int() is some(code) { return "error {code}" }
+
+  params = received.at("params")
+  match received.at("method").as_text() {
+    some("measure") => "measure {received.at("id").text()}"
+    some("receipt") => params.at("status").text()
+    some(method) => "{method} {params.at("id").text()}"
+    none => "{received.at("id").text()}: {received.at("result").at("verdict").text()}"
+  }
+}
+
+test "a borderline batch is widened, and passes on all of its results" {
   with_server(() => {
-    expect send("before", release("A1", "tablets")).contains(`"verdict":"hold"`)
-    power_loss()
-    start([])
-    expect send("after", release("A1", "syrup")).contains("A1 is a batch of tablets")
+    expect send("lab", release("A1"))
+      == ["measure A1/assay/1", "measure A1/assay/2", "measure A1/water/1"]
+    expect send("lab", result("A1/assay/2", "98")) == ["recorded"]
+    expect send("lab", result("A1/assay/1", `"97.0"`))
+      == ["recorded", "measure A1/assay/3", "measure A1/assay/4"]
+    expect send("lab", result("A1/assay/4", "98.5") + result("A1/assay/3", "98.5"))
+      == ["recorded", "recorded"]
+    expect send("lab", report("A1")) == ["A1: hold"]
+    expect send("lab", result("A1/water/1", "0.5")) == ["recorded", "A1: pass"]
+  })
+}
+
+test "calls share a connection, and a rejection ends just its own" {
+  with_server(() => {
+    expect send("lab", release("A1") + release("B2")).size == 6
+    expect send("lab", result("B2/water/1", "0.500000001"))
+      == ["recorded", "cancel B2/assay/1", "cancel B2/assay/2", "B2: reject"]
+    expect send("lab", result("A1/water/1", "0.1")) == ["recorded"]
+    expect send("lab", release("B2")) == ["B2: reject"]
+  })
+}
+
+test "a call that runs out of time is held, and a late result still counts" {
+  with_server(() => {
+    _ = send("lab", release("A1", timeout_seconds: 7_200))
+    wait(119m)
+    expect send("lab", "") == []
+    wait(1m)
+    expect send("lab", "") == ["A1: hold"]
+    expect send("lab", result("A1/water/1", "0.9") + release("A1")) == ["recorded", "A1: reject"]
+  })
+}
+
+test "a sample that can't be measured or read holds the batch, and is asked for again" {
+  (reply, status) = each(
+    (spilled("A1/water/1"), "recorded"),
+    (result("A1/water/1", "null"), "unreadable"),
+    (result("A1/water/1", "0.5000000001"), "unreadable"),
+    (result("A1/water/1", "1e30"), "unreadable"),
+  )
+  with_server(() => {
+    _ = send("lab", release("A1") + result("A1/assay/1", "100") + result("A1/assay/2", "100"))
+    expect send("lab", reply) == [status, "A1: hold"]
+    expect send("lab", release("A1")) == ["measure A1/water/1"]
+  })
+}
+
+test "a request or a reply that's refused leaves the connection open" {
+  with_server(() => {
+    _ = send("lab", release("A1"))
+    expect send("lab", release("B2", "syrup")) == ["error 2"]
+    expect send("lab", report("B2")) == ["error 3"]
+    expect send("other", release("A1", "capsules")) == ["error 4"]
+    expect send("lab", release("A1")) == ["error 5"]
+    expect send("lab", release("a1")) == ["error -32602"]
+    expect send("lab", release("B2", timeout_seconds: 0)) == ["error -32602"]
+    expect send("lab", request("1", "erase", json.object())) == ["error -32601"]
+    for sample in ["A1/assay/3", "B2/assay/1", "A1"] {
+      expect send("lab", result(sample, "100")) == ["not_requested"]
+    }
   })
 }
 
 test "a line that isn't JSON-RPC closes the connection, and the lines after it aren't run" {
   with_server(() => {
-    expect write_bytes("stranger", "HELLO\n" + release("A1", "syrup"), 1s).is_closed()
-    expect send("lab", release("A1", "tablets")).contains(`"verdict":"hold"`)
+    expect send("other", "HELLO\n" + release("A1")) == ["error -32700", "closed"]
+    expect send("lab", report("A1")) == ["error 3"]
+  })
+}
+
+test "a batch keeps its product and its results through a power failure" {
+  with_server(() => {
+    _ = send("lab", release("A1") + result("A1/assay/1", "90"))
+    scenarios.power_loss()
+    scenarios.start([])
+    expect send("after", release("A1", "capsules")) == ["error 4"]
+    expect send("after", release("A1")) == ["measure A1/assay/2", "measure A1/water/1"]
+    expect send("after", result("A1/assay/2", "106")).last() == "A1: reject"
   })
 }

@@ -10,3 +10,22 @@ fn is_batch_id(text: Str) -> Bool {
 // The name of a product or a test.
 pub type Name = Text
   where 1 <= it.size <= 100 and not it.contains("/"), "must be 1 to 100 bytes, with no /"
+
+// A sample's name, such as "A17/assay/1", is also the id of its callback. So a reply says what it's
+// for, even on a later connection, and a laboratory can tell when it's asked for the same sample.
+pub data SampleName { batch: BatchId, test: Name, index: Size }
+
+pub fn SampleName.number(self) -> Int { @index + 1 }
+
+pub fn SampleName.text(self) -> Text { "{@batch}/{@test}/{@number()}" }
+
+pub fn SampleName.read(text: Str) -> SampleName? {
+  (rest, digits) = text.cut_last('/')
+  (batch, test) = rest.cut_last('/')
+  number = try Size.of(try digits?.parse_digits(10))
+  SampleName {
+    batch: try BatchId.of(batch),
+    test: try Name.of(try test),
+    index: try Size.of(number - 1),
+  }
+}

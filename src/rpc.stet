@@ -48,6 +48,14 @@ pub fn decode<T: Json + Owned>(value: RawJson) -> T {
 
 // ## Lines to send
 
+pub fn request<T: Json>(id: Str, method: Str, params: T) -> Text {
+  envelope().put("id", id).put("method", method).put("params", params).finish() + "\n"
+}
+
+pub fn notification<T: Json>(method: Str, params: T) -> Text {
+  envelope().put("method", method).put("params", params).finish() + "\n"
+}
+
 pub fn success<T: Json>(id: RawJson, value: T) -> Text {
   envelope().put("id", id).put("result", value).finish() + "\n"
 }

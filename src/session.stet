@@ -1,0 +1,166 @@
+// One connection's open calls, and what each of its messages does.
+import error
+import json { Json, RawJson }
+import server/rules
+import ./batches { Batch, Sample }
+import ./calls { Call }
+import ./names { BatchId, Name, SampleName }
+import ./products { Catalog }
+import ./refusal { Refusal }
+import ./reports
+import ./rpc
+import ./sheets { Receipt, Reply }
+import ./state { State, database }
+import ./statistics { Reading }
+
+const max_open_calls = 256
+const max_reason_size = 200
+
+pub type Session { calls: Map<BatchId, OpenCall> = Map() }
+
+data OpenCall {
+  request_id: RawJson,
+  deadline: MonotonicTime,
+  call: Call = Call(),
+  revision_seen: Int? = none,
+}
+
+pub fn Session.new() -> Session { Session {} }
+
+// ## The client's requests
+
+type Timeout = Int where it >= 1, "must be at least 1"
+
+data ReleaseParams is Json { batch: BatchId, product: Name, timeout_seconds: Timeout = 86_400 }
+data ReportParams is Json { batch: BatchId }
+
+// Returns the response, or none for a call that stays open.
+pub fn Session.handle_request(edit self, request: rpc.Request, catalog: Catalog) -> Text? {
+  match request.method {
+    "release" => {
+      @open_call(request.id, request.read_params<ReleaseParams>(), catalog)
+      none
+    }
+    "report" => {
+      ReportParams { batch: id } = request.read_params<ReportParams>()
+      batch = database.state().batch(id) else fail Refusal(:unknown_batch, "there's no such batch")
+      rpc.success(request.id, reports.of(id, batch))
+    }
+    else => fail Refusal(:unknown_method, "there's no such method")
+  }
+}
+
+fn Session.open_call(edit self, request_id: RawJson, params: ReleaseParams, catalog: Catalog) {
+  if @calls.has(params.batch) {
+    fail Refusal(:already_open, "this connection already has a call open for {params.batch}")
+  }
+
+  if @calls.size >= max_open_calls {
+    fail Refusal(:too_many_calls, "a connection can have {max_open_calls} calls open")
+  }
+
+  database.change(
+    rules.no_caller(),
+    (state, _) => state.open(params.batch, params.product, catalog),
+  ) catch error.Error(e) {
+    fail not_saved(e)
+  }
+
+  deadline = Clock.monotonic() + Duration.from_seconds(params.timeout_seconds)
+  @calls[params.batch] = OpenCall { request_id, deadline }
+}
+
+fn not_saved(cause: error.Error) -> Refusal {
+  Log.line("can't save a change: {cause}")
+  Refusal(:not_saved, "it may not have been saved, so send it again")
+}
+
+// ## The laboratory's replies
+
+data ReceiptParams is Json { id: RawJson, status: Text }
+
+// Saves a reply to a callback, and returns its receipt once it's on disk.
+pub fn handle_response(response: rpc.Response) -> Text {
+  reply: Reply = match response.answer {
+    :error(message) => :failed(message.first_bytes(max_reason_size))
+    :value(value) => match json.try_decode<Reading>(value.text()) {
+      some(reading) => :measured(reading)
+      none => :failed("unreadable result {value.text().first_bytes(max_reason_size)}")
+    }
+  }
+
+  receipt = save_reply(response.id, reply)
+  is_unreadable = receipt is :recorded and response.answer is :value(_) and reply is :failed(_)
+  status = if is_unreadable { "unreadable" } else { receipt.name }
+  rpc.notification("receipt", ReceiptParams { id: response.id, status })
+}
+
+fn save_reply(id: RawJson, reply: Reply) -> Receipt {
+  text = json.try_decode<Text>(id.text()) else return :not_requested
+  sample = SampleName.read(text) else return :not_requested
+  database.change(rules.no_caller(), (state, _) => state.record(sample, reply)) catch e {
+    fail not_saved(e)
+  }
+}
+
+// ## Moving the calls along
+
+// The batches whose calls have a new reply to look at, from any connection, or have run out of
+// time.
+pub fn Session.due(self, state: State, now: MonotonicTime) -> List<BatchId> {
+  @calls.filter_map((id, open) => {
+    if open.deadline <= now or state.revision(id) != open.revision_seen { some(id) } else { none }
+  })
+}
+
+pub fn Session.next_deadline(self) -> MonotonicTime? {
+  @calls.map((_, open) => open.deadline).min()
+}
+
+// Returns the callbacks that the batch now needs, or else the lines that end its call.
+pub fn Session.advance(edit self, id: BatchId, now: MonotonicTime) -> Text {
+  batch = database.state().batch(id) else panic("a batch is saved before its call opens")
+  edit open = @calls.get(id) else panic("only an open call is due")
+  open.revision_seen = batch.revision
+
+  match open.call.advance(batch, open.deadline <= now) {
+    :ask(samples) => samples.map(sample => measure(id, batch, sample)).join("")
+    :finish(unanswered) => {
+      response = rpc.success(open.request_id, reports.of(id, batch))
+      @calls.swap_remove(id)
+      unanswered.map(sample => cancel(id, batch, sample)).join("") + response
+    }
+  }
+}
+
+data MeasureParams is Json {
+  batch: BatchId,
+  product: Name,
+  test: Name,
+  unit: Text,
+  stage: Int,
+  sample: Int,
+}
+
+data CancelParams is Json { id: Text }
+
+fn measure(id: BatchId, batch: Batch, sample: Sample) -> Text {
+  name = name_of(id, batch, sample)
+  test = batch.sheet_of(sample).test
+  rpc.request(name.text(), "measure", MeasureParams {
+    batch: id,
+    product: batch.product,
+    test: test.name,
+    unit: test.unit,
+    stage: test.stages.count(stage => stage.sample_size < name.number()) + 1,
+    sample: name.number(),
+  })
+}
+
+fn cancel(id: BatchId, batch: Batch, sample: Sample) -> Text {
+  rpc.notification("cancel", CancelParams { id: name_of(id, batch, sample).text() })
+}
+
+fn name_of(id: BatchId, batch: Batch, sample: Sample) -> SampleName {
+  SampleName { batch: id, test: batch.sheet_of(sample).test.name, index: sample.index }
+}
