@@ -1,4 +1,4 @@
-// batch-release --listen HOST:PORT --products FILE [--data DIR]
+// TOKENS=name:token,… batch-release --listen HOST:PORT --products FILE [--data DIR]
 //
 // Recommends whether to pass, reject or hold each batch of a medicine. README.md has the protocol.
 import cli
@@ -6,6 +6,7 @@ import net
 import settings
 import system
 import tasks
+import server/config
 import server/listener
 import server/saved_state
 import ./products { Catalog }
@@ -24,19 +25,20 @@ fn main() {
   system.private_file_modes()
   options = cli.read<Options>("batch-release")
   catalog = settings.json_file<Catalog>(options.products.path())
+  tokens = config.tokens_from_env("TOKENS")
   data: Path = options.data?.path() else "data"
   with saved_state.Store = database.open_in(data, saved_state.Options {}) {
-    database.upkeep().run(() => serve(options.listen, catalog))
+    database.upkeep().run(() => serve(options.listen, catalog, tokens))
   }
 }
 
-fn serve(address: net.Address, catalog: Catalog) {
+fn serve(address: net.Address, catalog: Catalog, tokens: config.Tokens) {
   has_listened = listener.serve(
     address.host,
     address.port,
     talk.options,
     port => Console.line("listening on {address.line_with_port(port)}"),
-    connection => talk.handle_connection(edit connection, catalog),
+    connection => talk.handle_connection(edit connection, catalog, tokens),
     talk.send_goodbye,
   )
   if not has_listened { tasks.quit(1) }

@@ -5,12 +5,18 @@ import ./samples
 
 with scenarios
 
+const token = "0123456789abcdef0123456789abcdef"
+
+// The scene begins with the connection "lab" signed in.
 fn with_server(scene: fn()) {
   scenarios.run(
     main,
-    settings: ["--listen", "127.0.0.1:8090", "--products", "products.json"],
+    settings: ["TOKENS=lab:{token}", "--listen", "127.0.0.1:8090", "--products", "products.json"],
     files: [("products.json", samples.catalog_json)],
-    scene,
+    () => {
+      connect("lab")
+      scene()
+    },
   )
 }
 
@@ -18,6 +24,12 @@ fn message() -> json.Writer { json.object().put("jsonrpc", "2.0") }
 
 fn request(id: Str, method: Str, take params: json.Writer) -> Text {
   message().put("id", id).put("method", method).put("params", params.finish_raw()).finish() + "\n"
+}
+
+fn sign_in(secret: Str) -> Text { request("in", "sign_in", json.object().put("token", secret)) }
+
+fn connect(connection: Str) {
+  expect send(connection, sign_in(token)) == ["signed in as lab"]
 }
 
 fn release(batch: Str, product: Str = "tablets", timeout_seconds: Int = 86_400) -> Text {
@@ -46,6 +58,7 @@ fn send(connection: Str, lines: Str) -> List<Text> {
 fn summary(line: Str) -> Text {
   received = json.parse(line)
   if received.at("error").at("code").as_int() is some(code) { return "error {code}" }
+  if received.at("result").at("name").as_text() is some(name) { return "signed in as {name}" }
 
   params = received.at("params")
   match received.at("method").as_text() {
@@ -108,6 +121,7 @@ test "a sample that can't be measured or read holds the batch, and is asked for 
 test "a request or a reply that's refused leaves the connection open" {
   with_server(() => {
     _ = send("lab", release("A1"))
+    connect("other")
     expect send("lab", release("B2", "syrup")) == ["error 2"]
     expect send("lab", report("B2")) == ["error 3"]
     expect send("other", release("A1", "capsules")) == ["error 4"]
@@ -123,6 +137,7 @@ test "a request or a reply that's refused leaves the connection open" {
 
 test "a line that isn't JSON-RPC closes the connection, and the lines after it aren't run" {
   with_server(() => {
+    connect("other")
     expect send("other", "HELLO\n" + release("A1")) == ["error -32700", "closed"]
     expect send("lab", report("A1")) == ["error 3"]
   })
@@ -133,8 +148,24 @@ test "a batch keeps its product and its results through a power failure" {
     _ = send("lab", release("A1") + result("A1/assay/1", "90"))
     scenarios.power_loss()
     scenarios.start([])
+    connect("after")
     expect send("after", release("A1", "capsules")) == ["error 4"]
     expect send("after", release("A1")) == ["measure A1/assay/2", "measure A1/water/1"]
     expect send("after", result("A1/assay/2", "106")).last() == "A1: reject"
+  })
+}
+
+test "nothing is run for a client that hasn't signed in" {
+  first_line = each(sign_in("a guess"), release("B2"), report("A1"), result("A1/water/1", "9"))
+  with_server(() => {
+    _ = send("lab", release("A1"))
+    expect send("stranger", first_line + result("A1/water/1", "9")) == ["error 1", "closed"]
+    expect send("lab", report("A1") + report("B2")) == ["A1: hold", "error 3"]
+  })
+}
+
+test "a line that's too long closes the connection" {
+  with_server(() => {
+    expect send("lab", "x".repeat(70_000)) == ["error -32600", "closed"]
   })
 }

@@ -4,11 +4,13 @@ pub table Reason  | code: Int {
   invalid_request | -32600
   unknown_method  | -32601
   invalid_params  | -32602
+  not_signed_in   | 1
   unknown_product | 2
   unknown_batch   | 3
   wrong_product   | 4
   already_open    | 5
   too_many_calls  | 6
+  try_later       | 7
   not_saved       | 8
 }
 

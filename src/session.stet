@@ -16,7 +16,7 @@ import ./statistics { Reading }
 const max_open_calls = 256
 const max_reason_size = 200
 
-pub type Session { calls: Map<BatchId, OpenCall> = Map() }
+pub type Session { client: Text, calls: Map<BatchId, OpenCall> = Map() }
 
 data OpenCall {
   request_id: RawJson,
@@ -25,7 +25,7 @@ data OpenCall {
   revision_seen: Int? = none,
 }
 
-pub fn Session.new() -> Session { Session {} }
+pub fn Session.new(take client: Text) -> Session { Session { client } }
 
 // ## The client's requests
 
@@ -80,7 +80,7 @@ fn not_saved(cause: error.Error) -> Refusal {
 data ReceiptParams is Json { id: RawJson, status: Text }
 
 // Saves a reply to a callback, and returns its receipt once it's on disk.
-pub fn handle_response(response: rpc.Response) -> Text {
+pub fn Session.handle_response(self, response: rpc.Response) -> Text {
   reply: Reply = match response.answer {
     :error(message) => :failed(message.first_bytes(max_reason_size))
     :value(value) => match json.try_decode<Reading>(value.text()) {
@@ -90,6 +90,10 @@ pub fn handle_response(response: rpc.Response) -> Text {
   }
 
   receipt = save_reply(response.id, reply)
+  if receipt is :disputed {
+    Log.line("{@client} contradicted the result of {response.id.text()}")
+  }
+
   is_unreadable = receipt is :recorded and response.answer is :value(_) and reply is :failed(_)
   status = if is_unreadable { "unreadable" } else { receipt.name }
   rpc.notification("receipt", ReceiptParams { id: response.id, status })
@@ -128,6 +132,7 @@ pub fn Session.advance(edit self, id: BatchId, now: MonotonicTime) -> Text {
     :finish(unanswered) => {
       response = rpc.success(open.request_id, reports.of(id, batch))
       @calls.swap_remove(id)
+      Log.line("recommended to {@client} for batch {id}: {batch.verdict()}")
       unanswered.map(sample => cancel(id, batch, sample)).join("") + response
     }
   }

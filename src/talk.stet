@@ -1,31 +1,75 @@
 // Handles one connection: it waits for a message, a reply on another connection or a deadline, and
 // sends whatever follows from it.
+import json { Json }
 import net
+import server/auth_throttle
+import server/config
 import server/listener
 import ./products { Catalog }
 import ./refusal { Refusal }
 import ./rpc
-import ./session as sessions { Session }
+import ./session { Session }
 import ./state { database }
 
 const max_line_size = 64 << 10
 
 pub const options: listener.Options = listener.Options {
-  idle_timeout: 1h,
   request_read_timeout: 30s,
   shutdown_timeout: 4s,
   files_per_connection: 0,
   memory_per_connection: 1 << 20,
 }
 
-pub fn handle_connection(edit connection: listener.Connection, catalog: Catalog) {
-  converse(edit connection, catalog) catch Refusal(refused) { connection.send(rpc.fatal(refused)) }
+pub fn handle_connection(
+  edit connection: listener.Connection,
+  catalog: Catalog,
+  tokens: config.Tokens,
+) {
+  {
+    client = sign_in(edit connection, tokens) else return
+    converse(edit connection, Session(client), catalog)
+  } catch Refusal(refused) {
+    connection.send(rpc.fatal(refused))
+  }
+}
+
+data SignInParams is Json { token: Text }
+data SignedIn is Json { name: Text }
+
+// Returns the name of the token's owner, or none once the client has been told why not.
+fn sign_in(edit connection: listener.Connection, tokens: config.Tokens) -> Text? {
+  connection.mark_idle()
+  :request(request) = rpc.parse(connection.read_line(max_line_size))
+    else fail Refusal(:not_signed_in, "sign in first")
+
+  name = token_owner(connection, request, tokens) catch refused {
+    connection.send(rpc.failure(request.id, refused))
+    return none
+  }
+
+  connection.idle_timeout = 1h
+  connection.send(rpc.success(request.id, SignedIn { name }))
+  name
+}
+
+fn token_owner(
+  connection: listener.Connection,
+  request: rpc.Request,
+  tokens: config.Tokens,
+) -> Text {
+  if request.method != "sign_in" { fail Refusal(:not_signed_in, "sign in first") }
+
+  SignInParams { token } = request.read_params<SignInParams>()
+  match auth_throttle.verify_token_text(connection.socket, token, tokens) {
+    :valid(name) => name
+    :invalid => fail Refusal(:not_signed_in, "that token isn't valid")
+    :try_later => fail Refusal(:try_later, "there have been too many wrong tokens")
+  }
 }
 
 // A Refusal from here ends the connection. After a bad line, the client may be speaking another
 // protocol. After a reply that wasn't saved, its calls mustn't go on to a verdict without it.
-fn converse(edit connection: listener.Connection, catalog: Catalog) {
-  var session = Session()
+fn converse(edit connection: listener.Connection, take session: Session, catalog: Catalog) {
   loop {
     now = Clock.monotonic()
     due = session.due(database.state(), now)
@@ -42,7 +86,7 @@ fn converse(edit connection: listener.Connection, catalog: Catalog) {
 
         connection.send(response else continue)
       }
-      :response(response) => connection.send(sessions.handle_response(response))
+      :response(response) => connection.send(session.handle_response(response))
       :notification => {}
     }
   }
@@ -62,4 +106,13 @@ fn wait_for_input(edit connection: listener.Connection, session: Session) -> Boo
   connection.wait_for_input_or(news.key, deadline - now, () => news.is_due()) is :input
 }
 
-pub fn send_goodbye(_socket: net.Conn, _reason: listener.EndReason) {}
+pub fn send_goodbye(socket: net.Conn, reason: listener.EndReason) {
+  refused = match reason {
+    :full => Refusal(:try_later, "the server is full")
+    :draining => Refusal(:try_later, "the server is stopping")
+    :too_long => Refusal(:invalid_request, "a line can have {max_line_size} bytes")
+    :idle | :stopped(_) | :closed | :aborted => return
+  }
+
+  _ = Net.write(socket, rpc.fatal(refused))
+}
