@@ -1,6 +1,9 @@
 // These tests run the real main on a simulated network, disk and clock.
 import json
-import server/scenarios { wait, write_bytes }
+import tasks
+import server/scenarios {
+  checkpoint, close, power_loss, send_sigterm, set_disk_fault, start, wait, write_bytes,
+}
 import ./samples
 
 with scenarios
@@ -146,8 +149,8 @@ test "a line that isn't JSON-RPC closes the connection, and the lines after it a
 test "a batch keeps its product and its results through a power failure" {
   with_server(() => {
     _ = send("lab", release("A1") + result("A1/assay/1", "90"))
-    scenarios.power_loss()
-    scenarios.start([])
+    power_loss()
+    start([])
     connect("after")
     expect send("after", release("A1", "capsules")) == ["error 4"]
     expect send("after", release("A1")) == ["measure A1/assay/2", "measure A1/water/1"]
@@ -167,5 +170,92 @@ test "nothing is run for a client that hasn't signed in" {
 test "a line that's too long closes the connection" {
   with_server(() => {
     expect send("lab", "x".repeat(70_000)) == ["error -32600", "closed"]
+  })
+}
+
+test "replies that race on several connections give the same verdict in any order" {
+  (last_value, verdict) = each(("99", "A1: pass"), ("98.999999999", "A1: reject"))
+  replies = [("A1/assay/3", "99"), ("A1/assay/4", last_value), ("A1/water/1", "0.1")]
+  with_server(() => {
+    _ = send("lab", release("A1") + result("A1/assay/1", "97") + result("A1/assay/2", "97"))
+    for (sample, _) in replies { connect(sample) }
+
+    receipts = simulate(only: [], () => {
+      tasks.map(replies, ((sample, value)) => send(sample, result(sample, value)))
+    })
+
+    expect receipts.all(heard => heard == ["recorded"])
+    expect send("lab", "").last() == verdict
+  })
+}
+
+test "when a good and a bad value race for one sample, the batch doesn't pass" {
+  with_server(() => {
+    _ = send("lab", release("A1"))
+    values = ["0.1", "0.9"]
+    for value in values { connect(value) }
+
+    receipts = simulate(only: [], () => {
+      tasks.map(values, value => send(value, result("A1/water/1", value)).join(" "))
+    })
+
+    expect receipts.sorted() == ["disputed", "recorded"]
+
+    _ = send("lab", result("A1/assay/1", "100") + result("A1/assay/2", "100"))
+    verdict = if receipts[0] == "recorded" { "A1: hold" } else { "A1: reject" }
+    expect send("lab", report("A1")) == [verdict]
+  })
+}
+
+test "two calls for one batch ask for the same samples, and share the answers" {
+  with_server(() => {
+    connect("other")
+    expect send("lab", release("A1")) == send("other", release("A1"))
+    _ = send("lab", result("A1/assay/1", "100") + result("A1/assay/2", "100"))
+    expect send("other", result("A1/water/1", "0.1")) == ["recorded", "A1: pass"]
+    expect send("lab", "") == ["A1: pass"]
+  })
+}
+
+test "hanging up doesn't shake off a bad result" {
+  with_server(() => {
+    _ = send("lab", release("A1") + result("A1/assay/1", "90"))
+    close("lab")
+    connect("lab")
+    expect send("lab", release("A1")) == ["measure A1/assay/2", "measure A1/water/1"]
+    expect send("lab", result("A1/assay/1", "100")) == ["disputed"]
+    expect send("lab", result("A1/assay/2", "100")).last() == "A1: reject"
+  })
+}
+
+test "a reply that can't be saved ends the connection, and is asked for again" {
+  with_server(() => {
+    _ = send("lab", release("A1") + result("A1/assay/1", "100") + result("A1/assay/2", "100"))
+    set_disk_fault(:full)
+    expect send("lab", result("A1/water/1", "0.1")) == ["error 8", "closed"]
+    set_disk_fault(:ok)
+    connect("after")
+    expect send("after", release("A1")) == ["measure A1/water/1"]
+  })
+}
+
+test "whatever fails, a result that got its receipt is kept" {
+  with_server(() => {
+    _ = send("lab", release("A1"))
+    heard = simulate(() => send("lab", result("A1/water/1", "0.9")))
+
+    connect("after")
+    standing = send("after", report("A1"))
+    expect standing == ["A1: reject"] or (standing == ["A1: hold"] and not heard.has("recorded"))
+  })
+}
+
+test "a shutdown doesn't wait for an open call, however long it may run" {
+  with_server(() => {
+    expect send("lab", release("A1", timeout_seconds: Int.max_value())).size == 3
+    since = checkpoint()
+    send_sigterm()
+    expect since.exit_codes() == [0] and checkpoint().at - since.at < 1000
+    expect send("lab", "") == ["error 7", "closed"]
   })
 }
