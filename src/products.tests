@@ -28,3 +28,15 @@ test "a product can't be without tests, or a test without stages" {
     `{"products":[{"name":"air","tests":` + tests + "}]}"
   ) fails json.Error { .. }
 }
+
+test "a test can have ten stages, and no more" {
+  count = each(10, 11)
+  stages = List.filled_by(
+    count,
+    index => `{"pass_if":[{"of":"mean","min":1}],"sample_size":` + "{index + 1}}",
+  )
+  text = `{"products":[{"name":"air","tests":[{"name":"assay","unit":"%","stages":[`
+    + stages.join(",")
+    + "]}]}]}"
+  expect (json.try_decode<Catalog>(text) is not none) == (count == 10)
+}

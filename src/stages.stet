@@ -7,6 +7,9 @@ import ./limits { Limit }
 import ./names { Name }
 import ./statistics { Reading }
 
+// Every reply has its test judged again from the first stage, so there can't be thousands.
+const max_stages = 10
+
 // A test has a place for each sample's result, so the order of arrival leaves no trace.
 pub type Result = Reading?
 
@@ -25,7 +28,7 @@ fn suit(limits: [Limit], sample_size: Size) -> Bool {
 }
 
 pub data Test { name: Name, unit: Text, stages: List<Stage> }
-  where not stages.is_empty(), "a test needs a stage",
+  where 1 <= stages.size <= max_stages, "a test needs 1 to 10 stages",
     every i in 1..stages.size { stages[i - 1].sample_size < stages[i].sample_size },
     "each stage needs a larger sample_size than the one before",
     stages[stages.size - 1].widen_if.is_empty(), "the last stage can't have widen_if"

@@ -1,27 +1,131 @@
 #!/usr/bin/env python3
-"""Runs the built server on real sockets. The test runner sets PROGRAM and PORT."""
+"""Runs the built server on real sockets, at its limits. The test runner sets PROGRAM and PORT."""
 import json
 import os
+import random
 import socket
 import subprocess
+import time
+from concurrent.futures import ThreadPoolExecutor
+from fractions import Fraction
 
 PORT = int(os.environ["PORT"])
 TOKEN = os.urandom(16).hex()
+HIGHEST = "9223372036.854775807"
 
-stage = {"sample_size": 1, "pass_if": [{"of": "individual", "max": 1}]}
-with open("products.json", "w") as file:
-    json.dump({"products": [{"name": "tablets", "tests": [{"name": "water", "unit": "%", "stages": [stage]}]}]}, file)
 
-command = [os.environ["PROGRAM"], "--listen", f"127.0.0.1:{PORT}", "--products", "products.json"]
-server = subprocess.Popen(command, env={**os.environ, "TOKENS": f"lab:{TOKEN}"}, stdout=subprocess.PIPE)
+def product(name, stages):
+    return {"name": name, "tests": [{"name": "assay", "unit": "mg", "stages": stages}]}
+
+
+# Only the last of ten stages allows any spread, so a batch takes all 2,000 samples.
+LARGEST = product("largest", [
+    {
+        "sample_size": size,
+        "pass_if": [
+            {"of": "mean", "max": HIGHEST},
+            {"of": "individual", "min": 0},
+            {"of": "range", "max": HIGHEST},
+            {"of": "sd", "max": HIGHEST},
+            {"of": "rsd", "max": 100 if size == 2000 else 0},
+        ],
+    }
+    for size in range(200, 2001, 200)
+])
+SMALL = product("small", [{"sample_size": 2, "pass_if": [{"of": "mean", "min": 50}]}])
+
+
+def start_server(products):
+    with open("products.json", "w") as file:
+        json.dump({"products": products}, file)
+    command = [os.environ["PROGRAM"], "--listen", f"127.0.0.1:{PORT}", "--products", "products.json"]
+    environment = {**os.environ, "TOKENS": f"lab:{TOKEN}"}
+    server = subprocess.Popen(command, env=environment, stdout=subprocess.PIPE)
+    server.stdout.readline()
+    return server
+
+
+class Client:
+    def __init__(self):
+        self.socket = socket.create_connection(("127.0.0.1", PORT), timeout=60)
+        self.lines = self.socket.makefile()
+        self.send(id=0, method="sign_in", params={"token": TOKEN})
+        assert self.receive()["result"] == {"name": "lab"}
+
+    def send(self, **message):
+        self.socket.sendall(json.dumps({"jsonrpc": "2.0", **message}).encode() + b"\n")
+
+    def receive(self):
+        return json.loads(self.lines.readline())
+
+    def release(self, batch, product, **options):
+        self.send(id=batch, method="release", params={"batch": batch, "product": product, **options})
+
+    def next_response(self, measure):
+        """Answers callbacks until a call ends."""
+        while "method" in (message := self.receive()):
+            if message["method"] == "measure":
+                self.send(id=message["id"], result=measure(message["params"]))
+        return message
+
+
+def check_largest_batch():
+    rng = random.Random(1)
+    values = [f"{rng.randrange(9_223_372_036)}.{rng.randrange(10**9):09}" for _ in range(1999)]
+    values.append(HIGHEST)
+    client = Client()
+    client.release("LARGEST", "largest")
+    report = client.next_response(lambda params: values[params["sample"] - 1])["result"]
+
+    stages = report["tests"][0]["stages"]
+    assert report["verdict"] == "pass" and len(stages) == 10
+    for stage in stages:
+        sample = [Fraction(value) for value in values[:stage["sample_size"]]]
+        assert Fraction(stage["sum"]) == sum(sample)
+        assert Fraction(stage["sum_of_squares"]) == sum(value * value for value in sample)
+    return report
+
+
+def check_most_calls(number):
+    client = Client()
+    for value in range(257):
+        client.release(f"{number}-{value}", "small")
+    for _ in range(257):
+        response = client.next_response(lambda params: params["batch"].split("-")[1])
+        value = int(response["id"].split("-")[1])
+        if value == 256:
+            assert response["error"]["code"] == 6
+        else:
+            assert response["result"]["verdict"] == ("pass" if value >= 50 else "reject")
+
+
+def check_timeout():
+    client = Client()
+    began = time.monotonic()
+    client.release("SILENT", "small", timeout_seconds=1)
+    assert [client.receive()["method"] for _ in range(2)] == ["measure", "measure"]
+    assert client.receive()["result"]["verdict"] == "hold"
+    assert time.monotonic() - began >= 1
+
+
+assert start_server([product("untested", [])]).wait(60) == 2
+
+server = start_server([LARGEST, SMALL])
 try:
-    assert server.stdout.readline().startswith(b"listening")
-    lines = socket.create_connection(("127.0.0.1", PORT), timeout=60).makefile("rw")
-    print(json.dumps({"jsonrpc": "2.0", "id": 0, "method": "sign_in", "params": {"token": TOKEN}}), file=lines, flush=True)
-    assert json.loads(lines.readline())["result"]["name"] == "lab"
-    params = {"batch": "A1", "product": "tablets", "timeout_seconds": 1}
-    print(json.dumps({"jsonrpc": "2.0", "id": 1, "method": "release", "params": params}), file=lines, flush=True)
-    assert json.loads(lines.readline())["method"] == "measure"
-    assert json.loads(lines.readline())["result"]["verdict"] == "hold"
+    largest_report = check_largest_batch()
+    with ThreadPoolExecutor(8) as pool:
+        list(pool.map(check_most_calls, range(8)))
+    check_timeout()
+
+    # A batch outlives both the process and its product's place in the file.
+    server.kill()
+    server.wait()
+    server = start_server([SMALL])
+    client = Client()
+    client.release("LARGEST", "largest")
+    assert client.receive()["result"] == largest_report
+
+    server.terminate()
+    assert server.wait(60) == 0
 finally:
     server.kill()
