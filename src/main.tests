@@ -107,17 +107,23 @@ test "a call that runs out of time is held, and a late result still counts" {
   })
 }
 
-test "a sample that can't be measured or read holds the batch, and is asked for again" {
-  (reply, status) = each(
-    (spilled("A1/water/1"), "recorded"),
-    (result("A1/water/1", "null"), "unreadable"),
-    (result("A1/water/1", "0.5000000001"), "unreadable"),
-    (result("A1/water/1", "1e30"), "unreadable"),
-  )
+test "a sample that can't be measured holds the batch, and is asked for again" {
+  reply = each(spilled("A1/water/1"), result("A1/water/1", "null"))
   with_server(() => {
     _ = send("lab", release("A1") + result("A1/assay/1", "100") + result("A1/assay/2", "100"))
-    expect send("lab", reply) == [status, "A1: hold"]
+    expect send("lab", reply) == ["recorded", "A1: hold"]
     expect send("lab", release("A1")) == ["measure A1/water/1"]
+    expect send("lab", result("A1/water/1", "0.1")) == ["recorded", "A1: pass"]
+  })
+}
+
+test "a result that can't be read exactly isn't rounded, and can't be tested away" {
+  value = each("0.5000000001", "1e30", `">5"`)
+  with_server(() => {
+    _ = send("lab", release("A1") + result("A1/assay/1", "100") + result("A1/assay/2", "100"))
+    expect send("lab", result("A1/water/1", value)) == ["unreadable", "A1: hold"]
+    expect send("lab", release("A1")) == ["measure A1/water/1"]
+    expect send("lab", result("A1/water/1", "0.1")) == ["recorded", "A1: hold"]
   })
 }
 

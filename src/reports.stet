@@ -93,7 +93,7 @@ fn incidents(sheet: Sheet) -> List<Text> {
     }
 
     if sheet.disputes.get(index) is some(value) {
-      found.push("sample {index + 1} was also reported as {arithmetic.number(value)}")
+      found.push("sample {index + 1} has the disputed value {value}")
     }
   }
 

@@ -32,6 +32,6 @@ test "a hold says what's missing or disputed, and calls no limit met on part of 
   assay = report.tests[0]
   expect json.encode(assay.results) == `["100",null]`
   expect assay.incidents
-    == ["sample 1 was also reported as 99.5", "sample 2 had 1 failed attempt: spilled"]
+    == ["sample 1 has the disputed value 99.5", "sample 2 had 1 failed attempt: spilled"]
   expect assay.stages[0].pass_if.all(each => each.status is :undecided)
 }

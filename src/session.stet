@@ -14,7 +14,7 @@ import ./state { State, database }
 import ./statistics { Reading }
 
 const max_open_calls = 256
-const max_reason_size = 200
+const max_kept_text_size = 200
 
 pub type Session { client: Text, calls: Map<BatchId, OpenCall> = Map() }
 
@@ -77,26 +77,27 @@ fn not_saved(cause: error.Error) -> Refusal {
 
 // ## The laboratory's replies
 
-data ReceiptParams is Json { id: RawJson, status: Text }
+data ReceiptParams is Json { id: RawJson, status: Receipt }
 
 // Saves a reply to a callback, and returns its receipt once it's on disk.
 pub fn Session.handle_response(self, response: rpc.Response) -> Text {
-  reply: Reply = match response.answer {
-    :error(message) => :failed(message.first_bytes(max_reason_size))
+  receipt = save_reply(response.id, read_reply(response.answer))
+  if receipt is (:disputed | :unreadable) {
+    Log.line("the result from {@client} for {response.id.text()} is {receipt}")
+  }
+
+  rpc.notification("receipt", ReceiptParams { id: response.id, status: receipt })
+}
+
+fn read_reply(answer: rpc.Answer) -> Reply {
+  match answer {
+    :error(message) => :failed(message.first_bytes(max_kept_text_size))
+    :value(value) if value.text() == "null" => :failed("no result")
     :value(value) => match json.try_decode<Reading>(value.text()) {
       some(reading) => :measured(reading)
-      none => :failed("unreadable result {value.text().first_bytes(max_reason_size)}")
+      none => :unreadable(value.text().first_bytes(max_kept_text_size))
     }
   }
-
-  receipt = save_reply(response.id, reply)
-  if receipt is :disputed {
-    Log.line("{@client} contradicted the result of {response.id.text()}")
-  }
-
-  is_unreadable = receipt is :recorded and response.answer is :value(_) and reply is :failed(_)
-  status = if is_unreadable { "unreadable" } else { receipt.name }
-  rpc.notification("receipt", ReceiptParams { id: response.id, status })
 }
 
 fn save_reply(id: RawJson, reply: Reply) -> Receipt {

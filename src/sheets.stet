@@ -12,7 +12,9 @@ pub type Sheet {
   pub readonly test: Test,
   pub readonly results: List<Result>,
   pub readonly failures: Map<Int, Failures> = Map(),
-  pub readonly disputes: Map<Int, Reading> = Map(),  // the first value to contradict each result
+  // For each sample, the first answer that contradicted its result or couldn't be read. It may have
+  // been a bad result, so it bars the batch from passing.
+  pub readonly disputes: Map<Int, Text> = Map(),
 } where results.size == test.most_samples()
 
 pub Sheet is store.Row
@@ -41,8 +43,8 @@ pub fn Sheet.missing(self) -> List<Size> {
   indexes
 }
 
-pub type Reply = measured(Reading) | failed(reason: Text)
-pub type Receipt = recorded | disputed | not_requested
+pub type Reply = measured(Reading) | unreadable(Text) | failed(reason: Text)
+pub type Receipt = recorded | disputed | unreadable | not_requested
 
 pub fn Sheet.record(edit self, index: Size, reply: Reply) -> Receipt {
   // **No testing away.** No reply changes or removes a result, a dispute or the limits.
@@ -60,26 +62,39 @@ pub fn Sheet.record(edit self, index: Size, reply: Reply) -> Receipt {
     @results == old @results
   }
 
-  // A value that contradicts a result is never just dropped.
+  // A value that contradicts a result or can't be read is never just dropped.
   claim if result is not :not_requested and reply is :measured(value) {
     @results[index] == some(value) or @disputes.has(index)
   }
+
+  claim if result is not :not_requested and reply is :unreadable(_) { @disputes.has(index) }
 
   if index >= @required().size { return :not_requested }
 
   match (reply, @results[index]) {
     (:measured(value), none) => @results[index] = value
     (:measured(value), some(first)) => if value != first {
-      if not @disputes.has(index) { @disputes[index] = value }
+      @add_dispute(index, value.text().without_trailing_zeros())
       return :disputed
     }
-    (:failed(reason), _) => {
-      count = @failure_count(index).checked_add(1) else panic("no sample gets 2^63 replies")
-      @failures[index] = Failures { count, last_reason: reason }
+    (:unreadable(text), _) => {
+      @add_dispute(index, text)
+      @add_failure(index, "unreadable result")
+      return :unreadable
     }
+    (:failed(reason), _) => @add_failure(index, reason)
   }
 
   :recorded
+}
+
+fn Sheet.add_dispute(edit self, index: Size, value: Str) {
+  if not @disputes.has(index) { @disputes[index] = value }
+}
+
+fn Sheet.add_failure(edit self, index: Size, reason: Str) {
+  count = @failure_count(index).checked_add(1) else panic("no sample gets 2^63 replies")
+  @failures[index] = Failures { count, last_reason: reason }
 }
 
 pub fn Sheet.failure_count(self, index: Size) -> Int { @failures.get(index)?.count else 0 }
