@@ -23,6 +23,19 @@ pub proof fn missing_result_never_passes(batch: Batch, sample: Sample) {
   if batch.lacks(sample) { stages.all_received(batch.sheets[sample.sheet].required()) }
 }
 
+pub proof fn hold_has_a_cause(batch: Batch) {
+  // **Holding.** A batch is held only for a missing result or a dispute.
+  claim if batch.verdict() is :hold {
+    any sheet in batch.sheets { sheet.required().has(none) or not sheet.disputes.is_empty() }
+  }
+
+  prove every sheet in batch.sheets {
+    if sheet.decision() is :wait { sheet.required().has(none) }
+  } by {
+    stages.all_received(sheet.required())
+  }
+}
+
 // `answers` is the batch with every value that the laboratory would ever give for it. `seen` has
 // any part of those, at a point when the laboratory has nothing more that the batch wants.
 spec fn is_end_of_run(seen: Batch, answers: Batch) -> Bool {
