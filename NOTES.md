@@ -3,8 +3,12 @@
 ## Open questions
 - **Should results be rounded before they're compared?** Pharmacopoeias often round to the limit's
   last place. SPEC.md says "exact decimals", so nothing is rounded: 94.96 misses a minimum of 95.0.
-- **What if the laboratory gives two values for one sample?** The first stands, the second is kept
-  beside it, and the batch can't pass from then on.
+- **Should anyone be able to clear a dispute?** A second, different value for a sample, or one that
+  can't be read exactly (such as `">5"` or `0.30000000000000004`), may be a bad result. So it bars
+  the batch from passing for good, and people have to decide outside the server. The first value
+  stands, so of two that conflict, the order can decide between a hold and a rejection.
+- **Is an acceptance value needed,** as in tests of content uniformity? SPEC.md names only averages,
+  spread and individual results, so no limit combines the mean with the deviation in that way.
 
 ## Rules that must always hold
 1. **A batch with a missing required result never passes.**
@@ -14,3 +18,19 @@
 4. **Limits are compared in exact decimals.** Nothing is rounded on the way to a verdict.
 5. **The order of the laboratory's replies never changes the verdict.**
 6. **More samples are asked for only where the team's rules permit it.**
+
+## Other rules
+- A batch keeps the product and the limits of its first release call. It's never removed.
+- A batch's number is unique across products: 1 to 64 capital letters, digits, or any of `- _ . /`.
+- A product's or a test's name is 1 to 100 bytes, with no `/`.
+- The server won't start on a file with an unknown field, or a limit that its sample is too small to
+  break, such as the `sd` of one result.
+- An `rsd` goes by the size of the mean, and isn't met if the mean is 0.
+- A `null` result counts as a sample that couldn't be measured. Only a new call asks for it again.
+- A sample keeps its count of failed attempts, the last one's reason and its first disputed value.
+  Those texts are cut to 200 bytes.
+- A dispute that comes after a pass turns later reports to a hold, and is logged. The earlier caller
+  isn't told.
+- A rejection's report has the results that were in by then. Later ones are still saved.
+- A signed-in connection with no open call is closed after an hour's silence.
+- A client's notifications are ignored, and JSON-RPC's arrays of requests are refused.
