@@ -28,12 +28,6 @@ pub proof fn hold_has_a_cause(batch: Batch) {
   claim if batch.verdict() is :hold {
     any sheet in batch.sheets { sheet.required().has(none) or not sheet.disputes.is_empty() }
   }
-
-  prove every sheet in batch.sheets {
-    if sheet.decision() is :wait { sheet.required().has(none) }
-  } by {
-    stages.all_received(sheet.required())
-  }
 }
 
 // `answers` is the batch with every value that the laboratory would ever give for it. `seen` has

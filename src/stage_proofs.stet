@@ -51,12 +51,11 @@ proof fn leads_on_to(test: Test, earlier: Size, index: Size, results: [Result]) 
   small = test.stages[earlier].sample_size
   large = test.stages[index].sample_size
   prove small < large
-  all_received(results[..small])
-  prove results[..large] == results[..small] + results[small..large]
   prove received(results[..large]) == received(results[..small]) + received(results[small..large])
   prove every limit in test.stages[index].pass_if {
     not limit.is_out_of_reach(received(results[..small]))
   } by {
+    // A limit that the smaller sample put out of reach would be broken in the larger one too.
     limits.cannot_be_outweighed(limit, received(results[..small]), received(results[small..large]))
   }
 }
@@ -88,7 +87,6 @@ pub proof fn waits_for_what_is_required(test: Test, earlier: [Result], later: [R
   current = test.current_stage(earlier)
   size = test.stages[current].sample_size
   prove later.first_items(size) == earlier.first_items(size)
-  prove test.decide_stage(current, later) is :wait
   prove every index in 0..current { test.decide_stage(index, later) is :widen } by {
     stage_decision_is_final(test, index, earlier, later)
   }
@@ -149,8 +147,6 @@ proof fn received_grows(earlier: [Result], later: [Result]) {
 
   claim every value in received(earlier) { received(later).has(value) }
   claim if received(earlier).size == earlier.size { later == earlier }
-
-  all_received(earlier)
 }
 
 pub proof fn all_received(results: [Result]) {

@@ -29,9 +29,7 @@ pub fn sum_of_squares(values: [Reading]) -> big.Integer {
   claim result.value() == exact_squares(values)
 
   var total = big.Integer.from_int(0)
-  for done, value in values {
-    invariant total.value() == exact_squares(values[..done])
-
+  for value in values {
     total = total.add(big.Integer.from_i128(i128(value.units) * value.units))
   }
 
