@@ -108,7 +108,9 @@ These hold of the functions that judge a batch's saved results, for every call t
 
 ## What's only tested
 
-Reading the file and the messages, matching a reply to its sample, sign-in, timeouts, sending the
-callbacks and the report, the arithmetic as it's written out, and that a result with a receipt
-survives a crash. That the formulas for `sd` and `rsd` are the textbook's is tested against a plain
-model. The server can't tell if a laboratory withholds a result, or gives a batch a new number.
+Reading the file and the messages, matching a reply to its sample, noticing that a sample couldn't be
+measured, sign-in, timeouts, sending the callbacks and the report, the arithmetic as it's written
+out, and that a result with a receipt survives a crash. That the formulas for `sd` and `rsd` are the
+textbook's is tested against a plain model.
+
+The server can't tell if a laboratory withholds a result, or gives a batch a new number.

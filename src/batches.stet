@@ -24,6 +24,10 @@ pub type Verdict = pass | reject | hold
 pub data Sample { sheet: Size, index: Size }
 
 pub fn Batch.new(product: Product) -> Batch {
+  // None of the product's tests is left out.
+  claim result.sheets.size == product.tests.size
+  claim every position, sheet in result.sheets { sheet.test == product.tests[position] }
+
   Batch { product: product.name, sheets: product.tests.map(test => Sheet(test)) }
 }
 
