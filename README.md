@@ -44,7 +44,8 @@ Bounds are inclusive. Bounds and results are JSON numbers or strings, with up to
 and within ±9,223,372,036.
 
 A batch is **rejected** as soon as one test fails. A test also fails early, once its individual
-results or their range rule out every stage that's left. A batch **passes** when every test has
+results or their range rule out every stage that's left, by its `pass_if` or by a `widen_if` on the
+way to it. A batch **passes** when every test has
 passed and nothing is disputed. It's **held** otherwise, when time runs out or the laboratory has
 answered every callback.
 

@@ -84,6 +84,34 @@ fn plainly_passes(plan: [PlainStage], answers: [Small?]) -> Bool {
   false
 }
 
+// Whether the results that are in count against a sample of this size. More results could mend an
+// average or a deviation, but not one of the others.
+fn Rule.is_broken(self, xs: [Int], sample_size: Int) -> Bool {
+  (xs.size == sample_size or @kind is (:individual | :one_outside | :range)) and not @holds(xs)
+}
+
+// The verdict of the first stage that the results in hand don't rule out.
+fn plain_verdict(plan: [PlainStage], known: [Small?]) -> Verdict {
+  for index, stage in plan {
+    size = sample_sizes[index]
+    xs = known[..size].filter_map(place => place.map(x => Int(x)))
+    if not stage.first.is_broken(xs, size) and not (stage.second?.is_broken(xs, size) else false) {
+      return if xs.size == size { :pass } else { :hold }
+    }
+
+    if stage.widen_if?.is_broken(xs, size) else false { return :reject }
+  }
+
+  :reject
+}
+
+// A test that's held needs the rest of its first incomplete sample.
+fn plainly_wanted(plan: [PlainStage], known: [Small?]) -> List<Int> {
+  if plain_verdict(plan, known) is not :hold { return [] }
+  size = sample_sizes.first_where(each => known[..each].has(none)) else panic("it's complete")
+  List.filled_by(size, index => index).filter(index => known[index] is none)
+}
+
 fn Rule.limit(self) -> Limit {
   bound = Reading.units(@bound * 1_000_000_000)
   match @kind {
@@ -116,22 +144,72 @@ fn Trial.answers(self) -> List<Small?> {
   List.filled_by(5, index => if index == @lost { none } else { some(@values[index]) })
 }
 
-// Answers the wanted samples one at a time. `choose` picks one of so many.
+fn Batch.expect_as_modeled(self, trials: [Trial], known: [[Small?; 5]]) {
+  verdicts = List.filled_by(trials.size, sheet => plain_verdict(trials[sheet].plan, known[sheet]))
+  if verdicts.has(:reject) {
+    expect @verdict() == :reject and @wanted() == []
+    return
+  }
+
+  expect @verdict() == if verdicts.has(:hold) { :hold } else { :pass }
+
+  var wanted = List<Sample>()
+  for sheet, trial in trials {
+    for index in plainly_wanted(trial.plan, known[sheet]) { wanted.push(Sample { sheet, index }) }
+  }
+
+  expect @wanted() == wanted
+}
+
+// Answers the wanted samples one at a time, and compares the batch with the model after each.
+// `choose` picks one of so many.
 fn run_to_end(trials: [Trial], choose: fn(Int) -> Int) -> Verdict {
   tests = List.filled_by(trials.size, index => real_test("{index}", trials[index].plan))
   var batch = Batch(Product { name: "trial", tests })
+  var known = List<[Small?; 5]>.filled(trials.size, [none; 5])
   loop {
+    batch.expect_as_modeled(trials, known)
     open = batch.wanted().filter(sample => sample.index != trials[sample.sheet].lost)
     if open.is_empty() { return batch.verdict() }
     Sample { sheet, index } = open[choose(open.size)]
+    known[sheet][index] = trials[sheet].values[index]
     value = Reading.units(trials[sheet].values[index] * 1_000_000_000)
     expect batch.record("{sheet}", index, :measured(value)) == :recorded
   }
 }
 
-test "in any order, a batch passes just when the plain model does" (first: Trial, second: Trial?) {
+test "in any order, a batch has the plain model's verdict" (first: Trial, second: Trial?) {
   trials = [some(first), second].filter_map(trial => trial)
   verdict = run_to_end(trials, count => Sim.below(count))
   expect (verdict is :pass) == trials.all(trial => plainly_passes(trial.plan, trial.answers()))
   expect verdict == run_to_end(trials, _ => 0)
+}
+
+// Drawn plans seldom get far, so this tries every way to open or shut each stage.
+test "whichever stages a low result rules out, a batch has the plain model's verdict" {
+  rules = [
+    Rule { kind: :individual, bound: 2 },  // the low result breaks this for good
+    Rule { kind: :mean, bound: 5 },        // and this, once the sample is complete
+    Rule { kind: :mean, bound: 0 },        // but never this
+  ]
+
+  var stage_plans = List<PlainStage>(), verdicts = Set<Verdict>()
+  for first in rules {
+    for gate in rules {
+      stage_plans.push(PlainStage { first, second: none, widen_if: gate })
+    }
+  }
+
+  for one in stage_plans {
+    for two in stage_plans {
+      for first in rules {
+        plan = [one, two, PlainStage { first, second: none, widen_if: none }]
+        for lost in 0..=5 {
+          verdicts.add(run_to_end([Trial { plan, values: [1, 5, 5, 5, 5], lost }], _ => 0))
+        }
+      }
+    }
+  }
+
+  expect verdicts.size == 3
 }

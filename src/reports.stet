@@ -107,10 +107,9 @@ fn report_stage(sheet: Sheet, index: Size) -> StageReport {
 
   var out_of_reach = List<Check>()
   for later in index + 1..sheet.test.stages.size {
-    for limit in sheet.test.stages[later].pass_if.filter(each => each.is_out_of_reach(values)) {
-      broken = check(limit, values, false)
-      out_of_reach.push(Check { ..broken, limit: "stage {later + 1}: {broken.limit}" })
-    }
+    ahead = sheet.test.stages[later]
+    out_of_reach.append(already_broken("stage {later + 1}", ahead.pass_if, values))
+    out_of_reach.append(already_broken("stage {later + 1} widen_if", ahead.widen_if, values))
   }
 
   StageReport {
@@ -124,6 +123,13 @@ fn report_stage(sheet: Sheet, index: Size) -> StageReport {
     out_of_reach,
     decision: sheet.test.decide_stage(index, sheet.results),
   }
+}
+
+fn already_broken(label: Str, limits: [Limit], values: [Reading]) -> List<Check> {
+  limits.filter(limit => limit.is_out_of_reach(values)).map(limit => {
+    broken = check(limit, values, false)
+    Check { ..broken, limit: "{label}: {broken.limit}" }
+  })
 }
 
 fn check(limit: Limit, values: [Reading], is_complete: Bool) -> Check {

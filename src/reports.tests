@@ -1,4 +1,9 @@
+import ./limits { Bounds, IndividualBounds }
+import ./products { Product }
 import ./samples { tablets }
+import ./stages { Stage, Test }
+
+fn each_at_least(min: Reading) -> Limit { :individual(IndividualBounds { min }) }
 
 test "a widened test shows each stage, and the second sums all four results" {
   stages = of("A1", tablets([97, 98, 99, 100])).tests[0].stages
@@ -19,6 +24,22 @@ test "a borderline test that no later stage could pass says which limit is out o
       arithmetic: ["outside = [94]", "1 outside > 0 allowed"],
     },
   ]
+}
+
+test "a stage behind a widen_if that's already broken doesn't keep a test waiting" {
+  plan = [
+    Stage { sample_size: 2, pass_if: [each_at_least(90)] },
+    Stage { sample_size: 4, pass_if: [each_at_least(85)], widen_if: [each_at_least(70)] },
+    Stage { sample_size: 6, pass_if: [:mean(Bounds { min: 80 })] },
+  ]
+
+  var batch =
+    Batch(Product { name: "gated", tests: [Test { name: "assay", unit: "%", stages: plan }] })
+  _ = batch.record("assay", 0, :measured(69))
+  report = of("A1", batch)
+  expect report.reasons == ["assay failed at stage 1"]
+  expect report.tests[0].stages[0].out_of_reach.map(each => each.limit)
+    == ["stage 2: each at least 85", "stage 2 widen_if: each at least 70"]
 }
 
 test "a hold says what's missing or disputed, and calls no limit met on part of a sample" {

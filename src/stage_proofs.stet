@@ -48,16 +48,44 @@ proof fn leads_on_to(test: Test, earlier: Size, index: Size, results: [Result]) 
 
   claim test.decide_stage(earlier, results) is (:pass | :widen)
 
-  small = test.stages[earlier].sample_size
-  large = test.stages[index].sample_size
-  prove small < large
-  prove received(results[..large]) == received(results[..small]) + received(results[small..large])
-  prove every limit in test.stages[index].pass_if {
-    not limit.is_out_of_reach(received(results[..small]))
+  values = test.stages[earlier].values(results)
+  stays_within_reach(test, earlier, index, test.stages[index].pass_if, results)
+  prove every between in earlier + 1..index {
+    could_meet(test.stages[between].widen_if, values)
   } by {
-    // A limit that the smaller sample put out of reach would be broken in the larger one too.
+    stays_within_reach(test, earlier, between, test.stages[between].widen_if, results)
+  }
+
+  prove test.could_pass_from(earlier + 1, values)
+  all_received(results.first_items(test.stages[earlier].sample_size))
+  sizes_rise(test, earlier, index)
+}
+
+// A limit that a smaller sample put out of reach would be broken in the larger one too.
+proof fn stays_within_reach(
+  test: Test,
+  earlier: Size,
+  later: Size,
+  wanted: [Limit],
+  results: [Result],
+) {
+  require earlier < later < test.stages.size, meets(wanted, test.stages[later].values(results))
+
+  claim could_meet(wanted, test.stages[earlier].values(results))
+
+  sizes_rise(test, earlier, later)
+  small = min(test.stages[earlier].sample_size, results.size)
+  large = min(test.stages[later].sample_size, results.size)
+  prove received(results[..large]) == received(results[..small]) + received(results[small..large])
+  prove every limit in wanted { not limit.is_out_of_reach(received(results[..small])) } by {
     limits.cannot_be_outweighed(limit, received(results[..small]), received(results[small..large]))
   }
+}
+
+proof fn sizes_rise(test: Test, earlier: Size, later: Size) {
+  require earlier < later < test.stages.size
+
+  claim test.stages[earlier].sample_size < test.stages[later].sample_size
 }
 
 pub proof fn decision_is_final(test: Test, earlier: [Result], later: [Result]) {
@@ -120,6 +148,19 @@ proof fn stage_decision_is_final(test: Test, index: Size, earlier: [Result], lat
     }
   } by {
     stays_out_of_reach(limit, earlier.first_items(size), later.first_items(size))
+  }
+
+  fewer = received(earlier.first_items(size))
+  more = received(later.first_items(size))
+  prove every stage in test.stages {
+    (if could_meet(stage.pass_if, more) { could_meet(stage.pass_if, fewer) })
+      and (if could_meet(stage.widen_if, more) { could_meet(stage.widen_if, fewer) })
+  }
+
+  prove if test.could_pass_from(index, more) { test.could_pass_from(index, fewer) }
+  prove if meets(test.stages[index].pass_if, more) { test.could_pass_from(index, more) }
+  prove if meets(test.stages[index].widen_if, more) and test.could_pass_from(index + 1, more) {
+    test.could_pass_from(index, more)
   }
 }
 

@@ -54,12 +54,11 @@ pub fn Test.decide_stage(self, index: Size, results: [Result]) -> Decision {
   stage = @stages[index]
   values = stage.values(results)
   if values.size < stage.sample_size {
-    could_widen = could_meet(stage.widen_if, values) and @could_pass_after(index, values)
-    return if could_meet(stage.pass_if, values) or could_widen { :wait } else { :fail }
+    return if @could_pass_from(index, values) { :wait } else { :fail }
   }
 
   if meets(stage.pass_if, values) { return :pass }
-  if meets(stage.widen_if, values) and @could_pass_after(index, values) { :widen } else { :fail }
+  if meets(stage.widen_if, values) and @could_pass_from(index + 1, values) { :widen } else { :fail }
 }
 
 fn meets(limits: [Limit], values: [Reading]) -> Bool {
@@ -69,11 +68,19 @@ fn meets(limits: [Limit], values: [Reading]) -> Bool {
 }
 
 fn could_meet(limits: [Limit], values: [Reading]) -> Bool {
+  claim result == every limit in limits { not limit.is_out_of_reach(values) }
+
   limits.all(limit => not limit.is_out_of_reach(values))
 }
 
-fn Test.could_pass_after(self, index: Size, values: [Reading]) -> Bool {
-  any later in index + 1..@stages.size { could_meet(@stages[later].pass_if, values) }
+// A stage is no help if it lies behind a `widen_if` that's already broken.
+fn Test.could_pass_from(self, first: Int, values: [Reading]) -> Bool {
+  require first >= 0
+
+  any index in first..@stages.size {
+    could_meet(@stages[index].pass_if, values)
+      and every earlier in first..index { could_meet(@stages[earlier].widen_if, values) }
+  }
 }
 
 // The index of the stage that the test has reached.
