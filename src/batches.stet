@@ -7,7 +7,7 @@ import server/store
 import ./names { Name }
 import ./products { Product }
 import ./sheets { Receipt, Reply, Sheet }
-import ./stages
+import ./stages { Result }
 
 // The sheets have their own copy of the tests, so new specifications apply only to new batches.
 pub type Batch {
@@ -61,6 +61,14 @@ pub spec fn Batch.lacks(self, sample: Sample) -> Bool {
   @sheets.get(sample.sheet) is some(sheet)
     and sample.index < sheet.required().size
     and sheet.results[sample.index] is none
+}
+
+pub spec fn Batch.place(self, sample: Sample) -> Result? {
+  @sheets.get(sample.sheet)?.results.get(sample.index)
+}
+
+pub spec fn Batch.failures(self, sample: Sample) -> Int {
+  @sheets.get(sample.sheet)?.failures.get(sample.index)?.count else 0
 }
 
 // A rejected batch still takes replies, since they may have been on their way.

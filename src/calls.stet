@@ -6,7 +6,11 @@ import ./batches { Batch, Sample }
 // Each sample that was asked for, and how many failures it had by then.
 pub type Call { asked: Map<Sample, Int> = Map() }
 
-pub fn Call.new() -> Call { Call {} }
+pub fn Call.new() -> Call {
+  claim result.asked.is_empty()
+
+  Call {}
+}
 
 pub type Step = ask(List<Sample>) | finish(cancel: List<Sample>)
 
@@ -18,12 +22,45 @@ pub fn Call.advance(edit self, batch: Batch, is_overdue: Bool) -> Step {
     }
   }
 
-  claim every sample, _ in old @asked { @asked.has(sample) }
+  // **All at once.** It asks for every other missing sample right away.
+  claim if result is :ask(samples) {
+    every sample: Sample {
+      if batch.lacks(sample) and not (old @asked).has(sample) { samples.has(sample) }
+    }
+  }
+
+  // It remembers just what it has asked for, with the failures that each sample had then.
+  claim every sample, count in old @asked { @asked.get(sample) == count }
+  claim every sample, count in @asked {
+    (old @asked).has(sample)
+      or (result is :ask(samples) and samples.has(sample) and count == batch.failures(sample))
+  }
+
+  // **Ending.** It ends once the batch has passed or is rejected, or its time has run out.
+  claim if is_overdue or batch.verdict() is not :hold { result is :finish(_) }
+
+  // It stays open only while the laboratory owes it an answer to a callback.
+  claim if result is :ask(_) {
+    any sample, count in @asked { batch.lacks(sample) and batch.failures(sample) <= count }
+  }
 
   // While there's time, it doesn't give up on a sample until the laboratory has.
   claim if result is :finish(_) and not is_overdue and batch.verdict() is not :reject {
     every sample: Sample {
-      if batch.lacks(sample) { @has_failed(batch, sample) }
+      if batch.lacks(sample) {
+        @asked.get(sample) is some(count) and batch.failures(sample) > count
+      }
+    }
+  }
+
+  // Only a rejection cancels callbacks, and it cancels just those that have had no answer.
+  claim if result is :finish(canceled) {
+    every sample: Sample {
+      canceled.has(sample)
+        == (batch.verdict() is :reject
+          and batch.place(sample) is some(none)
+          and @asked.get(sample) is some(count)
+          and batch.failures(sample) <= count)
     }
   }
 
@@ -34,6 +71,10 @@ pub fn Call.advance(edit self, batch: Batch, is_overdue: Bool) -> Step {
   // The callbacks of a call that runs out of time aren't canceled, since a late result still
   // counts.
   wanted = batch.wanted()
+  prove every sample in wanted { batch.verdict() is not :pass } by {
+    batches.missing_result_never_passes(batch, sample)
+  }
+
   if is_overdue or wanted.all(sample => @has_failed(batch, sample)) { return :finish([]) }
 
   unasked = wanted.filter(sample => not @asked.has(sample))
