@@ -24,11 +24,18 @@ pub type Verdict = pass | reject | hold
 pub data Sample { sheet: Size, index: Size }
 
 pub fn Batch.new(product: Product) -> Batch {
-  // None of the product's tests is left out.
-  claim result.sheets.size == product.tests.size
-  claim every position, sheet in result.sheets { sheet.test == product.tests[position] }
+  claim result.is_new(product)
 
   Batch { product: product.name, sheets: product.tests.map(test => Sheet(test)) }
+}
+
+// None of the product's tests is left out, and none starts with a result.
+pub spec fn Batch.is_new(self, product: Product) -> Bool {
+  @product == product.name
+    and @sheets.size == product.tests.size
+    and every position, sheet in @sheets {
+      sheet.test == product.tests[position] and sheet.is_blank()
+    }
 }
 
 pub fn Batch.sheet_of(self, sample: Sample) -> read Sheet {
@@ -74,11 +81,37 @@ pub spec fn Batch.failures(self, sample: Sample) -> Int {
 // A rejected batch still takes replies, since they may have been on their way.
 pub fn Batch.record(edit self, test: Str, index: Size, reply: Reply) -> Receipt {
   claim @keeps(old self)
+  claim @has_filed(old self, test, index, reply, result)
 
   position = @sheets.find_where(sheet => sheet.test.name == test) else return :not_requested
   receipt = @sheets[position].record(index, reply)
   if receipt is not :not_requested { @revision += 1 }
   receipt
+}
+
+// The reply went to the sheet of the test that it names, and to no other. If it was taken, open
+// calls can tell by the revision.
+pub spec fn Batch.has_filed(
+  self,
+  earlier: Batch,
+  test: Str,
+  index: Size,
+  reply: Reply,
+  receipt: Receipt,
+) -> Bool {
+  named = earlier.sheets.find_where(sheet => sheet.test.name == test)
+  @product == earlier.product
+    and @sheets.size == earlier.sheets.size
+    and (@revision == earlier.revision) == (receipt is :not_requested)
+    and @revision >= earlier.revision
+    and (named is not none or receipt is :not_requested)
+    and every position, sheet in @sheets {
+      if named == position {
+        sheet.has_filed(earlier.sheets[position], index, reply, receipt)
+      } else {
+        identical(sheet, earlier.sheets[position])
+      }
+    }
 }
 
 pub fn Batch.keeps(self, earlier: Batch) -> Bool {

@@ -20,9 +20,13 @@ pub type Sheet {
 pub Sheet is store.Row
 
 pub fn Sheet.new(test: Test) -> Sheet {
-  claim every place in result.results { place is none }
+  claim result.test == test and result.is_blank()
 
   Sheet { test, results: List<Result>.filled(test.most_samples(), none) }
+}
+
+pub spec fn Sheet.is_blank(self) -> Bool {
+  @failures.is_empty() and @disputes.is_empty() and every place in @results { place is none }
 }
 
 pub fn Sheet.decision(self) -> Decision { @test.decide(@results) }
@@ -69,6 +73,8 @@ pub fn Sheet.record(edit self, index: Size, reply: Reply) -> Receipt {
 
   claim if result is not :not_requested and reply is :unreadable(_) { @disputes.has(index) }
 
+  claim @has_filed(old self, index, reply, result)
+
   if index >= @required().size { return :not_requested }
 
   match (reply, @results[index]) {
@@ -86,6 +92,37 @@ pub fn Sheet.record(edit self, index: Size, reply: Reply) -> Receipt {
   }
 
   :recorded
+}
+
+// All that one reply does to a sheet, and the receipt that's due for it.
+pub spec fn Sheet.has_filed(
+  self,
+  earlier: Sheet,
+  index: Size,
+  reply: Reply,
+  receipt: Receipt,
+) -> Bool {
+  if index >= earlier.required().size {
+    return receipt is :not_requested and identical(self, earlier)
+  }
+
+  first = earlier.results[index]
+  due: Receipt = match reply {
+    :measured(value) => if first is none or first == some(value) { :recorded } else { :disputed }
+    :unreadable(_) => :unreadable
+    :failed(_) => :recorded
+  }
+
+  place = if first is none and reply is :measured(value) { some(value) } else { first }
+  receipt == due
+    and @keeps(earlier)
+    and @results == earlier.results.with_item_at(index, place)
+    and every other: Size {
+      is_disputed = other == index and due is not :recorded
+      has_failed = other == index and reply is not :measured(_)
+      @disputes.has(other) == (earlier.disputes.has(other) or is_disputed)
+        and @failure_count(other) == earlier.failure_count(other) + (if has_failed { 1 } else { 0 })
+    }
 }
 
 fn Sheet.add_dispute(edit self, index: Size, value: Str) {

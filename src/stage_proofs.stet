@@ -103,6 +103,27 @@ pub proof fn decision_is_final(test: Test, earlier: [Result], later: [Result]) {
   }
 }
 
+pub proof fn never_narrows(test: Test, earlier: [Result], later: [Result]) {
+  require extends(later, earlier)
+
+  claim test.required_samples(earlier) <= test.required_samples(later)
+
+  (was, now) = (test.current_stage(earlier), test.current_stage(later))
+  stage_decision_is_final(test, now, earlier, later)
+  if was < now { sizes_rise(test, was, now) }
+}
+
+pub proof fn every_result_counts(test: Test, earlier: [Result], later: [Result], index: Size) {
+  require extends(later, earlier), index < test.required_samples(earlier)
+
+  // **No testing away.** Whatever comes in afterward, the deciding stage is judged on this result.
+  claim if earlier.get(index) is some(some(value)) {
+    test.stages[test.current_stage(later)].values(later).has(value)
+  }
+
+  never_narrows(test, earlier, later)
+}
+
 // A test that's waiting goes on waiting until it gets a result that it called for.
 pub proof fn waits_for_what_is_required(test: Test, earlier: [Result], later: [Result]) {
   require extends(later, earlier), test.decide(earlier) is :wait

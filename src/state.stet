@@ -30,6 +30,24 @@ pub fn State.revision(self, id: BatchId) -> Int? { @batches.read(id, batch => ba
 
 // Adds the batch, unless an earlier call did.
 pub fn State.open(edit self, id: BatchId, product: Name, catalog: Catalog) {
+  claim every other: BatchId {
+    other == id or identical(@batches.row(other), (old @batches).row(other))
+  }
+
+  // **Resuming.** A second call finds the batch as it was, and can't give it another product.
+  claim if (old @batches).row(id) is some(earlier) {
+    identical(@batches.row(id), some(earlier)) and succeeds == (earlier.product == product)
+  }
+
+  // A first call is accepted for any product in the file, and gets that product's tests.
+  claim if (old @batches).row(id) is none {
+    succeeds == catalog.products.any(each => each.name == product)
+      and if succeeds {
+        @batches.row(id) is some(batch)
+          and any each in catalog.products { each.name == product and batch.is_new(each) }
+      }
+  }
+
   if @batches.get(id) is some(batch) {
     if batch.product == product { return }
     fail Refusal(:wrong_product, "{id} is a batch of {batch.product}")
@@ -41,6 +59,30 @@ pub fn State.open(edit self, id: BatchId, product: Name, catalog: Catalog) {
 }
 
 pub fn State.record(edit self, sample: SampleName, reply: Reply) -> Receipt {
+  // The reply is filed in the batch that it names, and in no other.
+  claim match ((old @batches).row(sample.batch), @batches.row(sample.batch)) {
+    (some(earlier), some(later)) =>
+      later.has_filed(earlier, sample.test, sample.index, reply, result)
+    (none, none) => result is :not_requested
+    else => false
+  }
+
+  claim every other: BatchId {
+    other == sample.batch or identical(@batches.row(other), (old @batches).row(other))
+  }
+
+  // **Receipts.** A laboratory that's told `recorded` can find its value under that very sample.
+  claim if result is :recorded and reply is :measured(value) {
+    @batches.row(sample.batch) is some(batch) and any sheet in batch.sheets {
+      sheet.test.name == sample.test and sheet.results.get(sample.index) == some(some(value))
+    }
+  }
+
+  // One that's told `disputed` or `unreadable` won't see the batch pass.
+  claim if result is (:disputed | :unreadable) {
+    @batches.row(sample.batch) is some(batch) and batch.verdict() is not :pass
+  }
+
   var batch = @batches.get(sample.batch) else return :not_requested
   receipt = batch.record(sample.test, sample.index, reply)
   if receipt is not :not_requested { @batches.put(sample.batch, batch) }
