@@ -30,37 +30,67 @@ pub proof fn hold_has_a_cause(batch: Batch) {
   }
 }
 
-// `answers` is the batch with every value that the laboratory would ever give for it. `seen` has
-// any part of those, at a point when the laboratory has nothing more that the batch wants.
-spec fn is_end_of_run(seen: Batch, answers: Batch) -> Bool {
-  answers.keeps(seen)
-    and (seen.verdict() is :reject or every position, sheet in seen.sheets {
-      every index, place in sheet.required() { answers.sheets[position].results[index] == place }
+// `answers` is the batch with every value that the laboratory would ever give for it, and this one
+// has any part of those.
+pub spec fn Batch.is_part_of(self, answers: Batch) -> Bool {
+  @sheets.size == answers.sheets.size
+    and every position, sheet in @sheets { is_part(sheet, answers.sheets[position]) }
+}
+
+// Failures and disputes come only from the samples that the laboratory has no value for.
+pub spec fn is_part(seen: Sheet, answers: Sheet) -> Bool {
+  seen.test == answers.test
+    and stages.extends(answers.results, seen.results)
+    and (every index, answer in answers.results {
+      answer is none or seen.failure_count(index) == 0
     })
+    and if answers.required() returns required {
+      every index, _ in seen.disputes { required.get(index) is some(none) }
+    }
 }
 
 pub proof fn order_never_matters(seen: Batch, answers: Batch) {
   require every sheet in answers.sheets { sheet.disputes.is_empty() }
-  require is_end_of_run(seen, answers)
+  require seen.is_part_of(answers)
+  require seen.verdict() is :reject or every sample: Sample {
+    if seen.lacks(sample) { answers.place(sample) is some(none) }
+  }
 
-  // **Reply order.** Whichever replies came first, a run ends with the verdict of them all.
+  // Once the laboratory has nothing more that the batch wants, it has the verdict of them all.
   claim seen.verdict() == answers.verdict()
 
-  if seen.verdict() is :reject {
-    rejection_is_final(seen, answers)
-  } else {
-    prove every position, sheet in seen.sheets { sheet.disputes.is_empty() }
-    prove every position, sheet in seen.sheets {
+  prove every position, sheet in seen.sheets {
+    if sheet.decision() is not :wait or seen.verdict() is not :reject {
       answers.sheets[position].decision() == sheet.decision()
-    } by {
-      all_results = answers.sheets[position].results
-      if sheet.decision() is :wait {
-        stages.waits_for_what_is_required(sheet.test, sheet.results, all_results)
-      } else {
-        stages.decision_is_final(sheet.test, sheet.results, all_results)
+    }
+  } by {
+    all_results = answers.sheets[position].results
+    if sheet.decision() is :wait {
+      prove every index, place in sheet.required() { all_results[index] == place } by {
+        prove seen.lacks(Sample { sheet: position, index }) == (place is none)
       }
+
+      stages.waits_for_what_is_required(sheet.test, sheet.results, all_results)
+    } else {
+      stages.decision_is_final(sheet.test, sheet.results, all_results)
     }
   }
+
+  prove every position, sheet in seen.sheets {
+    if not sheet.disputes.is_empty() { answers.sheets[position].decision() is not :pass }
+  } by {
+    dispute_has_no_answer(sheet, answers.sheets[position])
+  }
+}
+
+proof fn dispute_has_no_answer(seen: Sheet, answers: Sheet) {
+  require is_part(seen, answers), not seen.disputes.is_empty()
+
+  claim answers.decision() is not :pass
+
+  prove answers.required().get(seen.disputes.keys()[0]) is some(none)
+
+  stages.all_received(answers.required())
 }
 
 pub proof fn rejection_is_final(earlier: Batch, later: Batch) {

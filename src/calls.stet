@@ -1,7 +1,13 @@
 // An open release call. The results live in the store, so a call only remembers what it has asked.
 must only panic explicitly
 
-import ./batches { Batch, Sample }
+part call_proofs
+
+import ./batches { Batch, Sample, Verdict }
+import ./names { Name }
+import ./products { Product }
+import ./sheets { Receipt, Reply, Sheet }
+import ./stages
 
 // Each sample that was asked for, and how many failures it had by then.
 pub type Call { asked: Map<Sample, Int> = Map() }

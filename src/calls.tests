@@ -1,4 +1,5 @@
-import ./samples { tablets }
+import ./samples { product, tablets }
+import ./statistics { Reading }
 
 const water = Sample { sheet: 1, index: 0 }
 
@@ -29,4 +30,22 @@ test "a failed sample ends a call once the rest are in, and the next call asks a
   var next_call = Call()
   expect next_call.advance(batch, false) == :ask([water])
   expect next_call.advance(batch, false) == :ask([])
+}
+
+// The claim on `run` would also hold if no run ever ended.
+test "a run ends with each verdict, even after a reply that's early, repeated or unreadable" {
+  (last, verdict) =
+    each((Reply.measured(0.1), Verdict.pass), (:measured(0.9), :reject), (:unreadable(">5"), :hold))
+  values: List<Reading> = [97, 98, 99, 100]
+  var answers = tablets(values)
+  if last is :measured(_) { _ = answers.record("water", 0, last) }
+
+  var events: List<Event> = [:look, :reply("assay", 3, :measured(100)), :call_again, :look]
+  for index, value in values {
+    events.append([:reply("assay", index, :measured(value)), :look])
+  }
+
+  events.append([:reply("assay", 0, :measured(97)), :look])
+  expect run(product("tablets"), events, answers) is none
+  expect run(product("tablets"), events + [:reply("water", 0, last), :look], answers) == verdict
 }

@@ -117,7 +117,7 @@ pub spec fn Sheet.has_filed(
   receipt == due
     and @keeps(earlier)
     and @results == earlier.results.with_item_at(index, place)
-    and every other: Size {
+    and every other: Int {
       is_disputed = other == index and due is not :recorded
       has_failed = other == index and reply is not :measured(_)
       @disputes.has(other) == (earlier.disputes.has(other) or is_disputed)
@@ -134,7 +134,7 @@ fn Sheet.add_failure(edit self, index: Size, reason: Str) {
   @failures[index] = Failures { count, last_reason: reason }
 }
 
-pub fn Sheet.failure_count(self, index: Size) -> Int { @failures.get(index)?.count else 0 }
+pub fn Sheet.failure_count(self, index: Int) -> Int { @failures.get(index)?.count else 0 }
 
 // Whether this sheet has all that counted for or against the earlier one.
 pub fn Sheet.keeps(self, earlier: Sheet) -> Bool {
