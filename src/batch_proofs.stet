@@ -16,6 +16,19 @@ pub proof fn passes_by_the_rule(batch: Batch) {
   }
 }
 
+pub proof fn rejects_by_the_rule(batch: Batch) {
+  // **Rejecting.** A batch is rejected exactly when one test has every stage ruled out, whatever is
+  // missing or disputed.
+  claim (batch.verdict() is :reject)
+    == any sheet in batch.sheets { sheet.test.is_hopeless(sheet.required()) }
+
+  prove every sheet in batch.sheets {
+    (sheet.decision() is :fail) == sheet.test.is_hopeless(sheet.required())
+  } by {
+    stages.fails_by_the_rule(sheet.test, sheet.results, sheet.required())
+  }
+}
+
 pub proof fn missing_result_never_passes(batch: Batch, sample: Sample) {
   // **Missing results.** A batch that lacks a result that it called for doesn't pass.
   claim if batch.lacks(sample) { batch.verdict() is not :pass }

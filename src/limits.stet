@@ -33,37 +33,31 @@ fn are_bounds(low: Reading?, high: Reading?) -> Bool {
   }
 }
 
-pub fn Limit.is_met(self, values: [Reading]) -> Bool {
-  spec n = values.size
-  spec total = exact_sum(values)
-
-  // **Exact decimals.** A claim's arithmetic is that of whole numbers with no bound.
-  claim if self is :mean(bounds) {
-    result
-      == ((if bounds.min is some(low) { n * low.units <= total })
-        and (if bounds.max is some(high) { total <= n * high.units }))
-  }
-
-  claim if self is :individual(bounds) {
-    result == (values.count(value => bounds.excludes(value)) <= bounds.allowed_outside)
-  }
-
-  claim if self is :range(spread) {
-    result == every a in values {
+// What each limit means. A spec's arithmetic is that of whole numbers with no bound.
+pub spec fn Limit.allows(self, values: [Reading]) -> Bool {
+  n = values.size
+  total = exact_sum(values)
+  match self {
+    :mean(bounds) => {
+      (if bounds.min is some(low) { n * low.units <= total })
+        and (if bounds.max is some(high) { total <= n * high.units })
+    }
+    :individual(bounds) => values.count(value => bounds.excludes(value)) <= bounds.allowed_outside
+    :range(spread) => every a in values {
       every b in values { a.units - b.units <= spread.max.units }
     }
-  }
-
-  claim if self is :sd(spread) {
-    result == (exact_scatter(values) <= spread.max.units * spread.max.units * n * (n - 1))
-  }
-
-  claim if self is :rsd(spread) {
-    result
-      == (total != 0
+    :sd(spread) => exact_scatter(values) <= spread.max.units * spread.max.units * n * (n - 1)
+    :rsd(spread) => {
+      total != 0
         and exact_scatter(values) * n * 100_000_000_000 * 100_000_000_000
-          <= spread.max.units * spread.max.units * (total * total) * (n - 1))
+          <= spread.max.units * spread.max.units * (total * total) * (n - 1)
+    }
   }
+}
+
+pub fn Limit.is_met(self, values: [Reading]) -> Bool {
+  // **Exact decimals.** Nothing is rounded, and nothing overflows.
+  claim result == @allows(values)
 
   match self {
     :mean(bounds) => bounds.contains_mean(values)

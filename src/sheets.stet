@@ -32,7 +32,11 @@ pub spec fn Sheet.is_blank(self) -> Bool {
 pub fn Sheet.decision(self) -> Decision { @test.decide(@results) }
 
 // The places of the samples that the test has called for so far.
-pub fn Sheet.required(self) -> [Result] { @results.first_items(@test.required_samples(@results)) }
+pub fn Sheet.required(self) -> [Result] {
+  claim result.size == @test.required_samples(@results) and result == @results[..result.size]
+
+  @results.first_items(@test.required_samples(@results))
+}
 
 pub fn Sheet.missing(self) -> List<Size> {
   claim every index: Size {

@@ -1,7 +1,7 @@
 // One laboratory test, and how its results take it from stage to stage.
 must only panic explicitly
 
-part stage_proofs
+part stage_proofs, widening_proofs
 
 import ./limits { Limit }
 import ./names { Name }
@@ -73,14 +73,18 @@ fn could_meet(limits: [Limit], values: [Reading]) -> Bool {
   limits.all(limit => not limit.is_out_of_reach(values))
 }
 
-// A stage is no help if it lies behind a `widen_if` that's already broken.
 fn Test.could_pass_from(self, first: Int, values: [Reading]) -> Bool {
   require first >= 0
 
-  any index in first..@stages.size {
-    could_meet(@stages[index].pass_if, values)
-      and every earlier in first..index { could_meet(@stages[earlier].widen_if, values) }
-  }
+  any index in first..@stages.size { @could_pass_at(index, first, values) }
+}
+
+// A stage is no help if it lies behind a `widen_if` that's already broken.
+fn Test.could_pass_at(self, index: Int, first: Int, values: [Reading]) -> Bool {
+  require 0 <= first <= index < @stages.size
+
+  could_meet(@stages[index].pass_if, values)
+    and every earlier in first..index { could_meet(@stages[earlier].widen_if, values) }
 }
 
 // The index of the stage that the test has reached.
