@@ -6,7 +6,7 @@ must only panic explicitly
 
 import big
 import json { Json }
-import ./statistics { Reading, exact_scatter, exact_sum, scatter, square, sum }
+import ./statistics { Reading, exact_scatter, exact_sum, scatter, square, squared_deviations, sum }
 
 pub type Limit =
   | mean(Bounds)
@@ -67,6 +67,26 @@ pub fn Limit.is_met(self, values: [Reading]) -> Bool {
     // A mean of zero has no relative deviation.
     :rsd(spread) => sum(values) != 0 and spread.rsd_sides(values).holds()
   }
+}
+
+pub proof fn deviations_are_the_textbooks(spread: Spread, values: [Reading]) {
+  require values.size >= 2
+
+  spec n = values.size
+  spec total = exact_sum(values)
+  spec most = spread.max.units
+
+  // Σ(x - mean)² / (n - 1) <= max²
+  claim Limit.sd(spread).is_met(values)
+    == (squared_deviations(values) <= most * most * n * n * (n - 1))
+
+  // 100² Σ(x - mean)² / (n - 1) <= max² mean², where 100 is in a Reading's units.
+  claim Limit.rsd(spread).is_met(values)
+    == (total != 0
+      and 100_000_000_000 * 100_000_000_000 * squared_deviations(values)
+        <= most * most * total * total * (n - 1))
+
+  statistics.scatter_is_the_textbooks(values)
 }
 
 // Whether these values break the limit whatever is added to them.

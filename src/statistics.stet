@@ -19,6 +19,31 @@ pub spec fn exact_scatter(values: [Reading]) -> Int {
   values.size * exact_squares(values) - exact_sum(values) * exact_sum(values)
 }
 
+// The textbook's Σ(x - mean)², times n² to keep it whole.
+pub spec fn squared_deviations(values: [Reading]) -> Int {
+  squared_distances(values, values.size, exact_sum(values))
+}
+
+// Σ(scale x - center)²
+spec fn squared_distances(values: [Reading], scale: Int, center: Int) -> Int {
+  values.sum(value => (scale * value.units - center) * (scale * value.units - center))
+}
+
+pub proof fn scatter_is_the_textbooks(values: [Reading]) {
+  claim squared_deviations(values) == values.size * exact_scatter(values)
+
+  multiply_out(values, values.size, exact_sum(values))
+}
+
+proof fn multiply_out(values: [Reading], scale: Int, center: Int) {
+  claim squared_distances(values, scale, center)
+    == scale * scale * exact_squares(values)
+      - 2 * scale * center * exact_sum(values)
+      + values.size * center * center
+
+  if values.size > 0 { multiply_out(values[..values.size - 1], scale, center) }
+}
+
 pub fn sum(values: [Reading]) -> i128 {
   claim result == exact_sum(values)
 
