@@ -1,5 +1,6 @@
-import ./limits { Bounds, IndividualBounds }
+import ./limits { Bounds, IndividualBounds, Spread }
 import ./products { Product }
+import ./reviewer { review }
 import ./samples { tablets }
 import ./stages { Stage, Test }
 
@@ -55,4 +56,67 @@ test "a hold says what's missing or disputed, and calls no limit met on part of 
   expect assay.incidents
     == ["sample 1 has the disputed value 99.5", "sample 2 had 1 failed attempt: spilled"]
   expect assay.stages[0].pass_if.all(each => each.status is :undecided)
+}
+
+// ## Working a report out again
+
+data DrawnStage { pass_if: List<Limit>, widen_if: Limit? }
+
+// The first stage can't pass unless every result is the same, so that the later ones are reached.
+fn product_of(drawn: [DrawnStage; 3]) -> Product {
+  plan = List.filled_by(3, index => {
+    sample_size = [2, 3, 5][index]
+    gates = if index < 2 { [drawn[index].widen_if].filter_map(gate => gate) } else { [] }
+    Stage {
+      sample_size,
+      pass_if: [Limit.sd(Spread { max: Reading.units(index) })]
+        + drawn[index].pass_if.first_items(3)
+          .filter(limit => limit.smallest_sample() <= sample_size),
+      widen_if: gates.filter(limit => limit.smallest_sample() <= sample_size),
+    }
+  })
+
+  Product { name: "drawn", tests: [Test { name: "assay", unit: "mg", stages: plan }] }
+}
+
+// Reviews the report after each result.
+fn review_each_report(product: Product, values: [Reading]) {
+  var batch = Batch(product), taken = List<Text>()
+  for index, value in values {
+    if batch.record("assay", index, :measured(value)) is :not_requested { return }
+    report = of("A1", batch)
+    listed = report.tests[0].results.filter_map(place => place.map(text => Reading.read(text)))
+    expect listed == values[..=index].map(each => some(each))
+    review(report, product)
+  }
+}
+
+test "a reviewer can work out a report on any limits and results" (
+  drawn: [DrawnStage; 3],
+  values: [Reading; 5],
+) {
+  review_each_report(product_of(drawn), values)
+}
+
+test "a reviewer can work out a report whose results are at or near each kind of limit" {
+  limit = each(
+    Limit.mean(Bounds { min: -50, max: 50 }),
+    :individual(IndividualBounds { min: -50.1, max: 50.1 }),
+    :individual(IndividualBounds { min: 50, allowed_outside: 1 }),
+    :range(Spread { max: 0.2 }),
+    :sd(Spread { max: 0.1 }),
+    :rsd(Spread { max: 0.2 }),
+  )
+
+  plan = [Stage { sample_size: 3, pass_if: [limit] }, Stage { sample_size: 4, pass_if: [limit] }]
+  product = Product { name: "near", tests: [Test { name: "assay", unit: "mg", stages: plan }] }
+  for nudge in -1..=1 {
+    values: List<Reading> = [49.9, 50, Reading.units(50_100_000_000 + nudge), 50]
+    review_each_report(product, values)
+    review_each_report(product, values.map(value => -value))
+  }
+
+  (lowest, highest) = (Reading.units(Int.min_value()), Reading.units(Int.max_value()))
+  review_each_report(product, [lowest, highest, highest, lowest])
+  review_each_report(product, [1, -1, 0, 0])
 }

@@ -1,0 +1,248 @@
+// Does what a reviewer would before signing a report. It takes the team's limits and the results
+// that the report lists, and works everything else out again, with none of the server's arithmetic.
+import ./fractions { Fraction, decimal, evaluate, total, whole }
+import ./limits { Bounds, IndividualBounds, Limit, Spread }
+import ./products { Product }
+import ./reports { Check, Report, StageReport, TestReport }
+import ./stages { Decision, Test }
+import ./statistics { Reading }
+
+pub fn review(report: Report, product: Product) {
+  expect report.product == product.name and report.tests.size == product.tests.size
+  for position, test in product.tests { review_test(report.tests[position], test) }
+
+  is_disputed =
+    report.tests.any(test => test.incidents.any(line => line.contains("disputed value")))
+  if report.tests.any(test => test.decision is :fail) {
+    expect report.verdict == :reject
+  } else if is_disputed or report.tests.any(test => test.decision is not :pass) {
+    expect report.verdict == :hold
+  } else {
+    expect report.verdict == :pass
+  }
+
+  expect report.reasons.is_empty() == (report.verdict is :pass)
+}
+
+fn review_test(shown: TestReport, test: Test) {
+  expect shown.name == test.name and shown.unit == test.unit
+  last = shown.stages.size - 1
+  expect shown.results.size == test.stages[last].sample_size
+  expect shown.decision == shown.stages[last].decision
+  for index, stage in shown.stages {
+    expect (stage.decision is :widen) == (index < last)
+    results = shown.results[..test.stages[index].sample_size].filter_map(place => place)
+    review_stage(stage, test, index, results)
+  }
+}
+
+fn review_stage(shown: StageReport, test: Test, index: Size, results: [Text]) {
+  stage = test.stages[index]
+  expect (shown.stage, shown.sample_size, shown.received)
+    == (index + 1, stage.sample_size, results.size)
+  expect decimal(shown.sum).versus(sum(results)) == "="
+  expect decimal(shown.sum_of_squares).versus(sum_of_squares(results)) == "="
+
+  is_complete = results.size == stage.sample_size
+  review_checks(shown.pass_if, stage.pass_if, results, is_complete)
+  review_checks(shown.widen_if, stage.widen_if, results, is_complete)
+
+  var is_open = not has_broken(shown.widen_if), has_way_on = false, listed = 0
+  for later in index + 1..test.stages.size {
+    ahead = test.stages[later]
+    blocked = review_ahead(shown, "stage {later + 1}: ", ahead.pass_if, results)
+    shut = review_ahead(shown, "stage {later + 1} widen_if: ", ahead.widen_if, results)
+    if is_open and blocked == 0 { has_way_on = true }
+    if shut > 0 { is_open = false }
+    listed += blocked + shut
+  }
+
+  expect shown.out_of_reach.size == listed
+  expect shown.decision == decision(is_complete, has_broken(shown.pass_if), has_way_on)
+}
+
+table decision(is_complete: Bool, has_broken_limit: Bool, has_way_on: Bool) -> Decision {
+  true  | false | _     => :pass
+  _     | true  | false => :fail
+  true  | true  | true  => :widen
+  false | _     | _     => :wait
+}
+
+fn has_broken(checks: [Check]) -> Bool { checks.any(check => check.status is :broken) }
+
+// Returns how many of a later stage's limits are already broken.
+fn review_ahead(shown: StageReport, label: Str, wanted: [Limit], results: [Text]) -> Int {
+  checks = shown.out_of_reach.filter_map(check => {
+    some(Check { ..check, limit: try check.limit.strip_prefix(label) })
+  })
+
+  review_checks(checks, wanted.filter(limit => is_beyond_mending(limit, results)), results, false)
+  checks.size
+}
+
+fn review_checks(checks: [Check], wanted: [Limit], results: [Text], is_complete: Bool) {
+  expect checks.map(check => read_limit(check.limit)) == wanted
+  for position, check in checks {
+    limit = wanted[position]
+    if is_complete or is_beyond_mending(limit, results) {
+      expect check.status
+        == if review_lines(check.arithmetic, limit, results) { :met } else { :broken }
+    } else {
+      expect check.status == :undecided and check.arithmetic == []
+    }
+  }
+}
+
+fn is_beyond_mending(limit: Limit, results: [Text]) -> Bool {
+  match limit {
+    :individual(bounds) => outside(bounds, results).size > bounds.allowed_outside
+    :range(spread) => range(results).versus(exact(spread.max)) == ">"
+    :mean(_) | :sd(_) | :rsd(_) => false
+  }
+}
+
+// ## The lines of arithmetic
+
+// Each line has to be true, and its sign has to be the textbook's. Returns whether the limit is
+// met.
+fn review_lines(lines: [Text], limit: Limit, results: [Text]) -> Bool {
+  match limit {
+    :mean(bounds) => {
+      (equation, figure) = lines[0].cut_last('=')
+      expect sign_of(equation.trim(), results) == "="
+      written = figure?.trim() else panic("a mean has a figure")
+      expect is_figure_for(written, mean(results).squared())
+      expect written.starts_with("-") == (mean(results).versus(decimal("-0.000000001")) != ">")
+
+      given = [bounds.min, bounds.max].filter_map(bound => bound)
+      signs = given.map(bound => mean(results).versus(exact(bound)))
+      expect lines[1..].map(line => sign_of(line, results)) == signs
+      (bounds.min is none or signs[0] != "<") and (bounds.max is none or signs.last() != ">")
+    }
+    :individual(bounds) => {
+      found = outside(bounds, results)
+      sign = whole(found.size).versus(whole(bounds.allowed_outside))
+      expect lines == [
+        "outside = [{found.join(", ")}]",
+        "{found.size} outside {sign} {bounds.allowed_outside} allowed",
+      ]
+      sign != ">"
+    }
+    :range(spread) => {
+      sign = range(results).versus(exact(spread.max))
+      expect lines.map(line => sign_of(line, results)) == [sign]
+      sign != ">"
+    }
+    :sd(spread) => review_root(lines, "sd = ", "", variance(results), spread, results)
+    :rsd(_) if mean(results).top.is_zero() => {
+      expect lines == ["the mean is 0, so there is no rsd"]
+      false
+    }
+    :rsd(spread) => {
+      square = variance(results).times(whole(100).squared()).over(mean(results).squared())
+      review_root(lines, "rsd = ", "%", square, spread, results)
+    }
+  }
+}
+
+fn review_root(
+  lines: [Text],
+  name: Str,
+  unit: Str,
+  square: Fraction,
+  spread: Spread,
+  results: [Text],
+) -> Bool {
+  figure = lines[0].strip_prefix(name)?.strip_suffix(unit) else panic("{lines[0]} has no figure")
+  expect is_figure_for(figure, square) and not figure.starts_with("-")
+
+  sign = square.versus(exact(spread.max).squared())
+  expect lines[1..].map(line => sign_of(line, results)) == [sign]
+  sign != ">"
+}
+
+// Whether the figure's size is exactly √square, or is that cut to nine places and ends in "...".
+fn is_figure_for(figure: Str, square: Fraction) -> Bool {
+  digits = figure.strip_suffix("...") else return decimal(figure).squared().versus(square) == "="
+  low = decimal(digits).abs()
+  low.squared().versus(square) == "<"
+    and low.plus(decimal("0.000000001")).squared().versus(square) == ">"
+}
+
+// Checks each link of a line such as "sum = 195 < 2 * 98 = 196", and returns how its ends compare.
+fn sign_of(line: Str, results: [Text]) -> Text {
+  names = Map<Text, Fraction>.of_pairs([
+    ("sum", sum(results)),
+    ("sum_of_squares", sum_of_squares(results)),
+    ("mean", mean(results)),
+    ("range", range(results)),
+  ])
+
+  signs = line.words().filter(word => word is ("<" | "=" | ">"))
+  sides = line.split_in(relations).map(side => evaluate(side.trim(), names))
+  expect not signs.is_empty()
+  for index, sign in signs { expect sides[index].versus(sides[index + 1]) == sign }
+  sides[0].versus(sides[sides.size - 1])
+}
+
+const relations = ascii_set("<=>")
+
+// ## The textbook
+
+fn exact(reading: Reading) -> Fraction { whole(reading.units).over(whole(1_000_000_000)) }
+
+fn sum(results: [Text]) -> Fraction { total(results.map(x => decimal(x))) }
+
+fn sum_of_squares(results: [Text]) -> Fraction { total(results.map(x => decimal(x).squared())) }
+
+fn mean(results: [Text]) -> Fraction { sum(results).over(whole(results.size)) }
+
+fn variance(results: [Text]) -> Fraction {
+  center = mean(results)
+  total(results.map(x => decimal(x).minus(center).squared())).over(whole(results.size - 1))
+}
+
+fn range(results: [Text]) -> Fraction {
+  var widest = whole(0)
+  for a in results {
+    for b in results {
+      width = decimal(a).minus(decimal(b))
+      if width.versus(widest) == ">" { widest = width }
+    }
+  }
+
+  widest
+}
+
+fn outside(bounds: IndividualBounds, results: [Text]) -> List<Text> {
+  results.filter(x => {
+    (bounds.min is some(low) and decimal(x).versus(exact(low)) == "<")
+      or (bounds.max is some(high) and decimal(x).versus(exact(high)) == ">")
+  })
+}
+
+// ## A limit's description
+
+fn read_limit(text: Str) -> Limit {
+  (min, max) = (number_after("at least ", text), number_after("at most ", text))
+  match text.trim_suffix("%").words().list() {
+    ["mean", ..] => :mean(Bounds { min, max })
+    ["each", ..] => :individual(IndividualBounds { min, max })
+    ["all", "but", count, ..] => {
+      :individual(IndividualBounds {
+        min,
+        max,
+        allowed_outside: count.to_int() else panic("{text}"),
+      })
+    }
+    ["range", ..] => :range(Spread { max: max else panic("{text}") })
+    ["sd", ..] => :sd(Spread { max: max else panic("{text}") })
+    ["rsd", ..] if text.ends_with("%") => :rsd(Spread { max: max else panic("{text}") })
+    else => panic("{text} isn't a limit")
+  }
+}
+
+fn number_after(words: Str, text: Str) -> Reading? {
+  rest = try text.cut_text(words).1
+  Reading.read(rest.cut(' ').0.trim_suffix("%"))
+}
