@@ -19,6 +19,13 @@ pub fn SampleName.number(self) -> Int { @index + 1 }
 
 pub fn SampleName.text(self) -> Text { "{@batch}/{@test}/{@number()}" }
 
+pub proof fn name_reads_back(name: SampleName) {
+  require name.index < Size.max_items()
+
+  // A reply under a callback's id goes to the sample that was asked for.
+  claim SampleName.read(name.text()) == name
+}
+
 pub fn SampleName.read(text: Str) -> SampleName? {
   (rest, digits) = text.cut_last('/')
   (batch, test) = rest.cut_last('/')

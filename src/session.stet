@@ -2,6 +2,7 @@
 import error
 import json { Json, RawJson }
 import server/rules
+import server/saved_state
 import ./batches { Batch, Sample }
 import ./calls { Call }
 import ./names { BatchId, Name, SampleName }
@@ -101,6 +102,11 @@ fn read_reply(answer: rpc.Answer) -> Reply {
 }
 
 fn save_reply(id: RawJson, reply: Reply) -> Receipt {
+  // A receipt is the one that a change gave, once that change was on disk.
+  claim if succeeds and result is not :not_requested {
+    any saved_state.Database<State>.change<Receipt>(_, _, _) returned saved { saved == result }
+  }
+
   text = json.try_decode<Text>(id.text()) else return :not_requested
   sample = SampleName.read(text) else return :not_requested
   database.change(rules.no_caller(), (state, _) => state.record(sample, reply)) catch e {
@@ -124,6 +130,11 @@ pub fn Session.next_deadline(self) -> MonotonicTime? {
 
 // Returns the callbacks that the batch now needs, or else the lines that end its call.
 pub fn Session.advance(edit self, id: BatchId, now: MonotonicTime) -> Text {
+  // A verdict is sent only when the call has ended, and on the very results that ended it.
+  claim before reports.of(_, reported) {
+    last Call.advance(_, judged, _) returned :finish(_) and identical(judged, reported)
+  }
+
   batch = database.state().batch(id) else panic("a batch is saved before its call opens")
   edit open = @calls.get(id) else panic("only an open call is due")
   open.revision_seen = batch.revision

@@ -3,6 +3,7 @@ import system { FakeDisk }
 import server/rules
 import ./products { Product }
 import ./samples
+import ./stages { Test }
 
 const water = SampleName { batch: "A1", test: "water", index: 0 }
 
@@ -39,6 +40,52 @@ fn try_to_start_over() {
 
     expect database.state().batch("A1")?.verdict() == :reject
   }
+}
+
+// A1 has a result and a dispute. Each of these lacks one of them, or has other limits.
+fn forgeries() -> List<Batch> {
+  undisputed = samples.tablets([90])
+  var replaced = samples.tablets([100])
+  _ = replaced.record("assay", 0, :unreadable(">110"))
+
+  tests = samples.product("tablets").tests
+  easier = Test { ..tests[0], stages: [tests[0].stages[1]] }
+  var relaxed = Batch(Product { name: "tablets", tests: [easier, tests[1]] })
+  var shortened = Batch(Product { name: "tablets", tests: [tests[0]] })
+  var renamed = Batch(Product { name: "capsules", tests })
+  for reply in [Reply.measured(90), :unreadable(">110")] {
+    _ = relaxed.record("assay", 0, reply)
+    _ = shortened.record("assay", 0, reply)
+    _ = renamed.record("assay", 0, reply)
+  }
+
+  [replaced, undisputed, relaxed, shortened, renamed]
+}
+
+fn try_to_forge() {
+  with saved_state.Store = database.open_in("data", saved_state.Options {}) {
+    database.change(rules.no_caller(), (state, _) => {
+      state.open("A1", "tablets", catalog())
+      for reply in [Reply.measured(90), :unreadable(">110")] {
+        _ = state.record(SampleName { batch: "A1", test: "assay", index: 0 }, reply)
+      }
+    })
+
+    genuine = database.state().batch("A1")
+    for forgery in forgeries() {
+      expect database.change(rules.no_caller(), (state, tx) => {
+        tx.skip_proof()
+        state.batches.put("A1", forgery)
+      }) fails error.Error { .. }
+    }
+
+    expect database.state().batch("A1") == genuine
+  }
+}
+
+test "the store refuses a change to a result, a dispute, the limits or the product"
+    with Fs, Disk, FileInfo, FileControl = FakeDisk.new() {
+  try_to_forge()
 }
 
 test "the store refuses a change that would erase a result"

@@ -5,6 +5,7 @@ import net
 import server/auth_throttle
 import server/config
 import server/listener
+import server/saved_state
 import ./products { Catalog }
 import ./refusal { Refusal }
 import ./rpc
@@ -25,6 +26,10 @@ pub fn handle_connection(
   catalog: Catalog,
   tokens: config.Tokens,
 ) {
+  // **Signing in.** No batch is read or changed for a client until its token has been accepted.
+  claim never uses saved_state.Store except [converse]
+  claim before converse(_, _, _) { auth_throttle.verify_token_text returned :valid(_) }
+
   {
     client = sign_in(edit connection, tokens) else return
     converse(edit connection, Session(client), catalog)
