@@ -4,6 +4,8 @@ import tasks
 import server/scenarios {
   checkpoint, close, power_loss, send_sigterm, set_disk_fault, start, wait, write_bytes,
 }
+import ./reports { Report }
+import ./reviewer { review }
 import ./samples
 
 with scenarios
@@ -58,6 +60,7 @@ fn send(connection: Str, lines: Str) -> List<Text> {
   heard
 }
 
+// It also checks that a callback describes the sample that its id names, and reviews each report.
 fn summary(line: Str) -> Text {
   received = json.parse(line)
   if received.at("error").at("code").as_int() is some(code) { return "error {code}" }
@@ -65,10 +68,20 @@ fn summary(line: Str) -> Text {
 
   params = received.at("params")
   match received.at("method").as_text() {
-    some("measure") => "measure {received.at("id").text()}"
+    some("measure") => {
+      id = received.at("id").text()
+      expect id
+        == "{params.at("batch").text()}/{params.at("test").text()}/{params.at("sample").int()}"
+      "measure {id}"
+    }
     some("receipt") => params.at("status").text()
     some(method) => "{method} {params.at("id").text()}"
-    none => "{received.at("id").text()}: {received.at("result").at("verdict").text()}"
+    none => {
+      shown = json.decode_strict<Report>(received.at("result").raw().text())
+      review(shown, samples.product(shown.product))
+      expect shown.batch == received.at("id").text()
+      "{shown.batch}: {received.at("result").at("verdict").text()}"
+    }
   }
 }
 
@@ -83,6 +96,24 @@ test "a borderline batch is widened, and passes on all of its results" {
       == ["recorded", "recorded"]
     expect send("lab", report("A1")) == ["A1: hold"]
     expect send("lab", result("A1/water/1", "0.5")) == ["recorded", "A1: pass"]
+  })
+}
+
+test "a callback says which stage its sample belongs to" {
+  with_server(() => {
+    first = write_bytes("lab", release("A1", "capsules"), 1s).bytes().utf8_lossy()
+    answers = List.filled_by(6, index => result("A1/dissolution/{index + 1}", "80")).join("")
+    second = write_bytes("lab", answers, 1s).bytes().utf8_lossy()
+    callbacks = (first + second).lines().filter(line => line.contains(`"measure"`))
+    expect callbacks.size == 12
+    for index, line in callbacks {
+      expect json.parse(line).at("params").raw().text()
+        == `{"batch":"A1","product":"capsules","test":"dissolution","unit":"% of label",`
+          + `"stage":`
+          + "{index / 6 + 1},"
+          + `"sample":`
+          + "{index + 1}}"
+    }
   })
 }
 
@@ -104,6 +135,15 @@ test "a call that runs out of time is held, and a late result still counts" {
     wait(1m)
     expect send("lab", "") == ["A1: hold"]
     expect send("lab", result("A1/water/1", "0.9") + release("A1")) == ["recorded", "A1: reject"]
+  })
+}
+
+test "a connection with no open call is closed after an hour's silence" {
+  with_server(() => {
+    wait(59m)
+    expect send("lab", "") == []
+    wait(1m)
+    expect send("lab", "") == ["closed"]
   })
 }
 
@@ -256,6 +296,22 @@ test "whatever fails, a result that got its receipt is kept" {
   })
 }
 
+test "whatever fails, a verdict that another connection was given still stands" {
+  with_server(() => {
+    _ = send("lab", release("A1") + result("A1/assay/1", "100") + result("A1/assay/2", "100"))
+    connect("other")
+    heard = simulate(() => {
+      _ = send("other", result("A1/water/1", "0.1"))
+      send("lab", "")
+    })
+
+    connect("after")
+    standing = send("after", report("A1"))
+    expect standing == ["A1: pass"] or (standing == ["A1: hold"] and not heard.has("A1: pass"))
+    expect not heard.has("A1: hold") and not heard.has("A1: reject")
+  })
+}
+
 test "a shutdown doesn't wait for an open call, however long it may run" {
   with_server(() => {
     expect send("lab", release("A1", timeout_seconds: Int.max_value())).size == 3
@@ -263,5 +319,142 @@ test "a shutdown doesn't wait for an open call, however long it may run" {
     send_sigterm()
     expect since.exit_codes() == [0] and checkpoint().at - since.at < 1000
     expect send("lab", "") == ["error 7", "closed"]
+  })
+}
+
+// ## The server against a plain model
+//
+// It knows the example's tablets by heart, and calls none of the real code.
+
+type Client = Int where 0 <= it <= 1
+type Slot = Int where 0 <= it <= 4
+const slot_names: List<Text> = ["assay/1", "assay/2", "assay/3", "assay/4", "water/1"]
+
+table Answer | assay: Str | water: Str {
+  good       | "99"       | "0.1"
+  borderline | "97"       | "0.5"
+  bad        | "90"       | "0.9"
+  nothing    | "null"     | "null"
+  garbled    | `"n/a"`    | `"n/a"`
+}
+
+type Action = call(Client) | answer(Client, Slot, Answer) | hang_up(Client) | time_out | cut_power
+type Actions = List<Action> where it.size <= 16
+
+// An open call has the slots that it asked for, and whether each has failed since.
+data Model {
+  is_known: Bool = false,
+  results: Map<Int, Answer> = Map(),
+  is_disputed: Bool = false,
+  calls: Map<Int, Map<Int, Bool>> = Map(),
+}
+
+fn Model.is_widened(self) -> Bool {
+  @results.get(0) == :borderline and @results.get(1) == :borderline
+}
+
+fn Model.required(self) -> List<Int> {
+  if @is_widened() { [0, 1, 2, 3, 4] } else { [0, 1, 4] }
+}
+
+fn Model.missing(self) -> List<Int> { @required().filter(slot => not @results.has(slot)) }
+
+fn Model.verdict(self) -> Str {
+  first = [0, 1].filter_map(slot => @results.get(slot))
+  second = [2, 3].filter_map(slot => @results.get(slot))
+  if @results.get(4) == :bad or (first.size == 2 and first.has(:bad)) { return "reject" }
+  if second.has(:bad) or (second.size == 2 and second.has(:borderline)) { return "reject" }
+  if @missing().is_empty() and not @is_disputed { "pass" } else { "hold" }
+}
+
+fn Model.receipt(edit self, slot: Int, answer: Answer) -> Text {
+  if not @is_known or not @required().has(slot) { return "not_requested" }
+
+  if answer is (:nothing | :garbled) {
+    for client in @calls.keys() {
+      if @calls[client].has(slot) { @calls[client][slot] = true }
+    }
+
+    if answer is :nothing { return "recorded" }
+    @is_disputed = true
+    return "unreadable"
+  }
+
+  if @results.get_or_insert(slot, answer) == answer { return "recorded" }
+  @is_disputed = true
+  "disputed"
+}
+
+// What the client's open call sends next.
+fn Model.news(edit self, client: Int, is_overdue: Bool) -> List<Text> {
+  asked = copy @calls.get(client) else return []
+  is_rejected = @verdict() == "reject"
+  if is_rejected or is_overdue or @missing().all(slot => asked.get(slot) == true) {
+    @calls.swap_remove(client)
+    canceled =
+      asked.keys().filter(slot => is_rejected and not asked[slot] and not @results.has(slot))
+    return canceled.map(slot => "cancel A1/{slot_names[slot]}") + ["A1: {@verdict()}"]
+  }
+
+  unasked = @missing().filter(slot => not asked.has(slot))
+  for slot in unasked { @calls[client][slot] = false }
+  unasked.map(slot => "measure A1/{slot_names[slot]}")
+}
+
+// Takes the action on both sides, and compares all that each client hears.
+fn Model.act(edit self, action: Action) {
+  match action {
+    :call(client) => {
+      heard = send("{client}", release("A1", timeout_seconds: 300))
+      if @calls.has(client) {
+        expect heard == ["error 5"]
+      } else {
+        @is_known = true
+        @calls[client] = Map()
+        expect heard == @news(client, false)
+      }
+    }
+    :answer(client, slot, answer) => {
+      value = if slot == 4 { answer.water } else { answer.assay }
+      receipt = @receipt(slot, answer)
+      expect send("{client}", result("A1/{slot_names[slot]}", value))
+        == [receipt] + @news(client, false)
+    }
+    :hang_up(client) => {
+      close("{client}")
+      @calls.swap_remove(client)
+      connect("{client}")
+    }
+    :time_out => wait(5m, jumps: 2)
+    :cut_power => {
+      power_loss()
+      start([])
+      @calls.clear()
+      for client in 0..2 {
+        close("{client}")
+        connect("{client}")
+      }
+    }
+  }
+
+  standing = if @is_known { "A1: {@verdict()}" } else { "error 3" }
+  for client in 0..2 {
+    expect send("{client}", "") == @news(client, action is :time_out)
+    expect send("{client}", report("A1")) == [standing]
+  }
+}
+
+test "two clients hear just what a plain model says" (opening: Slot, actions: Actions) {
+  // Drawn actions would seldom reach the second stage by themselves.
+  lead_in: List<Action> = [
+    :call(0),
+    :answer(1, 0, :borderline),
+    :answer(0, 1, :borderline),
+    :answer(1, 4, :good),
+  ]
+  with_server(() => {
+    for client in 0..2 { connect("{client}") }
+    var model = Model {}
+    for action in lead_in.first_items(opening) + actions { model.act(action) }
   })
 }

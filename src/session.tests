@@ -1,0 +1,38 @@
+fn reply_to(spelling: Str) -> Reply { read_reply(:value(json.decode<RawJson>(spelling))) }
+
+type Exponent = Int where -30 <= it <= 15
+
+test "however a number is written, it's read exactly or not at all" (
+  digits: Int,
+  exponent: Exponent,
+) {
+  // The number is digits * 10^exponent, and a Reading counts billionths.
+  var scale: i128 = 1
+  for _ in 0..(exponent + 9).abs() { scale *= 10 }
+  units = if exponent >= -9 {
+    i128(digits).checked_mul(scale)
+  } else if digits % scale == 0 {
+    some(digits / scale)
+  } else {
+    none
+  }
+
+  sign = if digits < 0 { "-" } else { "" }
+  padded = "{i128(digits).abs()}".pad_start(31, '0') + "0".repeat(16)
+  (whole, fraction) = (padded[..31 + exponent].trim_start_chars("0"), padded[31 + exponent..])
+  plain = "{sign}{if whole.is_empty() { "0" } else { whole }}.{fraction}"
+
+  for spelling in ["{digits}e{exponent}", plain, "\"{plain}\""] {
+    if units is some(wide) and Int.of(wide) is some(exact) {
+      expect reply_to(spelling) == :measured(Reading.units(exact))
+    } else {
+      expect reply_to(spelling) == :unreadable(spelling)
+    }
+  }
+}
+
+test "only null is taken for no result, and anything else that isn't a decimal is kept" {
+  expect reply_to("null") == :failed("no result")
+  spelling = each(`"null"`, `""`, `"0,9"`, `"0.9 mg"`, "false", "[0.9]", "\{}", "1e-400", "1e400")
+  expect reply_to(spelling) == :unreadable(spelling)
+}
