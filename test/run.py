@@ -69,6 +69,29 @@ class Client:
         return message
 
 
+def review_largest_stage(stage, sample):
+    """Works out both sides of each comparison, from the textbook's variance."""
+    n, total, highest = len(sample), sum(sample), Fraction(HIGHEST)
+    assert Fraction(stage["sum"]) == total
+    assert Fraction(stage["sum_of_squares"]) == sum(value * value for value in sample)
+
+    variance = sum((value - total / n) ** 2 for value in sample) / (n - 1)
+    most_rsd = 100 if n == 2000 else 0
+    comparisons = [
+        (total, n * highest),
+        (0, 0),
+        (max(sample) - min(sample), highest),
+        (variance * n * (n - 1), highest**2 * n * (n - 1)),
+        (100**2 * variance * n * n * (n - 1), most_rsd**2 * total**2 * (n - 1)),
+    ]
+    assert len(stage["pass_if"]) == len(comparisons)
+    for check, (observed, allowed) in zip(stage["pass_if"], comparisons):
+        sign = "<" if observed < allowed else "=" if observed == allowed else ">"
+        sides = check["arithmetic"][-1].split(f" {sign} ")
+        assert [Fraction(side.split(" = ")[-1].split()[0]) for side in sides] == [observed, allowed]
+        assert check["status"] == ("met" if observed <= allowed else "broken")
+
+
 def check_largest_batch():
     rng = random.Random(1)
     values = [f"{rng.randrange(9_223_372_036)}.{rng.randrange(10**9):09}" for _ in range(1999)]
@@ -80,9 +103,7 @@ def check_largest_batch():
     stages = report["tests"][0]["stages"]
     assert report["verdict"] == "pass" and len(stages) == 10
     for stage in stages:
-        sample = [Fraction(value) for value in values[:stage["sample_size"]]]
-        assert Fraction(stage["sum"]) == sum(sample)
-        assert Fraction(stage["sum_of_squares"]) == sum(value * value for value in sample)
+        review_largest_stage(stage, [Fraction(value) for value in values[:stage["sample_size"]]])
     return report
 
 
