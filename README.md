@@ -45,9 +45,8 @@ and within ±9,223,372,036.
 
 A batch is **rejected** as soon as one test fails. A test also fails early, once its individual
 results or their range rule out every stage that's left, by its `pass_if` or by a `widen_if` on the
-way to it. A batch **passes** when every test has
-passed and nothing is disputed. It's **held** otherwise, when time runs out or the laboratory has
-answered every callback.
+way to it. A batch **passes** when every test has passed and nothing is disputed. It's **held**
+otherwise, when time runs out or the laboratory has answered every callback.
 
 ## The protocol
 
@@ -93,25 +92,82 @@ failed sign-in, and after any error whose id is null.
 
 ## What's proved
 
-These hold of the functions that judge a batch's saved results, for every call that returns.
+`stet prove` shows these for any limits and results, and for every call of a function that returns.
+The proofs take it on trust that the libraries' store works as its authors say.
 
-- Each limit is compared exactly, with no rounding or overflow (src/limits.stet).
+**The verdict** (src/limits.stet, src/batch_proofs.stet, src/widening_proofs.stet)
+
+- Each limit is compared exactly, with no rounding or overflow. The comparisons for `sd` and `rsd`
+  are the textbook's formulas, squared and multiplied out.
 - A batch passes exactly when nothing is disputed, and each test has a stage whose whole sample is
   in, counted from the first result, meets its limits, and follows stages that allowed widening.
+- A batch is rejected exactly when one test's results rule out all of its stages. No further result
+  rescues it.
 - A batch with a missing required result never passes. It's held only for a missing result or a
-  dispute (src/batch_proofs.stet).
-- No reply replaces or removes a result, and no further result rescues a rejected batch. No change
-  to the store loses a batch's results, disputes or limits, which is also checked at every save.
-- If the laboratory has one answer for each sample, none is unreadable and time doesn't run out,
-  the verdict is the same whichever replies come first.
-- A test is widened only from a complete stage that didn't pass and met its `widen_if`. A call asks
-  only for missing samples of the stages that were reached.
+  dispute.
+- A test is widened only from a complete stage that didn't pass and met its `widen_if`, and always
+  is then, unless it has failed. Every later stage counts the results that were already in.
+
+These start from the limits and the results as they're saved. Reading them from JSON is only tested.
+So is the one line that picks out the results of an incomplete sample, which the rule for an early
+rejection shares with the code.
+
+**Replies and receipts** (src/state.stet, src/sheets.stet)
+
+- A reply changes only the batch, test and sample that it names, and a callback's id reads back as
+  the sample that it was made from.
+- A value that gets `recorded` is saved under that sample. After `disputed` or `unreadable`, the
+  batch doesn't pass. A reply gets `not_requested` exactly when no stage has called for its sample.
+- The other three statuses are given only by a save that succeeded.
+- No change to the store loses or replaces a batch's results, disputes or limits.
+- A first release call is accepted for any product in the file, and starts with all of its tests. A
+  later one finds the batch as it was.
+
+These stop at the store's functions. That src/session.stet hands them the reply that it read, and
+sends the receipt under the same id, is only tested.
+
+**An open call** (src/calls.stet, src/call_proofs.stet). Each time that it looks at its batch:
+
+- It either ends, or asks at once for all the missing samples that it hasn't yet asked for, of the
+  stages that were reached. It asks for no others.
+- It ends if the batch has passed or is rejected, or its time has run out. It stays open only while
+  the laboratory owes it an answer. While there's time, it ends in a hold only if the laboratory has
+  failed to measure each missing sample since this call asked for it.
+- Only a rejection cancels callbacks, and it cancels just the unanswered ones.
+- The report is made once the call has ended, from the results that ended it, and has their verdict.
+
+From a new batch to the point where a call ends, **the verdict is the same in any order of
+replies**, including early and repeated ones, and however often the call is made again. That needs
+two things: time doesn't run out, and the laboratory has one answer for each sample. That's either
+one value, or else nothing but failures and unreadable replies.
+
+The proof of order runs the real batch and call, without the store or a connection. That a call does
+look again after each reply and at its deadline, and that what it decides is sent, is only tested.
+
+**Signing in** (src/talk.stet). A connection doesn't read or change the store until the library has
+accepted its token. That a wrong token is refused is only tested.
+
+## What's checked at run time
+
+- At every save, that no batch loses a result, a dispute or its limits. That backs up the proof.
+- At startup, that the file's products are well formed. For one thing, a product's tests have to
+  have different names, since a reply goes to the first test with its name.
 
 ## What's only tested
 
-Reading the file and the messages, matching a reply to its sample, noticing that a sample couldn't be
-measured, sign-in, timeouts, sending the callbacks and the report, the arithmetic as it's written
-out, and that a result with a receipt survives a crash. That the formulas for `sd` and `rsd` are the
-textbook's is tested against a plain model.
+Besides the jobs that are named above:
+
+- **A report's arithmetic and wording.** src/reviewer.tests works a report out again in exact
+  fractions, from the results that it lists: the sums, each comparison, and each status and
+  decision. It does so on generated limits and results, and on the reports that the simulated server
+  sends. test/run.py does the sums and comparisons of the largest batch.
+- **The protocol:** the messages and their errors, timeouts, the limits on a connection, and that no
+  sample is listed twice in one round of callbacks. Two clients that call, answer, hang up and lose
+  power have to hear just what a plain model says (src/main.tests).
+- **Crashes and races.** A result with a receipt survives a crash or a failing disk, and replies
+  that race on several connections give one verdict.
+
+A second plain model, in src/batches.tests, checks the proved rules from outside. After each reply
+it has to agree on pass, reject or hold, and on the samples that are still wanted.
 
 The server can't tell if a laboratory withholds a result, or gives a batch a new number.
