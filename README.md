@@ -117,8 +117,9 @@ rejection shares with the code.
 - A reply changes only the batch, test and sample that it names, and a callback's id reads back as
   the sample that it was made from.
 - A value that gets `recorded` is saved under that sample. After `disputed` or `unreadable`, the
-  batch doesn't pass. A reply gets `not_requested` exactly when no stage has called for its sample.
-- The other three statuses are given only by a save that succeeded.
+  batch doesn't pass. A reply to a sample that a stage has called for never gets `not_requested`,
+  and any other reply does.
+- `recorded`, `disputed` and `unreadable` are given only by a save that succeeded.
 - No change to the store loses or replaces a batch's results, disputes or limits.
 - A first release call is accepted for any product in the file, and starts with all of its tests. A
   later one finds the batch as it was.
