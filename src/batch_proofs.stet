@@ -102,8 +102,6 @@ proof fn dispute_has_no_answer(seen: Sheet, answers: Sheet) {
   claim answers.decision() is not :pass
 
   prove answers.required().get(seen.disputes.keys()[0]) is some(none)
-
-  stages.all_received(answers.required())
 }
 
 pub proof fn rejection_is_final(earlier: Batch, later: Batch) {

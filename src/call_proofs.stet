@@ -108,10 +108,6 @@ proof fn sheet_stays_part(
   claim batches.is_part(later, answers)
 
   stages.never_narrows(earlier.test, earlier.results, answers.results)
-  if index < earlier.required().size {
-    prove index < answers.required().size
-    prove every other, _ in later.disputes { other == index or earlier.disputes.has(other) }
-  }
 }
 
 proof fn failures_have_no_answer(batch: Batch, answers: Batch, sample: Sample) {

@@ -28,8 +28,6 @@ pub proof fn passes_by_the_rule(test: Test, results: [Result]) {
 
   prove every stage in test.stages {
     (stage.values(results).size >= stage.sample_size) == has_first(results, stage.sample_size)
-  } by {
-    all_received(results.first_items(stage.sample_size))
   }
 
   prove every index in 0..test.stages.size {
@@ -56,7 +54,6 @@ proof fn leads_on_to(test: Test, earlier: Size, index: Size, results: [Result]) 
     stays_within_reach(test, earlier, between, test.stages[between].widen_if, results)
   }
 
-  prove test.could_pass_from(earlier + 1, values)
   all_received(results.first_items(test.stages[earlier].sample_size))
   sizes_rise(test, earlier, index)
 }
@@ -73,10 +70,11 @@ proof fn stays_within_reach(
 
   claim could_meet(wanted, test.stages[earlier].values(results))
 
-  sizes_rise(test, earlier, later)
   small = min(test.stages[earlier].sample_size, results.size)
   large = min(test.stages[later].sample_size, results.size)
   prove received(results[..large]) == received(results[..small]) + received(results[small..large])
+
+  // The larger sample only adds values, and no added value mends such a limit.
   prove every limit in wanted { not limit.is_out_of_reach(received(results[..small])) } by {
     limits.cannot_be_outweighed(limit, received(results[..small]), received(results[small..large]))
   }
@@ -132,13 +130,6 @@ pub proof fn waits_for_what_is_required(test: Test, earlier: [Result], later: [R
   }
 
   claim test.decide(later) is :wait
-
-  current = test.current_stage(earlier)
-  size = test.stages[current].sample_size
-  prove later.first_items(size) == earlier.first_items(size)
-  prove every index in 0..current { test.decide_stage(index, later) is :widen } by {
-    stage_decision_is_final(test, index, earlier, later)
-  }
 }
 
 pub proof fn widens_only_when_borderline(test: Test, results: [Result], earlier: Size) {

@@ -37,9 +37,6 @@ pub proof fn requires_by_the_rule(test: Test, results: [Result], required: Size)
     sizes_rise(test, earlier, current)
     widens_only_when_borderline(test, results, earlier)
   }
-
-  prove test.has_reached(current, results)
-  all_received(results.first_items(test.stages[current].sample_size))
 }
 
 pub spec fn Test.is_hopeless(self, results: [Result]) -> Bool {
@@ -85,15 +82,11 @@ pub proof fn fails_by_the_rule(test: Test, results: [Result], required: [Result]
 
   stage = test.stages[current]
   judged_on_all(stage, required)
-  prove every index in current + 1..test.stages.size {
-    stage.sample_size < test.stages[index].sample_size
-  } by {
-    sizes_rise(test, current, index)
-  }
 
   if values.size < stage.sample_size {
     looks_ahead(test, current, required)
   } else if meets(stage.pass_if, values) {
+    // This stage passes, so there's one that isn't ruled out.
     prove not test.is_ruled_out(current, required)
   } else if meets(stage.widen_if, values) {
     looks_ahead(test, current + 1, required)
@@ -123,23 +116,8 @@ proof fn looks_ahead(test: Test, first: Int, results: [Result]) {
     judged_on_all(test.stages[index], results)
   }
 
-  prove every index in 0..first { test.is_ruled_out(index, results) }
   prove every index in first..test.stages.size {
     test.is_ruled_out(index, results) != test.could_pass_at(index, first, values)
-  }
-
-  spec is_hopeless = test.is_hopeless(results)
-  prove every index in first..test.stages.size {
-    if is_hopeless { not test.could_pass_at(index, first, values) }
-  } by {
-    prove test.is_ruled_out(index, results)
-  }
-
-  prove if is_hopeless { not test.could_pass_from(first, values) }
-  prove every index in 0..test.stages.size {
-    if not test.could_pass_from(first, values) { test.is_ruled_out(index, results) }
-  } by {
-    if index >= first { prove not test.could_pass_at(index, first, values) }
   }
 }
 
