@@ -167,6 +167,19 @@ test "a result that can't be read exactly isn't rounded, and can't be tested awa
   })
 }
 
+test "a bad result is in the report, even if its sample was already disputed" {
+  earlier = each("0.2", `"n/a"`)
+  with_server(() => {
+    _ = send("lab", release("A1") + result("A1/water/1", "0.1") + result("A1/water/1", earlier))
+    expect send("lab", result("A1/water/1", "0.9")) == ["disputed"]
+    power_loss()
+    start([])
+    connect("after")
+    shown = write_bytes("after", report("A1"), 1s).bytes()
+    expect shown.contains("sample 1 has the disputed value 0.9")
+  })
+}
+
 test "a request or a reply that's refused leaves the connection open" {
   with_server(() => {
     _ = send("lab", release("A1"))
