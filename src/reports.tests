@@ -58,6 +58,40 @@ test "a hold says what's missing or disputed, and calls no limit met on part of 
   expect assay.stages[0].pass_if.all(each => each.status is :undecided)
 }
 
+type Slot = Int where 0 <= it <= 1
+type Small = Int where 0 <= it <= 3
+type Sent = number(Small) | garble(Small) | failure
+
+test "a report has every value that was sent for a sample, once each, and no other" (
+  replies: List<(Slot, Sent)>,
+) {
+  var batch = tablets([]), sent = List<Text>()
+  for (index, what) in replies {
+    _ = batch.record("assay", index, match what {
+      :number(n) => :measured(Reading.units(n * 1_000_000_000))
+      :garble(n) => :unreadable(">{n}")
+      :failure => :failed("spilled")
+    })
+
+    if what is :number(n) { sent.push_unique("{index + 1} {n}") }
+    if what is :garble(n) { sent.push_unique("{index + 1} >{n}") }
+  }
+
+  assay = of("A1", batch).tests[0]
+  var shown = List<Text>()
+  for index, place in assay.results {
+    if place is some(value) { shown.push("{index + 1} {value}") }
+  }
+
+  for line in assay.incidents {
+    if line.words().list() is ["sample", number, "has", "the", "disputed", "value", value] {
+      shown.push("{number} {value}")
+    }
+  }
+
+  expect shown.sorted() == sent.sorted()
+}
+
 // ## Working a report out again
 
 data DrawnStage { pass_if: List<Limit>, widen_if: Limit? }

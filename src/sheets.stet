@@ -71,11 +71,7 @@ pub fn Sheet.record(edit self, index: Size, reply: Reply) -> Receipt {
   }
 
   // A value that contradicts a result or can't be read is never just dropped.
-  claim if result is not :not_requested and reply is :measured(value) {
-    @results[index] == some(value) or @disputes.has(index)
-  }
-
-  claim if result is not :not_requested and reply is :unreadable(_) { @disputes.has(index) }
+  claim if result is not :not_requested { @holds(index, reply) }
 
   claim @has_filed(old self, index, reply, result)
 
@@ -97,6 +93,20 @@ pub fn Sheet.record(edit self, index: Size, reply: Reply) -> Receipt {
 
   :recorded
 }
+
+// The reply's value is the sample's result, or one of its disputed values.
+pub spec fn Sheet.holds(self, index: Int, reply: Reply) -> Bool {
+  match reply {
+    :measured(value) => {
+      @results.get(index) == some(some(value))
+        or @has_disputed(index, value.text().without_trailing_zeros())
+    }
+    :unreadable(text) => @has_disputed(index, text)
+    :failed(_) => true
+  }
+}
+
+spec fn Sheet.has_disputed(self, index: Int, value: Text) -> Bool { @disputes.get(index) == value }
 
 // All that one reply does to a sheet, and the receipt that's due for it.
 pub spec fn Sheet.has_filed(
@@ -120,6 +130,7 @@ pub spec fn Sheet.has_filed(
   place = if first is none and reply is :measured(value) { some(value) } else { first }
   receipt == due
     and @keeps(earlier)
+    and @holds(index, reply)
     and @results == earlier.results.with_item_at(index, place)
     and every other: Int {
       is_disputed = other == index and due is not :recorded

@@ -83,6 +83,13 @@ pub fn State.record(edit self, sample: SampleName, reply: Reply) -> Receipt {
     @batches.row(sample.batch) is some(batch) and batch.verdict() is not :pass
   }
 
+  // And what it sent is kept beside that sample's result.
+  claim if result is (:disputed | :unreadable) {
+    @batches.row(sample.batch) is some(batch) and any sheet in batch.sheets {
+      sheet.test.name == sample.test and sheet.holds(sample.index, reply)
+    }
+  }
+
   var batch = @batches.get(sample.batch) else return :not_requested
   receipt = batch.record(sample.test, sample.index, reply)
   if receipt is not :not_requested { @batches.put(sample.batch, batch) }
