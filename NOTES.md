@@ -27,8 +27,8 @@
   break, such as the `sd` of one result.
 - An `rsd` goes by the size of the mean, and isn't met if the mean is 0.
 - A `null` result counts as a sample that couldn't be measured. Only a new call asks for it again.
-- A sample keeps its count of failed attempts, the last one's reason and its first disputed value.
-  Those texts are cut to 200 bytes.
+- A sample keeps its count of failed attempts, the last one's reason and each different disputed
+  value, with no limit on how many. Those texts are cut to 200 bytes.
 - A dispute that comes after a pass turns later reports to a hold, and is logged. The earlier caller
   isn't told.
 - A rejection's report has the results that were in by then. Later ones are still saved.

@@ -77,7 +77,7 @@ and each message's `"jsonrpc":"2.0"` is left out.
 | A receipt's status | Means |
 |-|-|
 | `recorded` | The reply is saved |
-| `disputed` | The sample already has another value. Both are kept, and the batch can't pass |
+| `disputed` | The sample already has another value. This one is kept too, and the batch can't pass |
 | `unreadable` | It isn't a decimal that fits. It's kept as text, and the batch can't pass |
 | `not_requested` | No stage has called for that sample, and nothing was saved |
 
@@ -116,9 +116,9 @@ rejection shares with the code.
 
 - A reply changes only the batch, test and sample that it names, and a callback's id reads back as
   the sample that it was made from.
-- A value that gets `recorded` is saved under that sample. After `disputed` or `unreadable`, the
-  batch doesn't pass. A reply to a sample that a stage has called for never gets `not_requested`,
-  and any other reply does.
+- A value that gets `recorded` is saved under that sample. One that gets `disputed` or `unreadable`
+  is kept there too, as text, and the batch doesn't pass. A reply to a sample that a stage has
+  called for never gets `not_requested`, and any other reply does.
 - `recorded`, `disputed` and `unreadable` are given only by a save that succeeded.
 - No change to the store loses or replaces a batch's results, disputes or limits.
 - A first release call is accepted for any product in the file, and starts with all of its tests. A
@@ -161,7 +161,8 @@ Besides the jobs that are named above:
 - **A report's arithmetic and wording.** src/reviewer.tests works a report out again in exact
   fractions, from the results that it lists: the sums, each comparison, and each status and
   decision. It does so on generated limits and results, and on the reports that the simulated server
-  sends. test/run.py does the sums and comparisons of the largest batch.
+  sends. test/run.py does the sums and comparisons of the largest batch. src/reports.tests checks
+  that a report lists every value that was sent.
 - **The protocol:** the messages and their errors, timeouts, the limits on a connection, and that no
   sample is listed twice in one round of callbacks. Two clients that call, answer, hang up and lose
   power have to hear just what a plain model says (src/main.tests).

@@ -92,8 +92,10 @@ fn incidents(sheet: Sheet) -> List<Text> {
       found.push("sample {index + 1} had {attempts}: {failures.last_reason}")
     }
 
-    if sheet.disputes.get(index) is some(value) {
-      found.push("sample {index + 1} has the disputed value {value}")
+    if sheet.disputes.get(index) is some(values) {
+      for value in values {
+        found.push("sample {index + 1} has the disputed value {value}")
+      }
     }
   }
 

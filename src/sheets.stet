@@ -12,12 +12,30 @@ pub type Sheet {
   pub readonly test: Test,
   pub readonly results: List<Result>,
   pub readonly failures: Map<Int, Failures> = Map(),
-  // For each sample, the first answer that contradicted its result or couldn't be read. It may have
-  // been a bad result, so it bars the batch from passing.
-  pub readonly disputes: Map<Int, Text> = Map(),
+  // For each sample, the answers that contradicted its result or couldn't be read. Any of them may
+  // have been a bad result, so they bar the batch from passing.
+  pub readonly disputes: Map<Int, Set<Text>> = Map(),
 } where results.size == test.most_samples()
 
-pub Sheet is store.Row
+pub Sheet is store.Row {
+  version = 2
+
+  fn upgrade(take old: SheetV1) -> Sheet {
+    var disputes = Map<Int, Set<Text>>()
+    for index, value in old.disputes { disputes[index] = Set.of([value]) }
+    Sheet { test: old.test, results: old.results, failures: old.failures, disputes }
+  }
+}
+
+// A sheet as it was saved when a sample had room for one disputed value.
+data SheetV1 {
+  test: Test,
+  results: List<Result>,
+  failures: Map<Int, Failures> = Map(),
+  disputes: Map<Int, Text> = Map(),
+} where results.size == test.most_samples()
+
+pub SheetV1 is store.Row
 
 pub fn Sheet.new(test: Test) -> Sheet {
   claim result.test == test and result.is_blank()
@@ -106,7 +124,9 @@ pub spec fn Sheet.holds(self, index: Int, reply: Reply) -> Bool {
   }
 }
 
-spec fn Sheet.has_disputed(self, index: Int, value: Text) -> Bool { @disputes.get(index) == value }
+spec fn Sheet.has_disputed(self, index: Int, value: Text) -> Bool {
+  @disputes.get(index) is some(values) and values.has(value)
+}
 
 // All that one reply does to a sheet, and the receipt that's due for it.
 pub spec fn Sheet.has_filed(
@@ -141,7 +161,7 @@ pub spec fn Sheet.has_filed(
 }
 
 fn Sheet.add_dispute(edit self, index: Size, value: Str) {
-  if not @disputes.has(index) { @disputes[index] = value }
+  @disputes.get_or_insert(index, Set()).add(value)
 }
 
 fn Sheet.add_failure(edit self, index: Size, reason: Str) {
@@ -155,5 +175,7 @@ pub fn Sheet.failure_count(self, index: Int) -> Int { @failures.get(index)?.coun
 pub fn Sheet.keeps(self, earlier: Sheet) -> Bool {
   @test == earlier.test
     and extends(@results, earlier.results)
-    and every index, value in earlier.disputes { @disputes.get(index) == value }
+    and every index, values in earlier.disputes {
+      @disputes.get(index) is some(kept) and kept.has_all(values)
+    }
 }

@@ -47,6 +47,8 @@ fn forgeries() -> List<Batch> {
   undisputed = samples.tablets([90])
   var replaced = samples.tablets([100])
   _ = replaced.record("assay", 0, :unreadable(">110"))
+  var reworded = samples.tablets([90])
+  _ = reworded.record("assay", 0, :unreadable("n/a"))
 
   tests = samples.product("tablets").tests
   easier = Test { ..tests[0], stages: [tests[0].stages[1]] }
@@ -59,7 +61,7 @@ fn forgeries() -> List<Batch> {
     _ = renamed.record("assay", 0, reply)
   }
 
-  [replaced, undisputed, relaxed, shortened, renamed]
+  [replaced, undisputed, reworded, relaxed, shortened, renamed]
 }
 
 fn try_to_forge() {
