@@ -167,6 +167,19 @@ test "a result that can't be read exactly isn't rounded, and can't be tested awa
   })
 }
 
+test "a decimal in a string is judged by its value, however it's spelled" {
+  (value, verdict) = each(
+    (`"5E-7"`, "A1: pass"),
+    (`".5"`, "A1: pass"),
+    (`"+0.5"`, "A1: pass"),
+    (`"9e-1"`, "A1: reject"),
+  )
+  with_server(() => {
+    _ = send("lab", release("A1") + result("A1/assay/1", "100") + result("A1/assay/2", "100"))
+    expect send("lab", result("A1/water/1", value)) == ["recorded", verdict]
+  })
+}
+
 test "a bad result is in the report, even if its sample was already disputed" {
   earlier = each("0.2", `"n/a"`)
   with_server(() => {
