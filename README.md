@@ -41,7 +41,8 @@ has tests, and a test has up to 10 stages. A product can take up to 2,000 sample
 | `rsd` | `max` | That, as a percentage of the mean |
 
 Bounds are inclusive. Bounds and results are JSON numbers or strings, with up to 9 decimal places,
-and within ±9,223,372,036.
+and within ±9,223,372,036. A result in a string may also be spelled like `"5E-7"`, `".5"` or
+`"+0.5"`.
 
 A batch is **rejected** as soon as one test fails. A test also fails early, once its individual
 results or their range rule out every stage that's left, by its `pass_if` or by a `widen_if` on the

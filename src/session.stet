@@ -94,11 +94,17 @@ fn read_reply(answer: rpc.Answer) -> Reply {
   match answer {
     :error(message) => :failed(message.first_bytes(max_kept_text_size))
     :value(value) if value.text() == "null" => :failed("no result")
-    :value(value) => match json.try_decode<Reading>(value.text()) {
+    :value(value) => match read_decimal(value) {
       some(reading) => :measured(reading)
       none => :unreadable(value.text().first_bytes(max_kept_text_size))
     }
   }
+}
+
+// JSON's own reader would take only one spelling of a decimal that's in a string.
+fn read_decimal(value: RawJson) -> Reading? {
+  if json.try_decode<Text>(value.text()) is some(text) { return Reading.read(text) }
+  json.try_decode<Reading>(value.text())
 }
 
 fn save_reply(id: RawJson, reply: Reply) -> Receipt {

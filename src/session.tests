@@ -22,7 +22,12 @@ test "however a number is written, it's read exactly or not at all" (
   (whole, fraction) = (padded[..31 + exponent].trim_start_chars("0"), padded[31 + exponent..])
   plain = "{sign}{if whole.is_empty() { "0" } else { whole }}.{fraction}"
 
-  for spelling in ["{digits}e{exponent}", plain, "\"{plain}\""] {
+  numbers: List<Text> = ["{digits}e{exponent}", "{digits}E{exponent}", plain]
+  only_in_strings = [
+    "{sign}{whole}.{fraction}",
+    "{if digits < 0 { "-" } else { "+" }}0{whole}.{fraction}",
+  ]
+  for spelling in numbers + (numbers + only_in_strings).map(text => json.quote(text)) {
     if units is some(wide) and Int.of(wide) is some(exact) {
       expect reply_to(spelling) == :measured(Reading.units(exact))
     } else {
@@ -34,5 +39,11 @@ test "however a number is written, it's read exactly or not at all" (
 test "only null is taken for no result, and anything else that isn't a decimal is kept" {
   expect reply_to("null") == :failed("no result")
   spelling = each(`"null"`, `""`, `"0,9"`, `"0.9 mg"`, "false", "[0.9]", "\{}", "1e-400", "1e400")
+  expect reply_to(spelling) == :unreadable(spelling)
+}
+
+test "a string that only looks like a decimal isn't read as one" {
+  spelling =
+    json.quote(each(".", "-", "+-1", "1e", "E5", "1.2.3", " 1", "1 ", "1_0", "0x1", "NaN", "inf"))
   expect reply_to(spelling) == :unreadable(spelling)
 }
