@@ -138,6 +138,17 @@ test "a call that runs out of time is held, and a late result still counts" {
   })
 }
 
+test "a call ends on time while half of a line is waiting for the rest" {
+  line = result("A1/water/1", "0.9")
+  with_server(() => {
+    _ = send("lab", release("A1", timeout_seconds: 10))
+    expect send("lab", line[..20]) == []
+    wait(10s)
+    expect send("lab", "") == ["A1: hold"]
+    expect send("lab", line[20..]) == ["recorded"]
+  })
+}
+
 test "a connection with no open call is closed after an hour's silence" {
   with_server(() => {
     wait(59m)
