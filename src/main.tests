@@ -149,6 +149,40 @@ test "a call ends on time while half of a line is waiting for the rest" {
   })
 }
 
+type Cut = Int where 0 <= it <= 255
+type Cause = deadline | widening | rejection
+
+test "wherever its input is cut, a client hears all that's due" (
+  first: Cut,
+  second: Cut,
+  cause: Cause,
+) {
+  // The call's line is whole. The one behind it comes in three pieces, and only the last ends it.
+  line = report("B2")
+  (a, b) = (min(first % line.size, second % line.size), max(first % line.size, second % line.size))
+  with_server(() => {
+    connect("other")
+    expect send("lab", release("A1", timeout_seconds: 20) + line[..a]).size == 3
+    expect send("lab", line[a..b]) == []
+    match cause {
+      :deadline => {
+        wait(20s)
+        expect send("lab", "") == ["A1: hold"]
+      }
+      :widening => {
+        _ = send("other", result("A1/assay/1", "97") + result("A1/assay/2", "97"))
+        expect send("lab", "") == ["measure A1/assay/3", "measure A1/assay/4"]
+      }
+      :rejection => {
+        _ = send("other", result("A1/water/1", "0.9"))
+        expect send("lab", "") == ["cancel A1/assay/1", "cancel A1/assay/2", "A1: reject"]
+      }
+    }
+
+    expect send("lab", line[b..]) == ["error 3"]
+  })
+}
+
 test "a connection with no open call is closed after an hour's silence" {
   with_server(() => {
     wait(59m)
@@ -251,8 +285,36 @@ test "nothing is run for a client that hasn't signed in" {
 }
 
 test "a line that's too long closes the connection" {
+  has_open_call = each(false, true)
   with_server(() => {
+    if has_open_call { _ = send("lab", release("A1")) }
     expect send("lab", "x".repeat(70_000)) == ["error -32600", "closed"]
+  })
+}
+
+test "a line can have 64 KiB, and no more" {
+  (size, first_heard) = each((65_536, "A1: hold"), (65_537, "error -32600"))
+  ending = each("\n", "\r\n")
+  line = report("A1").trim_end().pad_end(size) + ending
+  with_server(() => {
+    _ = send("lab", release("A1"))
+    heard = send("lab", line[..line.size - 1]) + send("lab", "\n")
+    expect heard.first() == first_heard
+  })
+}
+
+test "a line that takes over 30 seconds to arrive closes the connection" {
+  has_open_call = each(false, true)
+  with_server(() => {
+    if has_open_call { _ = send("lab", release("A1")) }
+    for _ in 0..2 {
+      expect send("lab", " ") == []
+      wait(13s)
+    }
+
+    expect send("lab", " ") == []
+    wait(2s)
+    expect send("lab", "") == ["closed"]
   })
 }
 
