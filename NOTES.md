@@ -33,4 +33,5 @@
   isn't told.
 - A rejection's report has the results that were in by then. Later ones are still saved.
 - A signed-in connection with no open call is closed after an hour's silence.
+- A connection is closed if one line takes over 30 seconds to arrive. Its calls go on meanwhile.
 - A client's notifications are ignored, and JSON-RPC's arrays of requests are refused.

@@ -81,7 +81,7 @@ fn converse(edit connection: listener.Connection, take session: Session, catalog
     for id in due { connection.send(session.advance(id, now)) }
 
     connection.mark_idle()
-    if not wait_for_input(edit connection, session) { continue }
+    if not wait_for_line(edit connection, session) { continue }
 
     match rpc.parse(connection.read_line(max_line_size)) {
       :request(request) => {
@@ -97,10 +97,10 @@ fn converse(edit connection: listener.Connection, take session: Session, catalog
   }
 }
 
-// Returns false if an open call may have become due first. With none open, the read does the
-// waiting, under the listener's idle timeout.
-fn wait_for_input(edit connection: listener.Connection, session: Session) -> Bool {
-  if connection.buffered_size() > 0 { return true }
+// Returns true if reading a line won't hold up an open call, and false if one may have become due.
+// With none open, the read does the waiting, under the listener's idle timeout.
+fn wait_for_line(edit connection: listener.Connection, session: Session) -> Bool {
+  if has_line(connection.buffered()) { return true }
   deadline = session.next_deadline() else return true
 
   now = Clock.monotonic()
@@ -108,8 +108,12 @@ fn wait_for_input(edit connection: listener.Connection, session: Session) -> Boo
     fail listener.EndReason.aborted
   }
 
-  connection.wait_for_input_or(news.key, deadline - now, () => news.is_due()) is :input
+  _ = connection.wait_for_more_input_or(news.key, deadline - now, () => news.is_due())
+  has_line(connection.buffered())
 }
+
+// A line that's too long counts, since the read refuses it at once. The 1 leaves room for a CR.
+fn has_line(input: [u8]) -> Bool { input.has('\n') or input.size > max_line_size + 1 }
 
 pub fn send_goodbye(socket: net.Conn, reason: listener.EndReason) {
   refused = match reason {
