@@ -14,8 +14,8 @@ TOKEN = os.urandom(16).hex()
 HIGHEST = "9223372036.854775807"
 
 
-def product(name, stages):
-    return {"name": name, "tests": [{"name": "assay", "unit": "mg", "stages": stages}]}
+def product(name, stages, test="assay"):
+    return {"name": name, "tests": [{"name": test, "unit": "mg", "stages": stages}]}
 
 
 # Only the last of ten stages allows any spread, so a batch takes all 2,000 samples.
@@ -33,6 +33,7 @@ LARGEST = product("largest", [
     for size in range(200, 2001, 200)
 ])
 SMALL = product("small", [{"sample_size": 2, "pass_if": [{"of": "mean", "min": 50}]}])
+WIDE = product("wide", [{"sample_size": 2000, "pass_if": [{"of": "mean", "min": 50}]}], "n" * 100)
 
 
 def start_server(products):
@@ -120,6 +121,18 @@ def check_most_calls(number):
             assert response["result"]["verdict"] == ("pass" if value >= 50 else "reject")
 
 
+def check_plain_client():
+    """It answers each callback as it reads it, and there are more than the sockets can hold."""
+    client = Client()
+    for number in range(16):
+        client.release(f"WIDE-{number}", "wide")
+    for _ in range(16 * 2000):
+        client.send(id=client.receive()["id"], result=50)
+    assert client.receive()["params"]["status"] == "recorded"
+    client.lines.close()
+    client.socket.close()
+
+
 def check_timeout():
     client = Client()
     began = time.monotonic()
@@ -131,11 +144,12 @@ def check_timeout():
 
 assert start_server([product("untested", [])]).wait(60) == 2
 
-server = start_server([LARGEST, SMALL])
+server = start_server([LARGEST, SMALL, WIDE])
 try:
     largest_report = check_largest_batch()
     with ThreadPoolExecutor(8) as pool:
         list(pool.map(check_most_calls, range(8)))
+    check_plain_client()
     check_timeout()
 
     # A batch outlives both the process and its product's place in the file.
