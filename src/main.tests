@@ -284,6 +284,31 @@ test "nothing is run for a client that hasn't signed in" {
   })
 }
 
+table Outpouring | lines_each: Int {
+  callbacks      | 3
+  receipts       | 1
+  reports        | 1
+  refusals       | 1
+}
+
+// A simulated socket holds 64 KB, and each of these is more than that in both directions.
+test "whatever it's being sent, a client that writes before it reads gets every answer" {
+  kind = each(Outpouring.all)
+  lines = List.filled_by(250, number => match kind {
+    :callbacks => release("{"B".repeat(60)}{number}")
+    :receipts => result("{"x".repeat(1_000)}{number}", "1")
+    :reports => report("A1")
+    :refusals => request("x".repeat(1_000), "erase", json.object())
+  })
+
+  with_server(() => {
+    _ = send("lab", release("A1"))
+    padded = lines.map(line => line.pad_start(2_000)).join("")
+    reply = write_bytes("lab", padded, 5s)
+    expect reply.bytes().utf8_lossy().lines().size == 250 * kind.lines_each
+  })
+}
+
 test "a line that's too long closes the connection" {
   has_open_call = each(false, true)
   with_server(() => {
