@@ -52,8 +52,9 @@ otherwise, when time runs out or the laboratory has answered every callback.
 ## The protocol
 
 JSON-RPC 2.0 in both directions, with one message of up to 64 KiB on each line from the client. A
-connection can have 256 calls open, and has to keep reading while it writes. Here `>` is the client,
-and each message's `"jsonrpc":"2.0"` is left out.
+connection can have 256 calls open. While the server waits for a client to read, it takes in up to
+128 MiB from it, or less if memory is short. Here `>` is the client, and each message's
+`"jsonrpc":"2.0"` is left out.
 
     > {"id":1,"method":"sign_in","params":{"token":"…"}}
     < {"id":1,"result":{"name":"lab"}}

@@ -6,4 +6,3 @@ limits src/main.stet
   may read $BACKUP_SENT, $--products
   may edit $--data, data
   nobody may use saved_state.Tx.skip_proof
-  nobody may use listener.Connection.send

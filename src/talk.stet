@@ -14,6 +14,9 @@ import ./state { database }
 
 const max_line_size = 64 << 10
 
+// Room for a reply of 256 bytes to each of 2,000 callbacks, in each of 256 calls.
+const max_backlog_size = 128 << 20
+
 pub const options: listener.Options = listener.Options {
   request_read_timeout: 30s,
   shutdown_timeout: 4s,
@@ -53,7 +56,7 @@ fn sign_in(edit connection: listener.Connection, tokens: config.Tokens) -> Text?
   }
 
   connection.idle_timeout = 1h
-  connection.send(rpc.success(request.id, SignedIn { name }))
+  send(edit connection, rpc.success(request.id, SignedIn { name }))
   name
 }
 
@@ -75,10 +78,17 @@ fn token_owner(
 // A Refusal from here ends the connection. After a bad line, the client may be speaking another
 // protocol. After a reply that wasn't saved, its calls mustn't go on to a verdict without it.
 fn converse(edit connection: listener.Connection, take session: Session, catalog: Catalog) {
+  // No other way of writing is used, since it could wait for a client that's waiting to write.
+  claim never uses network.io except [
+    listener.Connection.send_while_reading,
+    listener.Connection.read_line,
+    listener.Connection.wait_for_more_input_or,
+  ]
+
   loop {
     now = Clock.monotonic()
     due = session.due(database.state(), now)
-    for id in due { connection.send(session.advance(id, now)) }
+    for id in due { send(edit connection, session.advance(id, now)) }
 
     connection.mark_idle()
     if not wait_for_line(edit connection, session) { continue }
@@ -89,9 +99,9 @@ fn converse(edit connection: listener.Connection, take session: Session, catalog
           rpc.failure(request.id, refused)
         }
 
-        connection.send(response else continue)
+        send(edit connection, response else continue)
       }
-      :response(response) => connection.send(session.handle_response(response))
+      :response(response) => send(edit connection, session.handle_response(response))
       :notification => {}
     }
   }
@@ -114,6 +124,12 @@ fn wait_for_line(edit connection: listener.Connection, session: Session) -> Bool
 
 // A line that's too long counts, since the read refuses it at once. The 1 leaves room for a CR.
 fn has_line(input: [u8]) -> Bool { input.has('\n') or input.size > max_line_size + 1 }
+
+// A client may answer a callback before it reads the next, so the server has to read as it writes.
+// It's only for a client that has signed in, since the backlog takes memory.
+fn send(edit connection: listener.Connection, lines: Str) {
+  connection.send_while_reading(lines, max_backlog_size)
+}
 
 pub fn send_goodbye(socket: net.Conn, reason: listener.EndReason) {
   refused = match reason {
