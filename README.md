@@ -111,8 +111,6 @@ The proofs take it on trust that the libraries' store works as its authors say.
   is then, unless it has failed. Every later stage counts the results that were already in.
 
 These start from the limits and the results as they're saved. Reading them from JSON is only tested.
-So is the one line that picks out the results of an incomplete sample, which the rule for an early
-rejection shares with the code.
 
 **Replies and receipts** (src/state.stet, src/sheets.stet)
 

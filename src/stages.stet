@@ -40,6 +40,11 @@ pub fn received(results: [Result]) -> List<Reading> {
     result.size == results.size and every i, value in result { results[i] == some(value) }
   }
 
+  // With gaps too, no result is left out, made up or counted twice.
+  claim every value: Reading {
+    result.count(each => each == value) == results.count(place => place == some(value))
+  }
+
   results.filter_map(place => place)
 }
 
