@@ -387,6 +387,21 @@ test "two calls for one batch ask for the same samples, and share the answers" {
   })
 }
 
+test "when first calls for one batch race, one product wins and every call agrees" {
+  callers = [("one", "tablets"), ("two", "tablets"), ("three", "capsules")]
+  with_server(() => {
+    for (name, _) in callers { connect(name) }
+    set_disk_fault(:slow(200ms))
+    heard = simulate(only: [], () => {
+      tasks.map(callers, ((name, product)) => send(name, release("A1", product)))
+    })
+
+    expect heard[0] == heard[1]
+    expect heard.map(lines => lines.size) is ([3, 3, 1] | [1, 1, 6])
+    expect heard.has(["error 4"])
+  })
+}
+
 test "hanging up doesn't shake off a bad result" {
   with_server(() => {
     _ = send("lab", release("A1") + result("A1/assay/1", "90"))
