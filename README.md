@@ -21,6 +21,9 @@ Once it's listening, play the laboratory:
 `TOKENS` lists `name:token` pairs, with commas between them. Any token may do everything. There's no
 TLS, so keep the server on a private network or behind a tunnel.
 
+After the first start, set `DATA_THERE=1`. Without it, a wrong `--data` or a missing volume starts an
+empty store, where a rejected batch could be tested afresh.
+
 ## The team's limits
 
 [example/products.json](example/products.json) shows the file, which is read at startup. A product
@@ -163,9 +166,10 @@ Besides the jobs that are named above:
   decision. It does so on generated limits and results, and on the reports that the simulated server
   sends. test/run.py does the sums and comparisons of the largest batch. src/reports.tests checks
   that a report lists every value that was sent.
-- **The protocol:** the messages and their errors, timeouts, the limits on a connection, and that no
-  sample is listed twice in one round of callbacks. Two clients that call, answer, hang up and lose
-  power have to hear just what a plain model says (src/main.tests).
+- **The protocol:** the messages and their errors, timeouts, the limits on a connection, lines that
+  come in pieces, clients that write before they read, and that no sample is listed twice in one
+  round of callbacks. Two clients that call, answer, hang up and lose power have to hear just what a
+  plain model says (src/main.tests).
 - **Crashes and races.** A result with a receipt survives a crash or a failing disk, and replies
   that race on several connections give one verdict.
 
