@@ -74,8 +74,8 @@ proof fn stays_within_reach(
   large = min(test.stages[later].sample_size, results.size)
   prove received(results[..large]) == received(results[..small]) + received(results[small..large])
 
-  // The larger sample only adds values, and no added value mends such a limit.
   prove every limit in wanted { not limit.is_out_of_reach(received(results[..small])) } by {
+    // The larger sample only adds values, and no added value mends such a limit.
     limits.cannot_be_outweighed(limit, received(results[..small]), received(results[small..large]))
   }
 }
