@@ -60,6 +60,14 @@ fn send(connection: Str, lines: Str) -> List<Text> {
   heard
 }
 
+// The batch's report as it now stands. The connection mustn't have anything else to hear.
+fn standing_report(connection: Str, batch: Str) -> Report {
+  received = json.parse(write_bytes(connection, report(batch), 1s).bytes())
+  shown = json.decode_strict<Report>(received.at("result").raw().text())
+  review(shown, samples.product(shown.product))
+  shown
+}
+
 // It also checks that a callback describes the sample that its id names, and reviews each report.
 fn summary(line: Str) -> Text {
   received = json.parse(line)
@@ -235,6 +243,25 @@ test "a bad result is in the report, even if its sample was already disputed" {
     connect("after")
     shown = write_bytes("after", report("A1"), 1s).bytes()
     expect shown.contains("sample 1 has the disputed value 0.9")
+  })
+}
+
+test "a bad value rejects the batch, whether it comes before a good one or after" {
+  (first, second) = each(("0.2", "0.6"), ("0.6", "0.2"))
+  with_server(() => {
+    _ = send("lab", release("A1") + result("A1/assay/1", "100") + result("A1/assay/2", "100"))
+    expect send("lab", result("A1/water/1", first)).first() == "recorded"
+    expect send("lab", result("A1/water/1", second)) == ["disputed"]
+
+    shown = standing_report("lab", "A1")
+    expect shown.verdict == :reject and shown.reasons.has("water failed at stage 1")
+    expect shown.tests[1].results == ["0.6"] and shown.tests[1].stages[0].sum == "0.6"
+    expect shown.tests[1].incidents == ["sample 1 has the disputed value 0.2"]
+
+    power_loss()
+    start([])
+    connect("after")
+    expect standing_report("after", "A1") == shown
   })
 }
 
