@@ -43,6 +43,14 @@ pub proof fn hold_has_a_cause(batch: Batch) {
   }
 }
 
+pub proof fn same_answers_same_verdict(one: Batch, other: Batch) {
+  require one.sheets.size == other.sheets.size
+  require every position, sheet in one.sheets { sheet.has_same_answers(other.sheets[position]) }
+
+  // The verdict depends on what each sample was given, and not on which of its values came first.
+  claim one.verdict() == other.verdict()
+}
+
 // `answers` is the batch with every value that the laboratory would ever give for it, and this one
 // has any part of those.
 pub spec fn Batch.is_part_of(self, answers: Batch) -> Bool {

@@ -48,6 +48,46 @@ test "a better second value doesn't lift a rejection" {
   expect batch.verdict() == :reject
 }
 
+// ## The same replies in another order
+
+type Slot = Int where 0 <= it <= 2
+const slots: List<(Text, Size)> = [("water", 0), ("assay", 0), ("assay", 1)]
+
+table Answer | assay: Reply       | water: Reply {
+  good       | :measured(100)     | :measured(0.1)
+  fair       | :measured(99)      | :measured(0.2)
+  borderline | :measured(97)      | :measured(0.5)
+  bad        | :measured(80)      | :measured(0.6)
+  garbled    | :unreadable("ND")  | :unreadable("ND")
+  nothing    | :failed("spilled") | :failed("spilled")
+}
+
+type Replies = List<(Slot, Answer)> where it.size <= 7
+
+fn after_replies(replies: [(Slot, Answer)]) -> Batch {
+  var batch = tablets([])
+  for (slot, answer) in replies {
+    was_rejected = batch.verdict() is :reject
+    (test, index) = slots[slot]
+    _ = batch.record(test, index, if test == "water" { answer.water } else { answer.assay })
+    if was_rejected { expect batch.verdict() == :reject }
+  }
+
+  batch
+}
+
+test "the same replies give the same verdict, and want the same samples, in any order" (
+  replies: Replies,
+) {
+  var shuffled = List<(Slot, Answer)>()
+  for reply in replies { shuffled.insert(Sim.below(shuffled.size + 1), reply) }
+
+  batch = after_replies(replies)
+  for other in [after_replies(shuffled), after_replies(replies.reversed())] {
+    expect (other.verdict(), other.wanted()) == (batch.verdict(), batch.wanted())
+  }
+}
+
 // ## A plain model
 //
 // It judges whole numbers in the textbook's way, and calls none of the real code. A laboratory has

@@ -124,6 +124,12 @@ pub spec fn Sheet.holds(self, index: Int, reply: Reply) -> Bool {
   }
 }
 
+pub spec fn Sheet.has_same_answers(self, other: Sheet) -> Bool {
+  @test == other.test and every index: Int {
+    every reply: Reply { @holds(index, reply) == other.holds(index, reply) }
+  }
+}
+
 spec fn Sheet.has_disputed(self, index: Int, value: Text) -> Bool {
   @disputes.get(index) is some(values) and values.has(value)
 }
