@@ -5,7 +5,7 @@ import ./arithmetic
 import ./batches { Batch, Verdict }
 import ./limits { Limit }
 import ./names { BatchId, Name }
-import ./sheets { Sheet }
+import ./sheets { Dispute, Sheet }
 import ./stages { Decision }
 import ./statistics { Reading }
 
@@ -92,14 +92,21 @@ fn incidents(sheet: Sheet) -> List<Text> {
       found.push("sample {index + 1} had {attempts}: {failures.last_reason}")
     }
 
-    if sheet.disputes.get(index) is some(values) {
-      for value in values {
-        found.push("sample {index + 1} has the disputed value {value}")
+    if sheet.disputes.get(index) is some(answers) {
+      for answer in answers {
+        found.push("sample {index + 1} has the disputed value {spell(answer)}")
       }
     }
   }
 
   found
+}
+
+fn spell(answer: Dispute) -> Text {
+  match answer {
+    :value(value) => arithmetic.number(value)
+    :unreadable(text) => text
+  }
 }
 
 fn report_stage(sheet: Sheet, index: Size) -> StageReport {

@@ -1,6 +1,8 @@
 // What the laboratory has reported for one test of one batch. Nothing here takes a result back.
 must only panic explicitly
 
+part saved_sheets
+
 import server/store
 import ./stages { Decision, Result, Test, extends }
 import ./statistics { Reading }
@@ -8,34 +10,25 @@ import ./statistics { Reading }
 // How often the laboratory has said that it couldn't measure a sample.
 pub data Failures { count: Int, last_reason: Text }
 
+// An answer that contradicted a sample's first value, or couldn't be read.
+pub type Dispute = value(Reading) | unreadable(Text)
+
 pub type Sheet {
   pub readonly test: Test,
-  pub readonly results: List<Result>,
+  pub readonly results: List<Result>,  // each sample's first value
   pub readonly failures: Map<Int, Failures> = Map(),
-  // For each sample, the answers that contradicted its result or couldn't be read. Any of them may
-  // have been a bad result, so they bar the batch from passing.
-  pub readonly disputes: Map<Int, Set<Text>> = Map(),
+  // Any of these may have been a bad result, so they bar the batch from passing.
+  pub readonly disputes: Map<Int, Set<Dispute>> = Map(),
 } where results.size == test.most_samples()
-
-pub Sheet is store.Row {
-  version = 2
-
-  fn upgrade(take old: SheetV1) -> Sheet {
-    var disputes = Map<Int, Set<Text>>()
-    for index, value in old.disputes { disputes[index] = Set.of([value]) }
-    Sheet { test: old.test, results: old.results, failures: old.failures, disputes }
+  claim every index, answers in @disputes {
+    not answers.is_empty() and every answer in answers {
+      if answer is :value(value) { contradicts(value, @results, index) }
+    }
   }
+
+fn contradicts(value: Reading, results: [Result], index: Int) -> Bool {
+  results.get(index) is some(some(first)) and value != first
 }
-
-// A sheet as it was saved when a sample had room for one disputed value.
-data SheetV1 {
-  test: Test,
-  results: List<Result>,
-  failures: Map<Int, Failures> = Map(),
-  disputes: Map<Int, Text> = Map(),
-} where results.size == test.most_samples()
-
-pub SheetV1 is store.Row
 
 pub fn Sheet.new(test: Test) -> Sheet {
   claim result.test == test and result.is_blank()
@@ -98,11 +91,11 @@ pub fn Sheet.record(edit self, index: Size, reply: Reply) -> Receipt {
   match (reply, @results[index]) {
     (:measured(value), none) => @results[index] = value
     (:measured(value), some(first)) => if value != first {
-      @add_dispute(index, value.text().without_trailing_zeros())
+      @add_dispute(index, :value(value))
       return :disputed
     }
     (:unreadable(text), _) => {
-      @add_dispute(index, text)
+      @add_dispute(index, :unreadable(text))
       @add_failure(index, "unreadable result")
       return :unreadable
     }
@@ -115,11 +108,9 @@ pub fn Sheet.record(edit self, index: Size, reply: Reply) -> Receipt {
 // The reply's value is the sample's result, or one of its disputed values.
 pub spec fn Sheet.holds(self, index: Int, reply: Reply) -> Bool {
   match reply {
-    :measured(value) => {
-      @results.get(index) == some(some(value))
-        or @has_disputed(index, value.text().without_trailing_zeros())
-    }
-    :unreadable(text) => @has_disputed(index, text)
+    :measured(value) =>
+      @results.get(index) == some(some(value)) or @has_disputed(index, :value(value))
+    :unreadable(text) => @has_disputed(index, :unreadable(text))
     :failed(_) => true
   }
 }
@@ -130,8 +121,8 @@ pub spec fn Sheet.has_same_answers(self, other: Sheet) -> Bool {
   }
 }
 
-spec fn Sheet.has_disputed(self, index: Int, value: Text) -> Bool {
-  @disputes.get(index) is some(values) and values.has(value)
+spec fn Sheet.has_disputed(self, index: Int, answer: Dispute) -> Bool {
+  @disputes.get(index) is some(answers) and answers.has(answer)
 }
 
 // All that one reply does to a sheet, and the receipt that's due for it.
@@ -166,8 +157,10 @@ pub spec fn Sheet.has_filed(
     }
 }
 
-fn Sheet.add_dispute(edit self, index: Size, value: Str) {
-  @disputes.get_or_insert(index, Set()).add(value)
+fn Sheet.add_dispute(edit self, index: Size, answer: Dispute) {
+  proved require if answer is :value(value) { contradicts(value, @results, index) }
+
+  @disputes.get_or_insert(index, Set()).add(answer)
 }
 
 fn Sheet.add_failure(edit self, index: Size, reason: Str) {
