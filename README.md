@@ -45,12 +45,20 @@ has tests, and a test has up to 10 stages. A product can take up to 2,000 sample
 
 Bounds are inclusive. Bounds and results are JSON numbers or strings, with up to 9 decimal places,
 and within ±9,223,372,036. A result in a string may also be spelled like `"5E-7"`, `".5"` or
-`"+0.5"`.
+`"+0.5"`. Nothing is rounded, and no limit is an acceptance value.
 
 A batch is **rejected** as soon as one test fails. A test also fails early, once its individual
 results or their range rule out every stage that's left, by its `pass_if` or by a `widen_if` on the
 way to it. A batch **passes** when every test has passed and nothing is disputed. It's **held**
 otherwise, when time runs out or the laboratory has answered every callback.
+
+A second value for a sample, or a reply that can't be read, is a **dispute**, which nobody can clear.
+A test's *extra values* are the different readable values that its samples have beyond one each.
+
+- With one, the test is judged both ways, once with each of that sample's values. It fails if either
+  way fails, and calls for the samples that either way calls for. Its report shows a way that fails,
+  or else one that's waiting, and lists the other value.
+- With two or more, the laboratory has retested, and the test fails.
 
 ## The protocol
 
@@ -74,7 +82,9 @@ connection can have 256 calls open. While the server waits for a client to read,
 - `sign_in` comes first.
 - `release` also takes `timeout_seconds`, which is a day by default. After a hold or a lost
   connection, call it again. It asks only for what's still missing, under the same ids.
-- `report` takes a `batch`, and returns at once what `release` would if its time ran out now.
+- `report` takes a `batch`, and returns at once what `release` would if its time ran out now. That's
+  the **standing verdict**, which a later value can worsen but never turn from a rejection. A call
+  that has ended isn't told of a later reply, even if it said pass.
 - Answer a `measure` with a `result`, or with an `error` if the sample can't be measured. Any
   connection may answer, even after the call has ended. Send the same reply again if you get no
   `receipt`, which comes only once the reply is on disk.
@@ -93,7 +103,9 @@ the `sum_of_squares` and a check of each limit. A number is exact unless it ends
      "arithmetic": ["mean = 195 / 2 = 97.5", "sum = 195 < 2 * 98 = 196", "sum = 195 < 2 * 102 = 204"]}
 
 [src/refusal.stet](src/refusal.stet) lists the error codes. The server closes the connection after a
-failed sign-in, and after any error whose id is null.
+failed sign-in, and after any error whose id is null. A line that isn't valid JSON-RPC, such as one
+with `"result": Infinity`, gets such an error and saves nothing. So it leaves no trace in a report,
+and the sample can be measured again.
 
 ## What's proved
 

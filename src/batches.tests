@@ -33,13 +33,14 @@ test "a result that wasn't called for changes nothing" {
   expect batch == tablets([100])
 }
 
-test "a repeated value is harmless, and a different one holds the batch" {
+test "a repeated value is harmless, and a different one holds the batch, or rejects it if it's bad" {
+  (second, verdict) = each((Reply.measured(0.2), Verdict.hold), (:measured(0.9), :reject))
   var batch = tablets([100, 100])
   for _ in 0..2 { expect batch.record("water", 0, :measured(0.1)) == :recorded }
   expect batch.verdict() == :pass
-  expect batch.record("water", 0, :measured(0.9)) == :disputed
+  for _ in 0..2 { expect batch.record("water", 0, second) == :disputed }
   expect batch.record("water", 0, :measured(0.1)) == :recorded
-  expect batch.verdict() == :hold
+  expect batch.verdict() == verdict
 }
 
 test "a better second value doesn't lift a rejection" {

@@ -234,15 +234,17 @@ test "a decimal in a string is judged by its value, however it's spelled" {
 }
 
 test "a bad result is in the report, even if its sample was already disputed" {
-  earlier = each("0.2", `"n/a"`)
+  (earlier, mention) =
+    each(("0.2", "sample 1 has the disputed value 0.9"), (`"n/a"`, `"results":["0.9"]`))
   with_server(() => {
     _ = send("lab", release("A1") + result("A1/water/1", "0.1") + result("A1/water/1", earlier))
-    expect send("lab", result("A1/water/1", "0.9")) == ["disputed"]
+    expect send("lab", result("A1/water/1", "0.9"))
+      == ["disputed", "cancel A1/assay/1", "cancel A1/assay/2", "A1: reject"]
     power_loss()
     start([])
     connect("after")
     shown = write_bytes("after", report("A1"), 1s).bytes()
-    expect shown.contains("sample 1 has the disputed value 0.9")
+    expect shown.contains(mention)
   })
 }
 
@@ -262,6 +264,83 @@ test "a bad value rejects the batch, whether it comes before a good one or after
     start([])
     connect("after")
     expect standing_report("after", "A1") == shown
+  })
+}
+
+// Sends replies such as "assay/1=97 water/1=0.2" for the batch A1.
+fn answer(replies: Str) -> List<Text> {
+  lines = replies.words().map(reply => {
+    (sample, value) = reply.cut('=')
+    result("A1/{sample}", value else panic("{reply} has no value"))
+  })
+
+  send("lab", lines.join(""))
+}
+
+test "one extra value holds a batch, however it's spelled, and a second is a retest" {
+  values = [`0.1`, `0.2`, `"0.20"`, `"ND"`]
+  (first, step) = (each(0..4), each(1, 3))
+  with_server(() => {
+    _ = send("lab", release("A1"))
+    _ = answer("assay/1=100 assay/2=100")
+    for turn in 0..4 { _ = answer("water/1={values[(first + turn * step) % 4]}") }
+    expect standing_report("lab", "A1").verdict == :hold
+
+    expect answer("water/1=0.3") == ["disputed"]
+    expect standing_report("lab", "A1").reasons
+      == ["water was retested", "water has a disputed result"]
+  })
+}
+
+test "extra values are counted across a test's samples, but not across tests" {
+  with_server(() => {
+    _ = send("lab", release("A1"))
+    _ = answer("water/1=0.2 assay/1=100 assay/2=100 assay/1=101 water/1=0.1")
+    expect standing_report("lab", "A1").verdict == :hold
+
+    expect answer("assay/2=101") == ["disputed"]
+    shown = standing_report("lab", "A1")
+    expect shown.verdict == :reject and shown.reasons.has("assay was retested")
+  })
+}
+
+test "an open call acts at once on an extra value that fails" {
+  with_server(() => {
+    _ = send("lab", release("A1"))
+    expect answer("water/1=0.2 assay/1=104 assay/2=96").last() == "measure A1/assay/4"
+    expect answer("assay/1=96")
+      == ["disputed", "cancel A1/assay/3", "cancel A1/assay/4", "A1: reject"]
+  })
+}
+
+test "an extra value that would widen the sample doesn't lift a rejection" {
+  with_server(() => {
+    _ = send("lab", release("A1"))
+    expect answer("water/1=0.2 assay/1=96 assay/2=96").last() == "A1: reject"
+    expect answer("assay/1=104") == ["disputed"]
+    expect send("lab", release("A1")) == ["A1: reject"]
+  })
+}
+
+test "a test calls for the samples that either way calls for" {
+  (first, second) = each((100, 97), (97, 100))
+  (stage_two, reason) = each(
+    ("assay/3=99 assay/4=100", "assay has a disputed result"),
+    ("assay/3=80", "assay failed at stage 2"),
+  )
+  with_server(() => {
+    _ = send("lab", release("A1"))
+    heard = answer("water/1=0.2 assay/1={first} assay/2=98")
+    expect heard.last() == if first == 100 { "A1: pass" } else { "measure A1/assay/4" }
+    expect answer("assay/1={second}") == ["disputed"]
+    expect standing_report("lab", "A1").verdict == :hold
+
+    close("lab")
+    connect("lab")
+    expect send("lab", release("A1")) == ["measure A1/assay/3", "measure A1/assay/4"]
+    expect answer(stage_two).last()
+      == if stage_two == "assay/3=80" { "A1: reject" } else { "A1: hold" }
+    expect standing_report("lab", "A1").reasons.first() == reason
   })
 }
 
@@ -386,7 +465,7 @@ test "replies that race on several connections give the same verdict in any orde
   })
 }
 
-test "when a good and a bad value race for one sample, the batch doesn't pass" {
+test "when a good and a bad value race for one sample, the batch is rejected" {
   with_server(() => {
     _ = send("lab", release("A1"))
     values = ["0.1", "0.9"]
@@ -399,8 +478,7 @@ test "when a good and a bad value race for one sample, the batch doesn't pass" {
     expect receipts.sorted() == ["disputed", "recorded"]
 
     _ = send("lab", result("A1/assay/1", "100") + result("A1/assay/2", "100"))
-    verdict = if receipts[0] == "recorded" { "A1: hold" } else { "A1: reject" }
-    expect send("lab", report("A1")) == [verdict]
+    expect send("lab", report("A1")) == ["A1: reject"]
   })
 }
 
@@ -507,29 +585,50 @@ table Answer | assay: Str | water: Str {
 type Action = call(Client) | answer(Client, Slot, Answer) | hang_up(Client) | time_out | cut_power
 type Actions = List<Action> where it.size <= 16
 
+// One value for each slot that has any.
+data Way { results: Map<Int, Answer> }
+
+fn Way.is_widened(self) -> Bool {
+  @results.get(0) == :borderline and @results.get(1) == :borderline
+}
+
+fn Way.is_bad(self) -> Bool {
+  first = [0, 1].filter_map(slot => @results.get(slot))
+  second = [2, 3].filter_map(slot => @results.get(slot))
+  if @results.get(4) == :bad or (first.size == 2 and first.has(:bad)) { return true }
+  @is_widened() and (second.has(:bad) or (second.size == 2 and second.has(:borderline)))
+}
+
 // An open call has the slots that it asked for, and whether each has failed since.
 data Model {
   is_known: Bool = false,
   results: Map<Int, Answer> = Map(),
+  extras: Set<(Int, Answer)> = Set(),
   is_disputed: Bool = false,
   calls: Map<Int, Map<Int, Bool>> = Map(),
 }
 
-fn Model.is_widened(self) -> Bool {
-  @results.get(0) == :borderline and @results.get(1) == :borderline
+fn Model.ways(self) -> List<Way> {
+  var ways: List<Way> = [Way { results: @results }]
+  for (slot, answer) in @extras {
+    var results = copy @results
+    results[slot] = answer
+    ways.push(Way { results })
+  }
+
+  ways
 }
 
 fn Model.required(self) -> List<Int> {
-  if @is_widened() { [0, 1, 2, 3, 4] } else { [0, 1, 4] }
+  if @ways().any(way => way.is_widened()) { [0, 1, 2, 3, 4] } else { [0, 1, 4] }
 }
 
 fn Model.missing(self) -> List<Int> { @required().filter(slot => not @results.has(slot)) }
 
 fn Model.verdict(self) -> Str {
-  first = [0, 1].filter_map(slot => @results.get(slot))
-  second = [2, 3].filter_map(slot => @results.get(slot))
-  if @results.get(4) == :bad or (first.size == 2 and first.has(:bad)) { return "reject" }
-  if second.has(:bad) or (second.size == 2 and second.has(:borderline)) { return "reject" }
+  of_water = @extras.count(((slot, _)) => slot == 4)
+  is_retested = of_water >= 2 or @extras.size - of_water >= 2
+  if is_retested or @ways().any(way => way.is_bad()) { return "reject" }
   if @missing().is_empty() and not @is_disputed { "pass" } else { "hold" }
 }
 
@@ -547,6 +646,7 @@ fn Model.receipt(edit self, slot: Int, answer: Answer) -> Text {
   }
 
   if @results.get_or_insert(slot, answer) == answer { return "recorded" }
+  @extras.add((slot, answer))
   @is_disputed = true
   "disputed"
 }

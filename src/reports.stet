@@ -6,7 +6,7 @@ import ./batches { Batch, Verdict }
 import ./limits { Limit }
 import ./names { BatchId, Name }
 import ./sheets { Dispute, Sheet }
-import ./stages { Decision }
+import ./stages { Decision, Result, Test }
 import ./statistics { Reading }
 
 pub data Report is Json {
@@ -58,8 +58,10 @@ fn reasons(batch: Batch) -> List<Text> {
   var found = List<Text>()
   for sheet in batch.sheets {
     name = sheet.test.name
-    if sheet.decision() is :fail {
-      found.push("{name} failed at stage {sheet.test.current_stage(sheet.results) + 1}")
+    if sheet.is_retested() {
+      found.push("{name} was retested")
+    } else if sheet.decision() is :fail {
+      found.push("{name} failed at stage {sheet.test.current_stage(sheet.judged()) + 1}")
     }
 
     if sheet.decision() is :wait and is_held {
@@ -73,33 +75,46 @@ fn reasons(batch: Batch) -> List<Text> {
 }
 
 fn report_test(sheet: Sheet) -> TestReport {
-  stage_count = sheet.test.current_stage(sheet.results) + 1
+  judged = sheet.judged()
+  stage_count = sheet.test.current_stage(judged) + 1
   TestReport {
     name: sheet.test.name,
     unit: sheet.test.unit,
     decision: sheet.decision(),
     results: sheet.required().map(place => place.map(value => arithmetic.number(value))),
     incidents: incidents(sheet),
-    stages: List.filled_by(stage_count, index => report_stage(sheet, index)),
+    stages: List.filled_by(stage_count, index => report_stage(sheet.test, index, judged)),
   }
 }
 
+// Whatever the laboratory sent that isn't among the report's results.
 fn incidents(sheet: Sheet) -> List<Text> {
+  counted = sheet.required().size
   var found = List<Text>()
-  for index in 0..sheet.results.size {
+  for index, place in sheet.judged() {
     if sheet.failures.get(index) is some(failures) {
       attempts = failures.count.with_noun("failed attempt", "failed attempts")
       found.push("sample {index + 1} had {attempts}: {failures.last_reason}")
     }
 
-    if sheet.disputes.get(index) is some(answers) {
-      for answer in answers {
-        found.push("sample {index + 1} has the disputed value {spell(answer)}")
-      }
+    if index >= counted and place is some(value) {
+      found.push("sample {index + 1} has the value {arithmetic.number(value)} but is not counted")
+    }
+
+    for answer in answers_besides(place, sheet, index) {
+      found.push("sample {index + 1} has the disputed value {spell(answer)}")
     }
   }
 
   found
+}
+
+// A sample's other answers, in the order that they came.
+fn answers_besides(judged: Result, sheet: Sheet, index: Size) -> List<Dispute> {
+  var answers = List<Dispute>()
+  if sheet.results[index] is some(first) { answers.push(:value(first)) }
+  if sheet.disputes.get(index) is some(disputed) { answers.append(disputed.keys()) }
+  answers.filter(answer => not (answer is :value(value) and value == judged))
 }
 
 fn spell(answer: Dispute) -> Text {
@@ -109,14 +124,14 @@ fn spell(answer: Dispute) -> Text {
   }
 }
 
-fn report_stage(sheet: Sheet, index: Size) -> StageReport {
-  stage = sheet.test.stages[index]
-  values = stage.values(sheet.results)
+fn report_stage(test: Test, index: Size, results: [Result]) -> StageReport {
+  stage = test.stages[index]
+  values = stage.values(results)
   is_complete = values.size == stage.sample_size
 
   var out_of_reach = List<Check>()
-  for later in index + 1..sheet.test.stages.size {
-    ahead = sheet.test.stages[later]
+  for later in index + 1..test.stages.size {
+    ahead = test.stages[later]
     out_of_reach.append(already_broken("stage {later + 1}", ahead.pass_if, values))
     out_of_reach.append(already_broken("stage {later + 1} widen_if", ahead.widen_if, values))
   }
@@ -130,7 +145,7 @@ fn report_stage(sheet: Sheet, index: Size) -> StageReport {
     pass_if: stage.pass_if.map(limit => check(limit, values, is_complete)),
     widen_if: stage.widen_if.map(limit => check(limit, values, is_complete)),
     out_of_reach,
-    decision: sheet.test.decide_stage(index, sheet.results),
+    decision: test.decide_stage(index, results),
   }
 }
 

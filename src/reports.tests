@@ -58,6 +58,36 @@ test "a hold says what's missing or disputed, and calls no limit met on part of 
   expect assay.stages[0].pass_if.all(each => each.status is :undecided)
 }
 
+// The report on an assay whose first sample has both of these values, and whose second has 98.
+fn with_two_values(first: Reading, second: Reading) -> Report {
+  var batch = tablets([first, 98])
+  expect batch.record("assay", 0, :measured(second)) == :disputed
+  report = of("A1", batch)
+  review(report, samples.product("tablets"))
+  report
+}
+
+test "of two ways, a report shows one that fails, or else one that's waiting" {
+  for report in [with_two_values(97, 90), with_two_values(90, 97)] {
+    expect report.reasons == ["assay failed at stage 1", "assay has a disputed result"]
+    expect json.encode(report.tests[0].results) == `["90","98"]`
+    expect report.tests[0].incidents == ["sample 1 has the disputed value 97"]
+  }
+
+  for report in [with_two_values(100, 97), with_two_values(97, 100)] {
+    expect report.reasons.first() == "assay is missing 2 results"
+    expect json.encode(report.tests[0].results) == `["97","98",null,null]`
+    expect report.tests[0].incidents == ["sample 1 has the disputed value 100"]
+  }
+}
+
+test "a report keeps a result that only the other way called for" {
+  var batch = tablets([97, 98, 99])
+  _ = batch.record("assay", 0, :measured(90))
+  expect of("A1", batch).tests[0].incidents
+    == ["sample 1 has the disputed value 97", "sample 3 has the value 99 but is not counted"]
+}
+
 type Slot = Int where 0 <= it <= 1
 type Small = Int where 0 <= it <= 3
 type Sent = number(Small) | garble(Small) | failure

@@ -9,7 +9,11 @@ import ./statistics { Reading }
 
 pub fn review(report: Report, product: Product) {
   expect report.product == product.name and report.tests.size == product.tests.size
-  for position, test in product.tests { review_test(report.tests[position], test) }
+  for position, test in product.tests {
+    shown = report.tests[position]
+    review_test(shown, test)
+    expect report.reasons.has("{test.name} was retested") == is_retested(shown)
+  }
 
   is_disputed =
     report.tests.any(test => test.incidents.any(line => line.contains("disputed value")))
@@ -28,12 +32,17 @@ fn review_test(shown: TestReport, test: Test) {
   expect shown.name == test.name and shown.unit == test.unit
   last = shown.stages.size - 1
   expect shown.results.size == test.stages[last].sample_size
-  expect shown.decision == shown.stages[last].decision
+  expect shown.decision == if is_retested(shown) { :fail } else { shown.stages[last].decision }
   for index, stage in shown.stages {
     expect (stage.decision is :widen) == (index < last)
     results = shown.results[..test.stages[index].sample_size].filter_map(place => place)
     review_stage(stage, test, index, results)
   }
+}
+
+fn is_retested(shown: TestReport) -> Bool {
+  disputed = shown.incidents.filter_map(line => line.cut_text("has the disputed value ").1)
+  disputed.count(text => Reading.read(text) is not none) >= 2
 }
 
 fn review_stage(shown: StageReport, test: Test, index: Size, results: [Text]) {

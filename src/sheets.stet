@@ -40,13 +40,57 @@ pub spec fn Sheet.is_blank(self) -> Bool {
   @failures.is_empty() and @disputes.is_empty() and every place in @results { place is none }
 }
 
-pub fn Sheet.decision(self) -> Decision { @test.decide(@results) }
+// ## Judging
 
-// The places of the samples that the test has called for so far.
-pub fn Sheet.required(self) -> [Result] {
-  claim result.size == @test.required_samples(@results) and result == @results[..result.size]
+// A value that a sample has beyond its first.
+data Extra { index: Int, value: Reading }
 
-  @results.first_items(@test.required_samples(@results))
+fn Sheet.extras(self) -> Set<Extra> {
+  claim every extra: Extra {
+    result.has(extra) == @has_disputed(extra.index, :value(extra.value))
+  }
+
+  var extras = Set<Extra>()
+  for index, answers in @disputes {
+    for answer in answers {
+      if answer is :value(value) { extras.add(Extra { index, value }) }
+    }
+  }
+
+  extras
+}
+
+// One extra value may be a slip, but two are not.
+pub fn Sheet.is_retested(self) -> Bool { @extras().size >= 2 }
+
+// The results that the test is judged on. One extra value gives two ways to judge it, and these
+// are the worse of them.
+pub fn Sheet.judged(self) -> List<Result> {
+  extras = @extras()
+  if extras.size != 1 { return @results }
+
+  extra = extras.key_at(0)
+  var other = copy @results
+  other[extra.index] = extra.value
+  if severity(@test, other) > severity(@test, @results) { other } else { @results }
+}
+
+// Failing is worst, and then needing more stages. Both ways lack the same results, so one that's
+// waiting has always gone further than one that has passed.
+fn severity(test: Test, results: [Result]) -> (Bool, Size) {
+  (test.decide(results) is :fail, test.required_samples(results))
+}
+
+pub fn Sheet.decision(self) -> Decision {
+  if @is_retested() { :fail } else { @test.decide(@judged()) }
+}
+
+// The judged places of the samples that the test has called for so far.
+pub fn Sheet.required(self) -> List<Result> {
+  claim result.size == @test.required_samples(@judged()) and result == @judged()[..result.size]
+
+  judged = @judged()
+  judged.first_items(@test.required_samples(judged))
 }
 
 pub fn Sheet.missing(self) -> List<Size> {
@@ -61,6 +105,8 @@ pub fn Sheet.missing(self) -> List<Size> {
 
   indexes
 }
+
+// ## Replies
 
 pub type Reply = measured(Reading) | unreadable(Text) | failed(reason: Text)
 pub type Receipt = recorded | disputed | unreadable | not_requested
