@@ -344,6 +344,19 @@ test "a test calls for the samples that either way calls for" {
   })
 }
 
+test "a bad result that comes early rejects the batch once its stage is reached" {
+  with_server(() => {
+    _ = send("lab", release("A1"))
+    expect answer("assay/3=80") == ["recorded"]
+    expect answer("water/1=0.2 assay/1=97 assay/2=98")
+      == ["recorded", "recorded", "recorded", "A1: reject"]
+    expect standing_report("lab", "A1").reasons == ["assay failed at stage 2"]
+
+    expect answer("assay/3=99 assay/4=100 assay/5=100") == ["disputed", "recorded", "not_requested"]
+    expect standing_report("lab", "A1").verdict == :reject
+  })
+}
+
 test "a request or a reply that's refused leaves the connection open" {
   with_server(() => {
     _ = send("lab", release("A1"))
