@@ -51,8 +51,15 @@ test "a better second value doesn't lift a rejection" {
 
 // ## The same replies in another order
 
-type Slot = Int where 0 <= it <= 2
-const slots: List<(Text, Size)> = [("water", 0), ("assay", 0), ("assay", 1)]
+type Slot = Int where 0 <= it <= 4
+
+const slots: List<(Text, Size)> = [
+  ("water", 0),
+  ("assay", 0),
+  ("assay", 1),
+  ("assay", 2),
+  ("assay", 3),
+]
 
 table Answer | assay: Reply       | water: Reply {
   good       | :measured(100)     | :measured(0.1)
@@ -78,8 +85,12 @@ fn after_replies(replies: [(Slot, Answer)]) -> Batch {
 }
 
 test "the same replies give the same verdict, and want the same samples, in any order" (
-  replies: Replies,
+  is_widened: Bool,
+  drawn: Replies,
 ) {
+  // Drawn replies would seldom reach the second stage by themselves.
+  lead_in: List<(Slot, Answer)> = if is_widened { [(1, :borderline), (2, :borderline)] } else { [] }
+  replies = lead_in + drawn
   var shuffled = List<(Slot, Answer)>()
   for reply in replies { shuffled.insert(Sim.below(shuffled.size + 1), reply) }
 
@@ -253,4 +264,49 @@ test "whichever stages a low result rules out, a batch has the plain model's ver
   }
 
   expect verdicts.size == 3
+}
+
+// ## Early and extra values, against the model
+
+// The results that count: those up to the end of the first sample that isn't complete.
+fn plainly_counted(known: [Small?]) -> List<Small?> {
+  size = sample_sizes.first_where(each => known[..each].has(none)) else 5
+  List.filled_by(5, index => if index < size { known[index] } else { none })
+}
+
+// `given` has each sample's different values.
+fn Batch.expect_ways_as_modeled(self, plan: [PlainStage], given: [List<Small>]) {
+  ways = [given.map(values => values.min()), given.map(values => values.max())].map(
+    way => plainly_counted(way)
+  )
+  verdicts = ways.map(way => plain_verdict(plan, way))
+  extra_values = given.sum(values => max(values.size - 1, 0))
+  if extra_values >= 2 or verdicts.has(:reject) {
+    expect @verdict() == :reject and @wanted() == []
+    return
+  }
+
+  expect @verdict() == if extra_values == 1 { :hold } else { verdicts[0] }
+
+  var wanted = ways.flat_map(way => plainly_wanted(plan, way)).sorted()
+  wanted.dedup()
+  expect @wanted().map(sample => Int(sample.index)) == wanted
+}
+
+test "with early and extra values in any order, a batch has the plain model's verdict" (
+  trial: Trial,
+  extras: [(Slot, Small); 2],
+) {
+  var replies = List<(Slot, Small)>()
+  for index, value in trial.values { replies.insert(Sim.below(replies.size + 1), (index, value)) }
+  replies.insert(Sim.below(replies.size + 1), extras[0])
+  replies.push(extras[1])  // It comes last, so that most of the run has two ways to judge.
+
+  var batch = Batch(Product { name: "trial", tests: [real_test("assay", trial.plan)] })
+  var given = List<List<Small>>.filled(5, [])
+  for (index, value) in replies {
+    _ = batch.record("assay", index, :measured(Reading.units(value * 1_000_000_000)))
+    given[index].push_unique(value)
+    batch.expect_ways_as_modeled(trial.plan, given)
+  }
 }

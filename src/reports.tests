@@ -88,7 +88,7 @@ test "a report keeps a result that only the other way called for" {
     == ["sample 1 has the disputed value 97", "sample 3 has the value 99 but is not counted"]
 }
 
-type Slot = Int where 0 <= it <= 1
+type Slot = Int where 0 <= it <= 3
 type Small = Int where 0 <= it <= 3
 type Sent = number(Small) | garble(Small) | failure
 
@@ -98,12 +98,12 @@ test "a report has every value that was sent for a sample, once each, and no oth
   var batch = tablets([]), sent = List<Text>()
   for (index, what) in replies {
     _ = batch.record("assay", index, match what {
-      :number(n) => :measured(Reading.units(n * 1_000_000_000))
+      :number(n) => :measured(Reading.units((96 + n) * 1_000_000_000))
       :garble(n) => :unreadable(">{n}")
       :failure => :failed("spilled")
     })
 
-    if what is :number(n) { sent.push_unique("{index + 1} {n}") }
+    if what is :number(n) { sent.push_unique("{index + 1} {96 + n}") }
     if what is :garble(n) { sent.push_unique("{index + 1} >{n}") }
   }
 
@@ -115,6 +115,11 @@ test "a report has every value that was sent for a sample, once each, and no oth
 
   for line in assay.incidents {
     if line.words().list() is ["sample", number, "has", "the", "disputed", "value", value] {
+      shown.push("{number} {value}")
+    }
+
+    if line.words().list()
+        is ["sample", number, "has", "the", "value", value, .., "not", "counted"] {
       shown.push("{number} {value}")
     }
   }

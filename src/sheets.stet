@@ -115,8 +115,8 @@ pub fn Sheet.record(edit self, index: Size, reply: Reply) -> Receipt {
   // **No testing away.** No reply changes or removes a result, a dispute or the limits.
   claim @keeps(old self)
 
-  // A reply is taken only for a sample that the stages have called for.
-  claim (result is :not_requested) == (index >= (old self).required().size)
+  // A reply is taken for any sample that a stage could call for, whatever has come before it.
+  claim (result is :not_requested) == (index >= @test.most_samples())
 
   // The first value for a sample fills its place, and nothing else fills any.
   claim if result is not :not_requested
@@ -179,7 +179,7 @@ pub spec fn Sheet.has_filed(
   reply: Reply,
   receipt: Receipt,
 ) -> Bool {
-  if index >= earlier.required().size {
+  if index >= earlier.test.most_samples() {
     return receipt is :not_requested and identical(self, earlier)
   }
 
