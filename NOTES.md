@@ -10,7 +10,7 @@ None.
    second reply, second call or restart replaces one.
 4. **Limits are compared in exact decimals.** Nothing is rounded on the way to a verdict.
 5. **The same replies to a batch give the same standing verdict in any order,** even where a sample
-   has several values.
+   has several values or an early one.
 6. **More samples are asked for only where the team's rules permit it.**
 7. **No reply turns a rejected batch into anything else, and a batch with a dispute never passes.**
 8. **Every value that gets a receipt other than `not_requested` is in the batch's report.**

@@ -88,13 +88,16 @@ connection can have 256 calls open. While the server waits for a client to read,
 - Answer a `measure` with a `result`, or with an `error` if the sample can't be measured. Any
   connection may answer, even after the call has ended. Send the same reply again if you get no
   `receipt`, which comes only once the reply is on disk.
+- A reply may come early, for any sample up to the last stage's `sample_size`. An early value isn't
+  asked for, and counts once its stage is reached. Until then it's among the report's incidents, as
+  not counted. It can be disputed at any time. A sample that has only failed is still asked for.
 
 | A receipt's status | Means |
 |-|-|
 | `recorded` | The reply is saved |
 | `disputed` | The sample already has another value. This one is kept too, and the batch can't pass |
 | `unreadable` | It isn't a decimal that fits. It's kept as text, and the batch can't pass |
-| `not_requested` | No stage has called for that sample, and nothing was saved |
+| `not_requested` | The id names no sample of a known batch, and nothing was saved |
 
 A report has each test's results and incidents. For each stage that was reached, it has the `sum`,
 the `sum_of_squares` and a check of each limit. A number is exact unless it ends in `...`.

@@ -26,9 +26,9 @@ test "one failed test rejects the batch, and nothing more is wanted" {
   expect tablets([90, 90]).wanted() == []
 }
 
-test "a result that wasn't called for changes nothing" {
+test "a result for a sample that no stage has changes nothing" {
   var batch = tablets([100])
-  (test, index) = each(("assay", 2), ("assay", 4), ("color", 0))
+  (test, index) = each(("water", 1), ("assay", 4), ("color", 0))
   expect batch.record(test, index, :measured(100)) == :not_requested
   expect batch == tablets([100])
 }

@@ -357,6 +357,36 @@ test "a bad result that comes early rejects the batch once its stage is reached"
   })
 }
 
+test "an early value isn't asked for, and a sample that only failed early is" {
+  (failure, receipt, verdict) = each(
+    (spilled("A1/assay/4"), "recorded", "A1: pass"),
+    (result("A1/assay/4", `"ND"`), "unreadable", "A1: hold"),
+  )
+  with_server(() => {
+    _ = send("lab", release("A1"))
+    expect answer("assay/3=99") + send("lab", failure) == ["recorded", receipt]
+    expect answer("water/1=0.2 assay/1=97 assay/2=98")
+      == ["recorded", "recorded", "recorded", "measure A1/assay/4"]
+    expect answer("assay/4=100") == ["recorded", verdict]
+    expect standing_report("lab", "A1").tests[0].stages.map(stage => stage.sum) == ["195", "394"]
+  })
+}
+
+test "a value whose stage is never reached isn't counted, but is listed and can be disputed" {
+  with_server(() => {
+    _ = send("lab", release("A1"))
+    expect answer("assay/3=80 water/1=0.2 assay/1=100 assay/2=100").last() == "A1: pass"
+    assay = standing_report("lab", "A1").tests[0]
+    expect assay.stages.map(stage => stage.sum) == ["200"]
+    expect assay.incidents == ["sample 3 has the value 80 but is not counted"]
+
+    expect answer("assay/3=99") == ["disputed"]
+    expect standing_report("lab", "A1").verdict == :hold
+    expect answer("assay/3=98") == ["disputed"]
+    expect standing_report("lab", "A1").reasons.first() == "assay was retested"
+  })
+}
+
 test "a request or a reply that's refused leaves the connection open" {
   with_server(() => {
     _ = send("lab", release("A1"))
@@ -368,7 +398,7 @@ test "a request or a reply that's refused leaves the connection open" {
     expect send("lab", release("a1")) == ["error -32602"]
     expect send("lab", release("B2", timeout_seconds: 0)) == ["error -32602"]
     expect send("lab", request("1", "erase", json.object())) == ["error -32601"]
-    for sample in ["A1/assay/3", "B2/assay/1", "A1"] {
+    for sample in ["A1/assay/5", "B2/assay/1", "A1"] {
       expect send("lab", result(sample, "100")) == ["not_requested"]
     }
   })
@@ -646,7 +676,7 @@ fn Model.verdict(self) -> Str {
 }
 
 fn Model.receipt(edit self, slot: Int, answer: Answer) -> Text {
-  if not @is_known or not @required().has(slot) { return "not_requested" }
+  if not @is_known { return "not_requested" }
 
   if answer is (:nothing | :garbled) {
     for client in @calls.keys() {

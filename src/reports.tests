@@ -148,14 +148,16 @@ fn product_of(drawn: [DrawnStage; 3]) -> Product {
   Product { name: "drawn", tests: [Test { name: "assay", unit: "mg", stages: plan }] }
 }
 
-// Reviews the report after each result.
+// Reviews the report after each result. Those that come after the test is decided aren't counted.
 fn review_each_report(product: Product, values: [Reading]) {
-  var batch = Batch(product), taken = List<Text>()
+  var batch = Batch(product)
   for index, value in values {
-    if batch.record("assay", index, :measured(value)) is :not_requested { return }
+    expect batch.record("assay", index, :measured(value)) == :recorded
     report = of("A1", batch)
-    listed = report.tests[0].results.filter_map(place => place.map(text => Reading.read(text)))
-    expect listed == values[..=index].map(each => some(each))
+    assay = report.tests[0]
+    listed = assay.results.filter_map(place => place.map(text => Reading.read(text)))
+    expect listed == values[..=index].first_items(assay.results.size).map(each => some(each))
+    expect assay.incidents.size == index + 1 - listed.size
     review(report, product)
   }
 }

@@ -132,7 +132,7 @@ pub fn Sheet.record(edit self, index: Size, reply: Reply) -> Receipt {
 
   claim @has_filed(old self, index, reply, result)
 
-  if index >= @required().size { return :not_requested }
+  if index >= @results.size { return :not_requested }
 
   match (reply, @results[index]) {
     (:measured(value), none) => @results[index] = value
