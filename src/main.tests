@@ -609,6 +609,33 @@ test "a shutdown doesn't wait for an open call, however long it may run" {
   })
 }
 
+fn expect_no_start(products: [u8]) {
+  scenarios.run(
+    main,
+    autostart: false,
+    settings: ["TOKENS=lab:{token}", "STET_UNKNOWN_KEYS=warn"],
+    files: [("products.json", products)],
+    () => {
+      since = checkpoint()
+      server = scenarios.start_command("--listen 127.0.0.1:8090 --products products.json")
+      expect server.wait_for_exit(5s) == 2
+      expect since.was_logged("mx") and not since.output().contains("listening")
+    },
+  )
+}
+
+test "the server won't start on a misspelled limit, even if it's told only to warn" {
+  (before, after) = samples.catalog_json.cut_bytes(`"max": 102`)
+  expect_no_start(concat([before, `"mx": 102`, after else panic("the example has that limit")]))
+}
+
+test "nor will it start with an unknown field in any other object of the file" {
+  example = samples.catalog_json
+  starts = List.filled_by(example.size, at => at + 1).filter(at => example[at - 1] == '{')
+  at = each(starts)
+  expect_no_start(concat([example[..at], `"mx": 102,`, example[at..]]))
+}
+
 // ## The server against a plain model
 //
 // It knows the example's tablets by heart, and calls none of the real code.
