@@ -14,15 +14,15 @@ None.
 6. **More samples are asked for only where the team's rules permit it.**
 7. **No reply turns a rejected batch into anything else, and a batch with a dispute never passes.**
 8. **Every value that gets a receipt other than `not_requested` is in the batch's report.**
+9. **The server never serves from a products file with an unknown field,** whatever the settings.
 
 ## Other rules
 - A batch keeps the product and the limits of its first release call. It's never removed.
 - Batches are held in memory. Once that's 75% full, a change that adds data gets error 8.
 - A batch's number is unique across products: 1 to 64 capital letters, digits, or any of `- _ . /`.
 - A product's or a test's name is 1 to 100 bytes, with no `/`.
-- The server won't start on a file with an unknown field, or a limit that its sample is too small to
-  break, such as the `sd` of one result. `STET_UNKNOWN_KEYS=warn` lets unknown fields through, so
-  that a misspelled limit is left out.
+- The server won't start on a file with a limit that its sample is too small to break, such as the
+  `sd` of one result.
 - An `rsd` goes by the size of the mean, and isn't met if the mean is 0.
 - A `null` result counts as a sample that couldn't be measured. Only a new call asks for it again.
 - A sample keeps its count of failed attempts, the last one's reason and each different disputed

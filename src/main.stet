@@ -2,6 +2,8 @@
 //
 // Recommends whether to pass, reject or hold each batch of a medicine. README.md has the protocol.
 import cli
+import io
+import json
 import net
 import settings
 import system
@@ -24,12 +26,18 @@ data Options is cli.Cli {
 fn main() {
   system.private_file_modes()
   options = cli.read<Options>("batch-release")
-  catalog = settings.json_file<Catalog>(options.products.path())
+  catalog = read_catalog(options.products.path())
   tokens = config.tokens_from_env("TOKENS")
   data: Path = options.data?.path() else "data"
   with saved_state.Store = database.open_in(data, saved_state.Options {}) {
     database.upkeep().run(() => serve(options.listen, catalog, tokens))
   }
+}
+
+// Not settings.json_file, which a setting can tell to skip an unknown field, such as a misspelled
+// limit.
+fn read_catalog(file: Path) -> Catalog {
+  json.decode_strict<Catalog>(io.read(file)) catch e { fail settings.invalid("--products", "{e}") }
 }
 
 fn serve(address: net.Address, catalog: Catalog, tokens: config.Tokens) {

@@ -619,7 +619,7 @@ fn expect_no_start(products: [u8]) {
       since = checkpoint()
       server = scenarios.start_command("--listen 127.0.0.1:8090 --products products.json")
       expect server.wait_for_exit(5s) == 2
-      expect since.was_logged("mx") and not since.output().contains("listening")
+      expect since.was_logged("isn't allowed here") and not since.output().contains("listening")
     },
   )
 }
