@@ -9,23 +9,28 @@ pub proof fn passes_by_the_rule(batch: Batch) {
   }
 
   prove every sheet in batch.sheets {
-    (sheet.decision() is :pass)
-      == any index in 0..sheet.test.stages.size { sheet.test.passes_at(index, sheet.results) }
+    if sheet.disputes.is_empty() {
+      (sheet.decision() is :pass)
+        == any index in 0..sheet.test.stages.size { sheet.test.passes_at(index, sheet.results) }
+    }
   } by {
+    sheets.has_one_way(sheet)
     stages.passes_by_the_rule(sheet.test, sheet.results)
   }
 }
 
 pub proof fn rejects_by_the_rule(batch: Batch) {
-  // **Rejecting.** A batch is rejected exactly when one test has every stage ruled out, whatever is
-  // missing or disputed.
-  claim (batch.verdict() is :reject)
-    == any sheet in batch.sheets { sheet.test.is_hopeless(sheet.required()) }
+  // **Rejecting.** A batch is rejected exactly when one test was retested, or has every stage ruled
+  // out on the results that it's judged on, whatever is missing or disputed.
+  claim (batch.verdict() is :reject) == any sheet in batch.sheets {
+    sheet.has_two_extras() or sheet.test.is_hopeless(sheet.required())
+  }
 
   prove every sheet in batch.sheets {
-    (sheet.decision() is :fail) == sheet.test.is_hopeless(sheet.required())
+    (sheet.decision() is :fail)
+      == (sheet.has_two_extras() or sheet.test.is_hopeless(sheet.required()))
   } by {
-    stages.fails_by_the_rule(sheet.test, sheet.results, sheet.required())
+    stages.fails_by_the_rule(sheet.test, sheet.judged(), sheet.required())
   }
 }
 
@@ -49,6 +54,15 @@ pub proof fn same_answers_same_verdict(one: Batch, other: Batch) {
 
   // The verdict depends on what each sample was given, and not on which of its values came first.
   claim one.verdict() == other.verdict()
+
+  prove every position, sheet in one.sheets {
+    twin = other.sheets[position]
+    (sheet.decision() is :fail) == (twin.decision() is :fail)
+      and sheet.disputes.is_empty() == twin.disputes.is_empty()
+      and if sheet.disputes.is_empty() { sheet.decision() == twin.decision() }
+  } by {
+    sheets.same_answers_same_standing(sheet, other.sheets[position])
+  }
 }
 
 // `answers` is the batch with every value that the laboratory would ever give for it, and this one
@@ -65,9 +79,12 @@ pub spec fn is_part(seen: Sheet, answers: Sheet) -> Bool {
     and (every index, answer in answers.results {
       answer is none or seen.failure_count(index) == 0
     })
-    and if answers.required() returns required {
-      every index, _ in seen.disputes { required.get(index) is some(none) }
-    }
+    and every index, _ in seen.disputes { is_needed_and_unanswered(answers, index) }
+}
+
+pub spec fn is_needed_and_unanswered(answers: Sheet, index: Int) -> Bool {
+  answers.results.get(index) is some(none)
+    and if answers.required() returns required { index < required.size }
 }
 
 pub proof fn order_never_matters(seen: Batch, answers: Batch) {
@@ -85,6 +102,9 @@ pub proof fn order_never_matters(seen: Batch, answers: Batch) {
       answers.sheets[position].decision() == sheet.decision()
     }
   } by {
+    part_has_no_extra(sheet, answers.sheets[position])
+    sheets.has_one_way(sheet)
+    sheets.has_one_way(answers.sheets[position])
     all_results = answers.sheets[position].results
     if sheet.decision() is :wait {
       prove every index, place in sheet.required() { all_results[index] == place } by {
@@ -104,12 +124,24 @@ pub proof fn order_never_matters(seen: Batch, answers: Batch) {
   }
 }
 
+proof fn part_has_no_extra(seen: Sheet, answers: Sheet) {
+  require is_part(seen, answers)
+
+  claim seen.has_no_extra()
+
+  prove every index, _ in seen.disputes { seen.results.get(index) is some(none) }
+}
+
 proof fn dispute_has_no_answer(seen: Sheet, answers: Sheet) {
   require is_part(seen, answers), not seen.disputes.is_empty()
 
   claim answers.decision() is not :pass
 
-  prove answers.required().get(seen.disputes.keys()[0]) is some(none)
+  index = seen.disputes.keys()[0]
+  prove is_needed_and_unanswered(answers, index)
+  prove answers.judged().get(index) is some(none)
+  prove answers.required().get(index) is some(none)
+  stages.all_received(answers.required())
 }
 
 pub proof fn rejection_is_final(earlier: Batch, later: Batch) {
@@ -121,6 +153,7 @@ pub proof fn rejection_is_final(earlier: Batch, later: Batch) {
   prove every position, sheet in earlier.sheets {
     if sheet.decision() is :fail { later.sheets[position].decision() is :fail }
   } by {
-    stages.decision_is_final(sheet.test, sheet.results, later.sheets[position].results)
+    sheets.keeping_covers(sheet, later.sheets[position])
+    sheets.failure_stands(sheet, later.sheets[position])
   }
 }

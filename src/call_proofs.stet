@@ -7,19 +7,23 @@ pub type Event =
   | call_again                                    // it's dropped, and a new one takes its place
 
 // `answers` is the batch with every value that the laboratory would ever give. For each sample, a
-// reply is that value, or if there's none, a failure or something unreadable.
+// reply is that value, or if there's none, a failure or something unreadable. An unreadable one has
+// to be for a sample that's needed, since otherwise the call could pass before it came.
 spec fn agrees_with(event: Event, answers: Batch) -> Bool {
   if event is :reply(test, index, reply) {
     every sheet in answers.sheets {
-      if sheet.test.name == test and sheet.results.get(index) is some(answer) {
-        is_reply_for(reply, answer)
-      }
+      if sheet.test.name == test { is_reply_for(reply, sheet, index) }
     }
   }
 }
 
-spec fn is_reply_for(reply: Reply, answer: stages.Result) -> Bool {
-  if reply is :measured(value) { answer == some(value) } else { answer is none }
+spec fn is_reply_for(reply: Reply, answers: Sheet, index: Size) -> Bool {
+  answer = answers.results.get(index) else return true
+  match reply {
+    :measured(value) => answer == some(value)
+    :failed(_) => answer is none
+    :unreadable(_) => batches.is_needed_and_unanswered(answers, index)
+  }
 }
 
 spec fn is_laboratory_for(answers: Batch, product: Product) -> Bool {
@@ -103,11 +107,12 @@ proof fn sheet_stays_part(
   receipt: Receipt,
 ) {
   require batches.is_part(earlier, answers), later.has_filed(earlier, index, reply, receipt)
-  require if answers.results.get(index) is some(answer) { is_reply_for(reply, answer) }
+  require is_reply_for(reply, answers, index)
 
   claim batches.is_part(later, answers)
 
-  stages.never_narrows(earlier.test, earlier.results, answers.results)
+  prove receipt is not :disputed
+  prove stages.extends(answers.results, later.results)
 }
 
 proof fn failures_have_no_answer(batch: Batch, answers: Batch, sample: Sample) {

@@ -1,7 +1,7 @@
 // What the laboratory has reported for one test of one batch. Nothing here takes a result back.
 must only panic explicitly
 
-part saved_sheets
+part saved_sheets, sheet_proofs
 
 import server/store
 import ./stages { Decision, Result, Test, extends }
@@ -45,31 +45,54 @@ pub spec fn Sheet.is_blank(self) -> Bool {
 // A value that a sample has beyond its first.
 data Extra { index: Int, value: Reading }
 
-fn Sheet.extras(self) -> Set<Extra> {
-  claim every extra: Extra {
-    result.has(extra) == @has_disputed(extra.index, :value(extra.value))
+type Extras = zero | one(Extra) | several
+
+fn Sheet.extras(self) -> Extras {
+  claim match result {
+    :zero => @has_no_extra()
+    :one(only) => every extra: Extra { @has_extra(extra) == (extra == only) }
+    :several => @has_two_extras()
   }
 
-  var extras = Set<Extra>()
+  var found: Extra? = none
   for index, answers in @disputes {
+    invariant every extra: Extra {
+      (found == extra) == (@has_extra(extra) and not _rest.has(extra.index))
+    }
+
+    spec earlier = found
     for answer in answers {
-      if answer is :value(value) { extras.add(Extra { index, value }) }
+      invariant every extra: Extra {
+        is_done = extra.index == index and not _rest.has(:value(extra.value))
+        (found == extra) == (earlier == extra or (is_done and @has_extra(extra)))
+      }
+
+      :value(value) = answer else continue
+      if found is some(first) {
+        prove @are_two_extras(first, Extra { index, value })
+        return :several
+      }
+
+      found = Extra { index, value }
     }
   }
 
-  extras
+  :one(found else return :zero)
 }
 
 // One extra value may be a slip, but two are not.
-pub fn Sheet.is_retested(self) -> Bool { @extras().size >= 2 }
+pub fn Sheet.is_retested(self) -> Bool {
+  claim result == @has_two_extras()
+
+  @extras() is :several
+}
 
 // The results that the test is judged on. One extra value gives two ways to judge it, and these
 // are the worse of them.
 pub fn Sheet.judged(self) -> List<Result> {
-  extras = @extras()
-  if extras.size != 1 { return @results }
+  claim @is_way(result)
 
-  extra = extras.key_at(0)
+  :one(extra) = @extras() else return @results
   var other = copy @results
   other[extra.index] = extra.value
   if severity(@test, other) > severity(@test, @results) { other } else { @results }
@@ -99,8 +122,8 @@ pub fn Sheet.missing(self) -> List<Size> {
   }
 
   var indexes = List<Size>()
-  for index, place in @required() {
-    if place is none { indexes.push(index) }
+  for index in 0..@required().size {
+    if @results[index] is none { indexes.push(index) }
   }
 
   indexes
