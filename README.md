@@ -26,8 +26,9 @@ empty store, where a rejected batch could be tested afresh.
 
 ## The team's limits
 
-[example/products.json](example/products.json) shows the file, which is read at startup. A product
-has tests, and a test has up to 10 stages. A product can take up to 2,000 samples in all.
+[example/products.json](example/products.json) shows the file, which is read at startup. The server
+won't start if it has an unknown field. A product has tests, and a test has up to 10 stages. A
+product can take up to 2,000 samples in all.
 
 | A stage's | Is |
 |-|-|
@@ -115,18 +116,22 @@ and the sample can be measured again.
 `stet prove` shows these for any limits and results, and for every call of a function that returns.
 The proofs take it on trust that the libraries' store works as its authors say.
 
-**The verdict** (src/limits.stet, src/batch_proofs.stet, src/widening_proofs.stet)
+**The verdict** (src/limits.stet, and the proofs of stages, widening, sheets, batches and order)
 
 - Each limit is compared exactly, with no rounding or overflow. The comparisons for `sd` and `rsd`
   are the textbook's formulas, squared and multiplied out.
 - A batch passes exactly when nothing is disputed, and each test has a stage whose whole sample is
   in, counted from the first result, meets its limits, and follows stages that allowed widening.
-- A batch is rejected exactly when one test's results rule out all of its stages. No further result
+- A batch is rejected exactly when one test has two extra values, or fails either way. A way fails
+  exactly when the results that it called for rule out all of the test's stages. No further reply
   rescues it.
+- **The same replies give the same standing verdict in any order,** with early, repeated, different
+  and unreadable ones among them.
 - A batch with a missing required result never passes. It's held only for a missing result or a
   dispute.
 - A test is widened only from a complete stage that didn't pass and met its `widen_if`, and always
   is then, unless it has failed. Every later stage counts the results that were already in.
+- A test that hasn't failed calls for just the samples that either of its ways calls for.
 
 These start from the limits and the results as they're saved. Reading them from JSON is only tested.
 
@@ -135,8 +140,8 @@ These start from the limits and the results as they're saved. Reading them from 
 - A reply changes only the batch, test and sample that it names, and a callback's id reads back as
   the sample that it was made from.
 - A value that gets `recorded` is saved under that sample. One that gets `disputed` or `unreadable`
-  is kept there too, as text, and the batch doesn't pass. A reply to a sample that a stage has
-  called for never gets `not_requested`, and any other reply does.
+  is kept there too, and the batch doesn't pass. A reply to any sample up to the last stage's never
+  gets `not_requested`, and any other reply does.
 - `recorded`, `disputed` and `unreadable` are given only by a save that succeeded.
 - No change to the store loses or replaces a batch's results, disputes or limits.
 - A first release call is accepted for any product in the file, and starts with all of its tests. A
@@ -155,12 +160,13 @@ sends the receipt under the same id, is only tested.
 - Only a rejection cancels callbacks, and it cancels just the unanswered ones.
 - The report is made once the call has ended, from the results that ended it, and has their verdict.
 
-From a new batch to the point where a call ends, **the verdict is the same in any order of
-replies**, including early and repeated ones, and however often the call is made again. That needs
-two things: time doesn't run out, and the laboratory has one answer for each sample. That's either
-one value, or else nothing but failures and unreadable replies.
+From a new batch, **the verdict that a call ends with is also the same in any order of replies**,
+including early and repeated ones, and however often the call is made again. That needs three
+things, since a call can end before a dispute comes. Time doesn't run out. The laboratory has one
+answer for each sample, which is one value, or else nothing but failures and unreadable replies. And
+no unreadable reply is for a stage that's never reached.
 
-The proof of order runs the real batch and call, without the store or a connection. That a call does
+The proofs of order run the real batch and call, without the store or a connection. That a call does
 look again after each reply and at its deadline, and that what it decides is sent, is only tested.
 
 **Signing in** (src/talk.stet). A connection doesn't read or change the store until the library has
@@ -180,7 +186,9 @@ Besides the jobs that are named above:
   fractions, from the results that it lists: the sums, each comparison, and each status and
   decision. It does so on generated limits and results, and on the reports that the simulated server
   sends. test/run.py does the sums and comparisons of the largest batch. src/reports.tests checks
-  that a report lists every value that was sent.
+  that a report lists every value that was sent, and which of two ways it shows.
+- **Starting up:** that a products file with an unknown field is refused whatever the settings, and
+  that an earlier version's disputes are told apart as values and unreadable replies.
 - **The protocol:** the messages and their errors, timeouts, the limits on a connection, lines that
   come in pieces, clients that write before they read, and that no sample is listed twice in one
   round of callbacks. Two clients that call, answer, hang up and lose power have to hear just what a
@@ -189,6 +197,7 @@ Besides the jobs that are named above:
   that race on several connections give one verdict.
 
 A second plain model, in src/batches.tests, checks the proved rules from outside. After each reply
-it has to agree on pass, reject or hold, and on the samples that are still wanted.
+it has to agree on pass, reject or hold, and on the samples that are still wanted, with early and
+extra values too.
 
 The server can't tell if a laboratory withholds a result, or gives a batch a new number.

@@ -48,23 +48,6 @@ pub proof fn hold_has_a_cause(batch: Batch) {
   }
 }
 
-pub proof fn same_answers_same_verdict(one: Batch, other: Batch) {
-  require one.sheets.size == other.sheets.size
-  require every position, sheet in one.sheets { sheet.has_same_answers(other.sheets[position]) }
-
-  // The verdict depends on what each sample was given, and not on which of its values came first.
-  claim one.verdict() == other.verdict()
-
-  prove every position, sheet in one.sheets {
-    twin = other.sheets[position]
-    (sheet.decision() is :fail) == (twin.decision() is :fail)
-      and sheet.disputes.is_empty() == twin.disputes.is_empty()
-      and if sheet.disputes.is_empty() { sheet.decision() == twin.decision() }
-  } by {
-    sheets.same_answers_same_standing(sheet, other.sheets[position])
-  }
-}
-
 // `answers` is the batch with every value that the laboratory would ever give for it, and this one
 // has any part of those.
 pub spec fn Batch.is_part_of(self, answers: Batch) -> Bool {

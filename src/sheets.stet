@@ -216,7 +216,7 @@ pub spec fn Sheet.has_filed(
   place = if first is none and reply is :measured(value) { some(value) } else { first }
   receipt == due
     and @keeps(earlier)
-    and @holds(index, reply)
+    and @holds_just(earlier, index, reply)
     and @results == earlier.results.with_item_at(index, place)
     and every other: Int {
       is_disputed = other == index and due is not :recorded
@@ -224,6 +224,15 @@ pub spec fn Sheet.has_filed(
       @disputes.has(other) == (earlier.disputes.has(other) or is_disputed)
         and @failure_count(other) == earlier.failure_count(other) + (if has_failed { 1 } else { 0 })
     }
+}
+
+// It holds this reply and those that it held before, and no others.
+pub spec fn Sheet.holds_just(self, earlier: Sheet, index: Int, reply: Reply) -> Bool {
+  every other: Int {
+    every held: Reply {
+      @holds(other, held) == (earlier.holds(other, held) or (other == index and held == reply))
+    }
+  }
 }
 
 fn Sheet.add_dispute(edit self, index: Size, answer: Dispute) {
