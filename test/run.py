@@ -93,10 +93,13 @@ def review_largest_stage(stage, sample):
         assert check["status"] == ("met" if observed <= allowed else "broken")
 
 
-def check_largest_batch():
+def largest_values():
     rng = random.Random(1)
-    values = [f"{rng.randrange(9_223_372_036)}.{rng.randrange(10**9):09}" for _ in range(1999)]
-    values.append(HIGHEST)
+    return [f"{rng.randrange(9_223_372_036)}.{rng.randrange(10**9):09}" for _ in range(1999)] + [HIGHEST]
+
+
+def check_largest_batch():
+    values = largest_values()
     client = Client()
     client.release("LARGEST", "largest")
     report = client.next_response(lambda params: values[params["sample"] - 1])["result"]
@@ -106,6 +109,34 @@ def check_largest_batch():
     for stage in stages:
         review_largest_stage(stage, [Fraction(value) for value in values[:stage["sample_size"]]])
     return report
+
+
+def check_largest_disputed_batch():
+    """Its results come last first, so most are early, and then it's judged both ways."""
+    values = largest_values()
+    client = Client()
+
+    def reply(sample, value):
+        client.send(id=f"BACKWARD/assay/{sample}", result=value)
+        return client.receive()["params"]["status"]
+
+    def report():
+        client.send(id=1, method="report", params={"batch": "BACKWARD"})
+        return client.receive()["result"]
+
+    client.release("BACKWARD", "largest")
+    assert all(client.receive()["params"]["stage"] == 1 for _ in range(200))
+    assert reply(2001, 1) == "not_requested"
+    assert all(reply(sample, values[sample - 1]) == "recorded" for sample in range(2000, 1, -1))
+    assert sum("not counted" in line for line in report()["tests"][0]["incidents"]) == 1800
+    assert reply(1, values[0]) == "recorded"
+    assert client.receive()["result"]["verdict"] == "pass"
+
+    assert reply(2000, -1) == "disputed"
+    rejection = report()
+    assert rejection["reasons"][0] == "assay failed at stage 10"
+    assert rejection["tests"][0]["results"][-1] == "-1"
+    assert rejection["tests"][0]["incidents"] == [f"sample 2000 has the disputed value {HIGHEST}"]
 
 
 def check_most_calls(number):
@@ -147,6 +178,7 @@ assert start_server([product("untested", [])]).wait(60) == 2
 server = start_server([LARGEST, SMALL, WIDE])
 try:
     largest_report = check_largest_batch()
+    check_largest_disputed_batch()
     with ThreadPoolExecutor(8) as pool:
         list(pool.map(check_most_calls, range(8)))
     check_plain_client()
