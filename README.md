@@ -53,8 +53,9 @@ results or their range rule out every stage that's left, by its `pass_if` or by 
 way to it. A batch **passes** when every test has passed and nothing is disputed. It's **held**
 otherwise, when time runs out or the laboratory has answered every callback.
 
-A second value for a sample, or a reply that can't be read, is a **dispute**, which nobody can clear.
-A test's *extra values* are the different readable values that its samples have beyond one each.
+A different value for a sample, or a reply that can't be read, is a **dispute**, which nobody can
+clear. A test's *extra values* are the different readable values that its samples have beyond one
+each.
 
 - With one, the test is judged both ways, once with each of that sample's values. It fails if either
   way fails, and calls for the samples that either way calls for. Its report shows a way that fails,

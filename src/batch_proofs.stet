@@ -87,7 +87,6 @@ pub proof fn order_never_matters(seen: Batch, answers: Batch) {
   } by {
     part_has_no_extra(sheet, answers.sheets[position])
     sheets.has_one_way(sheet)
-    sheets.has_one_way(answers.sheets[position])
     all_results = answers.sheets[position].results
     if sheet.decision() is :wait {
       prove every index, place in sheet.required() { all_results[index] == place } by {
@@ -111,8 +110,6 @@ proof fn part_has_no_extra(seen: Sheet, answers: Sheet) {
   require is_part(seen, answers)
 
   claim seen.has_no_extra()
-
-  prove every index, _ in seen.disputes { seen.results.get(index) is some(none) }
 }
 
 proof fn dispute_has_no_answer(seen: Sheet, answers: Sheet) {

@@ -87,32 +87,6 @@ proof fn stays_part(
   require later.has_filed(earlier, test, index, reply, receipt)
 
   claim later.is_part_of(answers)
-
-  prove every position, sheet in later.sheets {
-    batches.is_part(sheet, answers.sheets[position])
-  } by {
-    was = earlier.sheets[position]
-    if earlier.sheets.find_where(each => each.test.name == test) == position {
-      sheet_stays_part(was, sheet, answers.sheets[position], index, reply, receipt)
-    }
-  }
-}
-
-proof fn sheet_stays_part(
-  earlier: Sheet,
-  later: Sheet,
-  answers: Sheet,
-  index: Size,
-  reply: Reply,
-  receipt: Receipt,
-) {
-  require batches.is_part(earlier, answers), later.has_filed(earlier, index, reply, receipt)
-  require is_reply_for(reply, answers, index)
-
-  claim batches.is_part(later, answers)
-
-  prove receipt is not :disputed
-  prove stages.extends(answers.results, later.results)
 }
 
 proof fn failures_have_no_answer(batch: Batch, answers: Batch, sample: Sample) {

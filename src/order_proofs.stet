@@ -16,18 +16,18 @@ pub proof fn same_replies_same_verdict(start: Batch, one: [Sent], other: [Sent])
   }
 }
 
-// The server never calls this.
+// The batch once it has had these replies. The server never calls this.
 pub fn after(start: Batch, replies: [Sent]) -> Batch {
   claim result.holds_just(start, replies)
 
   var batch = copy start
   for done, sent in replies {
+    // What the batch holds depends on which replies are done, and not on their order.
     invariant batch.holds_just(start, replies[..done])
 
     spec earlier = batch
     receipt = batch.record(sent.test, sent.index, sent.reply)
     proof holds_one_more(start, replies[..done], earlier, batch, sent, receipt)
-    prove replies[..done + 1] == replies[..done] + [sent]
   }
 
   batch

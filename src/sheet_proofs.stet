@@ -117,9 +117,6 @@ proof fn retest_stands(sheet: Sheet, fuller: Sheet, one: Extra, other: Extra) {
 
   claim fuller.has_two_extras()
 
-  prove sheet.holds(one.index, :measured(one.value))
-  prove sheet.holds(other.index, :measured(other.value))
-  prove fuller.has_extra(in_other_order(one, sheet, fuller))
   prove fuller.has_extra(in_other_order(other, sheet, fuller))
   prove fuller.are_two_extras(
     in_other_order(one, sheet, fuller),
@@ -149,12 +146,7 @@ pub proof fn same_answers_same_standing(one: Sheet, other: Sheet) {
   if not one.disputes.is_empty() { dispute_stands(one, other) }
   if not other.disputes.is_empty() { dispute_stands(other, one) }
   if one.disputes.is_empty() {
-    has_one_way(one)
-    has_one_way(other)
-    prove every index, place in one.results { other.results[index] == place } by {
-      if place is some(value) { prove one.holds(index, :measured(value)) }
-      if other.results[index] is some(value) { prove other.holds(index, :measured(value)) }
-    }
+    prove every index, place in one.results { other.results[index] == place }
   }
 }
 
