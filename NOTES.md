@@ -15,15 +15,27 @@ None.
 7. **No reply turns a rejected batch into anything else, and a batch with a dispute never passes.**
 8. **Every value that gets a receipt other than `not_requested` is in the batch's report.**
 9. **The server never serves from a products file with an unknown field,** whatever the settings.
+10. **A batch passes on results below a reporting limit only if it would pass whatever numbers from 0
+    to that limit took their places.**
+11. **An acceptance value is compared exactly:** one at its `max` is met, and one over it by any
+    amount isn't.
 
 ## Other rules
 - A batch keeps the product and the limits of its first release call. It's never removed.
+- A reply is read by the tests that its batch was opened with, and a saved unreadable reply stays
+  unreadable.
 - Batches are held in memory. Once that's 75% full, a change that adds data gets error 8.
 - A batch's number is unique across products: 1 to 64 capital letters, digits, or any of `- _ . /`.
 - A product's or a test's name is 1 to 100 bytes, with no `/`.
 - The server won't start on a file with a limit that its sample is too small to break, such as the
   `sd` of one result.
 - An `rsd` goes by the size of the mean, and isn't met if the mean is 0.
+- The rules on which limits a test may have, with a reporting limit or `complies`, cover `widen_if`
+  as well as `pass_if`.
+- The number after a `<` is read like any result in a string, so one with over 9 decimal places is
+  unreadable. So is a reply with any other space, such as `" ND"` or `"<  0.05"`.
+- An acceptance value that's out of reach before its sample is complete has no mean, sd or M yet. Its
+  arithmetic shows the results that are outside `each_within` for every M.
 - A `null` result counts as a sample that couldn't be measured. Only a new call asks for it again.
 - A sample keeps its count of failed attempts, the last one's reason and each different disputed
   value, with no limit on how many. Those texts are cut to 200 bytes.
