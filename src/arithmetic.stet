@@ -1,7 +1,7 @@
 // Writes out the comparison behind each limit, so that a reviewer can repeat it by hand. A number
 // is exact unless it ends in "...", and those are only there to help the reader.
 import big
-import ./limits { Bounds, IndividualBounds, Limit, Sides, Spread }
+import ./limits { Acceptance, Bounds, IndividualBounds, Limit, Sides, Spread }
 import ./statistics { Reading }
 
 const places = 9  // of a Reading
@@ -24,6 +24,7 @@ pub fn describe(limit: Limit) -> Text {
     :range(spread) => "range at most {number(spread.max)}"
     :sd(spread) => "sd at most {number(spread.max)}"
     :rsd(spread) => "rsd at most {number(spread.max)}%"
+    :acceptance_value(acceptance) => describe_acceptance(acceptance)
   }
 }
 
@@ -32,6 +33,11 @@ fn describe_bounds(low: Reading?, high: Reading?) -> Text {
   if low is some(lowest) { parts.push("at least {number(lowest)}") }
   if high is some(highest) { parts.push("at most {number(highest)}") }
   parts.join(" and ")
+}
+
+fn describe_acceptance(acceptance: Acceptance) -> Text {
+  reference = "M from {number(acceptance.reference.min)} to {number(acceptance.reference.max)}"
+  "acceptance value at most {number(acceptance.max)}, with k {number(acceptance.k)} and {reference}"
 }
 
 pub fn steps(limit: Limit, values: [Reading]) -> List<Text> {
@@ -43,13 +49,13 @@ pub fn steps(limit: Limit, values: [Reading]) -> List<Text> {
     :range(spread) => range_steps(spread, values)
     :sd(spread) => sd_steps(spread, values)
     :rsd(spread) => rsd_steps(spread, values)
+    :acceptance_value(acceptance) => acceptance_steps(acceptance, values)
   }
 }
 
 fn mean_steps(bounds: Bounds, values: [Reading]) -> List<Text> {
   (n, total) = (values.size, statistics.sum(values))
-  mean = wide_number(total / n) + ellipsis(total % n == 0)
-  var lines: List<Text> = ["mean = {sum(values)} / {n} = {mean}"]
+  var lines: List<Text> = ["mean = {sum(values)} / {n} = {quotient(total, n)}"]
   for bound in [bounds.min, bounds.max].filter_map(given => given) {
     needed = limits.sum_at_mean(bound, n)
     sign = relation(Int((total - needed).sign()))
@@ -80,9 +86,13 @@ fn sd_steps(spread: Spread, values: [Reading]) -> List<Text> {
   n = values.size
   sides = spread.sd_sides(values)
   [
-    "sd = {root(sides.observed, big.Integer.from_int(n).mul_int(n - 1))}",
+    "sd = {sd(values)}",
     comparison(scatter_formula(n), "{number(spread.max)}^2 * {n} * {n - 1}", sides, 2 * places),
   ]
+}
+
+fn sd(values: [Reading]) -> Text {
+  root(statistics.scatter(values), big.Integer.from_int(values.size).mul_int(values.size - 1))
 }
 
 fn rsd_steps(spread: Spread, values: [Reading]) -> List<Text> {
@@ -97,6 +107,41 @@ fn rsd_steps(spread: Spread, values: [Reading]) -> List<Text> {
   ]
 }
 
+fn acceptance_steps(acceptance: Acceptance, values: [Reading]) -> List<Text> {
+  (n, reference) = (values.size, acceptance.reference)
+  (k, most) = (number(acceptance.k), "{n} * {number(acceptance.max)}")
+  (target, room) = (reference.target(values), acceptance.room(values))
+  gap = "gap = |{n} * M - sum| = {wide_number(reference.gap(values))}"
+  largest_gap = "{most} = {wide_number(limits.sum_at_mean(acceptance.max, n))}"
+
+  var lines = mean_steps(Bounds { min: reference.min, max: reference.max }, values)
+  lines.append([
+    "M = {quotient(target, n)}",
+    "sd = {sd(values)}",
+    "acceptance value = |M - mean| + {k} * sd = {acceptance_value(acceptance, values)}",
+    "{n} * M = {wide_number(target)}",
+    "{gap} {relation(-Int(room.sign()))} {largest_gap}",
+  ])
+
+  if room >= 0 {
+    observed = "{k}^2 * {n} * ({scatter_formula(n)})"
+    allowed = "{n - 1} * ({most} - gap)^2"
+    lines.push(comparison(observed, allowed, acceptance.sides(values), 4 * places))
+  }
+
+  lines
+}
+
+// (gap + n k sd) / n. The gap and n are whole, so cutting the root first changes no digit.
+fn acceptance_value(acceptance: Acceptance, values: [Reading]) -> Text {
+  n = values.size
+  one: Reading = 1
+  spread = cut_root(acceptance.sides(values).observed, statistics.square(one.units).mul_int(n - 1))
+  gap = big.Integer.from_i128(acceptance.reference.gap(values))
+  value = cut_quotient(gap.add(spread.units), big.Integer.from_int(n))
+  Figure { ..value, is_exact: value.is_exact and spread.is_exact }.text()
+}
+
 fn scatter_formula(n: Int) -> Text { "{n} * sum_of_squares - sum^2" }
 
 fn comparison(observed: Str, allowed: Str, sides: Sides, scale: Size) -> Text {
@@ -108,17 +153,30 @@ fn relation(difference: Int) -> Str {
   if difference < 0 { "<" } else if difference == 0 { "=" } else { ">" }
 }
 
-// √(dividend / divisor), in a Reading's units.
-fn root(dividend: big.Integer, divisor: big.Integer) -> Text {
-  division = dividend.magnitude.div_rem(divisor.magnitude) else panic("a spread has two values")
-  units = division.quotient.sqrt()
-  is_exact = division.remainder.is_zero() and units.mul(units) == division.quotient
-  scaled(units.to_integer(), places) + ellipsis(is_exact)
+// A number in a Reading's units, which may have been cut toward zero.
+data Figure { units: big.Integer, is_exact: Bool }
+
+fn Figure.text(self) -> Text {
+  scaled(@units, places) + (if @is_exact { "" } else { "..." })
 }
 
-fn ellipsis(is_exact: Bool) -> Str {
-  if is_exact { "" } else { "..." }
+fn cut_quotient(dividend: big.Integer, divisor: big.Integer) -> Figure {
+  division = dividend.div_rem_truncated(divisor) else panic("a sample has enough values")
+  Figure { units: division.quotient, is_exact: division.remainder.is_zero() }
 }
+
+// √(dividend / divisor)
+fn cut_root(dividend: big.Integer, divisor: big.Integer) -> Figure {
+  square = cut_quotient(dividend, divisor)
+  units = square.units.magnitude.sqrt().to_integer()
+  Figure { units, is_exact: square.is_exact and units.mul(units) == square.units }
+}
+
+fn quotient(total: i128, count: Size) -> Text {
+  cut_quotient(big.Integer.from_i128(total), big.Integer.from_int(count)).text()
+}
+
+fn root(dividend: big.Integer, divisor: big.Integer) -> Text { cut_root(dividend, divisor).text() }
 
 fn wide_number(units: i128) -> Text { scaled(big.Integer.from_i128(units), places) }
 

@@ -25,6 +25,24 @@ test "a spread shows both sides of its comparison" {
   expect steps(:rsd(Spread { max: 2 }), [1, -1]) == ["the mean is 0, so there is no rsd"]
 }
 
+test "an acceptance value shows its parts, and then the exact comparisons" {
+  reference = limits.Reference { min: 98.5, max: 101.5 }
+  limit = Limit.acceptance_value(Acceptance { k: 2.4, max: 15, reference })
+  expect describe(limit) == "acceptance value at most 15, with k 2.4 and M from 98.5 to 101.5"
+  expect steps(limit, [103, 103, 88, 88, 95.5, 95.5, 95.5, 95.5, 95.5, 95.5]) == [
+    "mean = 955 / 10 = 95.5",
+    "sum = 955 < 10 * 98.5 = 985",
+    "sum = 955 < 10 * 101.5 = 1015",
+    "M = 98.5",
+    "sd = 5",
+    "acceptance value = |M - mean| + 2.4 * sd = 15",
+    "10 * M = 985",
+    "gap = |10 * M - sum| = 30 < 10 * 15 = 150",
+    "2.4^2 * 10 * (10 * sum_of_squares - sum^2) = 129600 = 9 * (10 * 15 - gap)^2 = 129600",
+  ]
+  expect steps(limit, [80, 80]).last() == "gap = |2 * M - sum| = 37 > 2 * 15 = 30"
+}
+
 test "a sum reads back as what was added" (value: Reading) {
   expect Reading.read(sum([value])) == value
 }

@@ -1,5 +1,5 @@
 import sim
-import ./limits { Bounds, IndividualBounds, Limit, Spread }
+import ./limits { Acceptance, Bounds, IndividualBounds, Limit, Reference, Spread }
 import ./samples { tablets }
 import ./statistics { Reading }
 
@@ -106,7 +106,7 @@ test "the same replies give the same verdict, and want the same samples, in any 
 // a fixed answer for each sample, which is none if it can't measure it.
 
 type Small = Int where 0 <= it <= 5
-type Kind = mean | individual | one_outside | range | sd | rsd
+type Kind = mean | individual | one_outside | range | sd | rsd | acceptance
 data Rule { kind: Kind, bound: Small }
 data PlainStage { first: Rule, second: Rule?, widen_if: Rule? }
 
@@ -122,6 +122,11 @@ fn Rule.holds(self, xs: [Int]) -> Bool {
     :range => xs.all(a => xs.all(b => a - b <= bound))
     :sd => deviations <= (bound * n).pow(2) * (n - 1)
     :rsd => total != 0 and 100 * deviations <= (bound * total).pow(2) * (n - 1)
+    // M is from 2 to 3, and k is 2.
+    :acceptance => {
+      left = bound * n - max(max(2 * n - total, total - 3 * n), 0)
+      left >= 0 and 4 * deviations <= left.pow(2) * (n - 1)
+    }
   }
 }
 
@@ -173,6 +178,9 @@ fn Rule.limit(self) -> Limit {
     :range => :range(Spread { max: bound })
     :sd => :sd(Spread { max: bound })
     :rsd => :rsd(Spread { max: bound * 10 })
+    :acceptance => {
+      :acceptance_value(Acceptance { k: 2, max: bound, reference: Reference { min: 2, max: 3 } })
+    }
   }
 }
 

@@ -50,9 +50,17 @@ pub fn total(terms: [Fraction]) -> Fraction {
 
 // Works out an expression such as "2^2 * (3 * sum_of_squares - sum^2)".
 pub fn evaluate(expression: Str, names: Map<Text, Fraction>) -> Fraction {
+  if expression.strip_prefix("|")?.strip_suffix("|") is some(inner) {
+    return evaluate(inner, names).abs()
+  }
+
   if expression.cut_text(" (") is (before, some(inner)) {
-    bracketed = inner.strip_suffix(")") else panic("brackets come last")
     factor = before.strip_suffix(" *") else panic("brackets are multiplied")
+    if inner.strip_suffix(")^2") is some(base) {
+      return evaluate(factor, names).times(evaluate(base, names).squared())
+    }
+
+    bracketed = inner.strip_suffix(")") else panic("brackets come last")
     return evaluate(factor, names).times(evaluate(bracketed, names))
   }
 
@@ -75,6 +83,8 @@ pub fn evaluate(expression: Str, names: Map<Text, Fraction>) -> Fraction {
 test "the calculator follows the usual order of operations" {
   names = Map<Text, Fraction>.of_pairs([("sum", decimal("-0.5"))])
   expect evaluate("10^2 * 3 * (2 * 0.25 - sum^2)", names).versus(whole(75)) == "="
+  expect evaluate("2 * (1 - 4)^2", names).versus(whole(18)) == "="
+  expect evaluate("|2 * sum - 1|", names).versus(whole(2)) == "="
   expect evaluate("-1 - -3", names).versus(whole(2)) == "="
   expect evaluate("1 / 3", names).versus(decimal("0.333333333")) == ">"
 }

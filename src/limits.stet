@@ -4,6 +4,8 @@
 // takes a root. Both sides are multiplied out instead.
 must only panic explicitly
 
+part acceptance_value
+
 import big
 import json { Json }
 import ./statistics { Reading, exact_scatter, exact_sum, scatter, square, squared_deviations, sum }
@@ -14,6 +16,7 @@ pub type Limit =
   | range(Spread)  // the highest result less the lowest
   | sd(Spread)     // the sample standard deviation, which divides by n - 1
   | rsd(Spread)    // the same, as a percentage of the mean
+  | acceptance_value(Acceptance)
 
 pub Limit is Json { tag = :member("of") }
 
@@ -52,6 +55,7 @@ pub spec fn Limit.allows(self, values: [Reading]) -> Bool {
         and exact_scatter(values) * n * 100_000_000_000 * 100_000_000_000
           <= spread.max.units * spread.max.units * (total * total) * (n - 1)
     }
+    :acceptance_value(acceptance) => acceptance.allows(values)
   }
 }
 
@@ -66,6 +70,7 @@ pub fn Limit.is_met(self, values: [Reading]) -> Bool {
     :sd(spread) => spread.sd_sides(values).holds()
     // A mean of zero has no relative deviation.
     :rsd(spread) => sum(values) != 0 and spread.rsd_sides(values).holds()
+    :acceptance_value(acceptance) => acceptance.is_met(values)
   }
 }
 
@@ -93,7 +98,7 @@ pub proof fn deviations_are_the_textbooks(spread: Spread, values: [Reading]) {
 pub fn Limit.is_out_of_reach(self, values: [Reading]) -> Bool {
   match self {
     :individual(_) | :range(_) => not @is_met(values)
-    :mean(_) | :sd(_) | :rsd(_) => false
+    :mean(_) | :sd(_) | :rsd(_) | :acceptance_value(_) => false
   }
 }
 
@@ -108,7 +113,7 @@ pub fn Limit.smallest_sample(self) -> Int {
   match self {
     :mean(_) => 1
     :individual(bounds) => bounds.allowed_outside + 1
-    :range(_) | :sd(_) | :rsd(_) => 2
+    :range(_) | :sd(_) | :rsd(_) | :acceptance_value(_) => 2
   }
 }
 

@@ -34,6 +34,33 @@ test "a relative deviation goes by the mean's size, and a mean of zero has none"
   expect not limit(`{"of":"rsd","max":10}`).is_met([0, 0])
 }
 
+fn acceptance(k: Str, max: Str) -> Limit {
+  start = json.object().put("of", "acceptance_value").raw("k", k).raw("max", max)
+  limit(start.raw("reference", `{"min":98.5,"max":101.5}`).finish())
+}
+
+// Each sample has an sd of 5, and its mean is 3 below the reference, within it or 3 above it.
+test "an acceptance value exactly on its bound meets it" {
+  below: List<Reading> = [90.5, 95.5, 100.5]
+  (values, at, just_under) = each(
+    (below, "15", "14.999999999"),
+    ([95, 100, 105], "12", "11.999999999"),
+    ([99.5, 104.5, 109.5], "15", "14.999999999"),
+  )
+  expect acceptance("2.4", at).is_met(values)
+  expect not acceptance("2.4", just_under).is_met(values)
+}
+
+test "an acceptance value isn't met if it's over by less than any result could show" {
+  expect not acceptance("0.000000001", "0").is_met([100, 100.000000001])
+  expect acceptance("0.000000001", "0").is_met([100, 100])
+}
+
+test "a mean that's too far from M isn't saved by a small sd" {
+  expect acceptance("2.4", "15").is_met([83.5, 83.5])
+  expect not acceptance("2.4", "15").is_met([80, 80])
+}
+
 test "the largest readings don't overflow" {
   (lowest, highest) = (Reading.units(Int.min_value()), Reading.units(Int.max_value()))
   expect not Limit.range(Spread { max: highest }).is_met([lowest, highest])
@@ -61,6 +88,12 @@ test "a limit that's empty, backward, misspelled or too precise is refused" {
     `{"of":"sd","max":-1}`,
     `{"of":"median","max":1}`,
     `{"of":"mean","min":0.0000000001}`,
+    `{"of":"acceptance_value","k":-1,"max":15,"reference":{"min":1,"max":2}}`,
+    `{"of":"acceptance_value","k":2,"max":-1,"reference":{"min":1,"max":2}}`,
+    `{"of":"acceptance_value","k":2,"max":15,"reference":{"min":0,"max":2}}`,
+    `{"of":"acceptance_value","k":2,"max":15,"reference":{"min":2,"max":1}}`,
+    `{"of":"acceptance_value","k":2,"max":15,"reference":{"max":1}}`,
+    `{"of":"acceptance_value","max":15,"reference":{"min":1,"max":2}}`,
   )
   expect limit(text) fails json.Error { .. }
 }

@@ -1,4 +1,4 @@
-import ./limits { Bounds, IndividualBounds, Spread }
+import ./limits { Acceptance, Bounds, IndividualBounds, Reference, Spread }
 import ./products { Product }
 import ./reviewer { review }
 import ./samples { tablets }
@@ -177,6 +177,9 @@ test "a reviewer can work out a report whose results are at or near each kind of
     :range(Spread { max: 0.2 }),
     :sd(Spread { max: 0.1 }),
     :rsd(Spread { max: 0.2 }),
+    :acceptance_value(Acceptance { k: 2, max: 0.2, reference: Reference { min: 49, max: 51 } }),
+    :acceptance_value(Acceptance { k: 2, max: 1.2, reference: Reference { min: 51, max: 52 } }),
+    :acceptance_value(Acceptance { k: 0, max: 1, reference: Reference { min: 48, max: 49 } }),
   )
 
   plan = [Stage { sample_size: 3, pass_if: [limit] }, Stage { sample_size: 4, pass_if: [limit] }]

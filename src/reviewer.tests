@@ -1,7 +1,7 @@
 // Does what a reviewer would before signing a report. It takes the team's limits and the results
 // that the report lists, and works everything else out again, with none of the server's arithmetic.
 import ./fractions { Fraction, decimal, evaluate, total, whole }
-import ./limits { Bounds, IndividualBounds, Limit, Spread }
+import ./limits { Acceptance, Bounds, IndividualBounds, Limit, Reference, Spread }
 import ./products { Product }
 import ./reports { Check, Report, StageReport, TestReport }
 import ./stages { Decision, Test }
@@ -106,7 +106,7 @@ fn is_beyond_mending(limit: Limit, results: [Text]) -> Bool {
   match limit {
     :individual(bounds) => outside(bounds, results).size > bounds.allowed_outside
     :range(spread) => range(results).versus(exact(spread.max)) == ">"
-    :mean(_) | :sd(_) | :rsd(_) => false
+    :mean(_) | :sd(_) | :rsd(_) | :acceptance_value(_) => false
   }
 }
 
@@ -151,7 +151,44 @@ fn review_lines(lines: [Text], limit: Limit, results: [Text]) -> Bool {
       square = variance(results).times(whole(100).squared()).over(mean(results).squared())
       review_root(lines, "rsd = ", "%", square, spread, results)
     }
+    :acceptance_value(acceptance) => review_acceptance(lines, acceptance, results)
   }
+}
+
+fn review_acceptance(lines: [Text], acceptance: Acceptance, results: [Text]) -> Bool {
+  (reference, n) = (acceptance.reference, whole(results.size))
+  _ = review_lines(lines[..3], :mean(Bounds { min: reference.min, max: reference.max }), results)
+
+  m = nearest(reference, mean(results))
+  distance = m.minus(mean(results)).abs()
+  expect is_figure_for(after("M = ", lines[3]), m.squared())
+  expect is_figure_for(after("sd = ", lines[4]), variance(results))
+
+  k_sd_squared = exact(acceptance.k).squared().times(variance(results))
+  k = acceptance.k.text().without_trailing_zeros()
+  figure = after("acceptance value = |M - mean| + {k} * sd = ", lines[5])
+  if figure.strip_suffix("...") is some(digits) {
+    expect root_versus(k_sd_squared, decimal(digits).minus(distance)) == ">"
+    expect root_versus(k_sd_squared, decimal(digits).plus(decimal("0.000000001")).minus(distance))
+      == "<"
+  } else {
+    expect root_versus(k_sd_squared, decimal(figure).minus(distance)) == "="
+  }
+
+  gap_sign = distance.versus(exact(acceptance.max))
+  sign = root_versus(k_sd_squared, exact(acceptance.max).minus(distance))
+  expect lines[6..].map(line => sign_of(line, results, [("M", m), ("gap", n.times(distance))]))
+    == if gap_sign == ">" { ["=", ">"] } else { ["=", gap_sign, sign] }
+  sign != ">"
+}
+
+// How √square compares with the number.
+fn root_versus(square: Fraction, number: Fraction) -> Text {
+  if number.top.sign() < 0 { ">" } else { square.versus(number.squared()) }
+}
+
+fn after(start: Str, line: Str) -> Text {
+  line.strip_prefix(start) else panic("{line} doesn't start with {start}")
 }
 
 fn review_root(
@@ -179,13 +216,14 @@ fn is_figure_for(figure: Str, square: Fraction) -> Bool {
 }
 
 // Checks each link of a line such as "sum = 195 < 2 * 98 = 196", and returns how its ends compare.
-fn sign_of(line: Str, results: [Text]) -> Text {
-  names = Map<Text, Fraction>.of_pairs([
+fn sign_of(line: Str, results: [Text], others: [(Text, Fraction)] = []) -> Text {
+  var names = Map<Text, Fraction>.of_pairs([
     ("sum", sum(results)),
     ("sum_of_squares", sum_of_squares(results)),
     ("mean", mean(results)),
     ("range", range(results)),
   ])
+  for (name, value) in others { names[name] = value }
 
   signs = line.words().filter(word => word is ("<" | "=" | ">"))
   sides = line.split_in(relations).map(side => evaluate(side.trim(), names))
@@ -209,6 +247,11 @@ fn mean(results: [Text]) -> Fraction { sum(results).over(whole(results.size)) }
 fn variance(results: [Text]) -> Fraction {
   center = mean(results)
   total(results.map(x => decimal(x).minus(center).squared())).over(whole(results.size - 1))
+}
+
+fn nearest(reference: Reference, number: Fraction) -> Fraction {
+  if number.versus(exact(reference.min)) == "<" { return exact(reference.min) }
+  if number.versus(exact(reference.max)) == ">" { exact(reference.max) } else { number }
 }
 
 fn range(results: [Text]) -> Fraction {
@@ -247,11 +290,19 @@ fn read_limit(text: Str) -> Limit {
     ["range", ..] => :range(Spread { max: max else panic("{text}") })
     ["sd", ..] => :sd(Spread { max: max else panic("{text}") })
     ["rsd", ..] if text.ends_with("%") => :rsd(Spread { max: max else panic("{text}") })
+    ["acceptance", "value", ..] => :acceptance_value(Acceptance {
+      k: number_after("with k ", text) else panic("{text}"),
+      max: max else panic("{text}"),
+      reference: Reference {
+        min: number_after("M from ", text) else panic("{text}"),
+        max: number_after(" to ", text) else panic("{text}"),
+      },
+    })
     else => panic("{text} isn't a limit")
   }
 }
 
 fn number_after(words: Str, text: Str) -> Reading? {
   rest = try text.cut_text(words).1
-  Reading.read(rest.cut(' ').0.trim_suffix("%"))
+  Reading.read(rest.cut(' ').0.trim_chars(ascii_set("%,")))
 }

@@ -20,6 +20,8 @@ pub data Stage {
   widen_if: List<Limit> = [],
 }
   where not pass_if.is_empty(), "pass_if needs a limit",
+    sample_size >= 2 or not (pass_if + widen_if).any(limit => limit is :acceptance_value(_)),
+    "an acceptance_value needs a sample of 2 or more",
     suit(pass_if, sample_size) and suit(widen_if, sample_size),
     "the sample is too small to break one of its limits"
 
