@@ -2,11 +2,20 @@
 // otherwise the nearer bound.
 part of limits
 
-pub data Acceptance { k: Reading, max: Reading, reference: Reference }
-  where k >= 0, "k can't be negative", max >= 0, "max can't be negative"
+pub data Acceptance {
+  k: Reading,
+  max: Reading,
+  reference: Reference,
+  each_within: Reading? = none,  // a percentage of M
+}
+  where k >= 0, "k can't be negative",
+    max >= 0, "max can't be negative",
+    if each_within is some(percent) { 0 <= percent <= 100 }, "each_within has to be from 0 to 100"
 
 pub data Reference { min: Reading, max: Reading }
   where 0 < min <= max, "min has to be above 0, and can't be over max"
+
+pub const hundred: Reading = 100
 
 // n M
 spec fn Reference.exact_target(self, values: [Reading]) -> Int {
@@ -26,13 +35,36 @@ spec fn Acceptance.allows(self, values: [Reading]) -> Bool {
   room >= 0
     and exact_scatter(values) * values.size * (@k.units * @k.units)
       <= room * room * 1_000_000_000 * 1_000_000_000 * (values.size - 1)
+    and if @each_within is some(percent) {
+      target = @reference.exact_target(values)
+      every value in values { is_within(values.size * value.units, percent, target) }
+    }
+}
+
+// |number - center| <= percent / 100 * center
+spec fn is_within(number: Int, percent: Reading, center: Int) -> Bool {
+  hundred.units * (number - center).abs() <= percent.units * center
+}
+
+// The value is too low for even the lowest M, or too high for even the highest.
+pub spec fn Acceptance.rules_out(self, value: Reading) -> Bool {
+  @each_within is some(percent)
+    and (hundred.units * (@reference.min.units - value.units) > percent.units * @reference.min.units
+      or hundred.units * (value.units - @reference.max.units)
+        > percent.units * @reference.max.units)
 }
 
 fn Acceptance.is_met(self, values: [Reading]) -> Bool {
   claim result == @allows(values)
 
   // Squaring would hide that the mean alone is too far from M.
-  @room(values) >= 0 and @sides(values).holds()
+  @room(values) >= 0 and @sides(values).holds() and (@band(values)?.contains_all(values) else true)
+}
+
+fn Acceptance.is_out_of_reach(self, values: [Reading]) -> Bool {
+  claim result == any value in values { @rules_out(value) }
+
+  @widest_band() is some(band) and not band.contains_all(values)
 }
 
 // n M
@@ -56,4 +88,50 @@ pub fn Acceptance.sides(self, values: [Reading]) -> Sides {
     observed: scatter(values).mul_int(values.size).mul(square(@k.units)),
     allowed: square(@room(values)).mul(square(one.units)).mul_int(values.size - 1),
   }
+}
+
+// ## each_within
+
+// The results from so many percent below one M to as many above another. A mean seldom has an exact
+// decimal, so each M is given times `count`.
+pub data Band { percent: Reading, count: Size, low_target: i128, high_target: i128 }
+
+// The results that are near enough to this sample's M.
+pub fn Acceptance.band(self, values: [Reading]) -> Band? {
+  target = @reference.target(values)
+  Band { percent: try @each_within, count: values.size, low_target: target, high_target: target }
+}
+
+// The results that are near enough to some M that the reference allows.
+pub fn Acceptance.widest_band(self) -> Band? {
+  Band {
+    percent: try @each_within,
+    count: 1,
+    low_target: @reference.min.units,
+    high_target: @reference.max.units,
+  }
+}
+
+// These three are multiplied by 100 and by `count`, and have twice a Reading's places.
+pub fn Band.low(self) -> big.Integer { product(i128(hundred.units) - @percent.units, @low_target) }
+
+pub fn Band.high(self) -> big.Integer {
+  product(i128(hundred.units) + @percent.units, @high_target)
+}
+
+pub fn Band.scale(self, value: Reading) -> big.Integer {
+  product(hundred.units, sum_at_mean(value, @count))
+}
+
+pub fn Band.contains(self, value: Reading) -> Bool {
+  @low().compare(@scale(value)) <= 0 and @scale(value).compare(@high()) <= 0
+}
+
+fn Band.contains_all(self, values: [Reading]) -> Bool {
+  (some(lowest), some(highest)) = (values.min(), values.max()) else return true
+  @contains(lowest) and @contains(highest)
+}
+
+fn product(one: i128, other: i128) -> big.Integer {
+  big.Integer.from_i128(one).mul(big.Integer.from_i128(other))
 }

@@ -1,7 +1,7 @@
 // Writes out the comparison behind each limit, so that a reviewer can repeat it by hand. A number
 // is exact unless it ends in "...", and those are only there to help the reader.
 import big
-import ./limits { Acceptance, Bounds, IndividualBounds, Limit, Sides, Spread }
+import ./limits { Acceptance, Band, Bounds, IndividualBounds, Limit, Sides, Spread, hundred }
 import ./statistics { Reading }
 
 const places = 9  // of a Reading
@@ -37,7 +37,9 @@ fn describe_bounds(low: Reading?, high: Reading?) -> Text {
 
 fn describe_acceptance(acceptance: Acceptance) -> Text {
   reference = "M from {number(acceptance.reference.min)} to {number(acceptance.reference.max)}"
-  "acceptance value at most {number(acceptance.max)}, with k {number(acceptance.k)} and {reference}"
+  terms = "with k {number(acceptance.k)} and {reference}"
+  each = acceptance.each_within.map(percent => ", and each within {number(percent)}% of M") else ""
+  "acceptance value at most {number(acceptance.max)}, {terms}{each}"
 }
 
 pub fn steps(limit: Limit, values: [Reading]) -> List<Text> {
@@ -51,6 +53,18 @@ pub fn steps(limit: Limit, values: [Reading]) -> List<Text> {
     :rsd(spread) => rsd_steps(spread, values)
     :acceptance_value(acceptance) => acceptance_steps(acceptance, values)
   }
+}
+
+// Why part of a sample already breaks the limit.
+pub fn out_of_reach_steps(limit: Limit, values: [Reading]) -> List<Text> {
+  require limit.is_out_of_reach(values)
+
+  // There's no M until the sample is complete.
+  if limit is :acceptance_value(acceptance) and acceptance.widest_band() is some(band) {
+    return band_steps(band, values, "the lowest M", "the highest M")
+  }
+
+  steps(limit, values)
 }
 
 fn mean_steps(bounds: Bounds, values: [Reading]) -> List<Text> {
@@ -129,6 +143,7 @@ fn acceptance_steps(acceptance: Acceptance, values: [Reading]) -> List<Text> {
     lines.push(comparison(observed, allowed, acceptance.sides(values), 4 * places))
   }
 
+  if acceptance.band(values) is some(band) { lines.append(band_steps(band, values, "M", "M")) }
   lines
 }
 
@@ -140,6 +155,31 @@ fn acceptance_value(acceptance: Acceptance, values: [Reading]) -> Text {
   gap = big.Integer.from_i128(acceptance.reference.gap(values))
   value = cut_quotient(gap.add(spread.units), big.Integer.from_int(n))
   Figure { ..value, is_exact: value.is_exact and spread.is_exact }.text()
+}
+
+fn band_steps(band: Band, values: [Reading], low_name: Str, high_name: Str) -> List<Text> {
+  (some(lowest), some(highest)) = (values.min(), values.max()) else panic("a band has values")
+  (under, over) = (number(hundred - band.percent), number(hundred + band.percent))
+  scale = big.Integer.from_int(hundred.units).mul_int(band.count)
+  factor = if band.count == 1 { "100" } else { "100 * {band.count}" }
+  outside = values.filter(value => not band.contains(value)).map(value => number(value))
+  [
+    "{under}% of {low_name} = {cut_quotient(band.low(), scale).text()}",
+    "{over}% of {high_name} = {cut_quotient(band.high(), scale).text()}",
+    "outside = [{outside.join(", ")}]",
+    comparison(
+      "{factor} * {number(lowest)}",
+      "{under} * {wide_number(band.low_target)}",
+      Sides { observed: band.scale(lowest), allowed: band.low() },
+      2 * places,
+    ),
+    comparison(
+      "{factor} * {number(highest)}",
+      "{over} * {wide_number(band.high_target)}",
+      Sides { observed: band.scale(highest), allowed: band.high() },
+      2 * places,
+    ),
+  ]
 }
 
 fn scatter_formula(n: Int) -> Text { "{n} * sum_of_squares - sum^2" }

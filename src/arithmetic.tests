@@ -43,6 +43,26 @@ test "an acceptance value shows its parts, and then the exact comparisons" {
   expect steps(limit, [80, 80]).last() == "gap = |2 * M - sum| = 37 > 2 * 15 = 30"
 }
 
+test "each_within is compared with the sample's M, or with every M on part of a sample" {
+  reference = limits.Reference { min: 98.5, max: 101.5 }
+  limit = Limit.acceptance_value(Acceptance { k: 2, max: 15, reference, each_within: 25 })
+  expect describe(limit).ends_with("M from 98.5 to 101.5, and each within 25% of M")
+  expect steps(limit, List<Reading>.filled(29, 100) + [74]).last_items(5) == [
+    "75% of M = 74.35",
+    "125% of M = 123.916666666...",
+    "outside = [74]",
+    "100 * 30 * 74 = 222000 < 75 * 2974 = 223050",
+    "100 * 30 * 100 = 300000 < 125 * 2974 = 371750",
+  ]
+  expect out_of_reach_steps(limit, [73.8]) == [
+    "75% of the lowest M = 73.875",
+    "125% of the highest M = 126.875",
+    "outside = [73.8]",
+    "100 * 73.8 = 7380 < 75 * 98.5 = 7387.5",
+    "100 * 73.8 = 7380 < 125 * 101.5 = 12687.5",
+  ]
+}
+
 test "a sum reads back as what was added" (value: Reading) {
   expect Reading.read(sum([value])) == value
 }

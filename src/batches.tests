@@ -106,7 +106,7 @@ test "the same replies give the same verdict, and want the same samples, in any 
 // a fixed answer for each sample, which is none if it can't measure it.
 
 type Small = Int where 0 <= it <= 5
-type Kind = mean | individual | one_outside | range | sd | rsd | acceptance
+type Kind = mean | individual | one_outside | range | sd | rsd | acceptance | each_within
 data Rule { kind: Kind, bound: Small }
 data PlainStage { first: Rule, second: Rule?, widen_if: Rule? }
 
@@ -127,6 +127,11 @@ fn Rule.holds(self, xs: [Int]) -> Bool {
       left = bound * n - max(max(2 * n - total, total - 3 * n), 0)
       left >= 0 and 4 * deviations <= left.pow(2) * (n - 1)
     }
+    // The same M, and a percentage that's 20 times the bound.
+    :each_within => {
+      center = total.clamp(2 * n, 3 * n)
+      xs.all(x => 5 * (n * x - center).abs() <= bound * center)
+    }
   }
 }
 
@@ -144,6 +149,10 @@ fn plainly_passes(plan: [PlainStage], answers: [Small?]) -> Bool {
 // Whether the results that are in count against a sample of this size. More results could mend an
 // average or a deviation, but not one of the others.
 fn Rule.is_broken(self, xs: [Int], sample_size: Int) -> Bool {
+  if @kind is :each_within and xs.size < sample_size {
+    return xs.any(x => 5 * x < 2 * (5 - @bound) or 5 * x > 3 * (5 + @bound))
+  }
+
   (xs.size == sample_size or @kind is (:individual | :one_outside | :range)) and not @holds(xs)
 }
 
@@ -181,6 +190,12 @@ fn Rule.limit(self) -> Limit {
     :acceptance => {
       :acceptance_value(Acceptance { k: 2, max: bound, reference: Reference { min: 2, max: 3 } })
     }
+    :each_within => :acceptance_value(Acceptance {
+      k: 0,
+      max: 5,
+      reference: Reference { min: 2, max: 3 },
+      each_within: bound * 20,
+    })
   }
 }
 

@@ -98,7 +98,8 @@ pub proof fn deviations_are_the_textbooks(spread: Spread, values: [Reading]) {
 pub fn Limit.is_out_of_reach(self, values: [Reading]) -> Bool {
   match self {
     :individual(_) | :range(_) => not @is_met(values)
-    :mean(_) | :sd(_) | :rsd(_) | :acceptance_value(_) => false
+    :acceptance_value(acceptance) => acceptance.is_out_of_reach(values)
+    :mean(_) | :sd(_) | :rsd(_) => false
   }
 }
 
@@ -153,7 +154,6 @@ pub fn Spread.sd_sides(self, values: [Reading]) -> Sides {
 // 100 sd <= max |mean|, squared and multiplied by n²(n - 1). The sides have four times a Reading's
 // places.
 pub fn Spread.rsd_sides(self, values: [Reading]) -> Sides {
-  hundred: Reading = 100
   Sides {
     observed: scatter(values).mul_int(values.size).mul(square(hundred.units)),
     allowed: square(@max.units).mul(square(sum(values))).mul_int(values.size - 1),

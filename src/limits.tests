@@ -61,6 +61,25 @@ test "a mean that's too far from M isn't saved by a small sd" {
   expect not acceptance("2.4", "15").is_met([80, 80])
 }
 
+fn each_within_25() -> Limit {
+  reference = Reference { min: 98.5, max: 101.5 }
+  :acceptance_value(Acceptance { k: 0, max: 15, reference, each_within: 25 })
+}
+
+test "each result has to be within so many percent of the sample's own M, inclusive" {
+  expect each_within_25().is_met([75, 125])
+  expect not each_within_25().is_met([74.999999999, 112.5, 112.500000001])
+  expect not each_within_25().is_met([87.499999999, 87.5, 125.000000001])
+  expect each_within_25().is_met([73.875, 100])
+}
+
+test "only a result that's outside for every M puts an acceptance value out of reach" {
+  expect not each_within_25().is_out_of_reach([73.875, 126.875])
+  expect each_within_25().is_out_of_reach([73.874999999])
+  expect each_within_25().is_out_of_reach([100, 126.875000001])
+  expect not acceptance("2.4", "15").is_out_of_reach([0, 1000])
+}
+
 test "the largest readings don't overflow" {
   (lowest, highest) = (Reading.units(Int.min_value()), Reading.units(Int.max_value()))
   expect not Limit.range(Spread { max: highest }).is_met([lowest, highest])
@@ -93,6 +112,7 @@ test "a limit that's empty, backward, misspelled or too precise is refused" {
     `{"of":"acceptance_value","k":2,"max":15,"reference":{"min":0,"max":2}}`,
     `{"of":"acceptance_value","k":2,"max":15,"reference":{"min":2,"max":1}}`,
     `{"of":"acceptance_value","k":2,"max":15,"reference":{"max":1}}`,
+    `{"of":"acceptance_value","k":2,"max":15,"reference":{"min":1,"max":2},"each_within":-1}`,
     `{"of":"acceptance_value","max":15,"reference":{"min":1,"max":2}}`,
   )
   expect limit(text) fails json.Error { .. }

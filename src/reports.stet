@@ -158,10 +158,13 @@ fn already_broken(label: Str, limits: [Limit], values: [Reading]) -> List<Check>
 
 fn check(limit: Limit, values: [Reading], is_complete: Bool) -> Check {
   description = arithmetic.describe(limit)
-  if not is_complete and not limit.is_out_of_reach(values) {
-    return Check { limit: description, status: :undecided, arithmetic: [] }
+  if is_complete {
+    status: Status = if limit.is_met(values) { :met } else { :broken }
+    Check { limit: description, status, arithmetic: arithmetic.steps(limit, values) }
+  } else if limit.is_out_of_reach(values) {
+    steps = arithmetic.out_of_reach_steps(limit, values)
+    Check { limit: description, status: :broken, arithmetic: steps }
+  } else {
+    Check { limit: description, status: :undecided, arithmetic: [] }
   }
-
-  status: Status = if limit.is_met(values) { :met } else { :broken }
-  Check { limit: description, status, arithmetic: arithmetic.steps(limit, values) }
 }

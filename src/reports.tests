@@ -169,6 +169,10 @@ test "a reviewer can work out a report on any limits and results" (
   review_each_report(product_of(drawn), values)
 }
 
+fn each_within(percent: Reading, reference: Reference) -> Limit {
+  :acceptance_value(Acceptance { k: 1, max: 15, reference, each_within: percent })
+}
+
 test "a reviewer can work out a report whose results are at or near each kind of limit" {
   limit = each(
     Limit.mean(Bounds { min: -50, max: 50 }),
@@ -180,6 +184,9 @@ test "a reviewer can work out a report whose results are at or near each kind of
     :acceptance_value(Acceptance { k: 2, max: 0.2, reference: Reference { min: 49, max: 51 } }),
     :acceptance_value(Acceptance { k: 2, max: 1.2, reference: Reference { min: 51, max: 52 } }),
     :acceptance_value(Acceptance { k: 0, max: 1, reference: Reference { min: 48, max: 49 } }),
+    each_within(0.2, Reference { min: 50, max: 50 }),
+    each_within(0.2, Reference { min: 49, max: 51 }),
+    each_within(0, Reference { min: 50, max: 50.1 }),
   )
 
   plan = [Stage { sample_size: 3, pass_if: [limit] }, Stage { sample_size: 4, pass_if: [limit] }]

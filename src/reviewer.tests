@@ -93,7 +93,12 @@ fn review_checks(checks: [Check], wanted: [Limit], results: [Text], is_complete:
   expect checks.map(check => read_limit(check.limit)) == wanted
   for position, check in checks {
     limit = wanted[position]
-    if is_complete or is_beyond_mending(limit, results) {
+    if not is_complete
+        and is_beyond_mending(limit, results)
+        and limit is :acceptance_value(acceptance) {
+      expect check.status == :broken
+      review_band(check.arithmetic, widest_band(acceptance), results)
+    } else if is_complete or is_beyond_mending(limit, results) {
       expect check.status
         == if review_lines(check.arithmetic, limit, results) { :met } else { :broken }
     } else {
@@ -106,7 +111,10 @@ fn is_beyond_mending(limit: Limit, results: [Text]) -> Bool {
   match limit {
     :individual(bounds) => outside(bounds, results).size > bounds.allowed_outside
     :range(spread) => range(results).versus(exact(spread.max)) == ">"
-    :mean(_) | :sd(_) | :rsd(_) | :acceptance_value(_) => false
+    :acceptance_value(acceptance) => {
+      acceptance.each_within is not none and not widest_band(acceptance).outside(results).is_empty()
+    }
+    :mean(_) | :sd(_) | :rsd(_) => false
   }
 }
 
@@ -177,9 +185,26 @@ fn review_acceptance(lines: [Text], acceptance: Acceptance, results: [Text]) -> 
 
   gap_sign = distance.versus(exact(acceptance.max))
   sign = root_versus(k_sd_squared, exact(acceptance.max).minus(distance))
-  expect lines[6..].map(line => sign_of(line, results, [("M", m), ("gap", n.times(distance))]))
+  end = if acceptance.each_within is none { lines.size } else { lines.size - 5 }
+  expect lines[6..end].map(line => sign_of(line, results, [("M", m), ("gap", n.times(distance))]))
     == if gap_sign == ">" { ["=", ">"] } else { ["=", gap_sign, sign] }
-  sign != ">"
+
+  band = band_around(m, m, acceptance.each_within else return sign != ">")
+  review_band(lines[end..], band, results)
+  sign != ">" and band.outside(results).is_empty()
+}
+
+fn review_band(lines: [Text], band: Band, results: [Text]) {
+  for (line, edge) in [(lines[0], band.low), (lines[1], band.high)] {
+    figure = line.cut_text("M = ").1 else panic("{line} has no figure")
+    expect is_figure_for(figure, edge.squared())
+  }
+
+  expect lines[2] == "outside = [{band.outside(results).join(", ")}]"
+
+  sorted = results.sorted_by(x => Reading.read(x)?.units else panic("{x} isn't a number"))
+  expect lines[3..].map(line => sign_of(line, results))
+    == [decimal(sorted[0]).versus(band.low), decimal(sorted[sorted.size - 1]).versus(band.high)]
 }
 
 // How √square compares with the number.
@@ -254,6 +279,22 @@ fn nearest(reference: Reference, number: Fraction) -> Fraction {
   if number.versus(exact(reference.max)) == ">" { exact(reference.max) } else { number }
 }
 
+data Band { low: Fraction, high: Fraction }
+
+fn band_around(low: Fraction, high: Fraction, percent: Reading) -> Band {
+  share = exact(percent).over(whole(100))
+  Band { low: low.minus(low.times(share)), high: high.plus(high.times(share)) }
+}
+
+fn widest_band(acceptance: Acceptance) -> Band {
+  percent = acceptance.each_within else panic("only each_within has a band")
+  band_around(exact(acceptance.reference.min), exact(acceptance.reference.max), percent)
+}
+
+fn Band.outside(self, results: [Text]) -> List<Text> {
+  results.filter(x => decimal(x).versus(@low) == "<" or decimal(x).versus(@high) == ">")
+}
+
 fn range(results: [Text]) -> Fraction {
   var widest = whole(0)
   for a in results {
@@ -297,6 +338,7 @@ fn read_limit(text: Str) -> Limit {
         min: number_after("M from ", text) else panic("{text}"),
         max: number_after(" to ", text) else panic("{text}"),
       },
+      each_within: number_after("each within ", text),
     })
     else => panic("{text} isn't a limit")
   }
