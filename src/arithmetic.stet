@@ -2,11 +2,12 @@
 // is exact unless it ends in "...", and those are only there to help the reader.
 import big
 import ./limits { Acceptance, Band, Bounds, IndividualBounds, Limit, Sides, Spread, hundred }
+import ./measurements { Value, readings }
 import ./statistics { Reading }
 
 const places = 9  // of a Reading
 
-pub fn number(value: Reading) -> Text { value.text().without_trailing_zeros() }
+fn number(value: Reading) -> Text { value.text().without_trailing_zeros() }
 
 pub fn sum(values: [Reading]) -> Text { wide_number(statistics.sum(values)) }
 
@@ -42,26 +43,27 @@ fn describe_acceptance(acceptance: Acceptance) -> Text {
   "acceptance value at most {number(acceptance.max)}, {terms}{each}"
 }
 
-pub fn steps(limit: Limit, values: [Reading]) -> List<Text> {
+pub fn steps(limit: Limit, values: [Value]) -> List<Text> {
   require values.size >= limit.smallest_sample()
 
+  numbers = readings(values)
   match limit {
-    :mean(bounds) => mean_steps(bounds, values)
-    :individual(bounds) => individual_steps(bounds, values)
-    :range(spread) => range_steps(spread, values)
-    :sd(spread) => sd_steps(spread, values)
-    :rsd(spread) => rsd_steps(spread, values)
-    :acceptance_value(acceptance) => acceptance_steps(acceptance, values)
+    :mean(bounds) => mean_steps(bounds, numbers)
+    :individual(bounds) => individual_steps(bounds, numbers)
+    :range(spread) => range_steps(spread, numbers)
+    :sd(spread) => sd_steps(spread, numbers)
+    :rsd(spread) => rsd_steps(spread, numbers)
+    :acceptance_value(acceptance) => acceptance_steps(acceptance, numbers)
   }
 }
 
 // Why part of a sample already breaks the limit.
-pub fn out_of_reach_steps(limit: Limit, values: [Reading]) -> List<Text> {
+pub fn out_of_reach_steps(limit: Limit, values: [Value]) -> List<Text> {
   require limit.is_out_of_reach(values)
 
   // There's no M until the sample is complete.
   if limit is :acceptance_value(acceptance) and acceptance.widest_band() is some(band) {
-    return band_steps(band, values, "the lowest M", "the highest M")
+    return band_steps(band, readings(values), "the lowest M", "the highest M")
   }
 
   steps(limit, values)

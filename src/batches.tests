@@ -17,7 +17,7 @@ test "a batch is held until its last result is in" {
   var batch = tablets([100, 100])
   expect batch.record("water", 0, :failed("spilled")) == :recorded
   expect batch.verdict() == :hold
-  expect batch.record("water", 0, :measured(0.5)) == :recorded
+  expect batch.record("water", 0, :measured(:number(0.5))) == :recorded
   expect batch.verdict() == :pass
 }
 
@@ -29,23 +29,27 @@ test "one failed test rejects the batch, and nothing more is wanted" {
 test "a result for a sample that no stage has changes nothing" {
   var batch = tablets([100])
   (test, index) = each(("water", 1), ("assay", 4), ("color", 0))
-  expect batch.record(test, index, :measured(100)) == :not_requested
+  expect batch.record(test, index, :measured(:number(100))) == :not_requested
   expect batch == tablets([100])
 }
 
 test "a repeated value is harmless, and a different one holds the batch, or rejects it if it's bad" {
-  (second, verdict) = each((Reply.measured(0.2), Verdict.hold), (:measured(0.9), :reject))
+  (second, verdict) =
+    each((Reply.measured(:number(0.2)), Verdict.hold), (:measured(:number(0.9)), :reject))
   var batch = tablets([100, 100])
-  for _ in 0..2 { expect batch.record("water", 0, :measured(0.1)) == :recorded }
+  for _ in 0..2 {
+    expect batch.record("water", 0, :measured(:number(0.1))) == :recorded
+  }
+
   expect batch.verdict() == :pass
   for _ in 0..2 { expect batch.record("water", 0, second) == :disputed }
-  expect batch.record("water", 0, :measured(0.1)) == :recorded
+  expect batch.record("water", 0, :measured(:number(0.1))) == :recorded
   expect batch.verdict() == verdict
 }
 
 test "a better second value doesn't lift a rejection" {
   var batch = tablets([90, 100])
-  expect batch.record("assay", 0, :measured(100)) == :disputed
+  expect batch.record("assay", 0, :measured(:number(100))) == :disputed
   expect batch.verdict() == :reject
 }
 
@@ -61,13 +65,13 @@ const slots: List<(Text, Size)> = [
   ("assay", 3),
 ]
 
-table Answer | assay: Reply       | water: Reply {
-  good       | :measured(100)     | :measured(0.1)
-  fair       | :measured(99)      | :measured(0.2)
-  borderline | :measured(97)      | :measured(0.5)
-  bad        | :measured(80)      | :measured(0.6)
-  garbled    | :unreadable("ND")  | :unreadable("ND")
-  nothing    | :failed("spilled") | :failed("spilled")
+table Answer | assay: Reply            | water: Reply {
+  good       | :measured(:number(100)) | :measured(:number(0.1))
+  fair       | :measured(:number(99))  | :measured(:number(0.2))
+  borderline | :measured(:number(97))  | :measured(:number(0.5))
+  bad        | :measured(:number(80))  | :measured(:number(0.6))
+  garbled    | :unreadable("ND")       | :unreadable("ND")
+  nothing    | :failed("spilled")      | :failed("spilled")
 }
 
 type Replies = List<(Slot, Answer)> where it.size <= 7
@@ -249,7 +253,7 @@ fn run_to_end(trials: [Trial], choose: fn(Int) -> Int) -> Verdict {
     Sample { sheet, index } = open[choose(open.size)]
     known[sheet][index] = trials[sheet].values[index]
     value = Reading.units(trials[sheet].values[index] * 1_000_000_000)
-    expect batch.record("{sheet}", index, :measured(value)) == :recorded
+    expect batch.record("{sheet}", index, :measured(:number(value))) == :recorded
   }
 }
 
@@ -328,7 +332,7 @@ test "with early and extra values in any order, a batch has the plain model's ve
   var batch = Batch(Product { name: "trial", tests: [real_test("assay", trial.plan)] })
   var given = List<List<Small>>.filled(5, [])
   for (index, value) in replies {
-    _ = batch.record("assay", index, :measured(Reading.units(value * 1_000_000_000)))
+    _ = batch.record("assay", index, :measured(:number(Reading.units(value * 1_000_000_000))))
     given[index].push_unique(value)
     batch.expect_ways_as_modeled(trial.plan, given)
   }

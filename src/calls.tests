@@ -24,7 +24,7 @@ test "a failed sample ends a call once the rest are in, and the next call asks a
   _ = call.advance(batch, false)
   _ = batch.record("water", 0, :failed("spilled"))
   expect call.advance(batch, false) == :ask([])
-  _ = batch.record("assay", 1, :measured(100))
+  _ = batch.record("assay", 1, :measured(:number(100)))
   expect call.advance(batch, false) == :finish([])
 
   var next_call = Call()
@@ -34,18 +34,21 @@ test "a failed sample ends a call once the rest are in, and the next call asks a
 
 // The claim on `run` would also hold if no run ever ended.
 test "a run ends with each verdict, even after a reply that's early, repeated or unreadable" {
-  (last, verdict) =
-    each((Reply.measured(0.1), Verdict.pass), (:measured(0.9), :reject), (:unreadable(">5"), :hold))
+  (last, verdict) = each(
+    (Reply.measured(:number(0.1)), Verdict.pass),
+    (:measured(:number(0.9)), :reject),
+    (:unreadable(">5"), :hold),
+  )
   values: List<Reading> = [97, 98, 99, 100]
   var answers = tablets(values)
-  if last is :measured(_) { _ = answers.record("water", 0, last) }
+  if last is :measured(:number(_)) { _ = answers.record("water", 0, last) }
 
-  var events: List<Event> = [:look, :reply("assay", 3, :measured(100)), :call_again, :look]
+  var events: List<Event> = [:look, :reply("assay", 3, :measured(:number(100))), :call_again, :look]
   for index, value in values {
-    events.append([:reply("assay", index, :measured(value)), :look])
+    events.append([:reply("assay", index, :measured(:number(value))), :look])
   }
 
-  events.append([:reply("assay", 0, :measured(97)), :look])
+  events.append([:reply("assay", 0, :measured(:number(97))), :look])
   expect run(product("tablets"), events, answers) is none
   expect run(product("tablets"), events + [:reply("water", 0, last), :look], answers) == verdict
 }

@@ -8,6 +8,7 @@ part acceptance_value
 
 import big
 import json { Json }
+import ./measurements { Value, readings }
 import ./statistics { Reading, exact_scatter, exact_sum, scatter, square, squared_deviations, sum }
 
 pub type Limit =
@@ -37,73 +38,77 @@ fn are_bounds(low: Reading?, high: Reading?) -> Bool {
 }
 
 // What each limit means. A spec's arithmetic is that of whole numbers with no bound.
-pub spec fn Limit.allows(self, values: [Reading]) -> Bool {
-  n = values.size
-  total = exact_sum(values)
+pub spec fn Limit.allows(self, values: [Value]) -> Bool {
+  numbers = values.filter_map(value => value.reading())
+  n = numbers.size
+  total = exact_sum(numbers)
   match self {
     :mean(bounds) => {
       (if bounds.min is some(low) { n * low.units <= total })
         and (if bounds.max is some(high) { total <= n * high.units })
     }
-    :individual(bounds) => values.count(value => bounds.excludes(value)) <= bounds.allowed_outside
-    :range(spread) => every a in values {
-      every b in values { a.units - b.units <= spread.max.units }
+    :individual(bounds) =>
+      numbers.count(number => bounds.excludes(number)) <= bounds.allowed_outside
+    :range(spread) => every a in numbers {
+      every b in numbers { a.units - b.units <= spread.max.units }
     }
-    :sd(spread) => exact_scatter(values) <= spread.max.units * spread.max.units * n * (n - 1)
+    :sd(spread) => exact_scatter(numbers) <= spread.max.units * spread.max.units * n * (n - 1)
     :rsd(spread) => {
       total != 0
-        and exact_scatter(values) * n * 100_000_000_000 * 100_000_000_000
+        and exact_scatter(numbers) * n * 100_000_000_000 * 100_000_000_000
           <= spread.max.units * spread.max.units * (total * total) * (n - 1)
     }
-    :acceptance_value(acceptance) => acceptance.allows(values)
+    :acceptance_value(acceptance) => acceptance.allows(numbers)
   }
 }
 
-pub fn Limit.is_met(self, values: [Reading]) -> Bool {
+pub fn Limit.is_met(self, values: [Value]) -> Bool {
   // **Exact decimals.** Nothing is rounded, and nothing overflows.
   claim result == @allows(values)
 
+  numbers = readings(values)
   match self {
-    :mean(bounds) => bounds.contains_mean(values)
-    :individual(bounds) => values.count(value => bounds.excludes(value)) <= bounds.allowed_outside
-    :range(spread) => spread.contains_range(values)
-    :sd(spread) => spread.sd_sides(values).holds()
+    :mean(bounds) => bounds.contains_mean(numbers)
+    :individual(bounds) =>
+      numbers.count(number => bounds.excludes(number)) <= bounds.allowed_outside
+    :range(spread) => spread.contains_range(numbers)
+    :sd(spread) => spread.sd_sides(numbers).holds()
     // A mean of zero has no relative deviation.
-    :rsd(spread) => sum(values) != 0 and spread.rsd_sides(values).holds()
-    :acceptance_value(acceptance) => acceptance.is_met(values)
+    :rsd(spread) => sum(numbers) != 0 and spread.rsd_sides(numbers).holds()
+    :acceptance_value(acceptance) => acceptance.is_met(numbers)
   }
 }
 
-pub proof fn deviations_are_the_textbooks(spread: Spread, values: [Reading]) {
-  require values.size >= 2
+pub proof fn deviations_are_the_textbooks(spread: Spread, values: [Value], numbers: [Reading]) {
+  require numbers == readings(values), numbers.size >= 2
 
-  spec n = values.size
-  spec total = exact_sum(values)
+  spec n = numbers.size
+  spec total = exact_sum(numbers)
   spec most = spread.max.units
 
   // Σ(x - mean)² / (n - 1) <= max²
   claim Limit.sd(spread).is_met(values)
-    == (squared_deviations(values) <= most * most * n * n * (n - 1))
+    == (squared_deviations(numbers) <= most * most * n * n * (n - 1))
 
   // 100² Σ(x - mean)² / (n - 1) <= max² mean², where 100 is in a Reading's units.
   claim Limit.rsd(spread).is_met(values)
     == (total != 0
-      and 100_000_000_000 * 100_000_000_000 * squared_deviations(values)
+      and 100_000_000_000 * 100_000_000_000 * squared_deviations(numbers)
         <= most * most * total * total * (n - 1))
 
-  statistics.scatter_is_the_textbooks(values)
+  statistics.scatter_is_the_textbooks(numbers)
 }
 
 // Whether these values break the limit whatever is added to them.
-pub fn Limit.is_out_of_reach(self, values: [Reading]) -> Bool {
+pub fn Limit.is_out_of_reach(self, values: [Value]) -> Bool {
   match self {
     :individual(_) | :range(_) => not @is_met(values)
-    :acceptance_value(acceptance) => acceptance.is_out_of_reach(values)
+    :acceptance_value(acceptance) => acceptance.is_out_of_reach(readings(values))
     :mean(_) | :sd(_) | :rsd(_) => false
   }
 }
 
-pub proof fn cannot_be_outweighed(limit: Limit, values: [Reading], more: [Reading]) {
+pub proof fn cannot_be_outweighed(limit: Limit, values: [Value], more: [Value]) {
   require (values + more).size <= Size.max_items()
 
   claim if limit.is_out_of_reach(values) { not limit.is_met(values + more) }

@@ -4,10 +4,10 @@ import json { Json }
 import ./arithmetic
 import ./batches { Batch, Verdict }
 import ./limits { Limit }
+import ./measurements { Value, readings }
 import ./names { BatchId, Name }
 import ./sheets { Dispute, Sheet }
 import ./stages { Decision, Result, Test }
-import ./statistics { Reading }
 
 pub data Report is Json {
   batch: BatchId,
@@ -81,7 +81,7 @@ fn report_test(sheet: Sheet) -> TestReport {
     name: sheet.test.name,
     unit: sheet.test.unit,
     decision: sheet.decision(),
-    results: sheet.required().map(place => place.map(value => arithmetic.number(value))),
+    results: sheet.required().map(place => place.map(value => value.text())),
     incidents: incidents(sheet),
     stages: List.filled_by(stage_count, index => report_stage(sheet.test, index, judged)),
   }
@@ -98,7 +98,7 @@ fn incidents(sheet: Sheet) -> List<Text> {
     }
 
     if index >= counted and place is some(value) {
-      found.push("sample {index + 1} has the value {arithmetic.number(value)} but is not counted")
+      found.push("sample {index + 1} has the value {value.text()} but is not counted")
     }
 
     for answer in answers_besides(place, sheet, index) {
@@ -119,7 +119,7 @@ fn answers_besides(judged: Result, sheet: Sheet, index: Size) -> List<Dispute> {
 
 fn spell(answer: Dispute) -> Text {
   match answer {
-    :value(value) => arithmetic.number(value)
+    :value(value) => value.text()
     :unreadable(text) => text
   }
 }
@@ -140,8 +140,8 @@ fn report_stage(test: Test, index: Size, results: [Result]) -> StageReport {
     stage: index + 1,
     sample_size: stage.sample_size,
     received: values.size,
-    sum: arithmetic.sum(values),
-    sum_of_squares: arithmetic.sum_of_squares(values),
+    sum: arithmetic.sum(readings(values)),
+    sum_of_squares: arithmetic.sum_of_squares(readings(values)),
     pass_if: stage.pass_if.map(limit => check(limit, values, is_complete)),
     widen_if: stage.widen_if.map(limit => check(limit, values, is_complete)),
     out_of_reach,
@@ -149,14 +149,14 @@ fn report_stage(test: Test, index: Size, results: [Result]) -> StageReport {
   }
 }
 
-fn already_broken(label: Str, limits: [Limit], values: [Reading]) -> List<Check> {
+fn already_broken(label: Str, limits: [Limit], values: [Value]) -> List<Check> {
   limits.filter(limit => limit.is_out_of_reach(values)).map(limit => {
     broken = check(limit, values, false)
     Check { ..broken, limit: "{label}: {broken.limit}" }
   })
 }
 
-fn check(limit: Limit, values: [Reading], is_complete: Bool) -> Check {
+fn check(limit: Limit, values: [Value], is_complete: Bool) -> Check {
   description = arithmetic.describe(limit)
   if is_complete {
     status: Status = if limit.is_met(values) { :met } else { :broken }

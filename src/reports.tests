@@ -3,6 +3,7 @@ import ./products { Product }
 import ./reviewer { review }
 import ./samples { tablets }
 import ./stages { Stage, Test }
+import ./statistics { Reading }
 
 fn each_at_least(min: Reading) -> Limit { :individual(IndividualBounds { min }) }
 
@@ -36,7 +37,7 @@ test "a stage behind a widen_if that's already broken doesn't keep a test waitin
 
   var batch =
     Batch(Product { name: "gated", tests: [Test { name: "assay", unit: "%", stages: plan }] })
-  _ = batch.record("assay", 0, :measured(69))
+  _ = batch.record("assay", 0, :measured(:number(69)))
   report = of("A1", batch)
   expect report.reasons == ["assay failed at stage 1"]
   expect report.tests[0].stages[0].out_of_reach.map(each => each.limit)
@@ -46,7 +47,7 @@ test "a stage behind a widen_if that's already broken doesn't keep a test waitin
 test "a hold says what's missing or disputed, and calls no limit met on part of a sample" {
   var batch = tablets([100])
   _ = batch.record("assay", 1, :failed("spilled"))
-  _ = batch.record("assay", 0, :measured(99.5))
+  _ = batch.record("assay", 0, :measured(:number(99.5)))
   report = of("A1", batch)
   expect report.reasons
     == ["assay is missing 1 result", "assay has a disputed result", "water is missing 1 result"]
@@ -61,7 +62,7 @@ test "a hold says what's missing or disputed, and calls no limit met on part of 
 // The report on an assay whose first sample has both of these values, and whose second has 98.
 fn with_two_values(first: Reading, second: Reading) -> Report {
   var batch = tablets([first, 98])
-  expect batch.record("assay", 0, :measured(second)) == :disputed
+  expect batch.record("assay", 0, :measured(:number(second))) == :disputed
   report = of("A1", batch)
   review(report, samples.product("tablets"))
   report
@@ -83,7 +84,7 @@ test "of two ways, a report shows one that fails, or else one that's waiting" {
 
 test "a report keeps a result that only the other way called for" {
   var batch = tablets([97, 98, 99])
-  _ = batch.record("assay", 0, :measured(90))
+  _ = batch.record("assay", 0, :measured(:number(90)))
   expect of("A1", batch).tests[0].incidents
     == ["sample 1 has the disputed value 97", "sample 3 has the value 99 but is not counted"]
 }
@@ -98,7 +99,7 @@ test "a report has every value that was sent for a sample, once each, and no oth
   var batch = tablets([]), sent = List<Text>()
   for (index, what) in replies {
     _ = batch.record("assay", index, match what {
-      :number(n) => :measured(Reading.units((96 + n) * 1_000_000_000))
+      :number(n) => :measured(:number(Reading.units((96 + n) * 1_000_000_000)))
       :garble(n) => :unreadable(">{n}")
       :failure => :failed("spilled")
     })
@@ -152,7 +153,7 @@ fn product_of(drawn: [DrawnStage; 3]) -> Product {
 fn review_each_report(product: Product, values: [Reading]) {
   var batch = Batch(product)
   for index, value in values {
-    expect batch.record("assay", index, :measured(value)) == :recorded
+    expect batch.record("assay", index, :measured(:number(value))) == :recorded
     report = of("A1", batch)
     assay = report.tests[0]
     listed = assay.results.filter_map(place => place.map(text => Reading.read(text)))

@@ -1,6 +1,7 @@
 // The example's products, for the other tests to share.
 import json
 import ./batches { Batch }
+import ./measurements { Value }
 import ./products { Catalog, Product }
 import ./statistics { Reading }
 
@@ -11,9 +12,11 @@ pub fn product(name: Str) -> Product {
   catalog.find(name) else panic("the example has no such product")
 }
 
+pub fn numbers(readings: [Reading]) -> List<Value> { readings.map(reading => :number(reading)) }
+
 // A batch with these results for its assay, and none for its water.
 pub fn tablets(assay: [Reading]) -> Batch {
   var batch = Batch(product("tablets"))
-  for index, value in assay { _ = batch.record("assay", index, :measured(value)) }
+  for index, value in assay { _ = batch.record("assay", index, :measured(:number(value))) }
   batch
 }

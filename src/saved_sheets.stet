@@ -2,26 +2,67 @@
 part of sheets
 
 pub Sheet is store.Row {
+  version = 4
+
+  fn upgrade(take old: SheetV3) -> Sheet {
+    var disputes = Map<Int, Set<Dispute>>()
+    for index, answers in old.disputes {
+      for answer in answers { disputes.get_or_insert(index, Set()).add(answer.upgraded()) }
+    }
+
+    results = old.results.map(place => place.map(reading => Value.number(reading)))
+    Sheet { test: old.test, results, failures: old.failures, disputes }
+  }
+}
+
+// What couldn't be read then stays unreadable.
+fn DisputeV3.upgraded(self) -> Dispute {
+  match self {
+    :value(reading) => :value(:number(reading))
+    :unreadable(text) => :unreadable(text)
+  }
+}
+
+type DisputeV3 = value(Reading) | unreadable(Text)
+
+// A sheet as it was saved when every value was a number.
+type SheetV3 {
+  test: Test,
+  results: List<Reading?>,
+  failures: Map<Int, Failures> = Map(),
+  disputes: Map<Int, Set<DisputeV3>> = Map(),
+} where results.size == test.most_samples()
+  claim every index, answers in @disputes {
+    not answers.is_empty() and every answer in answers {
+      if answer is :value(value) { contradicts_v3(value, @results, index) }
+    }
+  }
+
+fn contradicts_v3(value: Reading, results: [Reading?], index: Int) -> Bool {
+  results.get(index) is some(some(first)) and value != first
+}
+
+pub SheetV3 is store.Row {
   version = 3
 
-  fn upgrade(take old: SheetV2) -> Sheet {
-    var disputes = Map<Int, Set<Dispute>>()
+  fn upgrade(take old: SheetV2) -> SheetV3 {
+    var disputes = Map<Int, Set<DisputeV3>>()
     for index, texts in old.disputes {
       for text in texts {
         disputes.get_or_insert(index, Set()).add(read_dispute(text, old.results, index))
       }
     }
 
-    Sheet { test: old.test, results: old.results, failures: old.failures, disputes }
+    SheetV3 { test: old.test, results: old.results, failures: old.failures, disputes }
   }
 }
 
 // A value was saved in just one spelling. Other text that reads as a number is the start of a
 // longer one, which couldn't be read and was cut.
-fn read_dispute(text: Str, results: [Result], index: Int) -> Dispute {
+fn read_dispute(text: Str, results: [Reading?], index: Int) -> DisputeV3 {
   if Reading.read(text) is some(value)
       and value.text().without_trailing_zeros() == text
-      and contradicts(value, results, index) {
+      and contradicts_v3(value, results, index) {
     return :value(value)
   }
 
@@ -31,7 +72,7 @@ fn read_dispute(text: Str, results: [Result], index: Int) -> Dispute {
 // A sheet as it was saved when every dispute was text.
 data SheetV2 {
   test: Test,
-  results: List<Result>,
+  results: List<Reading?>,
   failures: Map<Int, Failures> = Map(),
   disputes: Map<Int, Set<Text>> = Map(),
 } where results.size == test.most_samples()
@@ -49,7 +90,7 @@ pub SheetV2 is store.Row {
 // A sheet as it was saved when a sample had room for one disputed value.
 data SheetV1 {
   test: Test,
-  results: List<Result>,
+  results: List<Reading?>,
   failures: Map<Int, Failures> = Map(),
   disputes: Map<Int, Text> = Map(),
 } where results.size == test.most_samples()

@@ -95,7 +95,7 @@ fn read_reply(answer: rpc.Answer) -> Reply {
     :error(message) => :failed(message.first_bytes(max_kept_text_size))
     :value(value) if value.text() == "null" => :failed("no result")
     :value(value) => match read_decimal(value) {
-      some(reading) => :measured(reading)
+      some(reading) => :measured(:number(reading))
       none => :unreadable(value.text().first_bytes(max_kept_text_size))
     }
   }

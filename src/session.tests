@@ -29,7 +29,7 @@ test "however a number is written, it's read exactly or not at all" (
   ]
   for spelling in numbers + (numbers + only_in_strings).map(text => json.quote(text)) {
     if units is some(wide) and Int.of(wide) is some(exact) {
-      expect reply_to(spelling) == :measured(Reading.units(exact))
+      expect reply_to(spelling) == :measured(:number(Reading.units(exact)))
     } else {
       expect reply_to(spelling) == :unreadable(spelling)
     }

@@ -76,7 +76,7 @@ pub proof fn has_one_way(sheet: Sheet) {
 // It has the same limits, and every value that the other has, though perhaps in another order.
 pub spec fn Sheet.covers(self, other: Sheet) -> Bool {
   @test == other.test and every index: Int {
-    every value: Reading {
+    every value: Value {
       if other.holds(index, :measured(value)) { @holds(index, :measured(value)) }
     }
   }

@@ -4,6 +4,7 @@ must only panic explicitly
 part saved_sheets, sheet_proofs
 
 import server/store
+import ./measurements { Value }
 import ./stages { Decision, Result, Test, extends }
 import ./statistics { Reading }
 
@@ -11,7 +12,7 @@ import ./statistics { Reading }
 pub data Failures { count: Int, last_reason: Text }
 
 // An answer that contradicted a sample's first value, or couldn't be read.
-pub type Dispute = value(Reading) | unreadable(Text)
+pub type Dispute = value(Value) | unreadable(Text)
 
 pub type Sheet {
   pub readonly test: Test,
@@ -26,7 +27,7 @@ pub type Sheet {
     }
   }
 
-fn contradicts(value: Reading, results: [Result], index: Int) -> Bool {
+fn contradicts(value: Value, results: [Result], index: Int) -> Bool {
   results.get(index) is some(some(first)) and value != first
 }
 
@@ -43,7 +44,7 @@ pub spec fn Sheet.is_blank(self) -> Bool {
 // ## Judging
 
 // A value that a sample has beyond its first.
-data Extra { index: Int, value: Reading }
+data Extra { index: Int, value: Value }
 
 type Extras = zero | one(Extra) | several
 
@@ -131,7 +132,7 @@ pub fn Sheet.missing(self) -> List<Size> {
 
 // ## Replies
 
-pub type Reply = measured(Reading) | unreadable(Text) | failed(reason: Text)
+pub type Reply = measured(Value) | unreadable(Text) | failed(reason: Text)
 pub type Receipt = recorded | disputed | unreadable | not_requested
 
 pub fn Sheet.record(edit self, index: Size, reply: Reply) -> Receipt {

@@ -7,10 +7,10 @@ test "a sheet that an earlier version saved keeps its results, failures and disp
   saved.disputes[0] = "100"
 
   var expected = Sheet(test)
-  _ = expected.record(0, :measured(90))
+  _ = expected.record(0, :measured(:number(90)))
   _ = expected.record(1, :failed("spilled"))
-  _ = expected.record(0, :measured(100))
-  expect Sheet.upgrade(SheetV2.upgrade(saved)) == expected
+  _ = expected.record(0, :measured(:number(100)))
+  expect Sheet.upgrade(SheetV3.upgrade(SheetV2.upgrade(saved))) == expected
 }
 
 test "a dispute that was saved as text is read as the reply that it came from" (
@@ -19,7 +19,7 @@ test "a dispute that was saved as text is read as the reply that it came from" (
 ) {
   test = samples.product("tablets").tests[0]
   var saved = SheetV2 { test, results: [first, none, none, none] }, expected = Sheet(test)
-  _ = expected.record(0, :measured(first))
+  _ = expected.record(0, :measured(:number(first)))
 
   // The last is what was kept of a number with too many places.
   for text in [`"ND"`, `".5"`, "1e30", "0.5000000001", "0.2".pad_end(200, '0')] {
@@ -27,9 +27,9 @@ test "a dispute that was saved as text is read as the reply that it came from" (
     _ = expected.record(0, :unreadable(text))
   }
 
-  if expected.record(0, :measured(second)) is :disputed {
+  if expected.record(0, :measured(:number(second))) is :disputed {
     saved.disputes[0].add(second.text().without_trailing_zeros())
   }
 
-  expect Sheet.upgrade(saved).disputes == expected.disputes
+  expect Sheet.upgrade(SheetV3.upgrade(saved)).disputes == expected.disputes
 }

@@ -182,10 +182,16 @@ proof fn stays_out_of_reach(limit: Limit, earlier: [Result], later: [Result]) {
   claim if limit.is_out_of_reach(received(earlier)) { limit.is_out_of_reach(received(later)) }
 
   received_grows(earlier, later)
-  if limit is :individual(bounds) { count_grows(earlier, later, value => bounds.excludes(value)) }
+  if limit is :individual(bounds) {
+    count_grows(
+      earlier,
+      later,
+      value => value.reading() is some(number) and bounds.excludes(number),
+    )
+  }
 }
 
-proof fn count_grows(earlier: [Result], later: [Result], counts: fn(Reading) -> Bool) {
+proof fn count_grows(earlier: [Result], later: [Result], counts: fn(Value) -> Bool) {
   require extends(later, earlier)
 
   claim received(earlier).count(counts) <= received(later).count(counts)

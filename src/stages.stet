@@ -4,14 +4,14 @@ must only panic explicitly
 part stage_proofs, widening_proofs
 
 import ./limits { Limit }
+import ./measurements { Value }
 import ./names { Name }
-import ./statistics { Reading }
 
 // Every reply has its test judged again from the first stage, so there can't be thousands.
 const max_stages = 10
 
 // A test has a place for each sample's result, so the order of arrival leaves no trace.
-pub type Result = Reading?
+pub type Result = Value?
 
 pub data Stage {
   sample_size: Size,  // in all, counting the samples of the earlier stages
@@ -37,13 +37,13 @@ pub data Test { name: Name, unit: Text, stages: List<Stage> }
 
 pub type Decision = pass | fail | widen | wait
 
-pub fn received(results: [Result]) -> List<Reading> {
+pub fn received(results: [Result]) -> List<Value> {
   claim if results.all(place => place is not none) {
     result.size == results.size and every i, value in result { results[i] == some(value) }
   }
 
   // With gaps too, no result is left out, made up or counted twice.
-  claim every value: Reading {
+  claim every value: Value {
     result.count(each => each == value) == results.count(place => place == some(value))
   }
 
@@ -51,7 +51,7 @@ pub fn received(results: [Result]) -> List<Reading> {
 }
 
 // The values that the stage is judged on. They start at the test's first sample, in every stage.
-pub fn Stage.values(self, results: [Result]) -> List<Reading> {
+pub fn Stage.values(self, results: [Result]) -> List<Value> {
   received(results.first_items(@sample_size))
 }
 
@@ -68,26 +68,26 @@ pub fn Test.decide_stage(self, index: Size, results: [Result]) -> Decision {
   if meets(stage.widen_if, values) and @could_pass_from(index + 1, values) { :widen } else { :fail }
 }
 
-fn meets(limits: [Limit], values: [Reading]) -> Bool {
+fn meets(limits: [Limit], values: [Value]) -> Bool {
   claim result == every limit in limits { limit.is_met(values) }
 
   limits.all(limit => limit.is_met(values))
 }
 
-fn could_meet(limits: [Limit], values: [Reading]) -> Bool {
+fn could_meet(limits: [Limit], values: [Value]) -> Bool {
   claim result == every limit in limits { not limit.is_out_of_reach(values) }
 
   limits.all(limit => not limit.is_out_of_reach(values))
 }
 
-fn Test.could_pass_from(self, first: Int, values: [Reading]) -> Bool {
+fn Test.could_pass_from(self, first: Int, values: [Value]) -> Bool {
   require first >= 0
 
   any index in first..@stages.size { @could_pass_at(index, first, values) }
 }
 
 // A stage is no help if it lies behind a `widen_if` that's already broken.
-fn Test.could_pass_at(self, index: Int, first: Int, values: [Reading]) -> Bool {
+fn Test.could_pass_at(self, index: Int, first: Int, values: [Value]) -> Bool {
   require 0 <= first <= index < @stages.size
 
   could_meet(@stages[index].pass_if, values)

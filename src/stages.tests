@@ -1,14 +1,16 @@
 import ./samples
+import ./statistics { Reading }
 
 fn assay() -> Test { samples.product("tablets").tests[0] }
 fn dissolution() -> Test { samples.product("capsules").tests[0] }
 
 // The stage that the test is at, from 1, and what it decides.
-fn Test.standing(self, results: [Result]) -> (Int, Decision) {
+fn Test.standing(self, numbers: [Reading?]) -> (Int, Decision) {
+  results = numbers.map(place => place.map(number => Value.number(number)))
   (@current_stage(results) + 1, @decide(results))
 }
 
-fn repeated(count: Size, value: Reading) -> List<Result> { List.filled(count, some(value)) }
+fn repeated(count: Size, value: Reading) -> List<Reading?> { List.filled(count, some(value)) }
 
 test "a good first sample passes, a borderline one is widened, and a bad one fails" {
   expect assay().standing([98, 98]) == (1, :pass)

@@ -12,7 +12,7 @@ fn catalog() -> Catalog { Catalog { products: [samples.product("tablets")] } }
 test "new specifications apply only to new batches" {
   var state = State {}
   state.open("A1", "tablets", catalog())
-  expect state.record(water, :measured(0.9)) == :recorded
+  expect state.record(water, :measured(:number(0.9))) == :recorded
 
   assay_only = Product { name: "tablets", tests: [samples.product("tablets").tests[0]] }
   for id in ["A1", "B2"] {
@@ -27,7 +27,7 @@ fn try_to_start_over() {
   with saved_state.Store = database.open_in("data", saved_state.Options {}) {
     database.change(rules.no_caller(), (state, _) => {
       state.open("A1", "tablets", catalog())
-      _ = state.record(water, :measured(0.9))
+      _ = state.record(water, :measured(:number(0.9)))
     })
 
     for reopens in [false, true] {
@@ -55,7 +55,7 @@ fn forgeries() -> List<Batch> {
   var relaxed = Batch(Product { name: "tablets", tests: [easier, tests[1]] })
   var shortened = Batch(Product { name: "tablets", tests: [tests[0]] })
   var renamed = Batch(Product { name: "capsules", tests })
-  for reply in [Reply.measured(90), :unreadable(">110")] {
+  for reply in [Reply.measured(:number(90)), :unreadable(">110")] {
     _ = relaxed.record("assay", 0, reply)
     _ = shortened.record("assay", 0, reply)
     _ = renamed.record("assay", 0, reply)
@@ -68,7 +68,7 @@ fn try_to_forge() {
   with saved_state.Store = database.open_in("data", saved_state.Options {}) {
     database.change(rules.no_caller(), (state, _) => {
       state.open("A1", "tablets", catalog())
-      for reply in [Reply.measured(90), :unreadable(">110")] {
+      for reply in [Reply.measured(:number(90)), :unreadable(">110")] {
         _ = state.record(SampleName { batch: "A1", test: "assay", index: 0 }, reply)
       }
     })

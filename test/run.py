@@ -5,13 +5,18 @@ import os
 import random
 import socket
 import subprocess
+import tarfile
 import time
 from concurrent.futures import ThreadPoolExecutor
 from fractions import Fraction
+from pathlib import Path
 
 PORT = int(os.environ["PORT"])
 TOKEN = os.urandom(16).hex()
 HIGHEST = "9223372036.854775807"
+
+# A store that was written when every result was a number, and the reports that the server gave then.
+EARLIER = Path(__file__).parent / "earlier"
 
 
 def product(name, stages, test="assay"):
@@ -164,6 +169,14 @@ def check_plain_client():
     client.socket.close()
 
 
+def check_earlier_batches():
+    """One has water "ND", one was widened and one has an extra value."""
+    client = Client()
+    for earlier in map(json.loads, (EARLIER / "reports.jsonl").read_text().splitlines()):
+        client.send(id=1, method="report", params={"batch": earlier["batch"]})
+        assert client.receive()["result"] == earlier
+
+
 def check_timeout():
     client = Client()
     began = time.monotonic()
@@ -175,8 +188,12 @@ def check_timeout():
 
 assert start_server([product("untested", [])]).wait(60) == 2
 
+with tarfile.open(EARLIER / "store.tar.xz") as store:
+    store.extractall("data")
+
 server = start_server([LARGEST, SMALL, WIDE])
 try:
+    check_earlier_batches()
     largest_report = check_largest_batch()
     check_largest_disputed_batch()
     with ThreadPoolExecutor(8) as pool:
