@@ -58,6 +58,54 @@
           ]
         }
       ]
+    },
+    {
+      "name": "coated",
+      "tests": [
+        {
+          "name": "impurity",
+          "unit": "%",
+          "reporting_limit": 0.05,
+          "stages": [
+            {
+              "sample_size": 2,
+              "pass_if": [
+                {"of": "mean", "max": 0.1},
+                {"of": "individual", "max": 0.2}
+              ]
+            }
+          ]
+        },
+        {
+          "name": "uniformity",
+          "unit": "% of label",
+          "stages": [
+            {
+              "sample_size": 10,
+              "pass_if": [
+                {
+                  "of": "acceptance_value",
+                  "k": 2.4,
+                  "max": 15,
+                  "reference": {"min": 98.5, "max": 101.5}
+                }
+              ]
+            },
+            {
+              "sample_size": 30,
+              "pass_if": [
+                {
+                  "of": "acceptance_value",
+                  "k": 2,
+                  "max": 15,
+                  "reference": {"min": 98.5, "max": 101.5},
+                  "each_within": 25
+                }
+              ]
+            }
+          ]
+        }
+      ]
     }
   ]
 }

@@ -7,7 +7,7 @@ import ./statistics { Reading }
 
 const places = 9  // of a Reading
 
-fn number(value: Reading) -> Text { value.text().without_trailing_zeros() }
+pub fn number(value: Reading) -> Text { value.text().without_trailing_zeros() }
 
 pub fn sum(values: [Reading]) -> Text { wide_number(statistics.sum(values)) }
 
@@ -47,7 +47,7 @@ pub fn steps(limit: Limit, values: [Value]) -> List<Text> {
   require values.size >= limit.smallest_sample()
 
   numbers = readings(values)
-  match limit {
+  stand_ins(values) + match limit {
     :mean(bounds) => mean_steps(bounds, numbers)
     :individual(bounds) => individual_steps(bounds, numbers)
     :range(spread) => range_steps(spread, numbers)
@@ -55,6 +55,11 @@ pub fn steps(limit: Limit, values: [Value]) -> List<Text> {
     :rsd(spread) => rsd_steps(spread, numbers)
     :acceptance_value(acceptance) => acceptance_steps(acceptance, numbers)
   }
+}
+
+fn stand_ins(values: [Value]) -> List<Text> {
+  some(:below(limit)) = values.first_where(value => value is :below(_)) else return []
+  ["{Value.below(limit).text()} counts as {number(limit)}, the most that it could be"]
 }
 
 // Why part of a sample already breaks the limit.

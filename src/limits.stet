@@ -123,6 +123,16 @@ pub fn Limit.smallest_sample(self) -> Int {
   }
 }
 
+// The max of a mean or an individual limit that has no min. A lower result never breaks one of
+// those.
+pub fn Limit.ceiling(self) -> Reading? {
+  match self {
+    :mean(bounds) if bounds.min is none => bounds.max
+    :individual(bounds) if bounds.min is none => bounds.max
+    else => none
+  }
+}
+
 fn Bounds.contains_mean(self, values: [Reading]) -> Bool {
   total = sum(values)
   if @min is some(low) and total < sum_at_mean(low, values.size) { return false }

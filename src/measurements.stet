@@ -3,12 +3,14 @@ must only panic explicitly
 
 import ./statistics { Reading }
 
-pub type Value = | number(Reading)
+pub type Value =
+  | number(Reading)
+  | below(Reading)  // the test's reporting limit, whichever number the laboratory put after its "<"
 
-// The number that the value counts as.
+// The number that the value counts as. Below a reporting limit, that's the most that it could be.
 pub fn Value.reading(self) -> Reading? {
   match self {
-    :number(reading) => reading
+    :number(reading) | :below(reading) => reading
   }
 }
 
@@ -18,5 +20,16 @@ pub fn readings(values: [Value]) -> List<Reading> { values.filter_map(value => v
 pub fn Value.text(self) -> Text {
   match self {
     :number(reading) => reading.text().without_trailing_zeros()
+    :below(limit) => "<{limit.text().without_trailing_zeros()}"
   }
+}
+
+pub fn Value.read(text: Str, reporting_limit: Reading?) -> Value? {
+  if reporting_limit is some(limit) and says_below(text, limit) { return :below(limit) }
+  :number(try Reading.read(text))
+}
+
+fn says_below(text: Str, limit: Reading) -> Bool {
+  rest = text.strip_prefix("<") else return text.equals_no_case_ascii("ND")
+  Reading.read(rest.trim_prefix(" ")) is some(bound) and 0 < bound <= limit
 }

@@ -22,6 +22,22 @@ test "specifications that couldn't mean what they say are refused" {
   expect complaint("widen_if", "widen_when").contains("Did you mean widen_if?")
 }
 
+test "a test with a reporting limit takes only limits that a lower result can't break" {
+  mean = `{"of": "mean", "max": 0.1}`
+  expect complaint(mean, `{"of": "mean", "min": 0, "max": 0.1}`).contains("with no min")
+  expect complaint(mean, `{"of": "individual", "min": 0}`).contains("with no min")
+  expect complaint(mean, `{"of": "range", "max": 0.1}`).contains("a mean or an individual")
+  expect complaint(mean, `{"of": "mean", "max": 0.049999999}`).contains("can't be lower")
+  expect complaint(mean, `{"of": "mean", "max": 0.05}`) == "nothing"
+  expect complaint("0.05", "-0.05").contains("above 0")
+
+  widened = `]}, {"sample_size": 3, "pass_if": [` + mean
+  last = `{"of": "individual", "max": 0.2}`
+  expect complaint(last, last + `], "widen_if": [` + mean + widened) == "nothing"
+  expect complaint(last, last + `], "widen_if": [{"of": "sd", "max": 1}` + widened)
+    .contains("a mean or an individual")
+}
+
 test "a product can't be without tests, or a test without stages" {
   tests = each(`[]`, `[{"name":"assay","unit":"%","stages":[]}]`)
   expect json.decode_strict<Catalog>(

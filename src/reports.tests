@@ -202,3 +202,19 @@ test "a reviewer can work out a report whose results are at or near each kind of
   review_each_report(product, [lowest, highest, highest, lowest])
   review_each_report(product, [1, -1, 0, 0])
 }
+
+test "a result below the reporting limit counts as that limit, and the arithmetic says so" {
+  var batch = Batch(samples.product("coated"))
+  _ = batch.record("impurity", 0, :measured(:below(0.05)))
+  _ = batch.record("impurity", 1, :measured(:number(0.01)))
+  report = of("A1", batch)
+  review(report, samples.product("coated"))
+
+  impurity = report.tests.first_where(each => each.name == "impurity") else panic("it has one")
+  expect impurity.results == ["<0.05", "0.01"]
+  expect impurity.stages[0].pass_if[0].arithmetic == [
+    "<0.05 counts as 0.05, the most that it could be",
+    "mean = 0.06 / 2 = 0.03",
+    "sum = 0.06 < 2 * 0.1 = 0.2",
+  ]
+}

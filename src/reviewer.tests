@@ -36,13 +36,19 @@ fn review_test(shown: TestReport, test: Test) {
   for index, stage in shown.stages {
     expect (stage.decision is :widen) == (index < last)
     results = shown.results[..test.stages[index].sample_size].filter_map(place => place)
+    for text in results {
+      if text.strip_prefix("<") is some(limit) {
+        expect Reading.read(limit) == test.reporting_limit
+      }
+    }
+
     review_stage(stage, test, index, results)
   }
 }
 
 fn is_retested(shown: TestReport) -> Bool {
   disputed = shown.incidents.filter_map(line => line.cut_text("has the disputed value ").1)
-  disputed.count(text => Reading.read(text) is not none) >= 2
+  disputed.count(text => Reading.read(text.trim_prefix("<")) is not none) >= 2
 }
 
 fn review_stage(shown: StageReport, test: Test, index: Size, results: [Text]) {
@@ -99,8 +105,8 @@ fn review_checks(checks: [Check], wanted: [Limit], results: [Text], is_complete:
       expect check.status == :broken
       review_band(check.arithmetic, widest_band(acceptance), results)
     } else if is_complete or is_beyond_mending(limit, results) {
-      expect check.status
-        == if review_lines(check.arithmetic, limit, results) { :met } else { :broken }
+      lines = without_stand_in(check.arithmetic, results)
+      expect check.status == if review_lines(lines, limit, results) { :met } else { :broken }
     } else {
       expect check.status == :undecided and check.arithmetic == []
     }
@@ -119,6 +125,13 @@ fn is_beyond_mending(limit: Limit, results: [Text]) -> Bool {
 }
 
 // ## The lines of arithmetic
+
+// If a result is below a reporting limit, the first line has to say what it counts as.
+fn without_stand_in(lines: [Text], results: [Text]) -> List<Text> {
+  below = results.first_where(x => x.starts_with("<")) else return lines
+  expect lines[0] == "{below} counts as {below[1..]}, the most that it could be"
+  lines[1..]
+}
 
 // Each line has to be true, and its sign has to be the textbook's. Returns whether the limit is
 // met.
@@ -263,15 +276,17 @@ const relations = ascii_set("<=>")
 
 fn exact(reading: Reading) -> Fraction { whole(reading.units).over(whole(1_000_000_000)) }
 
-fn sum(results: [Text]) -> Fraction { total(results.map(x => decimal(x))) }
+fn amount(result: Str) -> Fraction { decimal(result.trim_prefix("<")) }
 
-fn sum_of_squares(results: [Text]) -> Fraction { total(results.map(x => decimal(x).squared())) }
+fn sum(results: [Text]) -> Fraction { total(results.map(x => amount(x))) }
+
+fn sum_of_squares(results: [Text]) -> Fraction { total(results.map(x => amount(x).squared())) }
 
 fn mean(results: [Text]) -> Fraction { sum(results).over(whole(results.size)) }
 
 fn variance(results: [Text]) -> Fraction {
   center = mean(results)
-  total(results.map(x => decimal(x).minus(center).squared())).over(whole(results.size - 1))
+  total(results.map(x => amount(x).minus(center).squared())).over(whole(results.size - 1))
 }
 
 fn nearest(reference: Reference, number: Fraction) -> Fraction {
@@ -292,14 +307,14 @@ fn widest_band(acceptance: Acceptance) -> Band {
 }
 
 fn Band.outside(self, results: [Text]) -> List<Text> {
-  results.filter(x => decimal(x).versus(@low) == "<" or decimal(x).versus(@high) == ">")
+  results.filter(x => amount(x).versus(@low) == "<" or amount(x).versus(@high) == ">")
 }
 
 fn range(results: [Text]) -> Fraction {
   var widest = whole(0)
   for a in results {
     for b in results {
-      width = decimal(a).minus(decimal(b))
+      width = amount(a).minus(amount(b))
       if width.versus(widest) == ">" { widest = width }
     }
   }
@@ -309,8 +324,8 @@ fn range(results: [Text]) -> Fraction {
 
 fn outside(bounds: IndividualBounds, results: [Text]) -> List<Text> {
   results.filter(x => {
-    (bounds.min is some(low) and decimal(x).versus(exact(low)) == "<")
-      or (bounds.max is some(high) and decimal(x).versus(exact(high)) == ">")
+    (bounds.min is some(low) and amount(x).versus(exact(low)) == "<")
+      or (bounds.max is some(high) and amount(x).versus(exact(high)) == ">")
   })
 }
 

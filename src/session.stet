@@ -3,14 +3,17 @@ import error
 import json { Json, RawJson }
 import server/rules
 import server/saved_state
+import ./arithmetic
 import ./batches { Batch, Sample }
 import ./calls { Call }
+import ./measurements { Value }
 import ./names { BatchId, Name, SampleName }
 import ./products { Catalog }
 import ./refusal { Refusal }
 import ./reports
 import ./rpc
 import ./sheets { Receipt, Reply }
+import ./stages { Test }
 import ./state { State, database }
 import ./statistics { Reading }
 
@@ -82,7 +85,7 @@ data ReceiptParams is Json { id: RawJson, status: Receipt }
 
 // Saves a reply to a callback, and returns its receipt once it's on disk.
 pub fn Session.handle_response(self, response: rpc.Response) -> Text {
-  receipt = save_reply(response.id, read_reply(response.answer))
+  receipt = save_reply(response.id, response.answer)
   if receipt is (:disputed | :unreadable) {
     Log.line("the result from {@client} for {response.id.text()} is {receipt}")
   }
@@ -90,24 +93,24 @@ pub fn Session.handle_response(self, response: rpc.Response) -> Text {
   rpc.notification("receipt", ReceiptParams { id: response.id, status: receipt })
 }
 
-fn read_reply(answer: rpc.Answer) -> Reply {
+fn read_reply(answer: rpc.Answer, test: Test) -> Reply {
   match answer {
     :error(message) => :failed(message.first_bytes(max_kept_text_size))
-    :value(value) if value.text() == "null" => :failed("no result")
-    :value(value) => match read_decimal(value) {
-      some(reading) => :measured(:number(reading))
-      none => :unreadable(value.text().first_bytes(max_kept_text_size))
+    :value(sent) if sent.text() == "null" => :failed("no result")
+    :value(sent) => match read_value(sent, test.reporting_limit) {
+      some(value) => :measured(value)
+      none => :unreadable(sent.text().first_bytes(max_kept_text_size))
     }
   }
 }
 
 // JSON's own reader would take only one spelling of a decimal that's in a string.
-fn read_decimal(value: RawJson) -> Reading? {
-  if json.try_decode<Text>(value.text()) is some(text) { return Reading.read(text) }
-  json.try_decode<Reading>(value.text())
+fn read_value(sent: RawJson, reporting_limit: Reading?) -> Value? {
+  if json.try_decode<Text>(sent.text()) is some(text) { return Value.read(text, reporting_limit) }
+  :number(try json.try_decode<Reading>(sent.text()))
 }
 
-fn save_reply(id: RawJson, reply: Reply) -> Receipt {
+fn save_reply(id: RawJson, answer: rpc.Answer) -> Receipt {
   // A receipt is the one that a change gave, once that change was on disk.
   claim if succeeds and result is not :not_requested {
     any saved_state.Database<State>.change<Receipt>(_, _, _) returned saved { saved == result }
@@ -115,7 +118,10 @@ fn save_reply(id: RawJson, reply: Reply) -> Receipt {
 
   text = json.try_decode<Text>(id.text()) else return :not_requested
   sample = SampleName.read(text) else return :not_requested
-  database.change(rules.no_caller(), (state, _) => state.record(sample, reply)) catch e {
+  database.change(rules.no_caller(), (state, _) => {
+    test = state.test_of(sample) else return :not_requested
+    state.record(sample, read_reply(answer, test))
+  }) catch e {
     fail not_saved(e)
   }
 }
@@ -163,6 +169,7 @@ data MeasureParams is Json {
   unit: Text,
   stage: Int,
   sample: Int,
+  reporting_limit: Text?,
 }
 
 data CancelParams is Json { id: Text }
@@ -177,6 +184,7 @@ fn measure(id: BatchId, batch: Batch, sample: Sample) -> Text {
     unit: test.unit,
     stage: test.stages.count(stage => stage.sample_size < name.number()) + 1,
     sample: name.number(),
+    reporting_limit: test.reporting_limit.map(limit => arithmetic.number(limit)),
   })
 }
 

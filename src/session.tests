@@ -1,4 +1,9 @@
-fn reply_to(spelling: Str) -> Reply { read_reply(:value(json.decode<RawJson>(spelling))) }
+import ./samples
+
+fn reply_to(spelling: Str, test_name: Str = "uniformity") -> Reply {
+  test = samples.product("coated").tests.first_where(each => each.name == test_name)
+  read_reply(:value(json.decode<RawJson>(spelling)), test else panic("there's no such test"))
+}
 
 type Exponent = Int where -30 <= it <= 15
 
@@ -46,4 +51,23 @@ test "a string that only looks like a decimal isn't read as one" {
   spelling =
     json.quote(each(".", "-", "+-1", "1e", "E5", "1.2.3", " 1", "1 ", "1_0", "0x1", "NaN", "inf"))
   expect reply_to(spelling) == :unreadable(spelling)
+}
+
+test "every way to say that a result is below the reporting limit is one value" {
+  spelling =
+    each(`"ND"`, `"nd"`, `"Nd"`, `"<0.05"`, `"< 0.050"`, `"<.02"`, `"<1E-9"`, `"\u003c0.05"`)
+  expect reply_to(spelling, "impurity") == :measured(:below(0.05))
+  expect reply_to(spelling) == :unreadable(spelling)
+}
+
+test "a plain number is itself, even at or below the reporting limit" {
+  number: Reading = each(0.05, 0.000000001, 0, -1)
+  expect reply_to(number.text(), "impurity") == :measured(:number(number))
+}
+
+test "a result that may be above the reporting limit, or is spelled another way, is unreadable" {
+  text = each("<0.050000001", "<0.1", "<0", "<-1", "<", "<  0.05", "<=0.05", "<0.05 ", "<1E-10")
+  for spelling in [text, " ND", "N.D.", "<ND", ">0.05"].map(each => json.quote(each)) {
+    expect reply_to(spelling, "impurity") == :unreadable(spelling)
+  }
 }

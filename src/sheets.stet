@@ -21,6 +21,9 @@ pub type Sheet {
   // Any of these may have been a bad result, so they bar the batch from passing.
   pub readonly disputes: Map<Int, Set<Dispute>> = Map(),
 } where results.size == test.most_samples()
+  claim every place in @results {
+    if place is some(:below(limit)) { @test.reporting_limit == limit }
+  }
   claim every index, answers in @disputes {
     not answers.is_empty() and every answer in answers {
       if answer is :value(value) { contradicts(value, @results, index) }
@@ -157,6 +160,7 @@ pub fn Sheet.record(edit self, index: Size, reply: Reply) -> Receipt {
   claim @has_filed(old self, index, reply, result)
 
   if index >= @results.size { return :not_requested }
+  if reply is :measured(value) and not @test.takes(value) { panic("a reply is read by its test") }
 
   match (reply, @results[index]) {
     (:measured(value), none) => @results[index] = value

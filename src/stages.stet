@@ -6,6 +6,7 @@ part stage_proofs, widening_proofs
 import ./limits { Limit }
 import ./measurements { Value }
 import ./names { Name }
+import ./statistics { Reading }
 
 // Every reply has its test judged again from the first stage, so there can't be thousands.
 const max_stages = 10
@@ -29,11 +30,29 @@ fn suit(limits: [Limit], sample_size: Size) -> Bool {
   limits.all(limit => limit.smallest_sample() <= sample_size)
 }
 
-pub data Test { name: Name, unit: Text, stages: List<Stage> }
+pub data Test { name: Name, unit: Text, stages: List<Stage>, reporting_limit: Reading? = none }
   where 1 <= stages.size <= max_stages, "a test needs 1 to 10 stages",
     every i in 1..stages.size { stages[i - 1].sample_size < stages[i].sample_size },
     "each stage needs a larger sample_size than the one before",
-    stages[stages.size - 1].widen_if.is_empty(), "the last stage can't have widen_if"
+    stages[stages.size - 1].widen_if.is_empty(), "the last stage can't have widen_if",
+    if reporting_limit is some(least) { least > 0 }, "reporting_limit has to be above 0",
+    reporting_limit is none or all_limits(stages, limit => limit.ceiling() is not none),
+    "with a reporting_limit, each limit has to be a mean or an individual, with no min",
+    if reporting_limit is some(least) {
+      all_limits(stages, limit => limit.ceiling() is some(most) and most >= least)
+    }, "a limit's max can't be lower than the reporting_limit"
+
+fn all_limits(stages: [Stage], is_fit: fn(Limit) -> Bool) -> Bool {
+  stages.all(stage => stage.pass_if.all(is_fit) and stage.widen_if.all(is_fit))
+}
+
+// Whether the value can be a result of this test.
+pub fn Test.takes(self, value: Value) -> Bool {
+  match value {
+    :number(_) => true
+    :below(limit) => @reporting_limit == limit
+  }
+}
 
 pub type Decision = pass | fail | widen | wait
 

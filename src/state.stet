@@ -6,6 +6,7 @@ import ./names { BatchId, Name, SampleName }
 import ./products { Catalog }
 import ./refusal { Refusal }
 import ./sheets { Receipt, Reply }
+import ./stages { Test }
 
 pub type State { batches: store.Table<BatchId, Batch> = store.Table() }
 pub State is store.Tables
@@ -27,6 +28,13 @@ pub State is saved_state.Stored {
 pub fn State.batch(self, id: BatchId) -> Batch? { @batches.get(id) }
 
 pub fn State.revision(self, id: BatchId) -> Int? { @batches.read(id, batch => batch.revision) }
+
+// The sample's test, as it was when its batch was opened.
+pub fn State.test_of(self, sample: SampleName) -> Test? {
+  try @batches.read(sample.batch, batch => {
+    batch.sheets.first_where(sheet => sheet.test.name == sample.test).map(sheet => sheet.test)
+  })
+}
 
 // Adds the batch, unless an earlier call did.
 pub fn State.open(edit self, id: BatchId, product: Name, catalog: Catalog) {
