@@ -63,6 +63,19 @@
       "name": "coated",
       "tests": [
         {
+          "name": "appearance",
+          "unit": "",
+          "stages": [{"sample_size": 1, "pass_if": [{"of": "complies"}]}]
+        },
+        {
+          "name": "disintegration",
+          "unit": "",
+          "stages": [
+            {"sample_size": 6, "pass_if": [{"of": "complies"}]},
+            {"sample_size": 18, "pass_if": [{"of": "complies", "allowed_outside": 2}]}
+          ]
+        },
+        {
           "name": "impurity",
           "unit": "%",
           "reporting_limit": 0.05,

@@ -1,7 +1,9 @@
 // Writes out the comparison behind each limit, so that a reviewer can repeat it by hand. A number
 // is exact unless it ends in "...", and those are only there to help the reader.
 import big
-import ./limits { Acceptance, Band, Bounds, IndividualBounds, Limit, Sides, Spread, hundred }
+import ./limits {
+  Acceptance, Band, Bounds, Compliance, IndividualBounds, Limit, Sides, Spread, hundred,
+}
 import ./measurements { Value, readings }
 import ./statistics { Reading }
 
@@ -26,6 +28,8 @@ pub fn describe(limit: Limit) -> Text {
     :sd(spread) => "sd at most {number(spread.max)}"
     :rsd(spread) => "rsd at most {number(spread.max)}%"
     :acceptance_value(acceptance) => describe_acceptance(acceptance)
+    :complies(compliance) if compliance.allowed_outside == 0 => "each complies"
+    :complies(compliance) => "all but {compliance.allowed_outside} comply"
   }
 }
 
@@ -54,6 +58,7 @@ pub fn steps(limit: Limit, values: [Value]) -> List<Text> {
     :sd(spread) => sd_steps(spread, numbers)
     :rsd(spread) => rsd_steps(spread, numbers)
     :acceptance_value(acceptance) => acceptance_steps(acceptance, numbers)
+    :complies(compliance) => compliance_steps(compliance, values)
   }
 }
 
@@ -93,6 +98,11 @@ fn individual_steps(bounds: IndividualBounds, values: [Reading]) -> List<Text> {
     "outside = [{outside.join(", ")}]",
     "{outside.size} outside {sign} {bounds.allowed_outside} allowed",
   ]
+}
+
+fn compliance_steps(compliance: Compliance, values: [Value]) -> List<Text> {
+  (count, allowed) = (limits.count_not_complying(values), compliance.allowed_outside)
+  ["{count} not complying {relation(count - allowed)} {allowed} allowed"]
 }
 
 fn range_steps(spread: Spread, values: [Reading]) -> List<Text> {

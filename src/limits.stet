@@ -18,6 +18,7 @@ pub type Limit =
   | sd(Spread)     // the sample standard deviation, which divides by n - 1
   | rsd(Spread)    // the same, as a percentage of the mean
   | acceptance_value(Acceptance)
+  | complies(Compliance)
 
 pub Limit is Json { tag = :member("of") }
 
@@ -28,6 +29,8 @@ pub data IndividualBounds { min: Reading? = none, max: Reading? = none, allowed_
   where are_bounds(min, max), "needs a min or a max, and min can't be over max"
 
 pub data Spread { max: Reading } where max >= 0, "max can't be negative"
+
+pub data Compliance { allowed_outside: Size = 0 }
 
 fn are_bounds(low: Reading?, high: Reading?) -> Bool {
   match (low, high) {
@@ -59,6 +62,9 @@ pub spec fn Limit.allows(self, values: [Value]) -> Bool {
           <= spread.max.units * spread.max.units * (total * total) * (n - 1)
     }
     :acceptance_value(acceptance) => acceptance.allows(numbers)
+    :complies(compliance) => {
+      values.size - values.count(value => value is :complies) <= compliance.allowed_outside
+    }
   }
 }
 
@@ -76,6 +82,7 @@ pub fn Limit.is_met(self, values: [Value]) -> Bool {
     // A mean of zero has no relative deviation.
     :rsd(spread) => sum(numbers) != 0 and spread.rsd_sides(numbers).holds()
     :acceptance_value(acceptance) => acceptance.is_met(numbers)
+    :complies(compliance) => count_not_complying(values) <= compliance.allowed_outside
   }
 }
 
@@ -102,7 +109,7 @@ pub proof fn deviations_are_the_textbooks(spread: Spread, values: [Value], numbe
 // Whether these values break the limit whatever is added to them.
 pub fn Limit.is_out_of_reach(self, values: [Value]) -> Bool {
   match self {
-    :individual(_) | :range(_) => not @is_met(values)
+    :individual(_) | :range(_) | :complies(_) => not @is_met(values)
     :acceptance_value(acceptance) => acceptance.is_out_of_reach(readings(values))
     :mean(_) | :sd(_) | :rsd(_) => false
   }
@@ -119,6 +126,7 @@ pub fn Limit.smallest_sample(self) -> Int {
   match self {
     :mean(_) => 1
     :individual(bounds) => bounds.allowed_outside + 1
+    :complies(compliance) => compliance.allowed_outside + 1
     :range(_) | :sd(_) | :rsd(_) | :acceptance_value(_) => 2
   }
 }
@@ -132,6 +140,8 @@ pub fn Limit.ceiling(self) -> Reading? {
     else => none
   }
 }
+
+pub fn count_not_complying(values: [Value]) -> Int { values.count(value => value is not :complies) }
 
 fn Bounds.contains_mean(self, values: [Reading]) -> Bool {
   total = sum(values)

@@ -6,11 +6,17 @@ import ./statistics { Reading }
 pub type Value =
   | number(Reading)
   | below(Reading)  // the test's reporting limit, whichever number the laboratory put after its "<"
+  | complies
+  | does_not_comply
+
+// The results of a test that complies or doesn't.
+pub const answers: List<Value> = [:complies, :does_not_comply]
 
 // The number that the value counts as. Below a reporting limit, that's the most that it could be.
 pub fn Value.reading(self) -> Reading? {
   match self {
     :number(reading) | :below(reading) => reading
+    :complies | :does_not_comply => none
   }
 }
 
@@ -21,12 +27,15 @@ pub fn Value.text(self) -> Text {
   match self {
     :number(reading) => reading.text().without_trailing_zeros()
     :below(limit) => "<{limit.text().without_trailing_zeros()}"
+    :complies => "complies"
+    :does_not_comply => "does not comply"
   }
 }
 
 pub fn Value.read(text: Str, reporting_limit: Reading?) -> Value? {
   if reporting_limit is some(limit) and says_below(text, limit) { return :below(limit) }
-  :number(try Reading.read(text))
+  if Reading.read(text) is some(reading) { return :number(reading) }
+  answers.first_where(answer => text.equals_no_case_ascii(answer.text()))
 }
 
 fn says_below(text: Str, limit: Reading) -> Bool {

@@ -38,6 +38,16 @@ test "a test with a reporting limit takes only limits that a lower result can't 
     .contains("a mean or an individual")
 }
 
+test "a test that complies or doesn't has no other kind of limit, and no reporting limit" {
+  (first, mean) = (`6, "pass_if": [{"of": "complies"}`, `{"of": "mean", "max": 1}`)
+  expect complaint(first, "{first}, {mean}").contains("no other kind")
+  expect complaint(first, first + `], "widen_if": [` + mean).contains("no other kind")
+  expect complaint(first, first + `], "widen_if": [{"of": "complies", "allowed_outside": 1}`)
+    == "nothing"
+  expect complaint(`"unit": "",`, `"unit": "", "reporting_limit": 1,`)
+    .contains("can't have a reporting_limit")
+}
+
 test "a product can't be without tests, or a test without stages" {
   tests = each(`[]`, `[{"name":"assay","unit":"%","stages":[]}]`)
   expect json.decode_strict<Catalog>(

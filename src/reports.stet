@@ -8,6 +8,7 @@ import ./measurements { Value, readings }
 import ./names { BatchId, Name }
 import ./sheets { Dispute, Sheet }
 import ./stages { Decision, Result, Test }
+import ./statistics { Reading }
 
 pub data Report is Json {
   batch: BatchId,
@@ -30,13 +31,15 @@ pub data StageReport {
   stage: Int,
   sample_size: Int,
   received: Int,
-  sum: Text,
-  sum_of_squares: Text,
+  sum: Text?,  // none if the results aren't numbers
+  sum_of_squares: Text?,
   pass_if: List<Check>,
   widen_if: List<Check>,
   out_of_reach: List<Check>,  // the limits of later stages that are already broken
   decision: Decision,
 }
+
+pub StageReport is Json { writes_null = true }
 
 pub data Check { limit: Text, status: Status, arithmetic: List<Text> }
 pub type Status = met | broken | undecided
@@ -128,6 +131,7 @@ fn report_stage(test: Test, index: Size, results: [Result]) -> StageReport {
   stage = test.stages[index]
   values = stage.values(results)
   is_complete = values.size == stage.sample_size
+  numbers: List<Reading>? = if test.is_qualitative() { none } else { readings(values) }
 
   var out_of_reach = List<Check>()
   for later in index + 1..test.stages.size {
@@ -140,8 +144,8 @@ fn report_stage(test: Test, index: Size, results: [Result]) -> StageReport {
     stage: index + 1,
     sample_size: stage.sample_size,
     received: values.size,
-    sum: arithmetic.sum(readings(values)),
-    sum_of_squares: arithmetic.sum_of_squares(readings(values)),
+    sum: numbers.map(given => arithmetic.sum(given)),
+    sum_of_squares: numbers.map(given => arithmetic.sum_of_squares(given)),
     pass_if: stage.pass_if.map(limit => check(limit, values, is_complete)),
     widen_if: stage.widen_if.map(limit => check(limit, values, is_complete)),
     out_of_reach,

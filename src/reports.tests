@@ -132,6 +132,11 @@ test "a report has every value that was sent for a sample, once each, and no oth
 
 data DrawnStage { pass_if: List<Limit>, widen_if: Limit? }
 
+// The server refuses any other limit on a test of numbers.
+fn fits(limit: Limit, sample_size: Size) -> Bool {
+  limit.smallest_sample() <= sample_size and limit is not :complies(_)
+}
+
 // The first stage can't pass unless every result is the same, so that the later ones are reached.
 fn product_of(drawn: [DrawnStage; 3]) -> Product {
   plan = List.filled_by(3, index => {
@@ -140,9 +145,8 @@ fn product_of(drawn: [DrawnStage; 3]) -> Product {
     Stage {
       sample_size,
       pass_if: [Limit.sd(Spread { max: Reading.units(index) })]
-        + drawn[index].pass_if.first_items(3)
-          .filter(limit => limit.smallest_sample() <= sample_size),
-      widen_if: gates.filter(limit => limit.smallest_sample() <= sample_size),
+        + drawn[index].pass_if.first_items(3).filter(limit => fits(limit, sample_size)),
+      widen_if: gates.filter(limit => fits(limit, sample_size)),
     }
   })
 
@@ -217,4 +221,24 @@ test "a result below the reporting limit counts as that limit, and the arithmeti
     "mean = 0.06 / 2 = 0.03",
     "sum = 0.06 < 2 * 0.1 = 0.2",
   ]
+}
+
+test "a reviewer can work out a report on results that comply or don't" (complies: [Bool; 18]) {
+  var batch = Batch(samples.product("coated"))
+  for index, does_comply in complies {
+    value: Value = if does_comply { :complies } else { :does_not_comply }
+    _ = batch.record("disintegration", index, :measured(value))
+    review(of("A1", batch), samples.product("coated"))
+  }
+}
+
+test "a test that complies or doesn't shows its words and its count, and has null sums" {
+  var batch = Batch(samples.product("coated"))
+  _ = batch.record("appearance", 0, :measured(:does_not_comply))
+  report = of("A1", batch)
+  expect report.tests[0].results == ["does not comply"]
+  expect report.tests[0].stages[0].pass_if == [
+    Check { limit: "each complies", status: :broken, arithmetic: ["1 not complying > 0 allowed"] },
+  ]
+  expect json.encode(report).contains(`"received":1,"sum":null,"sum_of_squares":null,`)
 }

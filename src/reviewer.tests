@@ -1,7 +1,7 @@
 // Does what a reviewer would before signing a report. It takes the team's limits and the results
 // that the report lists, and works everything else out again, with none of the server's arithmetic.
 import ./fractions { Fraction, decimal, evaluate, total, whole }
-import ./limits { Acceptance, Bounds, IndividualBounds, Limit, Reference, Spread }
+import ./limits { Acceptance, Bounds, Compliance, IndividualBounds, Limit, Reference, Spread }
 import ./products { Product }
 import ./reports { Check, Report, StageReport, TestReport }
 import ./stages { Decision, Test }
@@ -12,7 +12,7 @@ pub fn review(report: Report, product: Product) {
   for position, test in product.tests {
     shown = report.tests[position]
     review_test(shown, test)
-    expect report.reasons.has("{test.name} was retested") == is_retested(shown)
+    expect report.reasons.has("{test.name} was retested") == is_retested(shown, test)
   }
 
   is_disputed =
@@ -32,31 +32,40 @@ fn review_test(shown: TestReport, test: Test) {
   expect shown.name == test.name and shown.unit == test.unit
   last = shown.stages.size - 1
   expect shown.results.size == test.stages[last].sample_size
-  expect shown.decision == if is_retested(shown) { :fail } else { shown.stages[last].decision }
+  expect shown.decision
+    == if is_retested(shown, test) { :fail } else { shown.stages[last].decision }
   for index, stage in shown.stages {
     expect (stage.decision is :widen) == (index < last)
     results = shown.results[..test.stages[index].sample_size].filter_map(place => place)
-    for text in results {
-      if text.strip_prefix("<") is some(limit) {
-        expect Reading.read(limit) == test.reporting_limit
-      }
-    }
-
+    expect results.all(text => is_result(text, test))
     review_stage(stage, test, index, results)
   }
 }
 
-fn is_retested(shown: TestReport) -> Bool {
+fn is_in_words(test: Test) -> Bool { test.stages[0].pass_if[0] is :complies(_) }
+
+// Whether it's a result as a report shows one. An unreadable string keeps its quotes.
+fn is_result(text: Str, test: Test) -> Bool {
+  if is_in_words(test) { return text is ("complies" | "does not comply") }
+  limit = text.strip_prefix("<") else return Reading.read(text) is not none
+  test.reporting_limit is not none and Reading.read(limit) == test.reporting_limit
+}
+
+fn is_retested(shown: TestReport, test: Test) -> Bool {
   disputed = shown.incidents.filter_map(line => line.cut_text("has the disputed value ").1)
-  disputed.count(text => Reading.read(text.trim_prefix("<")) is not none) >= 2
+  disputed.count(text => is_result(text, test)) >= 2
 }
 
 fn review_stage(shown: StageReport, test: Test, index: Size, results: [Text]) {
   stage = test.stages[index]
   expect (shown.stage, shown.sample_size, shown.received)
     == (index + 1, stage.sample_size, results.size)
-  expect decimal(shown.sum).versus(sum(results)) == "="
-  expect decimal(shown.sum_of_squares).versus(sum_of_squares(results)) == "="
+  if is_in_words(test) {
+    expect shown.sum is none and shown.sum_of_squares is none
+  } else {
+    expect shown.sum.map(text => decimal(text).versus(sum(results))) == "="
+    expect shown.sum_of_squares.map(text => decimal(text).versus(sum_of_squares(results))) == "="
+  }
 
   is_complete = results.size == stage.sample_size
   review_checks(shown.pass_if, stage.pass_if, results, is_complete)
@@ -120,6 +129,7 @@ fn is_beyond_mending(limit: Limit, results: [Text]) -> Bool {
     :acceptance_value(acceptance) => {
       acceptance.each_within is not none and not widest_band(acceptance).outside(results).is_empty()
     }
+    :complies(compliance) => not_complying(results) > compliance.allowed_outside
     :mean(_) | :sd(_) | :rsd(_) => false
   }
 }
@@ -173,6 +183,12 @@ fn review_lines(lines: [Text], limit: Limit, results: [Text]) -> Bool {
       review_root(lines, "rsd = ", "%", square, spread, results)
     }
     :acceptance_value(acceptance) => review_acceptance(lines, acceptance, results)
+    :complies(compliance) => {
+      sign = whole(not_complying(results)).versus(whole(compliance.allowed_outside))
+      expect lines
+        == ["{not_complying(results)} not complying {sign} {compliance.allowed_outside} allowed"]
+      sign != ">"
+    }
   }
 }
 
@@ -329,12 +345,18 @@ fn outside(bounds: IndividualBounds, results: [Text]) -> List<Text> {
   })
 }
 
+fn not_complying(results: [Text]) -> Int { results.count(x => x == "does not comply") }
+
 // ## A limit's description
 
 fn read_limit(text: Str) -> Limit {
   (min, max) = (number_after("at least ", text), number_after("at most ", text))
   match text.trim_suffix("%").words().list() {
     ["mean", ..] => :mean(Bounds { min, max })
+    ["each", "complies"] => :complies(Compliance {})
+    ["all", "but", count, "comply"] => {
+      :complies(Compliance { allowed_outside: count.to_int() else panic("{text}") })
+    }
     ["each", ..] => :individual(IndividualBounds { min, max })
     ["all", "but", count, ..] => {
       :individual(IndividualBounds {

@@ -98,8 +98,8 @@ fn read_reply(answer: rpc.Answer, test: Test) -> Reply {
     :error(message) => :failed(message.first_bytes(max_kept_text_size))
     :value(sent) if sent.text() == "null" => :failed("no result")
     :value(sent) => match read_value(sent, test.reporting_limit) {
-      some(value) => :measured(value)
-      none => :unreadable(sent.text().first_bytes(max_kept_text_size))
+      some(value) if test.takes(value) => :measured(value)
+      else => :unreadable(sent.text().first_bytes(max_kept_text_size))
     }
   }
 }
@@ -170,6 +170,7 @@ data MeasureParams is Json {
   stage: Int,
   sample: Int,
   reporting_limit: Text?,
+  answers: List<Text>?,
 }
 
 data CancelParams is Json { id: Text }
@@ -185,6 +186,11 @@ fn measure(id: BatchId, batch: Batch, sample: Sample) -> Text {
     stage: test.stages.count(stage => stage.sample_size < name.number()) + 1,
     sample: name.number(),
     reporting_limit: test.reporting_limit.map(limit => arithmetic.number(limit)),
+    answers: if test.is_qualitative() {
+      measurements.answers.map(each => each.text())
+    } else {
+      none
+    },
   })
 }
 

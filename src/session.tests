@@ -71,3 +71,19 @@ test "a result that may be above the reporting limit, or is spelled another way,
     expect reply_to(spelling, "impurity") == :unreadable(spelling)
   }
 }
+
+test "a test that complies or doesn't takes its two answers, in any letter case" {
+  (spelling, value) = each(
+    (`"complies"`, Value.complies),
+    (`"COMPLIES"`, :complies),
+    (`"Does Not Comply"`, :does_not_comply),
+  )
+  expect reply_to(spelling, "appearance") == :measured(value)
+  expect reply_to(spelling, each("impurity", "uniformity")) == :unreadable(spelling)
+}
+
+test "and it takes nothing else, though null is still no result" {
+  expect reply_to("null", "appearance") == :failed("no result")
+  spelling = each("1", `"1"`, "true", `"ND"`, `"<0.05"`, `"complies "`, `"does_not_comply"`)
+  expect reply_to(spelling, "appearance") == :unreadable(spelling)
+}

@@ -35,6 +35,11 @@ pub data Test { name: Name, unit: Text, stages: List<Stage>, reporting_limit: Re
     every i in 1..stages.size { stages[i - 1].sample_size < stages[i].sample_size },
     "each stage needs a larger sample_size than the one before",
     stages[stages.size - 1].widen_if.is_empty(), "the last stage can't have widen_if",
+    all_limits(stages, limit => limit is :complies(_))
+      or all_limits(stages, limit => limit is not :complies(_)),
+    "a test with a complies limit can have no other kind",
+    reporting_limit is none or all_limits(stages, limit => limit is not :complies(_)),
+    "a test with a complies limit can't have a reporting_limit",
     if reporting_limit is some(least) { least > 0 }, "reporting_limit has to be above 0",
     reporting_limit is none or all_limits(stages, limit => limit.ceiling() is not none),
     "with a reporting_limit, each limit has to be a mean or an individual, with no min",
@@ -46,11 +51,15 @@ fn all_limits(stages: [Stage], is_fit: fn(Limit) -> Bool) -> Bool {
   stages.all(stage => stage.pass_if.all(is_fit) and stage.widen_if.all(is_fit))
 }
 
+// Whether its results comply or don't, and so aren't numbers.
+pub fn Test.is_qualitative(self) -> Bool { all_limits(@stages, limit => limit is :complies(_)) }
+
 // Whether the value can be a result of this test.
 pub fn Test.takes(self, value: Value) -> Bool {
   match value {
-    :number(_) => true
+    :number(_) => not @is_qualitative()
     :below(limit) => @reporting_limit == limit
+    :complies | :does_not_comply => @is_qualitative()
   }
 }
 
