@@ -2,7 +2,7 @@
 import json
 import tasks
 import server/scenarios {
-  checkpoint, close, power_loss, send_sigterm, set_disk_fault, start, wait, write_bytes,
+  checkpoint, close, power_loss, send_sigterm, set_disk_fault, start, wait, write_bytes, write_file,
 }
 import ./reports { Report }
 import ./reviewer { review }
@@ -609,7 +609,7 @@ test "a shutdown doesn't wait for an open call, however long it may run" {
   })
 }
 
-fn expect_no_start(products: [u8]) {
+fn expect_no_start(products: [u8], complaint: Str = "isn't allowed here") {
   scenarios.run(
     main,
     autostart: false,
@@ -619,7 +619,7 @@ fn expect_no_start(products: [u8]) {
       since = checkpoint()
       server = scenarios.start_command("--listen 127.0.0.1:8090 --products products.json")
       expect server.wait_for_exit(5s) == 2
-      expect since.was_logged("isn't allowed here") and not since.output().contains("listening")
+      expect since.was_logged(complaint) and not since.output().contains("listening")
     },
   )
 }
@@ -634,6 +634,272 @@ test "nor will it start with an unknown field in any other object of the file" {
   starts = List.filled_by(example.size, at => at + 1).filter(at => example[at - 1] == '{')
   at = each(starts)
   expect_no_start(concat([example[..at], `"mx": 102,`, example[at..]]))
+}
+
+// ## A coated tablet
+
+fn quoted(words: [Str]) -> List<Text> { words.map(word => json.quote(word)) }
+
+fn repeated(count: Size, value: Str) -> List<Text> { List<Text>.filled(count, value) }
+
+// Sends these results for one test of A1, from the sample `first` on.
+fn answer_test(test: Str, values: [Text], first: Int = 1) -> List<Text> {
+  lines = List.filled_by(values.size, at => result("A1/{test}/{first + at}", values[at]))
+  send("lab", lines.join(""))
+}
+
+// Opens A1, and gives good results for each of its tests but this one.
+fn release_coated_but_for(left_out: Str) {
+  expect send("lab", release("A1", "coated")).size == 19
+  good = [
+    ("appearance", 1, `"complies"`),
+    ("disintegration", 6, `"complies"`),
+    ("impurity", 2, `"ND"`),
+    ("uniformity", 10, "100"),
+  ]
+  for (test, count, value) in good {
+    if test != left_out {
+      expect answer_test(test, repeated(count, value)) == repeated(count, "recorded")
+    }
+  }
+}
+
+fn without_receipts(heard: [Text]) -> List<Text> { heard.filter(line => line != "recorded") }
+
+fn for_samples(method: Str, test: Str, first: Int, last: Int) -> List<Text> {
+  List.filled_by(last - first + 1, at => "{method} A1/{test}/{first + at}")
+}
+
+test "a coated tablet's callbacks say what they take, and it passes right on its limit" {
+  with_server(() => {
+    callbacks = write_bytes("lab", release("A1", "coated"), 1s).bytes().utf8_lossy().lines()
+    expect callbacks.size == 19
+    for line in callbacks {
+      params = json.parse(line)
+      extra = match params.at("params").at("test").text() {
+        "impurity" => `,"reporting_limit":"0.05"`
+        "uniformity" => ""
+        else => `,"answers":["complies","does not comply"]`
+      }
+
+      expect line.ends_with(`"sample":` + "{params.at("params").at("sample").int()}{extra}}}")
+    }
+
+    _ = answer_test("appearance", quoted(["Complies"]))
+    _ = answer_test("disintegration", repeated(6, `"complies"`))
+    _ = answer_test("impurity", quoted(["nd", "< 0.01"]))
+    expect answer_test("uniformity", repeated(2, "103") + repeated(2, "88") + repeated(6, "95.5"))
+        .last()
+      == "A1: pass"
+
+    shown = standing_report("lab", "A1")
+    expect shown.tests[0].results == ["complies"]
+    expect shown.tests[2].results == ["<0.05", "<0.05"] and shown.tests[2].stages[0].sum == "0.1"
+    lines = shown.tests[3].stages[0].pass_if[0].arithmetic
+    expect lines[0] == "mean = 955 / 10 = 95.5"
+    expect lines[3..6] == ["M = 98.5", "sd = 5", "acceptance value = |M - mean| + 2.4 * sd = 15"]
+
+    power_loss()
+    start([])
+    connect("after")
+    expect standing_report("after", "A1") == shown
+  })
+}
+
+test "a mean above the reference is measured from its upper bound" {
+  with_server(() => {
+    release_coated_but_for("uniformity")
+    heard = answer_test("uniformity", repeated(2, "112") + repeated(2, "97") + repeated(6, "104.5"))
+    expect without_receipts(heard) == ["A1: pass"]
+    [stage] = standing_report("lab", "A1").tests[3].stages else panic("it was widened")
+    expect stage.pass_if[0].arithmetic.has("M = 101.5")
+  })
+}
+
+test "an acceptance value that's over by a hair is widened" {
+  with_server(() => {
+    release_coated_but_for("uniformity")
+    values = repeated(2, "103") + ["88", "87.999999999"] + repeated(6, "95.5")
+    expect without_receipts(answer_test("uniformity", values))
+      == for_samples("measure", "uniformity", 11, 30)
+  })
+}
+
+test "tablets that are all alike and too weak are widened, and then rejected" {
+  with_server(() => {
+    release_coated_but_for("uniformity")
+    expect without_receipts(answer_test("uniformity", repeated(10, "80")))
+      == for_samples("measure", "uniformity", 11, 30)
+    expect standing_report("lab", "A1").tests[3].stages[0].pass_if[0].arithmetic[5]
+      .ends_with("= 18.5")
+    expect answer_test("uniformity", repeated(20, "80"), 11)
+      == repeated(20, "recorded") + ["A1: reject"]
+    expect standing_report("lab", "A1").reasons == ["uniformity failed at stage 2"]
+  })
+}
+
+test "one low tablet is judged against the M of all thirty" {
+  (low, rest, verdict) =
+    each(("75", "100", "A1: pass"), ("74", "100", "A1: reject"), ("73.875", "98.5", "A1: pass"))
+  with_server(() => {
+    release_coated_but_for("uniformity")
+    expect without_receipts(answer_test("uniformity", repeated(1, low) + repeated(9, rest)))
+      == for_samples("measure", "uniformity", 11, 30)
+    expect answer_test("uniformity", repeated(20, rest), 11) == repeated(20, "recorded") + [verdict]
+
+    lines = standing_report("lab", "A1").tests[3].stages[1].pass_if[0].arithmetic
+    if low == "74" {
+      expect lines[5].contains("= 9.49")
+      expect lines.has("75% of M = 74.35") and lines.has("outside = [74]")
+    }
+  })
+}
+
+test "a tablet that's too low for any M rejects the batch, with no second stage" {
+  with_server(() => {
+    release_coated_but_for("uniformity")
+    expect answer_test("uniformity", repeated(1, "73.8") + repeated(9, "100"))
+      == repeated(10, "recorded") + ["A1: reject"]
+    expect standing_report("lab", "A1").reasons == ["uniformity failed at stage 1"]
+  })
+}
+
+test "an impurity that isn't detected counts as the reporting limit" {
+  (first, second, verdict) =
+    each((`"ND"`, "0.15", "A1: pass"), (`"ND"`, "0.16", "A1: reject"), ("0.04", "0.16", "A1: pass"))
+  with_server(() => {
+    release_coated_but_for("impurity")
+    expect answer_test("impurity", [first, second]) == ["recorded", "recorded", verdict]
+  })
+}
+
+test "a reply that its test doesn't take is unreadable, and holds the batch" {
+  (test, value) = each(
+    ("impurity", `"<0.1"`),
+    ("impurity", `"<0"`),
+    ("impurity", `"complies"`),
+    ("uniformity", `"ND"`),
+    ("appearance", "1"),
+    ("appearance", "true"),
+  )
+  with_server(() => {
+    release_coated_but_for(test)
+    expect answer_test(test, [value]).first() == "unreadable"
+    expect standing_report("lab", "A1").verdict == :hold
+  })
+}
+
+test "results below the reporting limit are one value, and each number is another" {
+  with_server(() => {
+    release_coated_but_for("impurity")
+    expect answer(`impurity/2="ND" impurity/1="ND"`) == ["recorded", "recorded", "A1: pass"]
+    expect answer(`impurity/1="<0.05" impurity/1="<0.02"`) == ["recorded", "recorded"]
+    expect standing_report("lab", "A1").verdict == :pass
+    expect answer("impurity/1=0.05") == ["disputed"]
+    expect standing_report("lab", "A1").verdict == :hold
+    expect answer("impurity/1=0.03") == ["disputed"]
+
+    shown = standing_report("lab", "A1")
+    expect shown.verdict == :reject and shown.reasons.first() == "impurity was retested"
+    expect shown.tests[2].results == ["<0.05", "<0.05"]
+    expect shown.tests[2].incidents
+      == ["sample 1 has the disputed value 0.05", "sample 1 has the disputed value 0.03"]
+  })
+}
+
+test "and they're a retest in any order, which a restart doesn't change" {
+  values = [`"ND"`, `"<0.05"`, "0.05", `"<0.02"`, "0.03"]
+  (first, step) = (each(0..5), each(1..5))
+  with_server(() => {
+    release_coated_but_for("impurity")
+    _ = answer(`impurity/2="ND"`)
+    for turn in 0..5 { _ = answer("impurity/1={values[(first + turn * step) % 5]}") }
+    shown = standing_report("lab", "A1")
+    expect shown.verdict == :reject and shown.reasons.first() == "impurity was retested"
+
+    power_loss()
+    start([])
+    connect("after")
+    expect standing_report("after", "A1") == shown
+  })
+}
+
+const complies = `"complies"`
+const does_not_comply = `"does not comply"`
+
+test "a tablet that doesn't comply widens the sample, and a third rejects the batch at once" {
+  is_bad = each(false, true)
+  with_server(() => {
+    release_coated_but_for("disintegration")
+    heard = answer_test("disintegration", repeated(1, does_not_comply) + repeated(5, complies))
+    expect without_receipts(heard) == for_samples("measure", "disintegration", 7, 18)
+
+    if is_bad {
+      expect without_receipts(answer_test("disintegration", repeated(2, does_not_comply), 7))
+        == for_samples("cancel", "disintegration", 9, 18) + ["A1: reject"]
+    } else {
+      expect answer_test("disintegration", repeated(11, complies) + [does_not_comply], 7)
+        == repeated(12, "recorded") + ["A1: pass"]
+    }
+
+    expect standing_report("lab", "A1").tests[1].stages.size == 2
+  })
+}
+
+test "an answer in words may come early, and counts once its stage is reached" {
+  with_server(() => {
+    release_coated_but_for("disintegration")
+    _ = answer_test("disintegration", repeated(2, does_not_comply), 17)
+    expect standing_report("lab", "A1").tests[1].incidents.first()
+      == "sample 17 has the value does not comply but is not counted"
+    heard = answer_test("disintegration", repeated(5, complies) + [does_not_comply])
+    expect without_receipts(heard) == ["A1: reject"]
+  })
+}
+
+test "an appearance that both complies and doesn't is rejected, in either order" {
+  (first, second) = each((complies, does_not_comply), (does_not_comply, complies))
+  with_server(() => {
+    release_coated_but_for("appearance")
+    expect answer_test("appearance", [first]).first() == "recorded"
+    expect answer_test("appearance", [first.upper_ascii()]) == ["recorded"]
+    expect answer_test("appearance", [second]) == ["disputed"]
+    expect standing_report("lab", "A1").verdict == :reject
+  })
+}
+
+test "a reply is read by the tests that its batch was opened with" {
+  with_server(() => {
+    _ = send("lab", release("A1"))
+    power_loss()
+    water = `"name": "water",`
+    write_file(
+      "products.json",
+      samples.catalog_json.replace(water, water + `"reporting_limit": 0.1,`),
+    )
+    start([])
+    connect("after")
+    expect send("after", result("A1/water/1", `"ND"`)) == ["unreadable"]
+
+    _ = send("after", release("B2") + result("B2/assay/1", "100") + result("B2/assay/2", "100"))
+    heard = write_bytes("after", result("B2/water/1", `"ND"`), 1s).bytes()
+    expect heard.contains(`"status":"recorded"`) and heard.contains(`"verdict":"pass"`)
+  })
+}
+
+test "the server won't start on a coated tablet that breaks a rule, and says which" {
+  (from, to, complaint) = each(
+    (`"mean", "max": 0.1`, `"mean", "min": 0, "max": 0.1`, "with no min"),
+    (`"reporting_limit": 0.05`, `"reporting_limit": 0.15`, "lower than the reporting_limit"),
+    (`"reporting_limit": 0.05`, `"reporting_limit": 0`, "reporting_limit has to be above 0"),
+    (`"mean", "max": 0.1`, `"sd", "max": 0.1`, "has to be a mean or an individual"),
+    (`"complies", "allowed_outside": 2`, `"mean", "max": 2`, "can have no other kind"),
+    (`"complies"}]}]`, `"complies", "allowed_outside": 1}]}]`, "too small to break"),
+    (`98.5, "max": 101.5`, "98.5", "reference.max"),
+    (`"each_within": 25`, `"each_within": 101`, "each_within has to be from 0 to 100"),
+    (`"sample_size": 10`, `"sample_size": 1`, "needs a sample of 2 or more"),
+  )
+  expect_no_start(samples.catalog_json.replace(from, to), complaint)
 }
 
 // ## The server against a plain model
