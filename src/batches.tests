@@ -1,5 +1,6 @@
 import sim
-import ./limits { Acceptance, Bounds, IndividualBounds, Limit, Reference, Spread }
+import ./limits { Acceptance, Bounds, Compliance, IndividualBounds, Limit, Reference, Spread }
+import ./measurements { Value }
 import ./samples { tablets }
 import ./statistics { Reading }
 
@@ -110,7 +111,19 @@ test "the same replies give the same verdict, and want the same samples, in any 
 // a fixed answer for each sample, which is none if it can't measure it.
 
 type Small = Int where 0 <= it <= 5
-type Kind = mean | individual | one_outside | range | sd | rsd | acceptance | each_within
+
+type Kind =
+  | mean
+  | mean_at_most
+  | individual
+  | none_over
+  | one_outside
+  | range
+  | sd
+  | rsd
+  | acceptance
+  | each_within
+
 data Rule { kind: Kind, bound: Small }
 data PlainStage { first: Rule, second: Rule?, widen_if: Rule? }
 
@@ -121,7 +134,9 @@ fn Rule.holds(self, xs: [Int]) -> Bool {
   deviations = xs.sum(x => (n * x - total).pow(2))  // n² times Σ(x - mean)²
   match @kind {
     :mean => total >= bound * n
+    :mean_at_most => total <= bound * n
     :individual => xs.all(x => x >= bound)
+    :none_over => xs.all(x => x <= bound)
     :one_outside => xs.count(x => x > bound) <= 1
     :range => xs.all(a => xs.all(b => a - b <= bound))
     :sd => deviations <= (bound * n).pow(2) * (n - 1)
@@ -157,7 +172,8 @@ fn Rule.is_broken(self, xs: [Int], sample_size: Int) -> Bool {
     return xs.any(x => 5 * x < 2 * (5 - @bound) or 5 * x > 3 * (5 + @bound))
   }
 
-  (xs.size == sample_size or @kind is (:individual | :one_outside | :range)) and not @holds(xs)
+  (xs.size == sample_size or @kind is (:individual | :none_over | :one_outside | :range))
+    and not @holds(xs)
 }
 
 // The verdict of the first stage that the results in hand don't rule out.
@@ -186,7 +202,9 @@ fn Rule.limit(self) -> Limit {
   bound = Reading.units(@bound * 1_000_000_000)
   match @kind {
     :mean => :mean(Bounds { min: bound })
+    :mean_at_most => :mean(Bounds { max: bound })
     :individual => :individual(IndividualBounds { min: bound })
+    :none_over => :individual(IndividualBounds { max: bound })
     :one_outside => :individual(IndividualBounds { max: bound, allowed_outside: 1 })
     :range => :range(Spread { max: bound })
     :sd => :sd(Spread { max: bound })
@@ -204,11 +222,15 @@ fn Rule.limit(self) -> Limit {
 }
 
 fn real_test(name: Name, plan: [PlainStage]) -> stages.Test {
+  real_test_by(name, plan, rule => rule.limit())
+}
+
+fn real_test_by(name: Name, plan: [PlainStage], limit_for: fn(Rule) -> Limit) -> stages.Test {
   real_stages = List.filled_by(plan.size, index => stages.Stage {
     sample_size: sample_sizes[index],
-    pass_if: [some(plan[index].first), plan[index].second].filter_map(rule => rule?.limit()),
+    pass_if: [some(plan[index].first), plan[index].second].filter_map(rule => rule).map(limit_for),
     widen_if: if index < plan.size - 1 and plan[index].widen_if is some(rule) {
-      [rule.limit()]
+      [limit_for(rule)]
     } else {
       []
     },
@@ -335,5 +357,74 @@ test "with early and extra values in any order, a batch has the plain model's ve
     _ = batch.record("assay", index, :measured(:number(Reading.units(value * 1_000_000_000))))
     given[index].push_unique(value)
     batch.expect_ways_as_modeled(trial.plan, given)
+  }
+}
+
+// ## Results that aren't numbers, against the model
+
+// The drawn plan, with only these kinds of rule, and bounds from `low` to `high`.
+fn Trial.plan_of(self, kinds: [Kind], low: Small, high: Small) -> List<PlainStage> {
+  @plan.map(stage => PlainStage {
+    first: stage.first.among(kinds, low, high),
+    second: stage.second?.among(kinds, low, high),
+    widen_if: stage.widen_if?.among(kinds, low, high),
+  })
+}
+
+fn Rule.among(self, kinds: [Kind], low: Small, high: Small) -> Rule {
+  Rule { kind: kinds[Int(@kind) % kinds.size], bound: @bound.clamp(low, high) }
+}
+
+// Sends the results in any order. Each comes with the number that the model takes it for.
+fn run_as_modeled(test: stages.Test, plan: [PlainStage], results: [(Value, Small)]) -> Verdict {
+  var order = List<Size>()
+  for index in 0..5 { order.insert(Sim.below(order.size + 1), index) }
+
+  var batch = Batch(Product { name: "trial", tests: [test] })
+  var given = List<List<Small>>.filled(5, [])
+  for index in order {
+    (value, number) = results[index]
+    expect batch.record(test.name, index, :measured(value)) == :recorded
+    given[index].push(number)
+    batch.expect_ways_as_modeled(plan, given)
+  }
+
+  batch.verdict()
+}
+
+// To the model, a result that complies is 0, and one that doesn't is over a bound of 0.
+test "with results that comply or don't, a batch has the plain model's verdict" (trial: Trial) {
+  plan = trial.plan_of([:none_over, :one_outside], 0, 0)
+  test = real_test_by("appearance", plan, rule => {
+    :complies(Compliance { allowed_outside: if rule.kind is :one_outside { 1 } else { 0 } })
+  })
+
+  _ = run_as_modeled(test, plan, trial.values.map(x => {
+    if x < 4 { (Value.complies, 0) } else { (:does_not_comply, 1) }
+  }))
+}
+
+type Hidden = Int where 0 <= it <= 2
+
+test "a batch that passes on results below a reporting limit would pass on their true values" (
+  trial: Trial,
+  hidden: [Hidden?; 5],
+) {
+  plan = trial.plan_of([:mean_at_most, :none_over, :one_outside], 2, 5)
+  test = stages.Test { ..real_test("impurity", plan), reporting_limit: 2 }
+  results = List<(Value, Small)>.filled_by(5, index => {
+    x = trial.values[index]
+    if hidden[index] is none {
+      (:number(Reading.units(x * 1_000_000_000)), x)
+    } else {
+      (:below(2), 2)
+    }
+  })
+
+  if run_as_modeled(test, plan, results) is :pass {
+    expect plainly_passes(
+      plan,
+      List.filled_by(5, index => some(hidden[index] else trial.values[index])),
+    )
   }
 }
