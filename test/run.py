@@ -19,8 +19,12 @@ HIGHEST = "9223372036.854775807"
 EARLIER = Path(__file__).parent / "earlier"
 
 
-def product(name, stages, test="assay"):
-    return {"name": name, "tests": [{"name": test, "unit": "mg", "stages": stages}]}
+def product(name, stages, test="assay", **options):
+    return {"name": name, "tests": [{"name": test, "unit": "mg", "stages": stages, **options}]}
+
+
+def ten_stages(limit_for):
+    return [{"sample_size": size, "pass_if": [limit_for(size)]} for size in range(200, 2001, 200)]
 
 
 # Only the last of ten stages allows any spread, so a batch takes all 2,000 samples.
@@ -37,6 +41,20 @@ LARGEST = product("largest", [
     }
     for size in range(200, 2001, 200)
 ])
+# Nor do these pass before their last stage.
+UNIFORM = product("uniform", ten_stages(lambda size: {
+    "of": "acceptance_value",
+    "k": 2,
+    "max": HIGHEST if size == 2000 else 0,
+    "reference": {"min": 9_000_000_000, "max": HIGHEST},
+    "each_within": 100,
+}))
+PURE = product("pure", ten_stages(lambda size: {
+    "of": "mean", "max": 2 if size == 2000 else 1,
+}), reporting_limit=1)
+SOUND = product("sound", ten_stages(lambda size: {
+    "of": "complies", "allowed_outside": size // 200 - (size < 2000),
+}))
 SMALL = product("small", [{"sample_size": 2, "pass_if": [{"of": "mean", "min": 50}]}])
 WIDE = product("wide", [{"sample_size": 2000, "pass_if": [{"of": "mean", "min": 50}]}], "n" * 100)
 
@@ -144,6 +162,33 @@ def check_largest_disputed_batch():
     assert rejection["tests"][0]["incidents"] == [f"sample 2000 has the disputed value {HIGHEST}"]
 
 
+def last_of_ten_stages(name, measure):
+    client = Client()
+    client.release(name.upper(), name)
+    report = client.next_response(lambda params: measure(params["sample"]))["result"]
+    assert report["verdict"] == "pass" and len(report["tests"][0]["stages"]) == 10
+    return report["tests"][0]["stages"][-1]
+
+
+def check_largest_acceptance_value():
+    values = [f"{4_000_000_000 + Fraction(value) // 2}.{value[-9:]}" for value in largest_values()]
+    lines = last_of_ten_stages("uniform", lambda sample: values[sample - 1])["pass_if"][0]["arithmetic"]
+
+    sample, n = [Fraction(value) for value in values], 2000
+    mean = sum(sample) / n
+    variance = sum((value - mean) ** 2 for value in sample) / (n - 1)
+    room = Fraction(HIGHEST) - (9_000_000_000 - mean)
+    sides = [Fraction(side.split(" = ")[-1]) for side in lines[8].split(" < ")]
+    assert sides == [2**2 * variance * n * n * (n - 1), room**2 * n * n * (n - 1)]
+
+
+def check_largest_in_words():
+    stage = last_of_ten_stages("pure", lambda sample: "ND" if sample > 1 else 2)
+    assert stage["sum"] == "2001"
+    stage = last_of_ten_stages("sound", lambda sample: "complies" if sample % 200 else "does not comply")
+    assert stage["pass_if"][0]["arithmetic"] == ["10 not complying = 10 allowed"]
+
+
 def check_most_calls(number):
     client = Client()
     for value in range(257):
@@ -191,11 +236,13 @@ assert start_server([product("untested", [])]).wait(60) == 2
 with tarfile.open(EARLIER / "store.tar.xz") as store:
     store.extractall("data")
 
-server = start_server([LARGEST, SMALL, WIDE])
+server = start_server([LARGEST, UNIFORM, PURE, SOUND, SMALL, WIDE])
 try:
     check_earlier_batches()
     largest_report = check_largest_batch()
     check_largest_disputed_batch()
+    check_largest_acceptance_value()
+    check_largest_in_words()
     with ThreadPoolExecutor(8) as pool:
         list(pool.map(check_most_calls, range(8)))
     check_plain_client()
