@@ -72,16 +72,17 @@ pub fn Limit.is_met(self, values: [Value]) -> Bool {
   // **Exact decimals.** Nothing is rounded, and nothing overflows.
   claim result == @allows(values)
 
-  numbers = readings(values)
   match self {
-    :mean(bounds) => bounds.contains_mean(numbers)
-    :individual(bounds) =>
-      numbers.count(number => bounds.excludes(number)) <= bounds.allowed_outside
-    :range(spread) => spread.contains_range(numbers)
-    :sd(spread) => spread.sd_sides(numbers).holds()
-    // A mean of zero has no relative deviation.
-    :rsd(spread) => sum(numbers) != 0 and spread.rsd_sides(numbers).holds()
-    :acceptance_value(acceptance) => acceptance.is_met(numbers)
+    :mean(bounds) => bounds.contains_mean(readings(values))
+    :individual(bounds) => bounds.count_outside(values) <= bounds.allowed_outside
+    :range(spread) => spread.contains_range(values)
+    :sd(spread) => spread.sd_sides(readings(values)).holds()
+    :rsd(spread) => {
+      // A mean of zero has no relative deviation.
+      numbers = readings(values)
+      sum(numbers) != 0 and spread.rsd_sides(numbers).holds()
+    }
+    :acceptance_value(acceptance) => acceptance.is_met(readings(values))
     :complies(compliance) => count_not_complying(values) <= compliance.allowed_outside
   }
 }
@@ -158,8 +159,20 @@ pub fn IndividualBounds.excludes(self, value: Reading) -> Bool {
   (@min is some(low) and value < low) or (@max is some(high) and value > high)
 }
 
-fn Spread.contains_range(self, values: [Reading]) -> Bool {
-  (some(lowest), some(highest)) = (values.min(), values.max()) else return true
+// Each stage looks ahead at these two for all the later ones, so they don't copy out the readings.
+fn IndividualBounds.count_outside(self, values: [Value]) -> Int {
+  values.count(value => value.reading() is some(number) and @excludes(number))
+}
+
+fn Spread.contains_range(self, values: [Value]) -> Bool {
+  var ends: (Reading, Reading)? = none
+  for value in values {
+    number = value.reading() else continue
+    (low, high) = ends else (number, number)
+    ends = (min(low, number), max(high, number))
+  }
+
+  (lowest, highest) = ends else return true
   i128(highest.units) - lowest.units <= @max.units
 }
 
