@@ -31,14 +31,21 @@ spec fn Acceptance.exact_room(self, values: [Reading]) -> Int {
 }
 
 spec fn Acceptance.allows(self, values: [Reading]) -> Bool {
+  @allows_value(values) and @allows_each(values)
+}
+
+spec fn Acceptance.allows_value(self, values: [Reading]) -> Bool {
   room = @exact_room(values)
   room >= 0
     and exact_scatter(values) * values.size * (@k.units * @k.units)
       <= room * room * 1_000_000_000 * 1_000_000_000 * (values.size - 1)
-    and if @each_within is some(percent) {
-      target = @reference.exact_target(values)
-      every value in values { is_within(values.size * value.units, percent, target) }
-    }
+}
+
+spec fn Acceptance.allows_each(self, values: [Reading]) -> Bool {
+  if @each_within is some(percent) {
+    target = @reference.exact_target(values)
+    every value in values { is_within(values.size * value.units, percent, target) }
+  }
 }
 
 // |number - center| <= percent / 100 * center
@@ -57,18 +64,35 @@ pub spec fn Acceptance.rules_out(self, value: Reading) -> Bool {
 fn Acceptance.is_met(self, values: [Reading]) -> Bool {
   claim result == @allows(values)
 
-  // Squaring would hide that the mean alone is too far from M.
-  @room(values) >= 0 and @sides(values).holds() and (@band(values)?.contains_all(values) else true)
+  @has_value_in_bounds(values) and @has_each_within(values)
 }
 
-fn Acceptance.is_out_of_reach(self, values: [Reading]) -> Bool {
-  claim result == any value in values { @rules_out(value) }
+fn Acceptance.has_value_in_bounds(self, values: [Reading]) -> Bool {
+  claim result == @allows_value(values)
 
-  @widest_band() is some(band) and not band.contains_all(values)
+  // Squaring would hide that the mean alone is too far from M.
+  @room(values) >= 0 and @sides(values).holds()
+}
+
+fn Acceptance.has_each_within(self, values: [Reading]) -> Bool {
+  claim result == @allows_each(values)
+
+  @band(values)?.contains_all(values) else true
+}
+
+fn Acceptance.is_out_of_reach(self, value: Reading) -> Bool {
+  claim result == @rules_out(value)
+
+  percent = @each_within else return false
+  lowest = (i128(hundred.units) - percent.units) * @reference.min.units
+  highest = (i128(hundred.units) + percent.units) * @reference.max.units
+  not (lowest <= i128(hundred.units) * value.units <= highest)
 }
 
 // n M
 pub fn Reference.target(self, values: [Reading]) -> i128 {
+  claim result == @exact_target(values)
+
   min(max(sum(values), sum_at_mean(@min, values.size)), sum_at_mean(@max, values.size))
 }
 
@@ -91,6 +115,40 @@ pub fn Acceptance.sides(self, values: [Reading]) -> Sides {
 }
 
 // ## each_within
+
+proof fn stays_outside(acceptance: Acceptance, values: [Reading]) {
+  claim every value in values {
+    if acceptance.rules_out(value) { not acceptance.allows_each(values) }
+  }
+
+  if acceptance.each_within is some(percent) {
+    (n, reference) = (values.size, acceptance.reference)
+    target = reference.exact_target(values)
+    prove n * reference.min.units <= target <= n * reference.max.units
+    prove every value in values {
+      if acceptance.rules_out(value) { not is_within(n * value.units, percent, target) }
+    } by {
+      is_outside_for_every_m(acceptance, percent, value, target, n)
+    }
+  }
+}
+
+// M is target / count.
+proof fn is_outside_for_every_m(
+  acceptance: Acceptance,
+  percent: Reading,
+  value: Reading,
+  target: Int,
+  count: Int,
+) {
+  require acceptance.each_within == percent, count >= 1
+  require count * acceptance.reference.min.units <= target <= count * acceptance.reference.max.units
+
+  claim if acceptance.rules_out(value) { not is_within(count * value.units, percent, target) }
+
+  mul_monotonic(count * acceptance.reference.min.units, target, hundred.units - percent.units)
+  mul_monotonic(target, count * acceptance.reference.max.units, hundred.units + percent.units)
+}
 
 // The results from so many percent below one M to as many above another. A mean seldom has an exact
 // decimal, so each M is given times `count`.
@@ -123,11 +181,21 @@ pub fn Band.scale(self, value: Reading) -> big.Integer {
   product(hundred.units, sum_at_mean(value, @count))
 }
 
+spec fn Band.allows(self, value: Reading) -> Bool {
+  (hundred.units - @percent.units) * @low_target
+    <= hundred.units * (value.units * @count)
+    <= (hundred.units + @percent.units) * @high_target
+}
+
 pub fn Band.contains(self, value: Reading) -> Bool {
+  claim result == @allows(value)
+
   @low().compare(@scale(value)) <= 0 and @scale(value).compare(@high()) <= 0
 }
 
 fn Band.contains_all(self, values: [Reading]) -> Bool {
+  claim result == every value in values { @allows(value) }
+
   (some(lowest), some(highest)) = (values.min(), values.max()) else return true
   @contains(lowest) and @contains(highest)
 }

@@ -107,11 +107,26 @@ pub proof fn deviations_are_the_textbooks(spread: Spread, values: [Value], numbe
   statistics.scatter_is_the_textbooks(numbers)
 }
 
+// When part of a sample counts against a limit.
+pub spec fn Limit.rules_out(self, values: [Value]) -> Bool {
+  match self {
+    :individual(_) | :range(_) | :complies(_) => not @allows(values)
+    :acceptance_value(acceptance) => any value in values {
+      value.reading() is some(number) and acceptance.rules_out(number)
+    }
+    else => false
+  }
+}
+
 // Whether these values break the limit whatever is added to them.
 pub fn Limit.is_out_of_reach(self, values: [Value]) -> Bool {
+  claim result == @rules_out(values)
+
   match self {
     :individual(_) | :range(_) | :complies(_) => not @is_met(values)
-    :acceptance_value(acceptance) => acceptance.is_out_of_reach(readings(values))
+    :acceptance_value(acceptance) => {
+      values.any(value => value.reading() is some(number) and acceptance.is_out_of_reach(number))
+    }
     :mean(_) | :sd(_) | :rsd(_) => false
   }
 }
@@ -120,6 +135,10 @@ pub proof fn cannot_be_outweighed(limit: Limit, values: [Value], more: [Value]) 
   require (values + more).size <= Size.max_items()
 
   claim if limit.is_out_of_reach(values) { not limit.is_met(values + more) }
+
+  prove readings(values + more) == readings(values) + readings(more)
+
+  if limit is :acceptance_value(acceptance) { stays_outside(acceptance, readings(values + more)) }
 }
 
 // The smallest sample that could break the limit. On a smaller one it would check nothing.
@@ -161,12 +180,25 @@ pub fn IndividualBounds.excludes(self, value: Reading) -> Bool {
 
 // Each stage looks ahead at these two for all the later ones, so they don't copy out the readings.
 fn IndividualBounds.count_outside(self, values: [Value]) -> Int {
+  claim result == readings(values).count(number => @excludes(number))
+
   values.count(value => value.reading() is some(number) and @excludes(number))
 }
 
 fn Spread.contains_range(self, values: [Value]) -> Bool {
+  claim result == every a in readings(values) {
+    every b in readings(values) { a.units - b.units <= @max.units }
+  }
+
   var ends: (Reading, Reading)? = none
-  for value in values {
+  for done, value in values {
+    invariant match ends {
+      none => readings(values[..done]).is_empty()
+      some((low, high)) => readings(values[..done]).has(low)
+        and readings(values[..done]).has(high)
+        and every number in readings(values[..done]) { low <= number <= high }
+    }
+
     number = value.reading() else continue
     (low, high) = ends else (number, number)
     ends = (min(low, number), max(high, number))

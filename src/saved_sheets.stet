@@ -5,12 +5,18 @@ pub Sheet is store.Row {
   version = 4
 
   fn upgrade(take old: SheetV3) -> Sheet {
+    results = old.results.map(place => place.map(reading => Value.number(reading)))
     var disputes = Map<Int, Set<Dispute>>()
     for index, answers in old.disputes {
-      for answer in answers { disputes.get_or_insert(index, Set()).add(answer.upgraded()) }
+      invariant every done, kept in disputes {
+        not kept.is_empty() and every answer in kept {
+          if answer is :value(value) { contradicts(value, results, done) }
+        }
+      }
+
+      disputes[index] = Set.of(answers.map(answer => answer.upgraded()))
     }
 
-    results = old.results.map(place => place.map(reading => Value.number(reading)))
     Sheet { test: old.test, results, failures: old.failures, disputes }
   }
 }

@@ -170,9 +170,23 @@ proof fn stage_decision_is_final(test: Test, index: Size, earlier: [Result], lat
   }
 
   prove if test.could_pass_from(index, more) { test.could_pass_from(index, fewer) }
+  met_is_within_reach(test.stages[index].pass_if, more)
+  met_is_within_reach(test.stages[index].widen_if, more)
   prove if meets(test.stages[index].pass_if, more) { test.could_pass_from(index, more) }
   prove if meets(test.stages[index].widen_if, more) and test.could_pass_from(index + 1, more) {
     test.could_pass_from(index, more)
+  }
+}
+
+proof fn met_is_within_reach(wanted: [Limit], values: [Value]) {
+  require values.size <= Size.max_items()
+
+  claim if meets(wanted, values) { could_meet(wanted, values) }
+
+  prove every limit in wanted {
+    if limit.is_met(values) { not limit.is_out_of_reach(values) }
+  } by {
+    limits.cannot_be_outweighed(limit, values, [])
   }
 }
 
@@ -189,6 +203,8 @@ proof fn stays_out_of_reach(limit: Limit, earlier: [Result], later: [Result]) {
       value => value.reading() is some(number) and bounds.excludes(number),
     )
   }
+
+  if limit is :complies(_) { count_grows(earlier, later, value => value is not :complies) }
 }
 
 proof fn count_grows(earlier: [Result], later: [Result], counts: fn(Value) -> Bool) {

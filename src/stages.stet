@@ -21,10 +21,14 @@ pub data Stage {
   widen_if: List<Limit> = [],
 }
   where not pass_if.is_empty(), "pass_if needs a limit",
-    sample_size >= 2 or not (pass_if + widen_if).any(limit => limit is :acceptance_value(_)),
+    sample_size >= 2 or not (has_acceptance_value(pass_if) or has_acceptance_value(widen_if)),
     "an acceptance_value needs a sample of 2 or more",
     suit(pass_if, sample_size) and suit(widen_if, sample_size),
     "the sample is too small to break one of its limits"
+
+fn has_acceptance_value(limits: [Limit]) -> Bool {
+  limits.any(limit => limit is :acceptance_value(_))
+}
 
 fn suit(limits: [Limit], sample_size: Size) -> Bool {
   limits.all(limit => limit.smallest_sample() <= sample_size)

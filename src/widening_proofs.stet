@@ -57,9 +57,13 @@ spec fn Stage.cannot_widen(self, results: [Result]) -> Bool { @breaks(@widen_if,
 // More results could mend a mean or a deviation, so those count only once their sample is complete.
 spec fn Stage.breaks(self, wanted: [Limit], results: [Result]) -> Bool {
   opaque
+  values = received(results.first_items(@sample_size))
   any limit in wanted {
-    (has_first(results, @sample_size) or limit is (:individual(_) | :range(_)))
-      and not limit.allows(received(results.first_items(@sample_size)))
+    if has_first(results, @sample_size) {
+      not limit.allows(values)
+    } else {
+      limit.rules_out(values)
+    }
   }
 }
 
