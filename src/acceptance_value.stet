@@ -48,16 +48,17 @@ spec fn Acceptance.allows_each(self, values: [Reading]) -> Bool {
   }
 }
 
-// |number - center| <= percent / 100 * center
+// 100 |number - center| <= percent * center, where 100 is in a Reading's units.
 spec fn is_within(number: Int, percent: Reading, center: Int) -> Bool {
-  hundred.units * (number - center).abs() <= percent.units * center
+  100_000_000_000 * (number - center).abs() <= percent.units * center
 }
 
 // The value is too low for even the lowest M, or too high for even the highest.
 pub spec fn Acceptance.rules_out(self, value: Reading) -> Bool {
   @each_within is some(percent)
-    and (hundred.units * (@reference.min.units - value.units) > percent.units * @reference.min.units
-      or hundred.units * (value.units - @reference.max.units)
+    and (100_000_000_000 * (@reference.min.units - value.units)
+        > percent.units * @reference.min.units
+      or 100_000_000_000 * (value.units - @reference.max.units)
         > percent.units * @reference.max.units)
 }
 
@@ -115,40 +116,6 @@ pub fn Acceptance.sides(self, values: [Reading]) -> Sides {
 }
 
 // ## each_within
-
-proof fn stays_outside(acceptance: Acceptance, values: [Reading]) {
-  claim every value in values {
-    if acceptance.rules_out(value) { not acceptance.allows_each(values) }
-  }
-
-  if acceptance.each_within is some(percent) {
-    (n, reference) = (values.size, acceptance.reference)
-    target = reference.exact_target(values)
-    prove n * reference.min.units <= target <= n * reference.max.units
-    prove every value in values {
-      if acceptance.rules_out(value) { not is_within(n * value.units, percent, target) }
-    } by {
-      is_outside_for_every_m(acceptance, percent, value, target, n)
-    }
-  }
-}
-
-// M is target / count.
-proof fn is_outside_for_every_m(
-  acceptance: Acceptance,
-  percent: Reading,
-  value: Reading,
-  target: Int,
-  count: Int,
-) {
-  require acceptance.each_within == percent, count >= 1
-  require count * acceptance.reference.min.units <= target <= count * acceptance.reference.max.units
-
-  claim if acceptance.rules_out(value) { not is_within(count * value.units, percent, target) }
-
-  mul_monotonic(count * acceptance.reference.min.units, target, hundred.units - percent.units)
-  mul_monotonic(target, count * acceptance.reference.max.units, hundred.units + percent.units)
-}
 
 // The results from so many percent below one M to as many above another. A mean seldom has an exact
 // decimal, so each M is given times `count`.

@@ -4,7 +4,7 @@
 // takes a root. Both sides are multiplied out instead.
 must only panic explicitly
 
-part acceptance_value
+part acceptance_value, acceptance_proofs
 
 import big
 import json { Json }
