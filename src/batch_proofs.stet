@@ -34,6 +34,29 @@ pub proof fn rejects_by_the_rule(batch: Batch) {
   }
 }
 
+pub proof fn passes_on_actual_results(reported: Batch, actual: Batch) {
+  require actual.sheets.size == reported.sheets.size
+  require every position, sheet in reported.sheets {
+    twin = actual.sheets[position]
+    twin.test == sheet.test
+      and twin.disputes.is_empty() == sheet.disputes.is_empty()
+      and sheet.test.could_really_be(sheet.results, twin.results)
+  }
+
+  // **Reporting limits.** A batch that passes would pass whatever numbers were below them.
+  claim if reported.verdict() is :pass { actual.verdict() is :pass }
+
+  prove every position, sheet in reported.sheets {
+    if sheet.disputes.is_empty() and sheet.decision() is :pass {
+      actual.sheets[position].decision() is :pass
+    }
+  } by {
+    sheets.has_one_way(sheet)
+    sheets.has_one_way(actual.sheets[position])
+    stages.passes_on_actual_results(sheet.test, sheet.results, actual.sheets[position].results)
+  }
+}
+
 pub proof fn missing_result_never_passes(batch: Batch, sample: Sample) {
   // **Missing results.** A batch that lacks a result that it called for doesn't pass.
   claim if batch.lacks(sample) { batch.verdict() is not :pass }

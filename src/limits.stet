@@ -134,7 +134,7 @@ pub fn Limit.is_out_of_reach(self, values: [Value]) -> Bool {
 pub proof fn cannot_be_outweighed(limit: Limit, values: [Value], more: [Value]) {
   require (values + more).size <= Size.max_items()
 
-  claim if limit.is_out_of_reach(values) { not limit.is_met(values + more) }
+  claim if limit.is_out_of_reach(values) { not limit.allows(values + more) }
 
   prove readings(values + more) == readings(values) + readings(more)
 

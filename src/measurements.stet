@@ -14,6 +14,10 @@ pub const answers: List<Value> = [:complies, :does_not_comply]
 
 // The number that the value counts as. Below a reporting limit, that's the most that it could be.
 pub fn Value.reading(self) -> Reading? {
+  claim every number: Reading {
+    (result == number) == (self == :number(number) or self == :below(number))
+  }
+
   match self {
     :number(reading) | :below(reading) => reading
     :complies | :does_not_comply => none

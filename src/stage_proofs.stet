@@ -6,10 +6,17 @@ part of stages
 pub spec fn Test.passes_at(self, index: Int, results: [Result]) -> Bool {
   0 <= index < @stages.size
     and has_first(results, @stages[index].sample_size)
-    and meets(@stages[index].pass_if, received(results[..@stages[index].sample_size]))
+    and all_allow(@stages[index].pass_if, received(results[..@stages[index].sample_size]))
     and every earlier in 0..index {
-      meets(@stages[earlier].widen_if, received(results.first_items(@stages[earlier].sample_size)))
+      all_allow(
+        @stages[earlier].widen_if,
+        received(results.first_items(@stages[earlier].sample_size)),
+      )
     }
+}
+
+spec fn all_allow(wanted: [Limit], values: [Value]) -> Bool {
+  every limit in wanted { limit.allows(values) }
 }
 
 pub spec fn has_first(results: [Result], count: Int) -> Bool {
@@ -66,7 +73,7 @@ proof fn stays_within_reach(
   wanted: [Limit],
   results: [Result],
 ) {
-  require earlier < later < test.stages.size, meets(wanted, test.stages[later].values(results))
+  require earlier < later < test.stages.size, all_allow(wanted, test.stages[later].values(results))
 
   claim could_meet(wanted, test.stages[earlier].values(results))
 

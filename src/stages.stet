@@ -1,12 +1,12 @@
 // One laboratory test, and how its results take it from stage to stage.
 must only panic explicitly
 
-part stage_proofs, widening_proofs
+part stage_proofs, widening_proofs, reporting_proofs
 
 import ./limits { Limit }
-import ./measurements { Value }
+import ./measurements { Value, readings }
 import ./names { Name }
-import ./statistics { Reading }
+import ./statistics { Reading, exact_sum }
 
 // Every reply has its test judged again from the first stage, so there can't be thousands.
 const max_stages = 10
