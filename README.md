@@ -17,6 +17,9 @@ Once it's listening, play the laboratory:
     example/lab.py 7400 A2 tablets assay=100,100                 # held, for want of a result
     example/lab.py 7400 A2 tablets water=0.6                     # rejected
     example/lab.py 7400 A2 tablets water=0.2                     # still rejected
+    example/lab.py 7400 B1 coated appearance=complies impurity=ND,0.08 \
+        disintegration=complies,complies,complies,complies,complies,complies \
+        uniformity=99,101,98,102,100,97,103,100,99,101           # passes
 
 `TOKENS` lists `name:token` pairs, with commas between them. Any token may do everything. There's no
 TLS, so keep the server on a private network or behind a tunnel.
@@ -43,15 +46,30 @@ product can take up to 2,000 samples in all.
 | `range` | `max` | The highest result less the lowest |
 | `sd` | `max` | The sample standard deviation (n − 1) |
 | `rsd` | `max` | That, as a percentage of the mean |
+| `acceptance_value` | `k`, `max`, a `reference` with `min` and `max`, and optionally `each_within` | \|M − mean\| + k × sd, and each result to that percentage of M |
+| `complies` | Optionally `allowed_outside` | How many results don't comply |
 
 Bounds are inclusive. Bounds and results are JSON numbers or strings, with up to 9 decimal places,
 and within ±9,223,372,036. A result in a string may also be spelled like `"5E-7"`, `".5"` or
-`"+0.5"`. Nothing is rounded, and no limit is an acceptance value.
+`"+0.5"`. Nothing is rounded. Letter case doesn't matter in a result's words.
 
-A batch is **rejected** as soon as one test fails. A test also fails early, once its individual
-results or their range rule out every stage that's left, by its `pass_if` or by a `widen_if` on the
-way to it. A batch **passes** when every test has passed and nothing is disputed. It's **held**
-otherwise, when time runs out or the laboratory has answered every callback.
+- **An acceptance value's** M is the mean if that's within `reference`, and otherwise the nearer
+  bound. It needs a sample of 2 or more, `k` and `max` of at least 0, `each_within` from 0 to 100,
+  and a `reference` with 0 < `min` ≤ `max`.
+- **A test with a `reporting_limit`,** such as 0.05, also takes `"ND"`, or `"<"` with an optional
+  space and a number above 0 and at most that limit. These are all one value, which is shown as
+  `"<0.05"` and counts as 0.05. A plain number counts as it's sent and is a different value, even
+  0.05. The reporting limit has to be above 0, and each of the test's limits has to be a `mean` or an
+  `individual`, with no `min`, and a `max` no lower than the reporting limit.
+- **A test with a `complies` limit** has no other kind of limit, and no reporting limit. Its results
+  are `"complies"` and `"does not comply"`, and anything else but `null` is unreadable.
+
+A batch is **rejected** as soon as one test fails. A test also fails early, once every stage that's
+left is ruled out, by its `pass_if` or by a `widen_if` on the way to it. Part of a sample can rule
+out an `individual`, a `range` or a `complies` limit, and an acceptance value only by a result that's
+outside `each_within` for every M that `reference` allows. A batch **passes** when every test has
+passed and nothing is disputed. It's **held** otherwise, when time runs out or the laboratory has
+answered every callback.
 
 A different value for a sample, or a reply that can't be read, is a **dispute**, which nobody can
 clear. A test's *extra values* are the different readable values that its samples have beyond one
@@ -87,6 +105,8 @@ connection can have 256 calls open. While the server waits for a client to read,
 - `report` takes a `batch`, and returns at once what `release` would if its time ran out now. That's
   the **standing verdict**, which a later value can worsen but never turn from a rejection. A call
   that has ended isn't told of a later reply, even if it said pass.
+- A `measure` also has `"reporting_limit": "0.05"` or `"answers": ["complies", "does not comply"]`
+  if its test takes those.
 - Answer a `measure` with a `result`, or with an `error` if the sample can't be measured. Any
   connection may answer, even after the call has ended. Send the same reply again if you get no
   `receipt`, which comes only once the reply is on disk.
@@ -98,11 +118,12 @@ connection can have 256 calls open. While the server waits for a client to read,
 |-|-|
 | `recorded` | The reply is saved |
 | `disputed` | The sample already has another value. This one is kept too, and the batch can't pass |
-| `unreadable` | It isn't a decimal that fits. It's kept as text, and the batch can't pass |
+| `unreadable` | It isn't a result that its test takes. It's kept as text, and the batch can't pass |
 | `not_requested` | The id names no sample of a known batch, and nothing was saved |
 
 A report has each test's results and incidents. For each stage that was reached, it has the `sum`,
-the `sum_of_squares` and a check of each limit. A number is exact unless it ends in `...`.
+the `sum_of_squares` and a check of each limit. The sums are null if the results comply or don't. A
+number is exact unless it ends in `...`.
 
     {"limit": "mean at least 98 and at most 102", "status": "broken",
      "arithmetic": ["mean = 195 / 2 = 97.5", "sum = 195 < 2 * 98 = 196", "sum = 195 < 2 * 102 = 204"]}
@@ -117,10 +138,14 @@ and the sample can be measured again.
 `stet prove` shows these for any limits and results, and for every call of a function that returns.
 The proofs take it on trust that the libraries' store works as its authors say.
 
-**The verdict** (src/limits.stet, and the proofs of stages, widening, sheets, batches and order)
+**The verdict** (src/limits.stet, src/acceptance_value.stet, and the files of proofs beside them)
 
 - Each limit is compared exactly, with no rounding or overflow. The comparisons for `sd` and `rsd`
   are the textbook's formulas, squared and multiplied out.
+- **An acceptance value that's over its `max` by any amount isn't met.** One that's at it or under is
+  met exactly when each result is within any `each_within`.
+- **A batch that passes on results below a reporting limit would pass whatever numbers from 0 to that
+  limit took their places.**
 - A batch passes exactly when nothing is disputed, and each test has a stage whose whole sample is
   in, counted from the first result, meets its limits, and follows stages that allowed widening.
 - A batch is rejected exactly when one test has two extra values, or fails either way. A way fails
@@ -134,7 +159,8 @@ The proofs take it on trust that the libraries' store works as its authors say.
   is then, unless it has failed. Every later stage counts the results that were already in.
 - A test that hasn't failed calls for just the samples that either of its ways calls for.
 
-These start from the limits and the results as they're saved. Reading them from JSON is only tested.
+These start from the limits and the results as they're saved. Reading them from JSON is only tested,
+and so is telling `"ND"`, `"<0.05"` and the two answers from a reply that's unreadable.
 
 **Replies and receipts** (src/state.stet, src/sheets.stet)
 
@@ -148,8 +174,8 @@ These start from the limits and the results as they're saved. Reading them from 
 - A first release call is accepted for any product in the file, and starts with all of its tests. A
   later one finds the batch as it was.
 
-These stop at the store's functions. That src/session.stet hands them the reply that it read, and
-sends the receipt under the same id, is only tested.
+These stop at the store's functions. That src/session.stet reads a reply by its batch's own test,
+hands it to them and sends the receipt under the same id is only tested.
 
 **An open call** (src/calls.stet, src/call_proofs.stet). Each time that it looks at its batch:
 
@@ -176,6 +202,7 @@ accepted its token. That a wrong token is refused is only tested.
 ## What's checked at run time
 
 - At every save, that no batch loses a result, a dispute or its limits. That backs up the proof.
+- At every reply, that the value to be saved is one that its test takes.
 - At startup, that the file's products are well formed. For one thing, a product's tests have to
   have different names, since a reply goes to the first test with its name.
 
@@ -189,7 +216,8 @@ Besides the jobs that are named above:
   sends. test/run.py does the sums and comparisons of the largest batch. src/reports.tests checks
   that a report lists every value that was sent, and which of two ways it shows.
 - **Starting up:** that a products file with an unknown field is refused whatever the settings, and
-  that an earlier version's disputes are told apart as values and unreadable replies.
+  that an earlier version's disputes are told apart as values and unreadable replies. test/run.py
+  opens a store that an earlier version wrote, and expects the reports that it gave.
 - **The protocol:** the messages and their errors, timeouts, the limits on a connection, lines that
   come in pieces, clients that write before they read, and that no sample is listed twice in one
   round of callbacks. Two clients that call, answer, hang up and lose power have to hear just what a
@@ -199,6 +227,6 @@ Besides the jobs that are named above:
 
 A second plain model, in src/batches.tests, checks the proved rules from outside. After each reply
 it has to agree on pass, reject or hold, and on the samples that are still wanted, with early and
-extra values too.
+extra values too, and with results that aren't numbers.
 
 The server can't tell if a laboratory withholds a result, or gives a batch a new number.
