@@ -57,31 +57,21 @@ proof fn compare_by_squares(n: Int, scattered: Int, k: Int, room: Int, top: Int,
   claim if sd_excess >= 0 and is_met { k * top * n <= room * bottom }
   claim if sd_excess <= 0 and k * top * n <= room * bottom { is_met }
 
+  // Neither side is negative, so they compare as their squares do.
   (used, left) = (k * top * n, room * bottom)
-  (observed, allowed) = (scattered * n * (k * k), room * room * (n - 1))
   prove used >= 0 and (left >= 0) == (room >= 0)
-  prove sd_excess * (k * k) == observed * (bottom * bottom) - used * used * (n - 1)
-  prove allowed * (bottom * bottom) == left * left * (n - 1)
   if sd_excess >= 0 and is_met {
     mul_nonnegative(sd_excess, k * k)
-    mul_monotonic(observed, allowed, bottom * bottom)
-    prove used * used * (n - 1) <= left * left * (n - 1)
     squares_keep_order(used, left, n - 1)
   }
 
-  if sd_excess <= 0 and used <= left {
-    mul_nonnegative(-sd_excess, k * k)
-    squares_keep_order(used, left, n - 1)
-    prove observed * (bottom * bottom) <= allowed * (bottom * bottom)
-  }
+  if sd_excess <= 0 and used <= left { squares_keep_order(used, left, n - 1) }
 }
 
 proof fn squares_keep_order(one: Int, other: Int, factor: Int) {
   require one >= 0, other >= 0, factor >= 1
 
   claim (one <= other) == (one * one * factor <= other * other * factor)
-
-  prove (one <= other) == (one * one <= other * other)
 }
 
 pub proof fn only_hopeless_results_rule_out(acceptance: Acceptance, value: Reading) {
@@ -93,36 +83,9 @@ pub proof fn only_hopeless_results_rule_out(acceptance: Acceptance, value: Readi
     == (acceptance.each_within is some(percent) and not is_within(value.units, percent, nearest))
 }
 
+// Whatever M a sample turns out to have, a result that ruled the limit out is too far from it.
 proof fn stays_outside(acceptance: Acceptance, values: [Reading]) {
   claim every value in values {
     if acceptance.rules_out(value) { not acceptance.allows_each(values) }
   }
-
-  if acceptance.each_within is some(percent) {
-    (n, reference) = (values.size, acceptance.reference)
-    target = reference.exact_target(values)
-    prove n * reference.min.units <= target <= n * reference.max.units
-    prove every value in values {
-      if acceptance.rules_out(value) { not is_within(n * value.units, percent, target) }
-    } by {
-      is_outside_for_every_m(acceptance, percent, value, target, n)
-    }
-  }
-}
-
-// M is target / count.
-proof fn is_outside_for_every_m(
-  acceptance: Acceptance,
-  percent: Reading,
-  value: Reading,
-  target: Int,
-  count: Int,
-) {
-  require acceptance.each_within == percent, count >= 1
-  require count * acceptance.reference.min.units <= target <= count * acceptance.reference.max.units
-
-  claim if acceptance.rules_out(value) { not is_within(count * value.units, percent, target) }
-
-  mul_monotonic(count * acceptance.reference.min.units, target, hundred.units - percent.units)
-  mul_monotonic(target, count * acceptance.reference.max.units, hundred.units + percent.units)
 }

@@ -52,7 +52,6 @@ pub proof fn passes_on_actual_results(reported: Batch, actual: Batch) {
     }
   } by {
     sheets.has_one_way(sheet)
-    sheets.has_one_way(actual.sheets[position])
     stages.passes_on_actual_results(sheet.test, sheet.results, actual.sheets[position].results)
   }
 }
@@ -60,8 +59,6 @@ pub proof fn passes_on_actual_results(reported: Batch, actual: Batch) {
 pub proof fn missing_result_never_passes(batch: Batch, sample: Sample) {
   // **Missing results.** A batch that lacks a result that it called for doesn't pass.
   claim if batch.lacks(sample) { batch.verdict() is not :pass }
-
-  if batch.lacks(sample) { stages.all_received(batch.sheets[sample.sheet].required()) }
 }
 
 pub proof fn hold_has_a_cause(batch: Batch) {

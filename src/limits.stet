@@ -136,8 +136,6 @@ pub proof fn cannot_be_outweighed(limit: Limit, values: [Value], more: [Value]) 
 
   claim if limit.is_out_of_reach(values) { not limit.allows(values + more) }
 
-  prove readings(values + more) == readings(values) + readings(more)
-
   if limit is :acceptance_value(acceptance) { stays_outside(acceptance, readings(values + more)) }
 }
 

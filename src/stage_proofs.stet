@@ -61,7 +61,6 @@ proof fn leads_on_to(test: Test, earlier: Size, index: Size, results: [Result]) 
     stays_within_reach(test, earlier, between, test.stages[between].widen_if, results)
   }
 
-  all_received(results.first_items(test.stages[earlier].sample_size))
   sizes_rise(test, earlier, index)
 }
 

@@ -116,8 +116,6 @@ proof fn looks_ahead(test: Test, first: Int, results: [Result]) {
     stage = test.stages[index]
     stage.cannot_pass(results) != could_meet(stage.pass_if, values)
       and stage.cannot_widen(results) != could_meet(stage.widen_if, values)
-  } by {
-    judged_on_all(test.stages[index], results)
   }
 
   prove every index in first..test.stages.size {
