@@ -1,13 +1,16 @@
 # Notes
 
 ## Open questions
-None.
+- **Which batches can't be withdrawn?** The request for `withdraw` gave error 9, but not when it's
+  due. Rules 3, 7 and 8 settle it for now: a batch that has any value or unreadable reply, even a
+  good or an early one, can't be withdrawn. So a wrong product that's noticed only after the first
+  result still ties up its number. Freeing that would take a change to those rules.
 
 ## Rules that must always hold
 1. **A batch with a missing required result never passes.**
 2. **A batch passes only if every test meets all the limits of a stage that it was allowed to reach.**
 3. **A bad result can't be tested away.** A later stage counts every earlier measurement, and no
-   second reply, second call or restart replaces one.
+   second reply, second call, withdrawal or restart replaces one.
 4. **Limits are compared in exact decimals.** Nothing is rounded on the way to a verdict.
 5. **The same replies to a batch give the same standing verdict in any order,** even where a sample
    has several values or an early one.
@@ -19,12 +22,18 @@ None.
     to that limit took their places.**
 11. **An acceptance value is compared exactly:** one at its `max` is met, and one over it by any
     amount isn't.
+12. **A withdrawal that was confirmed survives a crash, and changes no other batch.**
+13. **A call that was open for a withdrawn batch ends.** It never goes on with a new batch of that
+    number, however soon that's opened.
 
 ## Other rules
-- A batch keeps the product and the limits of its first release call. It's never removed.
+- A batch keeps the product and the limits of its first release call. It's removed only by
+  `withdraw`, which frees its number.
+- Failed attempts, whether errors or `null`, don't bar a withdrawal, and are dropped with the batch.
 - A reply is read by the tests that its batch was opened with, and a saved unreadable reply stays
   unreadable.
-- Batches are held in memory. Once that's 75% full, a change that adds data gets error 8.
+- Batches are held in memory. Once that's 75% full, a change that adds data gets error 8. A
+  withdrawn batch's memory is freed at the next restart.
 - A batch's number is unique across products: 1 to 64 capital letters, digits, or any of `- _ . /`.
 - A product's or a test's name is 1 to 100 bytes, with no `/`.
 - The server won't start on a file with a limit that its sample is too small to break, such as the
