@@ -42,6 +42,8 @@ pub fn Batch.sheet_of(self, sample: Sample) -> read Sheet {
   @sheets.get(sample.sheet) else panic("the sample came from this batch")
 }
 
+pub fn Batch.is_tested(self) -> Bool { @sheets.any(sheet => sheet.is_tested()) }
+
 pub fn Batch.verdict(self) -> Verdict {
   if @sheets.any(sheet => sheet.decision() is :fail) { return :reject }
   if @sheets.all(sheet => sheet.decision() is :pass and sheet.disputes.is_empty()) { return :pass }

@@ -12,6 +12,7 @@ pub table Reason  | code: Int {
   too_many_calls  | 6
   try_later       | 7
   not_saved       | 8
+  already_tested  | 9
 }
 
 pub data Refusal { reason: Reason, message: Text }

@@ -44,6 +44,11 @@ pub spec fn Sheet.is_blank(self) -> Bool {
   @failures.is_empty() and @disputes.is_empty() and every place in @results { place is none }
 }
 
+// Whether any sample has a value, or a reply that may have been one. A failed attempt is neither.
+pub fn Sheet.is_tested(self) -> Bool {
+  @results.any(place => place is not none) or not @disputes.is_empty()
+}
+
 // ## Judging
 
 // A value that a sample has beyond its first.

@@ -17,7 +17,8 @@ pub State is saved_state.Stored {
   fn rules(before: State, after: State, edit tx: saved_state.Tx) {
     nothing_is_lost = after.batches.all_changes(before.batches, (_, old_batch, new_batch) => {
       earlier = old_batch else return true
-      new_batch is some(later) and later.keeps(earlier)
+      later = new_batch else return not earlier.is_tested()
+      later.keeps(earlier)
     })
 
     kept = tx.keeps_rule("a batch keeps its limits, results and disputes", nothing_is_lost)
@@ -64,6 +65,22 @@ pub fn State.open(edit self, id: BatchId, product: Name, catalog: Catalog) {
   specification =
     catalog.find(product) else fail Refusal(:unknown_product, "there's no such product")
   @batches.insert(id, Batch(specification))
+}
+
+// Frees the batch's number, and returns the product that it had.
+pub fn State.withdraw(edit self, id: BatchId) -> Name {
+  batch = @batches.get(id) else fail Refusal(:unknown_batch, "there's no such batch")
+
+  // Otherwise a bad result could be withdrawn with its batch, and the batch tested afresh.
+  if batch.sheets.first_where(sheet => sheet.is_tested()) is some(sheet) {
+    fail Refusal(
+      :already_tested,
+      "{id} can't be withdrawn, since the laboratory has sent a result for {sheet.test.name}",
+    )
+  }
+
+  @batches.remove(id)
+  batch.product
 }
 
 pub fn State.record(edit self, sample: SampleName, reply: Reply) -> Receipt {

@@ -23,13 +23,45 @@ test "new specifications apply only to new batches" {
   expect state.batch("B2")?.sheets.size == 1
 }
 
-fn try_to_start_over() {
+test "a batch with nothing but failed attempts can be withdrawn, and its number starts afresh" {
+  var state = State {}
+  for id in ["A1", "B2"] { state.open(id, "tablets", catalog()) }
+  expect state.record(water, :failed("no such sample")) == :recorded
+
+  expect state.withdraw("A1") == "tablets"
+  expect state.withdraw("A1") fails Refusal { reason: :unknown_batch, .. }
+  expect state.record(water, :measured(:number(0.1))) == :not_requested
+  expect state.batch("B2") == samples.tablets([])
+
+  state.open("A1", "tablets", catalog())
+  expect state.batch("A1") == samples.tablets([])
+}
+
+test "any value bars a withdrawal, even a good, an early or an unreadable one" {
+  (test, index, reply) = each(
+    ("water", 0, Reply.measured(:number(0.9))),
+    ("water", 0, :measured(:number(0.1))),
+    ("water", 0, :unreadable(">5")),
+    ("assay", 3, :measured(:number(100))),
+    ("assay", 3, :unreadable("n/a")),
+  )
+  var state = State {}
+  state.open("A1", "tablets", catalog())
+  _ = state.record(SampleName { batch: "A1", test, index }, reply)
+
+  tested = state.batch("A1")
+  expect state.withdraw("A1") fails Refusal { reason: :already_tested, .. }
+  expect state.batch("A1") == tested
+}
+
+fn try_to_start_over(reply: Reply) {
   with saved_state.Store = database.open_in("data", saved_state.Options {}) {
     database.change(rules.no_caller(), (state, _) => {
       state.open("A1", "tablets", catalog())
-      _ = state.record(water, :measured(:number(0.9)))
+      _ = state.record(water, reply)
     })
 
+    genuine = database.state().batch("A1")
     for reopens in [false, true] {
       expect database.change(rules.no_caller(), (state, tx) => {
         tx.skip_proof()
@@ -38,7 +70,7 @@ fn try_to_start_over() {
       }) fails error.Error { .. }
     }
 
-    expect database.state().batch("A1")?.verdict() == :reject
+    expect genuine is not none and database.state().batch("A1") == genuine
   }
 }
 
@@ -90,7 +122,7 @@ test "the store refuses a change to a result, a dispute, the limits or the produ
   try_to_forge()
 }
 
-test "the store refuses a change that would erase a result"
+test "the store refuses a change that would erase a result or a dispute"
     with Fs, Disk, FileInfo, FileControl = FakeDisk.new() {
-  try_to_start_over()
+  try_to_start_over(each(Reply.measured(:number(0.9)), :unreadable(">5")))
 }
