@@ -59,7 +59,8 @@ pub fn Call.advance(edit self, batch: Batch, is_overdue: Bool) -> Step {
     }
   }
 
-  // Only a rejection cancels callbacks, and it cancels just those that have had no answer.
+  // Of the verdicts, only a rejection cancels callbacks, and it cancels just those that have had no
+  // answer.
   claim if result is :finish(canceled) {
     every sample: Sample {
       canceled.has(sample)
@@ -70,9 +71,7 @@ pub fn Call.advance(edit self, batch: Batch, is_overdue: Bool) -> Step {
     }
   }
 
-  if batch.verdict() is :reject {
-    return :finish(@asked.keys().filter(sample => @is_unanswered(batch, sample)))
-  }
+  if batch.verdict() is :reject { return :finish(@unanswered(batch)) }
 
   // The callbacks of a call that runs out of time aren't canceled, since a late result still
   // counts.
@@ -89,6 +88,11 @@ pub fn Call.advance(edit self, batch: Batch, is_overdue: Bool) -> Step {
   }
 
   :ask(unasked)
+}
+
+// The callbacks to cancel if the batch is rejected or withdrawn.
+pub fn Call.unanswered(self, batch: Batch) -> List<Sample> {
+  @asked.keys().filter(sample => @is_unanswered(batch, sample))
 }
 
 // Whether the laboratory has failed to measure the sample since this call asked for it.

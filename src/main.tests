@@ -2,7 +2,8 @@
 import json
 import tasks
 import server/scenarios {
-  checkpoint, close, power_loss, send_sigterm, set_disk_fault, start, wait, write_bytes, write_file,
+  checkpoint, close, kill, power_loss, send_sigterm, set_disk_fault, start, wait, write_bytes,
+  write_file,
 }
 import ./reports { Report }
 import ./reviewer { review }
@@ -44,6 +45,10 @@ fn release(batch: Str, product: Str = "tablets", timeout_seconds: Int = 86_400) 
 
 fn report(batch: Str) -> Text { request(batch, "report", json.object().put("batch", batch)) }
 
+fn withdraw(batch: Str) -> Text {
+  request("withdraw {batch}", "withdraw", json.object().put("batch", batch))
+}
+
 fn result(sample: Str, value: Str) -> Text {
   message().put("id", sample).raw("result", value).finish() + "\n"
 }
@@ -73,6 +78,10 @@ fn summary(line: Str) -> Text {
   received = json.parse(line)
   if received.at("error").at("code").as_int() is some(code) { return "error {code}" }
   if received.at("result").at("name").as_text() is some(name) { return "signed in as {name}" }
+  if received.at("id").as_text() is some(id) and id.starts_with("withdraw ") {
+    withdrawn = received.at("result")
+    return "withdrew {withdrawn.at("batch").text()} of {withdrawn.at("product").text()}"
+  }
 
   params = received.at("params")
   match received.at("method").as_text() {
@@ -900,6 +909,130 @@ test "the server won't start on a coated tablet that breaks a rule, and says whi
     (`"sample_size": 10`, `"sample_size": 1`, "needs a sample of 2 or more"),
   )
   expect_no_start(samples.catalog_json.replace(from, to), complaint)
+}
+
+// ## Withdrawing a batch
+
+fn for_capsules(method: Str, batch: Str) -> List<Text> {
+  List.filled_by(6, at => "{method} {batch}/dissolution/{at + 1}")
+}
+
+fn for_tablets(method: Str, batch: Str) -> List<Text> {
+  ["assay/1", "assay/2", "water/1"].map(sample => "{method} {batch}/{sample}")
+}
+
+fn answer_tablets(connection: Str, batch: Str, water: Str = "0.2") -> List<Text> {
+  assay = result("{batch}/assay/1", "100") + result("{batch}/assay/2", "100")
+  without_receipts(send(connection, assay + result("{batch}/water/1", water)))
+}
+
+test "a batch that was opened as the wrong product is withdrawn, and released as the right one" {
+  with_server(() => {
+    connect("other")
+    expect send("lab", release("W1", "capsules")) == for_capsules("measure", "W1")
+    expect send("other", release("W1")) == ["error 4"]
+
+    since = checkpoint()
+    lines = write_bytes("lab", withdraw("W1"), 1s).bytes().utf8_lossy().lines()
+    expect lines.size == 8
+    expect json.parse(lines[0]).at("result").raw().text() == `{"batch":"W1","product":"capsules"}`
+    expect lines[1..7].map(line => summary(line)) == for_capsules("cancel", "W1")
+    expect lines[7] == `{"jsonrpc":"2.0","id":"W1","error":{"code":3,"message":"W1 was withdrawn"}}`
+    expect since.log_lines().count(line => line.contains(`"lab" withdrew batch W1 of capsules`))
+      == 1
+
+    expect send("lab", release("W1")) == for_tablets("measure", "W1")
+    expect answer_tablets("lab", "W1") == ["W1: pass"]
+  })
+}
+
+test "a batch whose samples couldn't be measured is withdrawn, and leaves no incidents" {
+  with_server(() => {
+    _ = send("lab", release("W2", "capsules"))
+    errors = List.filled_by(6, at => spilled("W2/dissolution/{at + 1}")).join("")
+    expect without_receipts(send("lab", errors)) == ["W2: hold"]
+    expect send("lab", withdraw("W2")) == ["withdrew W2 of capsules"]
+
+    _ = send("lab", release("W2"))
+    expect answer_tablets("lab", "W2") == ["W2: pass"]
+    expect standing_report("lab", "W2").tests.all(test => test.incidents.is_empty())
+  })
+}
+
+test "a withdrawal ends the batch's calls on every connection, and no others" {
+  with_server(() => {
+    for name in ["second", "third"] { connect(name) }
+    _ = send("lab", release("W3", "capsules") + release("W4"))
+    _ = send("second", release("W3", "capsules"))
+
+    expect send("third", withdraw("W3") + release("W3"))
+      == ["withdrew W3 of capsules"] + for_tablets("measure", "W3")
+    for name in ["lab", "second"] {
+      expect send(name, "") == for_capsules("cancel", "W3") + ["error 3"]
+    }
+
+    expect answer_tablets("lab", "W4") == ["W4: pass"]
+  })
+}
+
+test "a withdrawal outlives the process, and leaves other batches as they were" {
+  loses_power = each(false, true)
+  with_server(() => {
+    _ = send("lab", release("W4"))
+    _ = answer_tablets("lab", "W4")
+    other = standing_report("lab", "W4")
+    expect send("lab", release("W5", "capsules") + withdraw("W5")).has("withdrew W5 of capsules")
+
+    if loses_power { power_loss() } else { kill() }
+    start([])
+    connect("after")
+    expect send("after", report("W5") + withdraw("W5") + spilled("W5/dissolution/1"))
+      == ["error 3", "error 3", "not_requested"]
+    expect standing_report("after", "W4") == other
+  })
+}
+
+test "a number that was freed takes its product's current limits" {
+  with_server(() => {
+    _ = send("lab", release("W6"))
+    kill()
+    write_file("products.json", samples.catalog_json.replace(`"max": 0.5`, `"max": 0.3`))
+    start([])
+    connect("after")
+    expect send("after", withdraw("W6") + release("W6"))
+      == ["withdrew W6 of tablets"] + for_tablets("measure", "W6")
+
+    _ = send("after", result("W6/assay/1", "100") + result("W6/assay/2", "100"))
+    heard = write_bytes("after", result("W6/water/1", "0.4"), 1s).bytes()
+    expect heard.contains(`"verdict":"reject"`)
+  })
+}
+
+test "a withdrawal needs a known batch, and a client that has signed in" {
+  with_server(() => {
+    _ = send("lab", release("A1"))
+    expect send("lab", withdraw("B2")) == ["error 3"]
+    expect send("lab", request("1", "withdraw", json.object()) + withdraw("w 1"))
+      == ["error -32602", "error -32602"]
+    expect send("stranger", withdraw("A1")) == ["error 1", "closed"]
+    expect send("lab", report("A1")) == ["A1: hold"]
+  })
+}
+
+test "a result can't be withdrawn with its batch, and the refusal says why" {
+  (test, sample, value) =
+    each(("water", 1, "0.9"), ("water", 1, `">5"`), ("assay", 1, "100"), ("assay", 3, "80"))
+  with_server(() => {
+    _ = send("lab", release("A1") + result("A1/{test}/{sample}", value))
+    shown = standing_report("lab", "A1")
+
+    since = checkpoint()
+    refusal = json.parse(write_bytes("lab", withdraw("A1"), 1s).bytes())
+    expect refusal.at("error").at("code").int() == 9
+    expect refusal.at("error").at("message").text()
+      == "A1 can't be withdrawn, since the laboratory has sent a result for {test}"
+    expect standing_report("lab", "A1") == shown and not since.was_logged("withdrew")
+  })
 }
 
 // ## The server against a plain model

@@ -14,7 +14,7 @@ import ./reports
 import ./rpc
 import ./sheets { Receipt, Reply }
 import ./stages { Test }
-import ./state { State, database }
+import ./state { State, Turn, database }
 import ./statistics { Reading }
 
 const max_open_calls = 256
@@ -24,6 +24,7 @@ pub type Session { client: Text, calls: Map<BatchId, OpenCall> = Map() }
 
 data OpenCall {
   request_id: RawJson,
+  turn: Turn,
   deadline: MonotonicTime,
   call: Call = Call(),
   revision_seen: Int? = none,
@@ -36,7 +37,8 @@ pub fn Session.new(take client: Text) -> Session { Session { client } }
 type Timeout = Int where it >= 1, "must be at least 1"
 
 data ReleaseParams is Json { batch: BatchId, product: Name, timeout_seconds: Timeout = 86_400 }
-data ReportParams is Json { batch: BatchId }
+data BatchParams is Json { batch: BatchId }
+data Withdrawal is Json { batch: BatchId, product: Name }
 
 // Returns the response, or none for a call that stays open.
 pub fn Session.handle_request(edit self, request: rpc.Request, catalog: Catalog) -> Text? {
@@ -46,9 +48,13 @@ pub fn Session.handle_request(edit self, request: rpc.Request, catalog: Catalog)
       none
     }
     "report" => {
-      ReportParams { batch: id } = request.read_params<ReportParams>()
+      BatchParams { batch: id } = request.read_params<BatchParams>()
       batch = database.state().batch(id) else fail Refusal(:unknown_batch, "there's no such batch")
       rpc.success(request.id, reports.of(id, batch))
+    }
+    "withdraw" => {
+      BatchParams { batch: id } = request.read_params<BatchParams>()
+      rpc.success(request.id, Withdrawal { batch: id, product: @withdraw(id) })
     }
     else => fail Refusal(:unknown_method, "there's no such method")
   }
@@ -63,15 +69,28 @@ fn Session.open_call(edit self, request_id: RawJson, params: ReleaseParams, cata
     fail Refusal(:too_many_calls, "a connection can have {max_open_calls} calls open")
   }
 
-  database.change(
-    rules.no_caller(),
-    (state, _) => state.open(params.batch, params.product, catalog),
-  ) catch error.Error(e) {
+  // The turn is read in the same change, since the batch may be withdrawn before that returns.
+  turn = database.change(rules.no_caller(), (state, _) => {
+    state.open(params.batch, params.product, catalog)
+    state.turn(params.batch)
+  }) catch error.Error(e) {
     fail not_saved(e)
   }
 
   deadline = Clock.monotonic() + Duration.from_seconds(params.timeout_seconds)
-  @calls[params.batch] = OpenCall { request_id, deadline }
+  @calls[params.batch] = OpenCall { request_id, turn, deadline }
+}
+
+// Returns the batch's product, once the withdrawal is on disk. Each of the batch's calls finds out
+// for itself, on this connection as on any other.
+fn Session.withdraw(self, id: BatchId) -> Name {
+  database.change(rules.no_caller(), (state, tx) => {
+    product = state.withdraw(id)
+    tx.log_after_commit("{@client} withdrew batch {id} of {product}")
+    product
+  }) catch error.Error(e) {
+    fail not_saved(e)
+  }
 }
 
 fn not_saved(cause: error.Error) -> Refusal {
@@ -128,11 +147,12 @@ fn save_reply(id: RawJson, answer: rpc.Answer) -> Receipt {
 
 // ## Moving the calls along
 
-// The batches whose calls have a new reply to look at, from any connection, or have run out of
-// time.
+// The batches whose calls have a withdrawal or a new reply to look at, from any connection, or have
+// run out of time.
 pub fn Session.due(self, state: State, now: MonotonicTime) -> List<BatchId> {
   @calls.filter_map((id, open) => {
-    if open.deadline <= now or state.revision(id) != open.revision_seen { some(id) } else { none }
+    has_news = state.turn(id) != open.turn or state.revision(id) != open.revision_seen
+    if has_news or open.deadline <= now { some(id) } else { none }
   })
 }
 
@@ -147,8 +167,11 @@ pub fn Session.advance(edit self, id: BatchId, now: MonotonicTime) -> Text {
     last Call.advance(_, judged, _) returned :finish(_) and identical(judged, reported)
   }
 
-  batch = database.state().batch(id) else panic("a batch is saved before its call opens")
+  state = database.state()
   edit open = @calls.get(id) else panic("only an open call is due")
+  if state.turn(id) != open.turn { return @end_withdrawn(id, state) }
+
+  batch = state.batch(id) else panic("a batch is saved before its call opens")
   open.revision_seen = batch.revision
 
   match open.call.advance(batch, open.deadline <= now) {
@@ -160,6 +183,14 @@ pub fn Session.advance(edit self, id: BatchId, now: MonotonicTime) -> Text {
       unanswered.map(sample => cancel(id, batch, sample)).join("") + response
     }
   }
+}
+
+// The number may belong to a new batch by now, so the callbacks are named from the withdrawn one.
+fn Session.end_withdrawn(edit self, id: BatchId, state: State) -> Text {
+  open = @calls.swap_remove(id) else panic("only an open call is due")
+  batch = state.withdrawn_batch(id, open.turn) else panic("each turn that has ended has its batch")
+  open.call.unanswered(batch).map(sample => cancel(id, batch, sample)).join("")
+    + rpc.failure(open.request_id, Refusal(:unknown_batch, "{id} was withdrawn"))
 }
 
 data MeasureParams is Json {

@@ -8,7 +8,16 @@ import ./refusal { Refusal }
 import ./sheets { Receipt, Reply }
 import ./stages { Test }
 
-pub type State { batches: store.Table<BatchId, Batch> = store.Table() }
+// Which of a number's batches is meant: how many were withdrawn before it since the server started.
+pub type Turn = Int
+
+pub type State {
+  batches: store.Table<BatchId, Batch> = store.Table(),
+  // Each withdrawn batch as it last stood, for the calls that were open for it. No call outlives
+  // the process, so these aren't saved.
+  withdrawn: store.Table<(BatchId, Turn), Batch, store.Unsaved> = store.Table(),
+}
+
 pub State is store.Tables
 
 pub const database = saved_state.Database<State>.new()
@@ -29,6 +38,10 @@ pub State is saved_state.Stored {
 pub fn State.batch(self, id: BatchId) -> Batch? { @batches.get(id) }
 
 pub fn State.revision(self, id: BatchId) -> Int? { @batches.read(id, batch => batch.revision) }
+
+pub fn State.turn(self, id: BatchId) -> Turn { @withdrawn.count_under(id) }
+
+pub fn State.withdrawn_batch(self, id: BatchId, turn: Turn) -> Batch? { @withdrawn.get((id, turn)) }
 
 // The sample's test, as it was when its batch was opened.
 pub fn State.test_of(self, sample: SampleName) -> Test? {
@@ -80,6 +93,7 @@ pub fn State.withdraw(edit self, id: BatchId) -> Name {
   }
 
   @batches.remove(id)
+  @withdrawn.insert((id, @turn(id)), batch)
   batch.product
 }
 
