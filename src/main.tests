@@ -1035,6 +1035,51 @@ test "a result can't be withdrawn with its batch, and the refusal says why" {
   })
 }
 
+// "lab" has a call open for W1 as capsules, which can't look at its batch. That's because "lab"
+// isn't reading, and the server is partway through callbacks for A1 that no socket could hold.
+fn with_stalled_lab(scene: fn()) {
+  with_server(() => {
+    kill()
+    long_unit = json.quote("x".repeat(50_000))
+    write_file("products.json", samples.catalog_json.replace(`""`, long_unit))
+    start([])
+    close("lab")
+    for name in ["lab", "other"] { connect(name) }
+    _ = send("lab", release("W1", "capsules") + release("A1", "coated"))
+    widening = List.filled_by(6, at => {
+      result("A1/disintegration/{at + 1}", if at == 0 { does_not_comply } else { complies })
+    })
+
+    _ = send("other", widening.join(""))
+    scene()
+  })
+}
+
+// Sends lines on "lab", and returns what it hears after those callbacks.
+fn catch_up(lines: Str) -> List<Text> {
+  heard = send("lab", lines)
+  expect heard.first_items(12) == for_samples("measure", "disintegration", 7, 18)
+  heard[12..]
+}
+
+test "a call that wakes late ends on its own batch, whatever its number has been through" {
+  product = each("capsules", "tablets")
+  with_stalled_lab(() => {
+    _ = send("other", spilled("W1/dissolution/1") + withdraw("W1"))
+    _ = send("other", release("W1", "capsules") + spilled("W1/dissolution/2") + withdraw("W1"))
+    _ = send("other", release("W1", product))
+    expect catch_up("") == for_capsules("cancel", "W1")[1..] + ["error 3"]
+  })
+}
+
+test "a number is free at once, even on a connection whose call hasn't been told yet" {
+  with_stalled_lab(() => {
+    expect send("other", withdraw("W1")) == ["withdrew W1 of capsules"]
+    expect catch_up(release("W1"))
+      == for_capsules("cancel", "W1") + ["error 3"] + for_tablets("measure", "W1")
+  })
+}
+
 // ## The server against a plain model
 //
 // It knows the example's tablets by heart, and calls none of the real code.

@@ -86,15 +86,14 @@ fn converse(edit connection: listener.Connection, take session: Session, catalog
   ]
 
   loop {
-    now = Clock.monotonic()
-    due = session.due(database.state(), now)
-    for id in due { send(edit connection, session.advance(id, now)) }
-
+    advance_calls(edit connection, edit session)
     connection.mark_idle()
     if not wait_for_line(edit connection, session) { continue }
 
     match rpc.parse(connection.read_line(max_line_size)) {
       :request(request) => {
+        // A batch may have been withdrawn during that wait, and its call mustn't hold its number.
+        advance_calls(edit connection, edit session)
         response = session.handle_request(request, catalog) catch refused {
           rpc.failure(request.id, refused)
         }
@@ -105,6 +104,12 @@ fn converse(edit connection: listener.Connection, take session: Session, catalog
       :notification => {}
     }
   }
+}
+
+fn advance_calls(edit connection: listener.Connection, edit session: Session) {
+  now = Clock.monotonic()
+  due = session.due(database.state(), now)
+  for id in due { send(edit connection, session.advance(id, now)) }
 }
 
 // Returns true if reading a line won't hold up an open call, and false if one may have become due.
