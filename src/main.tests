@@ -1080,6 +1080,70 @@ test "a number is free at once, even on a connection whose call hasn't been told
   })
 }
 
+test "when a withdrawal races a bad result, just one of them is taken" {
+  with_server(() => {
+    _ = send("lab", release("A1"))
+    racers = [("one", withdraw("A1")), ("two", result("A1/water/1", "0.9"))]
+    for (name, _) in racers { connect(name) }
+    heard =
+      simulate(only: [], () => tasks.map(racers, ((name, line)) => send(name, line).join(" ")))
+
+    if heard[1] == "recorded" {
+      expect heard[0] == "error 9" and send("lab", "").last() == "A1: reject"
+    } else {
+      expect heard == ["withdrew A1 of tablets", "not_requested"]
+      expect send("lab", "") == for_tablets("cancel", "A1") + ["error 3"]
+    }
+  })
+}
+
+test "when a call races a withdrawal and a new batch, it's only ever asked for its own" {
+  racers = [("one", release("W1", "capsules")), ("two", withdraw("W1") + release("W1"))]
+  with_server(() => {
+    _ = send("lab", release("W1", "capsules"))
+    for (name, _) in racers { connect(name) }
+    set_disk_fault(:slow(20ms))
+    heard = simulate(only: [], () => tasks.map(racers, ((name, lines)) => send(name, lines)))
+    [one, two] = List.filled_by(2, at => heard[at] + send(racers[at].0, "")) else panic("two ran")
+
+    asked = for_capsules("measure", "W1")
+    ended = for_capsules("cancel", "W1") + ["error 3"]
+    expect send("lab", "") == ended
+    if two == ["withdrew W1 of capsules", "error 4"] {
+      expect one == asked
+    } else {
+      expect two == ["withdrew W1 of capsules"] + for_tablets("measure", "W1")
+      expect one == asked + ended or one == ["error 3"] or one == ["error 4"]
+    }
+  })
+}
+
+test "a withdrawal that can't be saved leaves the batch's calls open" {
+  with_server(() => {
+    _ = send("lab", release("A1", "capsules") + withdraw("A1") + release("A1"))
+    set_disk_fault(:full)
+    since = checkpoint()
+    expect send("lab", withdraw("A1")) == ["error 8"] and not since.was_logged("withdrew")
+    set_disk_fault(:ok)
+    expect answer_tablets("lab", "A1") == ["A1: pass"]
+  })
+}
+
+test "whatever fails, a withdrawal that anyone was told of stands, and no other batch changes" {
+  with_server(() => {
+    _ = send("lab", release("A1") + release("B2") + result("B2/assay/1", "99"))
+    other = standing_report("lab", "B2")
+    connect("other")
+    heard = simulate(() => send("other", withdraw("A1")) + send("lab", ""))
+    was_told = heard.has("withdrew A1 of tablets") or heard.has("error 3")
+
+    connect("after")
+    standing = send("after", report("A1"))
+    expect standing == ["error 3"] or (standing == ["A1: hold"] and not was_told)
+    expect standing_report("after", "B2") == other
+  })
+}
+
 // ## The server against a plain model
 //
 // It knows the example's tablets by heart, and calls none of the real code.
@@ -1096,7 +1160,14 @@ table Answer | assay: Str | water: Str {
   garbled    | `"n/a"`    | `"n/a"`
 }
 
-type Action = call(Client) | answer(Client, Slot, Answer) | hang_up(Client) | time_out | cut_power
+type Action =
+  | call(Client)
+  | answer(Client, Slot, Answer)
+  | withdraw(Client)
+  | hang_up(Client)
+  | time_out
+  | cut_power
+
 type Actions = List<Action> where it.size <= 16
 
 // One value for each slot that has any.
@@ -1181,6 +1252,13 @@ fn Model.news(edit self, client: Int, is_overdue: Bool) -> List<Text> {
   unasked.map(slot => "measure A1/{slot_names[slot]}")
 }
 
+// What the client hears of its open call when the batch is withdrawn.
+fn Model.farewell(self, client: Int) -> List<Text> {
+  asked = @calls.get(client) else return []
+  unanswered = asked.keys().filter(slot => not asked[slot])
+  unanswered.map(slot => "cancel A1/{slot_names[slot]}") + ["error 3"]
+}
+
 // Takes the action on both sides, and compares all that each client hears.
 fn Model.act(edit self, action: Action) {
   match action {
@@ -1199,6 +1277,18 @@ fn Model.act(edit self, action: Action) {
       receipt = @receipt(slot, answer)
       expect send("{client}", result("A1/{slot_names[slot]}", value))
         == [receipt] + @news(client, false)
+    }
+    :withdraw(client) => {
+      heard = send("{client}", withdraw("A1"))
+      if not @is_known {
+        expect heard == ["error 3"]
+      } else if @is_disputed or not @results.is_empty() {
+        expect heard == ["error 9"]
+      } else {
+        expect heard == ["withdrew A1 of tablets"] + @farewell(client)
+        expect send("{1 - client}", "") == @farewell(1 - client)
+        self = Model {}
+      }
     }
     :hang_up(client) => {
       close("{client}")
@@ -1236,5 +1326,16 @@ test "two clients hear just what a plain model says" (opening: Slot, actions: Ac
     for client in 0..2 { connect("{client}") }
     var model = Model {}
     for action in lead_in.first_items(opening) + actions { model.act(action) }
+  })
+}
+
+// Drawn actions would seldom withdraw a batch, since any value bars that.
+test "and so they do while the laboratory measures nothing" (actions: Actions) {
+  with_server(() => {
+    for client in 0..2 { connect("{client}") }
+    var model = Model {}
+    for action in actions {
+      model.act(if action is :answer(by, slot, _) { :answer(by, slot, :nothing) } else { action })
+    }
   })
 }
