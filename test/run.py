@@ -15,8 +15,10 @@ PORT = int(os.environ["PORT"])
 TOKEN = os.urandom(16).hex()
 HIGHEST = "9223372036.854775807"
 
-# A store that was written when every result was a number, and the reports that the server gave then.
+# store.tar.xz was written when every result was a number, and reports.jsonl is what the server gave
+# then. untested.tar.xz was written before there were withdrawals.
 EARLIER = Path(__file__).parent / "earlier"
+EXAMPLE = json.loads((Path(__file__).parent.parent / "example/products.json").read_text())["products"]
 
 
 def product(name, stages, test="assay", **options):
@@ -59,12 +61,12 @@ SMALL = product("small", [{"sample_size": 2, "pass_if": [{"of": "mean", "min": 5
 WIDE = product("wide", [{"sample_size": 2000, "pass_if": [{"of": "mean", "min": 50}]}], "n" * 100)
 
 
-def start_server(products):
+def start_server(products, data="data"):
     with open("products.json", "w") as file:
         json.dump({"products": products}, file)
     command = [os.environ["PROGRAM"], "--listen", f"127.0.0.1:{PORT}", "--products", "products.json"]
     environment = {**os.environ, "TOKENS": f"lab:{TOKEN}"}
-    server = subprocess.Popen(command, env=environment, stdout=subprocess.PIPE)
+    server = subprocess.Popen(command + ["--data", data], env=environment, stdout=subprocess.PIPE)
     server.stdout.readline()
     return server
 
@@ -84,6 +86,10 @@ class Client:
 
     def release(self, batch, product, **options):
         self.send(id=batch, method="release", params={"batch": batch, "product": product, **options})
+
+    def withdraw(self, batch):
+        self.send(id="withdraw", method="withdraw", params={"batch": batch})
+        return self.receive()
 
     def next_response(self, measure):
         """Answers callbacks until a call ends."""
@@ -220,6 +226,40 @@ def check_earlier_batches():
     for earlier in map(json.loads, (EARLIER / "reports.jsonl").read_text().splitlines()):
         client.send(id=1, method="report", params={"batch": earlier["batch"]})
         assert client.receive()["result"] == earlier
+        assert client.withdraw(earlier["batch"])["error"]["code"] == 9
+
+
+def check_earlier_untested_batch():
+    """W7 was saved as capsules, with no replies."""
+    client = Client()
+    assert client.withdraw("W7")["result"] == {"batch": "W7", "product": "capsules"}
+    client.release("W7", "coated")
+    assert all(client.receive()["params"]["product"] == "coated" for _ in range(19))
+
+
+def check_largest_withdrawals():
+    """The laboratory reads nothing until each number has a new batch."""
+    lab, other = Client(), Client()
+    batches = [f"WRONG-{number}" for number in range(16)]
+    for batch in batches:
+        lab.release(batch, "wide")
+    asked = {lab.receive()["id"] for _ in range(16 * 2000)}
+
+    for batch in batches:
+        assert other.withdraw(batch)["result"] == {"batch": batch, "product": "wide"}
+        other.release(batch, "small")
+        assert other.next_response(lambda params: 50)["result"]["verdict"] == "pass"
+
+    ended = []
+    for _ in batches:
+        cancels = [lab.receive() for _ in range(2000)]
+        end = lab.receive()
+        assert end["error"]["code"] == 3
+        for cancel in cancels:
+            assert cancel["method"] == "cancel" and cancel["params"]["id"].startswith(end["id"] + "/")
+            asked.remove(cancel["params"]["id"])
+        ended.append(end["id"])
+    assert not asked and sorted(ended) == sorted(batches)
 
 
 def check_timeout():
@@ -235,6 +275,8 @@ assert start_server([product("untested", [])]).wait(60) == 2
 
 with tarfile.open(EARLIER / "store.tar.xz") as store:
     store.extractall("data")
+with tarfile.open(EARLIER / "untested.tar.xz") as store:
+    store.extractall("untested")
 
 server = start_server([LARGEST, UNIFORM, PURE, SOUND, SMALL, WIDE])
 try:
@@ -245,6 +287,7 @@ try:
     check_largest_in_words()
     with ThreadPoolExecutor(8) as pool:
         list(pool.map(check_most_calls, range(8)))
+    check_largest_withdrawals()
     check_plain_client()
     check_timeout()
 
@@ -256,6 +299,11 @@ try:
     client.release("LARGEST", "largest")
     assert client.receive()["result"] == largest_report
 
+    server.terminate()
+    assert server.wait(60) == 0
+
+    server = start_server(EXAMPLE, data="untested")
+    check_earlier_untested_batch()
     server.terminate()
     assert server.wait(60) == 0
 finally:
