@@ -151,7 +151,7 @@ fn save_reply(id: RawJson, answer: rpc.Answer) -> Receipt {
 // run out of time.
 pub fn Session.due(self, state: State, now: MonotonicTime) -> List<BatchId> {
   @calls.filter_map((id, open) => {
-    has_news = state.turn(id) != open.turn or state.revision(id) != open.revision_seen
+    has_news = state.was_withdrawn(id, open.turn) or state.revision(id) != open.revision_seen
     if has_news or open.deadline <= now { some(id) } else { none }
   })
 }
@@ -169,7 +169,13 @@ pub fn Session.advance(edit self, id: BatchId, now: MonotonicTime) -> Text {
 
   state = database.state()
   edit open = @calls.get(id) else panic("only an open call is due")
-  if state.turn(id) != open.turn { return @end_withdrawn(id, state) }
+  if state.withdrawn_batch(id, open.turn) is some(withdrawn) {
+    // The number may have a new batch by now, so the callbacks are named from the withdrawn one.
+    cancels = open.call.unanswered(withdrawn).map(sample => cancel(id, withdrawn, sample))
+    response = rpc.failure(open.request_id, Refusal(:unknown_batch, "{id} was withdrawn"))
+    @calls.swap_remove(id)
+    return cancels.join("") + response
+  }
 
   batch = state.batch(id) else panic("a batch is saved before its call opens")
   open.revision_seen = batch.revision
@@ -183,14 +189,6 @@ pub fn Session.advance(edit self, id: BatchId, now: MonotonicTime) -> Text {
       unanswered.map(sample => cancel(id, batch, sample)).join("") + response
     }
   }
-}
-
-// The number may belong to a new batch by now, so the callbacks are named from the withdrawn one.
-fn Session.end_withdrawn(edit self, id: BatchId, state: State) -> Text {
-  open = @calls.swap_remove(id) else panic("only an open call is due")
-  batch = state.withdrawn_batch(id, open.turn) else panic("each turn that has ended has its batch")
-  open.call.unanswered(batch).map(sample => cancel(id, batch, sample)).join("")
-    + rpc.failure(open.request_id, Refusal(:unknown_batch, "{id} was withdrawn"))
 }
 
 data MeasureParams is Json {

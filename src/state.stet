@@ -41,6 +41,8 @@ pub fn State.revision(self, id: BatchId) -> Int? { @batches.read(id, batch => ba
 
 pub fn State.turn(self, id: BatchId) -> Turn { @withdrawn.count_under(id) }
 
+pub fn State.was_withdrawn(self, id: BatchId, turn: Turn) -> Bool { @withdrawn.has((id, turn)) }
+
 pub fn State.withdrawn_batch(self, id: BatchId, turn: Turn) -> Batch? { @withdrawn.get((id, turn)) }
 
 // The sample's test, as it was when its batch was opened.

@@ -93,7 +93,8 @@ fn converse(edit connection: listener.Connection, take session: Session, catalog
     match rpc.parse(connection.read_line(max_line_size)) {
       :request(request) => {
         // A batch may have been withdrawn during that wait, and its call mustn't hold its number.
-        advance_calls(edit connection, edit session)
+        if request.method == "release" { advance_calls(edit connection, edit session) }
+
         response = session.handle_request(request, catalog) catch refused {
           rpc.failure(request.id, refused)
         }
