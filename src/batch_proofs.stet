@@ -68,6 +68,27 @@ pub proof fn hold_has_a_cause(batch: Batch) {
   }
 }
 
+pub proof fn untested_has_nothing_to_lose(batch: Batch) {
+  require not batch.is_tested()
+
+  // **No withdrawing away.** A batch that may be withdrawn holds no value or unreadable reply.
+  claim every sheet in batch.sheets {
+    every index: Int {
+      every reply: Reply {
+        if sheet.holds(index, reply) { reply is :failed(_) }
+      }
+    }
+  }
+
+  // Nor has it been rejected.
+  claim batch.verdict() is not :reject
+
+  prove every sheet in batch.sheets { sheet.decision() is :wait } by {
+    sheets.has_one_way(sheet)
+    stages.waits_for_a_first_result(sheet.test, sheet.results)
+  }
+}
+
 // `answers` is the batch with every value that the laboratory would ever give for it, and this one
 // has any part of those.
 pub spec fn Batch.is_part_of(self, answers: Batch) -> Bool {

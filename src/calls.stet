@@ -92,6 +92,13 @@ pub fn Call.advance(edit self, batch: Batch, is_overdue: Bool) -> Step {
 
 // The callbacks to cancel if the batch is rejected or withdrawn.
 pub fn Call.unanswered(self, batch: Batch) -> List<Sample> {
+  claim every sample: Sample {
+    result.has(sample)
+      == (batch.place(sample) is some(none)
+        and @asked.get(sample) is some(count)
+        and batch.failures(sample) <= count)
+  }
+
   @asked.keys().filter(sample => @is_unanswered(batch, sample))
 }
 

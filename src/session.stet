@@ -150,6 +150,10 @@ fn save_reply(id: RawJson, answer: rpc.Answer) -> Receipt {
 // The batches whose calls have a withdrawal or a new reply to look at, from any connection, or have
 // run out of time.
 pub fn Session.due(self, state: State, now: MonotonicTime) -> List<BatchId> {
+  claim every id, open in @calls {
+    if state.was_withdrawn(id, open.turn) { result.has(id) }
+  }
+
   @calls.filter_map((id, open) => {
     has_news = state.was_withdrawn(id, open.turn) or state.revision(id) != open.revision_seen
     if has_news or open.deadline <= now { some(id) } else { none }
@@ -161,13 +165,23 @@ pub fn Session.next_deadline(self) -> MonotonicTime? {
 }
 
 // Returns the callbacks that the batch now needs, or else the lines that end its call.
-pub fn Session.advance(edit self, id: BatchId, now: MonotonicTime) -> Text {
+pub fn Session.advance(edit self, id: BatchId, state: State, now: MonotonicTime) -> Text {
   // A verdict is sent only when the call has ended, and on the very results that ended it.
   claim before reports.of(_, reported) {
     last Call.advance(_, judged, _) returned :finish(_) and identical(judged, reported)
   }
 
-  state = database.state()
+  // **Withdrawn batches.** A call whose batch was withdrawn ends, and asks for nothing more. Nor
+  // does it give a verdict.
+  claim if (old @calls).get(id) is some(open) and state.was_withdrawn(id, open.turn) {
+    not @calls.has(id) and Call.advance never called and reports.of never called
+  }
+
+  // No other call ends, and none moves to another turn.
+  claim every other, open in old @calls {
+    if @calls.get(other) is some(later) { later.turn == open.turn } else { other == id }
+  }
+
   edit open = @calls.get(id) else panic("only an open call is due")
   if state.withdrawn_batch(id, open.turn) is some(withdrawn) {
     // The number may have a new batch by now, so the callbacks are named from the withdrawn one.

@@ -236,3 +236,15 @@ pub proof fn all_received(results: [Result]) {
 
   if results.size > 0 { all_received(results[..results.size - 1]) }
 }
+
+pub proof fn waits_for_a_first_result(test: Test, results: [Result]) {
+  require every place in results { place is none }
+
+  claim test.decide(results) is :wait
+
+  stage = test.stages[0]
+  prove stage.values(results).is_empty()
+  prove stage.sample_size >= 1 by { prove stage.pass_if[0].smallest_sample() >= 1 }
+  prove test.could_pass_at(0, 0, stage.values(results))
+  prove test.decide_stage(0, results) is :wait
+}

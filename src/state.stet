@@ -32,8 +32,32 @@ pub State is saved_state.Stored {
 
     kept = tx.keeps_rule("a batch keeps its limits, results and disputes", nothing_is_lost)
     proved require kept
+
+    // So no number gets a new batch without the old one's calls being able to tell.
+    calls_can_tell = after.withdrawn.all_old_rows(before.withdrawn, _ => false)
+      and after.batches.all_changes(before.batches, (id, _, new_batch) => {
+        new_batch is not none or after.was_withdrawn(id, before.turn(id))
+      })
+
+    marked = tx.keeps_rule("a batch that's removed stays marked as withdrawn", calls_can_tell)
+    proved require marked
+    if not tx.skips_proof {
+      proved require if before.has_turns_in_order() { after.has_turns_in_order() }
+    }
   }
 }
+
+// Just the turns before a number's current one are marked, so a new call isn't taken for an old
+// one.
+spec fn State.has_turns_in_order(self) -> Bool {
+  every id: BatchId {
+    every turn: Turn {
+      (@withdrawn.row((id, turn)) is not none) == (0 <= turn < @withdrawn.count_in(:under(id)))
+    }
+  }
+}
+
+pub proof fn turns_start_in_order() { claim State {}.has_turns_in_order() }
 
 pub fn State.batch(self, id: BatchId) -> Batch? { @batches.get(id) }
 
@@ -84,6 +108,23 @@ pub fn State.open(edit self, id: BatchId, product: Name, catalog: Catalog) {
 
 // Frees the batch's number, and returns the product that it had.
 pub fn State.withdraw(edit self, id: BatchId) -> Name {
+  // **Withdrawing.** It changes no other batch, and if it's refused, it changes nothing.
+  claim every other: BatchId {
+    other == id or identical(@batches.row(other), (old @batches).row(other))
+  }
+
+  claim if fails { identical(self, old self) }
+  claim succeeds == ((old @batches).row(id) is some(batch) and not batch.is_tested())
+
+  // The number is free, and the batch is set aside as it stood, under the turn that its calls have.
+  claim if succeeds and (old @batches).row(id) is some(batch) {
+    result == batch.product
+      and @batches.row(id) is none
+      and identical(@withdrawn.row((id, (old self).turn(id))), some(batch))
+  }
+
+  claim if (old self).has_turns_in_order() { @has_turns_in_order() }
+
   batch = @batches.get(id) else fail Refusal(:unknown_batch, "there's no such batch")
 
   // Otherwise a bad result could be withdrawn with its batch, and the batch tested afresh.

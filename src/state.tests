@@ -65,12 +65,29 @@ fn try_to_start_over(reply: Reply) {
     for reopens in [false, true] {
       expect database.change(rules.no_caller(), (state, tx) => {
         tx.skip_proof()
+        state.withdrawn.insert(("A1", 0), state.batch("A1") else panic("it was just opened"))
         state.batches.remove("A1")
         if reopens { state.open("A1", "tablets", catalog()) }
       }) fails error.Error { .. }
     }
 
     expect genuine is not none and database.state().batch("A1") == genuine
+  }
+}
+
+fn try_to_hide_a_withdrawal() {
+  with saved_state.Store = database.open_in("data", saved_state.Options {}) {
+    database.change(rules.no_caller(), (state, _) => state.open("A1", "tablets", catalog()))
+    expect database.change(rules.no_caller(), (state, tx) => {
+      tx.skip_proof()
+      state.batches.remove("A1")
+    }) fails error.Error { .. }
+
+    expect database.change(rules.no_caller(), (state, _) => state.withdraw("A1")) == "tablets"
+    expect database.change(rules.no_caller(), (state, tx) => {
+      tx.skip_proof()
+      state.withdrawn.remove(("A1", 0))
+    }) fails error.Error { .. }
   }
 }
 
@@ -125,4 +142,9 @@ test "the store refuses a change to a result, a dispute, the limits or the produ
 test "the store refuses a change that would erase a result or a dispute"
     with Fs, Disk, FileInfo, FileControl = FakeDisk.new() {
   try_to_start_over(each(Reply.measured(:number(0.9)), :unreadable(">5")))
+}
+
+test "the store refuses a change that would hide a withdrawal from the batch's calls"
+    with Fs, Disk, FileInfo, FileControl = FakeDisk.new() {
+  try_to_hide_a_withdrawal()
 }

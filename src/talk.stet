@@ -110,7 +110,10 @@ fn converse(edit connection: listener.Connection, take session: Session, catalog
 fn advance_calls(edit connection: listener.Connection, edit session: Session) {
   now = Clock.monotonic()
   due = session.due(database.state(), now)
-  for id in due { send(edit connection, session.advance(id, now)) }
+  for id in due {
+    lines = session.advance(id, database.state(), now)
+    send(edit connection, lines)
+  }
 }
 
 // Returns true if reading a line won't hold up an open call, and false if one may have become due.
