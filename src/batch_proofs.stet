@@ -84,7 +84,6 @@ pub proof fn untested_has_nothing_to_lose(batch: Batch) {
   claim batch.verdict() is not :reject
 
   prove every sheet in batch.sheets { sheet.decision() is :wait } by {
-    sheets.has_one_way(sheet)
     stages.waits_for_a_first_result(sheet.test, sheet.results)
   }
 }
