@@ -4,6 +4,7 @@ A TCP server that recommends whether to **pass**, **reject** or **hold** a batch
 batch is an open call. The server calls back for all the measurements that it needs at once, widens
 a borderline sample where the team's limits allow, and ends the call with a verdict and its
 arithmetic. Results are saved, so calling again resumes a batch and never starts it afresh.
+A batch that was opened by mistake can be withdrawn, until its first result.
 
 ## Run it
 
@@ -121,6 +122,27 @@ connection can have 256 calls open. While the server waits for a client to read,
 | `unreadable` | It isn't a result that its test takes. It's kept as text, and the batch can't pass |
 | `not_requested` | The id names no sample of a known batch, and nothing was saved |
 
+`withdraw` takes a `batch`, and frees a number that was opened by mistake. Its result comes once the
+change is on disk, and each withdrawal is logged with the client's name, the batch and its product.
+
+    > {"id":3,"method":"withdraw","params":{"batch":"W1"}}
+    < {"id":3,"result":{"batch":"W1","product":"capsules"}}
+    < {"method":"cancel","params":{"id":"W1/dissolution/1"}}
+    < …
+    < {"id":2,"error":{"code":3,"message":"W1 was withdrawn"}}
+
+- Each call that's open for the batch, on any connection, has its unanswered callbacks canceled, and
+  then ends with error 3. Its connection and its other calls go on.
+- `report` then gets error 3, and a reply gets `not_requested`. The next `release` is a first call,
+  which may name any product and takes its current limits. From then on, callback ids name the new
+  batch's samples, even in a reply that was meant for the old one.
+
+| `withdraw` gets error | If |
+|-|-|
+| 3 | The batch is unknown, or already withdrawn |
+| 9 | The batch has a value or an unreadable reply, even a good or an early one. The message names the test, and nothing changes. Errors and `null` results don't count |
+| 8 | The withdrawal may not have been saved. `report` tells whether the batch is still there |
+
 A report has each test's results and incidents. For each stage that was reached, it has the `sum`,
 the `sum_of_squares` and a check of each limit. The sums are null if the results comply or don't. A
 number is exact unless it ends in `...`.
@@ -170,14 +192,28 @@ and so is telling `"ND"`, `"<0.05"` and the two answers from a reply that's unre
   is kept there too, and the batch doesn't pass. A reply to any sample up to the last stage's never
   gets `not_requested`, and any other reply does.
 - `recorded`, `disputed` and `unreadable` are given only by a save that succeeded.
-- No change to the store loses or replaces a batch's results, disputes or limits.
+- No change to the store loses or replaces a batch's results or disputes. Its limits stay too, unless
+  it's withdrawn.
 - A first release call is accepted for any product in the file, and starts with all of its tests. A
   later one finds the batch as it was.
 
 These stop at the store's functions. That src/session.stet reads a reply by its batch's own test,
 hands it to them and sends the receipt under the same id is only tested.
 
-**An open call** (src/calls.stet, src/call_proofs.stet). Each time that it looks at its batch:
+**Withdrawing** (src/state.stet, src/batch_proofs.stet, src/session.stet)
+
+- **A withdrawal changes no other batch,** and one that's refused changes nothing.
+- It's accepted exactly when the batch is known and has no value or dispute. So no rejected batch is
+  ever withdrawn.
+- No batch is removed without being marked as withdrawn, and the mark stays while the server runs.
+- **A call whose batch has that mark is due to look, and ends when it does,** with no more callbacks
+  and no verdict, whether or not the number has a new batch.
+
+That a call knows which of its number's batches it was opened for, wakes up, and sends the cancels
+and error 3, is only tested. So is that a confirmed withdrawal survives a crash.
+
+**An open call** (src/calls.stet, src/call_proofs.stet). Each time that it looks at a batch that
+hasn't been withdrawn:
 
 - It either ends, or asks at once for all the missing samples that it hasn't yet asked for, of the
   stages that were reached. It asks for no others.
@@ -201,7 +237,8 @@ accepted its token. That a wrong token is refused is only tested.
 
 ## What's checked at run time
 
-- At every save, that no batch loses a result, a dispute or its limits. That backs up the proof.
+- At every save, that no batch loses a result or a dispute, or changes its limits, and that one
+  that's removed is marked as withdrawn. That backs up the proofs.
 - At every reply, that the value to be saved is one that its test takes.
 - At startup, that the file's products are well formed. For one thing, a product's tests have to
   have different names, since a reply goes to the first test with its name.
@@ -217,16 +254,19 @@ Besides the jobs that are named above:
   that a report lists every value that was sent, and which of two ways it shows.
 - **Starting up:** that a products file with an unknown field is refused whatever the settings, and
   that an earlier version's disputes are told apart as values and unreadable replies. test/run.py
-  opens a store that an earlier version wrote, and expects the reports that it gave.
+  opens stores that earlier versions wrote, expects the reports that they gave, and withdraws a
+  batch.
 - **The protocol:** the messages and their errors, timeouts, the limits on a connection, lines that
   come in pieces, clients that write before they read, and that no sample is listed twice in one
-  round of callbacks. Two clients that call, answer, hang up and lose power have to hear just what a
-  plain model says (src/main.tests).
+  round of callbacks. Two clients that call, answer, withdraw, hang up and lose power have to hear
+  just what a plain model says (src/main.tests).
 - **Crashes and races.** A result with a receipt survives a crash or a failing disk, and replies
-  that race on several connections give one verdict.
+  that race on several connections give one verdict. If a result races a withdrawal, just one of
+  them is taken.
 
 A second plain model, in src/batches.tests, checks the proved rules from outside. After each reply
 it has to agree on pass, reject or hold, and on the samples that are still wanted, with early and
 extra values too, and with results that aren't numbers.
 
-The server can't tell if a laboratory withholds a result, or gives a batch a new number.
+The server can't tell if a laboratory withholds a result, or gives a batch a new number. Nor can it
+tell if a batch is withdrawn by someone who knows of a result that hasn't been sent yet.
