@@ -1129,6 +1129,18 @@ test "a withdrawal that can't be saved leaves the batch's calls open" {
   })
 }
 
+test "a call on a number's second batch hears of its withdrawal after a disk failure and upkeep" {
+  with_server(() => {
+    _ = send("lab", release("A1", "capsules") + withdraw("A1") + release("A1", "tablets", 999_999))
+    set_disk_fault(:error)
+    expect send("lab", release("B2")) == ["error 8"]
+    set_disk_fault(:ok)
+    wait(72h, jumps: 10)
+    expect send("lab", withdraw("A1"))
+      == ["withdrew A1 of tablets"] + for_tablets("cancel", "A1") + ["error 3"]
+  })
+}
+
 test "whatever fails, a withdrawal that anyone was told of stands, and no other batch changes" {
   with_server(() => {
     _ = send("lab", release("A1") + release("B2") + result("B2/assay/1", "99"))
