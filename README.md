@@ -202,9 +202,9 @@ hands it to them and sends the receipt under the same id is only tested.
 
 **Withdrawing** (src/state.stet, src/batch_proofs.stet, src/session.stet)
 
-- **A withdrawal changes no other batch,** and one that's refused changes nothing.
-- It's accepted exactly when the batch is known and has no value or dispute. So no rejected batch is
-  ever withdrawn.
+- **A withdrawal changes no other batch.**
+- It's refused exactly when the batch is unknown or has a value or a dispute, and then it changes
+  nothing. So no rejected batch is ever withdrawn. One that isn't refused can still fail to be saved.
 - No batch is removed without being marked as withdrawn, and the mark stays while the server runs.
 - **A call whose batch has that mark is due to look, and ends when it does,** with no more callbacks
   and no verdict, whether or not the number has a new batch.

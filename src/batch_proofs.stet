@@ -88,6 +88,20 @@ pub proof fn untested_has_nothing_to_lose(batch: Batch) {
   }
 }
 
+pub proof fn failures_are_not_tests(batch: Batch) {
+  require every sheet in batch.sheets { sheet.disputes.is_empty() }
+  require every sample: Sample { batch.place(sample) is not some(some(_)) }
+
+  // A batch with no value or dispute may be withdrawn, however many attempts have failed.
+  claim not batch.is_tested()
+
+  prove every position, sheet in batch.sheets {
+    every index, place in sheet.results {
+      batch.place(Sample { sheet: position, index }) == some(place)
+    }
+  }
+}
+
 // `answers` is the batch with every value that the laboratory would ever give for it, and this one
 // has any part of those.
 pub spec fn Batch.is_part_of(self, answers: Batch) -> Bool {
