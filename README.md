@@ -157,8 +157,18 @@ and the sample can be measured again.
 
 ## What's proved
 
-`stet prove` shows these for any limits and results, and for every call of a function that returns.
-The proofs take it on trust that the libraries' store works as its authors say.
+`stet prove` shows the rules below for any limits and results. The proofs cover what the server
+decides, and don't show that it always gets as far as deciding. They take it on trust that the
+libraries' store works as its authors say.
+
+**The steps on either side of a decision are only tested:**
+
+- Reading the products file, the requests and the replies. That includes telling a number, `"ND"`,
+  `"<0.05"` or `"complies"` from a reply that's unreadable.
+- Handing each request or reply to the right batch and test.
+- Waking an open call after a reply or a withdrawal, or when its time runs out.
+- Sending what was decided, under the right id: callbacks, cancels, receipts, results and errors.
+- Finding results and withdrawals again after a crash, or in a store that an earlier version wrote.
 
 **The verdict** (src/limits.stet, src/acceptance_value.stet, and the files of proofs beside them)
 
@@ -181,56 +191,51 @@ The proofs take it on trust that the libraries' store works as its authors say.
   is then, unless it has failed. Every later stage counts the results that were already in.
 - A test that hasn't failed calls for just the samples that either of its ways calls for.
 
-These start from the limits and the results as they're saved. Reading them from JSON is only tested,
-and so is telling `"ND"`, `"<0.05"` and the two answers from a reply that's unreadable.
-
 **Replies and receipts** (src/state.stet, src/sheets.stet)
 
 - A reply changes only the batch, test and sample that it names, and a callback's id reads back as
   the sample that it was made from.
 - A value that gets `recorded` is saved under that sample. One that gets `disputed` or `unreadable`
-  is kept there too, and the batch doesn't pass. A reply to any sample up to the last stage's never
-  gets `not_requested`, and any other reply does.
+  is kept there too, and the batch doesn't pass. A reply gets `not_requested` exactly when its
+  batch or test is unknown, or its sample is beyond the last stage's.
 - `recorded`, `disputed` and `unreadable` are given only by a save that succeeded.
 - No change to the store loses or replaces a batch's results or disputes. Its limits stay too, unless
   it's withdrawn.
 - A first release call is accepted for any product in the file, and starts with all of its tests. A
   later one finds the batch as it was.
 
-These stop at the store's functions. That src/session.stet reads a reply by its batch's own test,
-hands it to them and sends the receipt under the same id is only tested.
-
 **Withdrawing** (src/state.stet, src/batch_proofs.stet, src/session.stet)
 
 - **A withdrawal changes no other batch.**
 - It's refused exactly when the batch is unknown or has a value or a dispute, and then it changes
   nothing. So no rejected batch is ever withdrawn. One that isn't refused can still fail to be saved.
-- No batch is removed without being marked as withdrawn, and the mark stays while the server runs.
-- **A call whose batch has that mark is due to look, and ends when it does,** with no more callbacks
-  and no verdict, whether or not the number has a new batch.
+- Whenever a batch is removed, the server remembers it as withdrawn for as long as it runs.
+- **A call for a withdrawn batch ends the next time that it wakes,** with no verdict, even if the
+  number has a new batch by then.
 
-That a call knows which of its number's batches it was opened for, wakes up, and sends the cancels
-and error 3, is only tested. So is that a confirmed withdrawal survives a crash.
+That a call remembers the right one of its number's batches when it opens is only tested. So is that
+it sends just the cancels and error 3 as it ends, and no more callbacks.
 
-**An open call** (src/calls.stet, src/call_proofs.stet). Each time that it looks at a batch that
-hasn't been withdrawn:
+**An open call** (src/calls.stet, src/call_proofs.stet). Each time that it wakes, unless its batch
+has been withdrawn:
 
 - It either ends, or asks at once for all the missing samples that it hasn't yet asked for, of the
   stages that were reached. It asks for no others.
 - It ends if the batch has passed or is rejected, or its time has run out. It stays open only while
   the laboratory owes it an answer. While there's time, it ends in a hold only if the laboratory has
-  failed to measure each missing sample since this call asked for it.
+  answered for each missing sample since this call asked for it, with an error, `null` or something
+  unreadable.
 - Only a rejection cancels callbacks, and it cancels just the unanswered ones.
 - The report is made once the call has ended, from the results that ended it, and has their verdict.
 
 From a new batch, **the verdict that a call ends with is also the same in any order of replies**,
-including early and repeated ones, and however often the call is made again. That needs three
-things, since a call can end before a dispute comes. Time doesn't run out. The laboratory has one
-answer for each sample, which is one value, or else nothing but failures and unreadable replies. And
-no unreadable reply is for a stage that's never reached.
+including early and repeated ones, and however often the call is made again. A call can end before
+a late reply comes, so this is proved only where:
 
-The proofs of order run the real batch and call, without the store or a connection. That a call does
-look again after each reply and at its deadline, and that what it decides is sent, is only tested.
+- Time doesn't run out.
+- Each sample gets either one value and nothing else, or no value at all. So an error that's
+  followed by a value isn't covered: the call may end in a hold before the value comes.
+- No unreadable reply is for a stage that's never reached.
 
 **Signing in** (src/talk.stet). A connection doesn't read or change the store until the library has
 accepted its token. That a wrong token is refused is only tested.
