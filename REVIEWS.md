@@ -45,8 +45,8 @@ come first. "Good results" are assay 100 and 100, and water 0.2.
    a rejected batch was tested afresh and passed. A store whose last record was cut short, as by a
    bad copy, starts even with `DATA_THERE=1`, and its rejected batch is back on hold. README.md
    names only the first case. Both are logged at startup. Should an empty store need a flag?
-7. **One slip ties up a printed number for good.** Water sent as `0.30000000000000004`, which is 0.1
-   + 0.2 in floating point, is unreadable. The batch can then never pass, even once 0.3 is sent, and
+7. **One slip ties up a printed number for good.** Water sent as `0.30000000000000004`, as floating
+   point often gives, is unreadable. The batch can then never pass, even once 0.3 is sent, and
    `withdraw` gets error 9. So does a batch of the wrong product that has one good result, which is
    the open question in NOTES.md. Should someone be able to clear these, on the record?
 8. **Withdrawn batches can fill the memory.** With a limit of 128 MB, releasing and withdrawing one
