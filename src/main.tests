@@ -1,5 +1,7 @@
 // These tests run the real main on a simulated network, disk and clock.
 import json
+import net
+import streams
 import tasks
 import server/scenarios {
   checkpoint, close, kill, power_loss, send_sigterm, set_disk_fault, start, wait, write_bytes,
@@ -1153,6 +1155,108 @@ test "whatever fails, a withdrawal that anyone was told of stands, and no other 
     standing = send("after", report("A1"))
     expect standing == ["error 3"] or (standing == ["A1: hold"] and not was_told)
     expect standing_report("after", "B2") == other
+  })
+}
+
+// ## A laboratory that reads slowly
+
+// A client that reads only when it's told to, where `send` reads all that there is.
+unique type SlowLab { socket: net.Conn, lines: streams.LineReader }
+
+fn SlowLab.new() -> SlowLab {
+  socket = net.connect("127.0.0.1", scenarios.port)
+  var lab = SlowLab { socket, lines: streams.LineReader.new(1 << 20) }
+  lab.write(sign_in(token))
+  expect lab.hear() == "signed in as lab"
+  lab
+}
+
+fn SlowLab.write(self, lines: Str) { @socket.add(lines) }
+
+// Reads one line, and returns its summary.
+fn SlowLab.hear(edit self) -> Text {
+  has_line = tasks.limit_waits(5s, () => @socket.next_line(edit @lines)) catch e {
+    return if e.cause is :timed_out { "nothing" } else { "reset" }
+  }
+
+  if has_line { summary(@lines.line().utf8_lossy()) } else { "closed" }
+}
+
+// Opens the batches A1, A2 and so on. Twenty have more callbacks than a simulated socket holds.
+fn release_coated(count: Size) -> Text {
+  List.filled_by(count, at => release("A{at + 1}", "coated")).join("")
+}
+
+// A good result, unless it's for A1's appearance and that's to be bad.
+fn coated_result(sample: Str, first_appearance: Str) -> Text {
+  value = match sample.split('/').get(1) {
+    some("impurity") => `"ND"`
+    some("uniformity") => "100"
+    else => if sample == "A1/appearance/1" { first_appearance } else { complies }
+  }
+
+  result(sample, value)
+}
+
+// Answers callbacks until it has heard that many calls end, and returns all else that it heard.
+fn SlowLab.finish_calls(edit self, count: Size) -> List<Text> {
+  var heard = List<Text>(), ended = 0
+  while ended < count {
+    line = @hear()
+    expect line != "nothing" and line != "reset" and line != "closed"
+    if line.strip_prefix("measure ") is some(sample) {
+      @write(coated_result(sample, complies))
+    } else {
+      if line.contains(": ") { ended += 1 }
+      heard.push(line)
+    }
+  }
+
+  heard
+}
+
+test "a laboratory that answers a callback a second has each result saved, and stays connected" {
+  set_time_limit(120s)
+  with_server(() => {
+    var slow = SlowLab()
+    slow.write(release_coated(150))
+    for second in 0..130 {
+      sample = slow.hear().strip_prefix("measure ").map(id => copy id) else panic("no callback")
+      slow.write(coated_result(sample, does_not_comply))
+      wait(1s)
+
+      shown = standing_report("lab", "A{second / 19 + 1}")
+      expect shown.tests.sum(test => test.results.count(place => place is not none))
+        == second % 19 + 1
+      if second == 0 { expect shown.verdict == :reject }
+    }
+
+    heard = slow.finish_calls(150)
+    expect heard.count(line => line == "recorded") == 150 * 19
+    expect heard.has("A1: reject") and heard.count(line => line.ends_with(": pass")) == 149
+    expect slow.hear() == "nothing"
+  })
+}
+
+test "a laboratory may neither read nor send for ten minutes" {
+  set_time_limit(120s)
+  with_server(() => {
+    var slow = SlowLab()
+    slow.write(release_coated(256))
+    wait(10m)
+    expect slow.finish_calls(256).count(line => line.ends_with(": pass")) == 256
+  })
+}
+
+test "a bad result from a laboratory that reads nothing survives a crash" {
+  with_server(() => {
+    slow = SlowLab()
+    slow.write(release_coated(256) + result("A1/appearance/1", does_not_comply))
+    wait(5s)
+    kill()
+    start([])
+    connect("after")
+    expect send("after", release("A1", "coated")) == ["A1: reject"]
   })
 }
 
