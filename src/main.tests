@@ -451,16 +451,20 @@ table Outpouring | lines_each: Int {
   refusals       | 1
 }
 
-// A simulated socket holds 64 KB, and each of these is more than that in both directions.
-test "whatever it's being sent, a client that writes before it reads gets every answer" {
-  kind = each(Outpouring.all)
-  lines = List.filled_by(250, number => match kind {
+// Lines whose answers are more than the 64 KB that a simulated socket holds. A1 has to be known.
+fn Outpouring.lines(self) -> List<Text> {
+  List.filled_by(250, number => match self {
     :callbacks => release("{"B".repeat(60)}{number}")
     :receipts => result("{"x".repeat(1_000)}{number}", "1")
     :reports => report("A1")
     :refusals => request("x".repeat(1_000), "erase", json.object())
   })
+}
 
+// The padding makes it more than a socket holds in both directions.
+test "whatever it's being sent, a client that writes before it reads gets every answer" {
+  kind = each(Outpouring.all)
+  lines = kind.lines()
   with_server(() => {
     _ = send("lab", release("A1"))
     padded = lines.map(line => line.pad_start(2_000)).join("")
@@ -1257,6 +1261,39 @@ test "a bad result from a laboratory that reads nothing survives a crash" {
     start([])
     connect("after")
     expect send("after", release("A1", "coated")) == ["A1: reject"]
+  })
+}
+
+type Minutes = Int where 0 <= it <= 59
+type Lines = Int where 0 <= it <= 100
+
+// The laboratory reads some lines, and does nothing for a while before it sends a result.
+data Stint { reads: Lines, pause: Minutes }
+
+type Stints = List<Stint> where 1 <= it.size <= 2
+
+test "whatever a client has yet to read, its replies are saved and it misses nothing" (
+  kind: Outpouring,
+  stints: Stints,
+) {
+  set_time_limit(120s)
+  with_server(() => {
+    var slow = SlowLab()
+    slow.write(release("A1", "capsules") + kind.lines().join(""))
+
+    var heard = List<Text>()
+    for index, stint in stints {
+      for _ in 0..stint.reads { heard.push(slow.hear()) }
+      wait(1m * stint.pause, jumps: 2)
+      slow.write(result("A1/dissolution/{index + 1}", "90"))
+      wait(5s)
+      expect standing_report("lab", "A1").tests[0].results[index] == "90"
+    }
+
+    answered = 6 + 250 * kind.lines_each
+    while heard.size < answered + stints.size { heard.push(slow.hear()) }
+    expect not heard.has("nothing") and not heard.has("reset") and not heard.has("closed")
+    expect heard[answered..] == repeated(stints.size, "recorded") and slow.hear() == "nothing"
   })
 }
 

@@ -78,9 +78,9 @@ fn token_owner(
 // A Refusal from here ends the connection. After a bad line, the client may be speaking another
 // protocol. After a reply that wasn't saved, its calls mustn't go on to a verdict without it.
 fn converse(edit connection: listener.Connection, take session: Session, catalog: Catalog) {
-  // No other way of writing is used, since it could wait for a client that's waiting to write.
+  // **Slow readers.** Nothing here waits for the client to read, since its replies would wait too.
   claim never uses network.io except [
-    listener.Connection.send_while_reading,
+    Net.write_some,
     listener.Connection.read_line,
     listener.Connection.wait_for_more_input_or,
   ]
