@@ -1,10 +1,7 @@
 # Notes
 
 ## Open questions
-- **Which batches can't be withdrawn?** The request for `withdraw` gave error 9, but not when it's
-  due. Rules 3, 7 and 8 settle it for now: a batch that has any value or unreadable reply, even a
-  good or an early one, can't be withdrawn. So a wrong product that's noticed only after the first
-  result still ties up its number. Freeing that would take a change to those rules.
+None.
 
 ## Rules that must always hold
 1. **A batch with a missing required result never passes.**
@@ -25,11 +22,13 @@
 12. **A withdrawal that was confirmed survives a crash, and changes no other batch.**
 13. **A call that was open for a withdrawn batch ends.** It never goes on with a new batch of that
     number, however soon that's opened.
+14. **A reply is saved however slowly its client reads,** and a receipt comes only once it's on disk.
 
 ## Other rules
 - A batch keeps the product and the limits of its first release call. It's removed only by
   `withdraw`, which frees its number.
-- Failed attempts, whether errors or `null`, don't bar a withdrawal, and are dropped with the batch.
+- Any value or unreadable reply bars a withdrawal. Failed attempts, whether errors or `null`, don't,
+  and are dropped with the batch.
 - A reply is read by the tests that its batch was opened with, and a saved unreadable reply stays
   unreadable.
 - Batches are held in memory. Once that's 75% full, a change that adds data gets error 8. A
@@ -55,6 +54,11 @@
 - A retested test's report shows each sample's first value, and the arithmetic of those. Its
   `decision` is `fail`, whatever its stages say.
 - A rejection's report has the results that were in by then. Later ones are still saved.
-- A signed-in connection with no open call is closed after an hour's silence.
-- A connection is closed if one line takes over 30 seconds to arrive. Its calls go on meanwhile.
+- A signed-in connection with no open call and nothing waiting to be sent is closed after an hour's
+  silence.
+- A connection is closed if one line takes over 30 seconds to arrive. Its calls go on meanwhile. That
+  time doesn't run out while the client has lines waiting to be sent.
+- A slow reader's calls go on at the server's pace, so a call may have ended, or run out of time,
+  before its client has read its callbacks.
+- A client that closes its sending side, or sends a bad line, is still sent what was waiting for it.
 - A client's notifications are ignored, and JSON-RPC's arrays of requests are refused.

@@ -84,9 +84,8 @@ each.
 ## The protocol
 
 JSON-RPC 2.0 in both directions, with one message of up to 64 KiB on each line from the client. A
-connection can have 256 calls open. While the server waits for a client to read, it takes in up to
-128 MiB from it, or less if memory is short. Here `>` is the client, and each message's
-`"jsonrpc":"2.0"` is left out.
+connection can have 256 calls open. Here `>` is the client, and each message's `"jsonrpc":"2.0"` is
+left out.
 
     > {"id":1,"method":"sign_in","params":{"token":"…"}}
     < {"id":1,"result":{"name":"lab"}}
@@ -121,6 +120,17 @@ connection can have 256 calls open. While the server waits for a client to read,
 | `disputed` | The sample already has another value. This one is kept too, and the batch can't pass |
 | `unreadable` | It isn't a result that its test takes. It's kept as text, and the batch can't pass |
 | `not_requested` | The id names no sample of a known batch, and nothing was saved |
+
+**A client may read as slowly as it likes.** Its replies are saved as they arrive, one after another,
+and their receipts wait their turn. It's cut off in two cases, and each is logged:
+
+- It has lines waiting, and has neither read nor sent anything for an hour. TCP shows reading only in
+  steps, which can be a few hundred KB.
+- Over **512 MiB** is waiting for it, or less if memory is short: about a third of what's free. That's
+  the limit on a connection's memory, along with up to 128 MiB of input that it has taken in.
+
+The server first saves the replies that it has taken in. It then resets the connection, and what was
+waiting is lost.
 
 `withdraw` takes a `batch`, and frees a number that was opened by mistake. Its result comes once the
 change is on disk, and each withdrawal is logged with the client's name, the batch and its product.
@@ -262,7 +272,7 @@ Besides the jobs that are named above:
   opens stores that earlier versions wrote, expects the reports that they gave, and withdraws a
   batch.
 - **The protocol:** the messages and their errors, timeouts, the limits on a connection, lines that
-  come in pieces, clients that write before they read, and that no sample is listed twice in one
+  come in pieces, clients that read slowly or write before they read, and that no sample is listed twice in one
   round of callbacks. Two clients that call, answer, withdraw, hang up and lose power have to hear
   just what a plain model says (src/main.tests).
 - **Crashes and races.** A result with a receipt survives a crash or a failing disk, and replies

@@ -1041,8 +1041,9 @@ test "a result can't be withdrawn with its batch, and the refusal says why" {
   })
 }
 
-// "lab" has a call open for W1 as capsules, which can't look at its batch. That's because "lab"
-// isn't reading, and the server is partway through callbacks for A1 that no socket could hold.
+// "lab" has a call open for W1 as capsules, and can't be told anything about it. That's because
+// "lab" isn't reading, and the server is partway through callbacks for A1 that no socket could
+// hold.
 fn with_stalled_lab(scene: fn()) {
   with_server(() => {
     kill()
@@ -1069,6 +1070,37 @@ fn catch_up(lines: Str) -> List<Text> {
 }
 
 test "a call that wakes late ends on its own batch, whatever its number has been through" {
+  product = each("capsules", "tablets")
+  history = [
+    spilled("W1/dissolution/1"),
+    withdraw("W1"),
+    release("W1", "capsules"),
+    spilled("W1/dissolution/2"),
+    withdraw("W1"),
+    release("W1", product),
+  ]
+  with_server(() => {
+    var late = SlowLab()
+    late.write(release("W1", "capsules"))
+    for _ in 0..6 { _ = late.hear() }
+
+    // Its connection is busy with a reply, whose save is queued behind all of those changes.
+    others = List.filled_by(history.size, _ => SlowLab())
+    set_disk_fault(:slow(1s))
+    for index, line in history {
+      others[index].write(line)
+      wait(50ms)
+    }
+
+    late.write(spilled("W1/assay/9") + release("W1", product))
+    wait(10s)
+    expect late.hear() == "not_requested"
+    expect List.filled_by(6, _ => late.hear()) == for_capsules("cancel", "W1")[1..] + ["error 3"]
+    expect late.hear().starts_with("measure W1/")
+  })
+}
+
+test "and so does one whose client reads late" {
   product = each("capsules", "tablets")
   with_stalled_lab(() => {
     _ = send("other", spilled("W1/dissolution/1") + withdraw("W1"))
@@ -1261,6 +1293,93 @@ test "a bad result from a laboratory that reads nothing survives a crash" {
     start([])
     connect("after")
     expect send("after", release("A1", "coated")) == ["A1: reject"]
+  })
+}
+
+// A laboratory with more callbacks waiting than its socket holds.
+fn stalled_lab() -> SlowLab {
+  slow = SlowLab()
+  slow.write(release_coated(40))
+  wait(5s)
+  slow
+}
+
+// Reads all that there is, and returns what wasn't a callback, and then how the input ended.
+fn SlowLab.hear_the_rest(edit self) -> List<Text> {
+  var heard = List<Text>()
+  loop {
+    line = @hear()
+    if not line.starts_with("measure ") { heard.push(line) }
+    if line == "nothing" or line == "reset" or line == "closed" { return heard }
+  }
+}
+
+test "a laboratory is cut off once it has neither read nor sent anything for an hour" {
+  activity = each("none", "reads", "sends")
+  with_server(() => {
+    var slow = stalled_lab()
+    if activity != "none" { wait(50m, jumps: 5) }
+    if activity == "reads" {
+      for _ in 0..100 { _ = slow.hear() }
+    }
+
+    if activity == "sends" { slow.write(result("A1/impurity/1", "0.1")) }
+    wait(15s)
+
+    since = checkpoint()
+    wait(59m, jumps: 5)
+    expect not since.was_logged("cut off")
+    wait(1m)
+    expect since.was_logged("cut off lab: it neither read nor sent anything for an hour")
+    expect slow.hear_the_rest() == ["reset"]
+  })
+}
+
+test "a slow laboratory's lines may always be cut in the middle" {
+  line = result("A1/impurity/1", "0.1")
+  with_server(() => {
+    var slow = stalled_lab()
+    slow.write(line[..20])
+    for _ in 0..5 {
+      wait(20s)
+      slow.write(line[20..] + line[..20])
+    }
+
+    expect slow.hear_the_rest() == repeated(5, "recorded") + ["nothing"]
+  })
+}
+
+test "however its connection ends, a slow laboratory first hears all that it's owed" {
+  (last_words, expected) = each(
+    ("", "recorded, closed"),
+    ("HELLO\n", "recorded, error -32700, closed"),
+    ("x".repeat(70_000), "recorded, error -32600, closed"),
+  )
+  with_server(() => {
+    var slow = stalled_lab()
+    slow.write(result("A1/impurity/1", "0.1") + last_words)
+    if last_words == "" { Net.shutdown(slow.socket) }
+    wait(5m)
+    expect slow.hear_the_rest().join(", ") == expected
+  })
+}
+
+test "a shutdown gives a slow laboratory a moment to read, and doesn't wait for it" {
+  reads = each(false, true)
+  with_server(() => {
+    var slow = stalled_lab()
+    slow.write(result("A1/impurity/1", "0.1"))
+    wait(1s)
+    since = checkpoint()
+    tasks.all(() => {
+      _ = tasks.sleep(1s)
+      if reads {
+        expect slow.hear_the_rest() == ["recorded", "error 7", "closed"]
+      }
+    }, send_sigterm)
+
+    expect since.exit_codes() == [0]
+    if not reads { expect slow.hear_the_rest() == ["reset"] }
   })
 }
 

@@ -2,10 +2,12 @@
 // sends whatever follows from it.
 import json { Json }
 import net
+import tasks
 import server/auth_throttle
 import server/config
 import server/listener
 import server/saved_state
+import ./outbox { Outbox, patience }
 import ./products { Catalog }
 import ./refusal { Refusal }
 import ./rpc
@@ -14,7 +16,8 @@ import ./state { database }
 
 const max_line_size = 64 << 10
 
-// Room for a reply of 256 bytes to each of 2,000 callbacks, in each of 256 calls.
+// The most input to take in at once. It's room for a reply of 256 bytes to each of 2,000 callbacks,
+// in each of 256 calls.
 const max_backlog_size = 128 << 20
 
 pub const options: listener.Options = listener.Options {
@@ -31,11 +34,17 @@ pub fn handle_connection(
 ) {
   // **Signing in.** No batch is read or changed for a client until its token has been accepted.
   claim never uses saved_state.Store except [converse]
-  claim before converse(_, _, _) { auth_throttle.verify_token_text returned :valid(_) }
+  claim before converse(_, _, _, _) { auth_throttle.verify_token_text returned :valid(_) }
 
   {
     client = sign_in(edit connection, tokens) else return
-    converse(edit connection, Session(client), catalog)
+    var outbox = Outbox(connection.socket), session = Session(client)
+    converse(edit connection, edit outbox, edit session, catalog) catch e {
+      send_the_rest(edit connection, edit outbox, client)
+      fail e
+    }
+
+    send_the_rest(edit connection, edit outbox, client)
   } catch Refusal(refused) {
     connection.send(rpc.fatal(refused))
   }
@@ -56,7 +65,8 @@ fn sign_in(edit connection: listener.Connection, tokens: config.Tokens) -> Text?
   }
 
   connection.idle_timeout = 1h
-  send(edit connection, rpc.success(request.id, SignedIn { name }))
+  connection.send(rpc.success(request.id, SignedIn { name }))
+  connection.flush()
   name
 }
 
@@ -77,67 +87,140 @@ fn token_owner(
 
 // A Refusal from here ends the connection. After a bad line, the client may be speaking another
 // protocol. After a reply that wasn't saved, its calls mustn't go on to a verdict without it.
-fn converse(edit connection: listener.Connection, take session: Session, catalog: Catalog) {
+//
+// It returns once nothing more can be sent, and it has carried out the lines that had arrived.
+fn converse(
+  edit connection: listener.Connection,
+  edit outbox: Outbox,
+  edit session: Session,
+  catalog: Catalog,
+) {
   // **Slow readers.** Nothing here waits for the client to read, since its replies would wait too.
   claim never uses network.io except [
+    Net.peek,
+    Net.wait_for_any,
     Net.write_some,
+    listener.Connection.fill_buffer,
     listener.Connection.read_line,
     listener.Connection.wait_for_more_input_or,
   ]
 
-  loop {
-    advance_calls(edit connection, edit session)
-    connection.mark_idle()
-    if not wait_for_line(edit connection, session) { continue }
-
-    match rpc.parse(connection.read_line(max_line_size)) {
-      :request(request) => {
-        // A batch may have been withdrawn during that wait, and its call mustn't hold its number.
-        if request.method == "release" { advance_calls(edit connection, edit session) }
-
-        response = session.handle_request(request, catalog) catch refused {
-          rpc.failure(request.id, refused)
-        }
-
-        send(edit connection, response else continue)
-      }
-      :response(response) => send(edit connection, session.handle_response(response))
-      :notification => {}
+  while outbox.loss is none {
+    advance_calls(edit outbox, edit session)
+    if wait_for_line(edit connection, edit outbox, session) {
+      handle_line(edit connection, edit outbox, edit session, catalog)
     }
   }
-}
 
-fn advance_calls(edit connection: listener.Connection, edit session: Session) {
-  now = Clock.monotonic()
-  due = session.due(database.state(), now)
-  for id in due {
-    lines = session.advance(id, database.state(), now)
-    send(edit connection, lines)
+  take_in(edit connection) catch _ {}  // What was taken in before a failure is still saved.
+  while has_line(connection.buffered()) {
+    handle_line(edit connection, edit outbox, edit session, catalog)
   }
 }
 
-// Returns true if reading a line won't hold up an open call, and false if one may have become due.
-// With none open, the read does the waiting, under the listener's idle timeout.
-fn wait_for_line(edit connection: listener.Connection, session: Session) -> Bool {
+fn handle_line(
+  edit connection: listener.Connection,
+  edit outbox: Outbox,
+  edit session: Session,
+  catalog: Catalog,
+) {
+  match rpc.parse(connection.read_line(max_line_size)) {
+    :request(request) => {
+      // A batch may have been withdrawn during the wait, and its call mustn't hold its number.
+      if request.method == "release" { advance_calls(edit outbox, edit session) }
+
+      response = session.handle_request(request, catalog) catch refused {
+        rpc.failure(request.id, refused)
+      }
+
+      outbox.send(response else return)
+    }
+    :response(response) => outbox.send(session.handle_response(response))
+    :notification => {}
+  }
+}
+
+fn advance_calls(edit outbox: Outbox, edit session: Session) {
+  now = Clock.monotonic()
+  due = session.due(database.state(), now)
+  for id in due { outbox.send(session.advance(id, database.state(), now)) }
+}
+
+// Returns true if reading a line won't hold up an open call or the outbox. With neither, the read
+// does the waiting, under the listener's idle timeout.
+fn wait_for_line(
+  edit connection: listener.Connection,
+  edit outbox: Outbox,
+  session: Session,
+) -> Bool {
+  if outbox.loss is not none { return false }
+  connection.mark_idle()
   if has_line(connection.buffered()) { return true }
-  deadline = session.next_deadline() else return true
 
   now = Clock.monotonic()
+  time_left = session.next_deadline().map(deadline => deadline - now)
+  if time_left is none and outbox.is_empty() { return true }
+
   news = database.watch(state => not session.due(state, now).is_empty()) catch _ {
     fail listener.EndReason.aborted
   }
 
-  _ = connection.wait_for_more_input_or(news.key, deadline - now, () => news.is_due())
+  if outbox.is_empty() {
+    _ = connection.wait_for_more_input_or(news.key, time_left else forever, () => news.is_due())
+  } else if not news.is_due() {
+    wait_for_room_or_input(edit connection, edit outbox, news.key, time_left else forever)
+  }
+
   has_line(connection.buffered())
+}
+
+fn wait_for_room_or_input(
+  edit connection: listener.Connection,
+  edit outbox: Outbox,
+  news: tasks.Notify,
+  timeout: Duration,
+) {
+  // A socket doesn't say so when it has only a little room, but that too shows a client is reading.
+  socket = connection.socket
+  _ = tasks.limit_waits(min(timeout, 10s), () => {
+    tasks.cancel_on_wake(news, () => Net.wait_for_any([socket], [socket]))
+  })
+
+  if tasks.is_canceled() { fail listener.EndReason.draining }
+
+  if Net.peek(socket) is not :quiet {
+    connection.fill_buffer()
+    outbox.note_activity()
+  }
+
+  outbox.write()
+  outbox.give_up_if_inactive()
+}
+
+// Buffers the input that has arrived, and doesn't wait for more.
+fn take_in(edit connection: listener.Connection) {
+  while connection.buffered_size() < max_backlog_size
+      and Net.peek(connection.socket) is not :quiet {
+    connection.fill_buffer() catch :closed { return }
+  }
 }
 
 // A line that's too long counts, since the read refuses it at once. The 1 leaves room for a CR.
 fn has_line(input: [u8]) -> Bool { input.has('\n') or input.size > max_line_size + 1 }
 
-// A client may answer a callback before it reads the next, so the server has to read as it writes.
-// It's only for a client that has signed in, since the backlog takes memory.
-fn send(edit connection: listener.Connection, lines: Str) {
-  connection.send_while_reading(lines, max_backlog_size)
+// The client may be waiting to write before it reads, so the server has to read as it writes.
+fn send_the_rest(edit connection: listener.Connection, edit outbox: Outbox, client: Str) {
+  if outbox.loss is some(loss) {
+    if loss is not :broken { Log.line("cut off {client}: {loss}") }
+    fail listener.EndReason.aborted
+  }
+
+  connection.write_timeout = patience
+  while outbox.take_chunk() is some(chunk) {
+    connection.send_while_reading(chunk, max_backlog_size)
+  }
+
+  connection.mark_idle()
 }
 
 pub fn send_goodbye(socket: net.Conn, reason: listener.EndReason) {
