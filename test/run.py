@@ -1,28 +1,20 @@
 #!/usr/bin/env python3
-"""Runs the built server on real sockets, at its limits. The test runner sets PROGRAM and PORT."""
+"""Runs the built server on real sockets, at its limits."""
 import json
-import os
 import random
-import socket
-import subprocess
 import tarfile
 import time
 from concurrent.futures import ThreadPoolExecutor
 from fractions import Fraction
 from pathlib import Path
 
-PORT = int(os.environ["PORT"])
-TOKEN = os.urandom(16).hex()
+from harness import EXAMPLE, Client, product, start_server
+
 HIGHEST = "9223372036.854775807"
 
 # store.tar.xz was written when every result was a number, and reports.jsonl is what the server gave
 # then. untested.tar.xz was written before there were withdrawals.
 EARLIER = Path(__file__).parent / "earlier"
-EXAMPLE = json.loads((Path(__file__).parent.parent / "example/products.json").read_text())["products"]
-
-
-def product(name, stages, test="assay", **options):
-    return {"name": name, "tests": [{"name": test, "unit": "mg", "stages": stages, **options}]}
 
 
 def ten_stages(limit_for):
@@ -59,44 +51,6 @@ SOUND = product("sound", ten_stages(lambda size: {
 }))
 SMALL = product("small", [{"sample_size": 2, "pass_if": [{"of": "mean", "min": 50}]}])
 WIDE = product("wide", [{"sample_size": 2000, "pass_if": [{"of": "mean", "min": 50}]}], "n" * 100)
-
-
-def start_server(products, data="data"):
-    with open("products.json", "w") as file:
-        json.dump({"products": products}, file)
-    command = [os.environ["PROGRAM"], "--listen", f"127.0.0.1:{PORT}", "--products", "products.json"]
-    environment = {**os.environ, "TOKENS": f"lab:{TOKEN}"}
-    server = subprocess.Popen(command + ["--data", data], env=environment, stdout=subprocess.PIPE)
-    server.stdout.readline()
-    return server
-
-
-class Client:
-    def __init__(self):
-        self.socket = socket.create_connection(("127.0.0.1", PORT), timeout=60)
-        self.lines = self.socket.makefile()
-        self.send(id=0, method="sign_in", params={"token": TOKEN})
-        assert self.receive()["result"] == {"name": "lab"}
-
-    def send(self, **message):
-        self.socket.sendall(json.dumps({"jsonrpc": "2.0", **message}).encode() + b"\n")
-
-    def receive(self):
-        return json.loads(self.lines.readline())
-
-    def release(self, batch, product, **options):
-        self.send(id=batch, method="release", params={"batch": batch, "product": product, **options})
-
-    def withdraw(self, batch):
-        self.send(id="withdraw", method="withdraw", params={"batch": batch})
-        return self.receive()
-
-    def next_response(self, measure):
-        """Answers callbacks until a call ends."""
-        while "method" in (message := self.receive()):
-            if message["method"] == "measure":
-                self.send(id=message["id"], result=measure(message["params"]))
-        return message
 
 
 def review_largest_stage(stage, sample):

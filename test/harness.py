@@ -1,0 +1,53 @@
+"""What the scripts share. The test runner sets PROGRAM and PORT."""
+import json
+import os
+import socket
+import subprocess
+from pathlib import Path
+
+PORT = int(os.environ["PORT"])
+TOKEN = os.urandom(16).hex()
+ROOT = Path(__file__).parent.parent
+EXAMPLE = json.loads((ROOT / "example/products.json").read_text())["products"]
+
+
+def product(name, stages, test="assay", **options):
+    return {"name": name, "tests": [{"name": test, "unit": "mg", "stages": stages, **options}]}
+
+
+def start_server(products, data="data"):
+    with open("products.json", "w") as file:
+        json.dump({"products": products}, file)
+    command = [os.environ["PROGRAM"], "--listen", f"127.0.0.1:{PORT}", "--products", "products.json"]
+    environment = {**os.environ, "TOKENS": f"lab:{TOKEN}"}
+    server = subprocess.Popen(command + ["--data", data], env=environment, stdout=subprocess.PIPE)
+    server.stdout.readline()
+    return server
+
+
+class Client:
+    def __init__(self):
+        self.socket = socket.create_connection(("127.0.0.1", PORT), timeout=60)
+        self.lines = self.socket.makefile()
+        self.send(id=0, method="sign_in", params={"token": TOKEN})
+        assert self.receive()["result"] == {"name": "lab"}
+
+    def send(self, **message):
+        self.socket.sendall(json.dumps({"jsonrpc": "2.0", **message}).encode() + b"\n")
+
+    def receive(self):
+        return json.loads(self.lines.readline())
+
+    def release(self, batch, product, **options):
+        self.send(id=batch, method="release", params={"batch": batch, "product": product, **options})
+
+    def withdraw(self, batch):
+        self.send(id="withdraw", method="withdraw", params={"batch": batch})
+        return self.receive()
+
+    def next_response(self, measure):
+        """Answers callbacks until a call ends."""
+        while "method" in (message := self.receive()):
+            if message["method"] == "measure":
+                self.send(id=message["id"], result=measure(message["params"]))
+        return message
