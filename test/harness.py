@@ -15,14 +15,22 @@ def product(name, stages, test="assay", **options):
     return {"name": name, "tests": [{"name": test, "unit": "mg", "stages": stages, **options}]}
 
 
-def start_server(products, data="data"):
+def start_server(products, data="data", **settings):
     with open("products.json", "w") as file:
         json.dump({"products": products}, file)
     command = [os.environ["PROGRAM"], "--listen", f"127.0.0.1:{PORT}", "--products", "products.json"]
-    environment = {**os.environ, "TOKENS": f"lab:{TOKEN}"}
+    environment = {**os.environ, "TOKENS": f"lab:{TOKEN}", **settings}
     server = subprocess.Popen(command + ["--data", data], env=environment, stdout=subprocess.PIPE)
     server.stdout.readline()
     return server
+
+
+def line(**message):
+    return json.dumps({"jsonrpc": "2.0", **message}).encode() + b"\n"
+
+
+def release_line(batch, product, **options):
+    return line(id=batch, method="release", params={"batch": batch, "product": product, **options})
 
 
 class Client:
@@ -33,13 +41,17 @@ class Client:
         assert self.receive()["result"] == {"name": "lab"}
 
     def send(self, **message):
-        self.socket.sendall(json.dumps({"jsonrpc": "2.0", **message}).encode() + b"\n")
+        self.socket.sendall(line(**message))
 
     def receive(self):
         return json.loads(self.lines.readline())
 
     def release(self, batch, product, **options):
-        self.send(id=batch, method="release", params={"batch": batch, "product": product, **options})
+        self.socket.sendall(release_line(batch, product, **options))
+
+    def report(self, batch):
+        self.send(id="report", method="report", params={"batch": batch})
+        return self.receive().get("result")
 
     def withdraw(self, batch):
         self.send(id="withdraw", method="withdraw", params={"batch": batch})

@@ -1,0 +1,70 @@
+#!/usr/bin/env python3
+"""Runs the built server on real sockets, with as much waiting on one connection as it allows."""
+import time
+
+from harness import EXAMPLE, Client, line, product, release_line, start_server
+
+STAGES = [{"sample_size": 2000, "pass_if": [{"of": "mean", "min": 50}]}]
+LONGEST = product("p" * 100, STAGES, "n" * 100)
+WORDY = product("wordy", STAGES, unit="u" * 1000)
+
+
+def releases(name, count, width=64):
+    return b"".join(release_line(f"{name[0].upper()}{number:0{width - 1}}", name) for number in range(count))
+
+
+def wait_for_rejection(batch):
+    other, deadline = Client(), time.monotonic() + 60
+    while (other.report(batch) or {}).get("verdict") != "reject":
+        assert time.monotonic() < deadline, f"{batch}'s bad result wasn't saved"
+        time.sleep(0.05)
+
+
+def send_bad_result_behind(lines, batch):
+    """The laboratory reads nothing."""
+    lab = Client()
+    lab.socket.sendall(release_line(batch, "tablets") + lines + line(id=f"{batch}/water/1", result=0.9))
+    wait_for_rejection(batch)
+    return lab
+
+
+def check_most_callbacks():
+    lab = send_bad_result_behind(releases(LONGEST["name"], 255), "MOST")
+    assert all('"measure"' in lab.lines.readline() for _ in range(3 + 255 * 2000))
+    assert lab.receive()["params"] == {"id": "MOST/water/1", "status": "recorded"}
+    assert lab.next_response(None)["result"]["verdict"] == "reject"
+
+
+def check_too_much_unread(name):
+    lab = send_bad_result_behind(releases(name, 255, width=8), "CUT")
+    try:
+        while lab.lines.readline():
+            pass
+    except ConnectionResetError:
+        return
+    raise AssertionError("the connection wasn't reset")
+
+
+def check_reset():
+    """Closing with unread input resets the connection, while the server still has replies to save."""
+    lab = Client()
+    lab.socket.sendall(release_line("RESET", "tablets") + releases("wordy", 8))
+    lab.receive()
+    lab.socket.sendall(line(id="RESET/assay/1", result=100) * 200 + line(id="RESET/water/1", result=0.9))
+    lab.lines.close()
+    lab.socket.close()
+    wait_for_rejection("RESET")
+
+
+def with_server(data, *checks, **settings):
+    server = start_server(EXAMPLE + [LONGEST, WORDY], data, **settings)
+    try:
+        for check in checks:
+            check()
+    finally:
+        server.kill()
+        server.wait()
+
+
+with_server("roomy", check_most_callbacks, lambda: check_too_much_unread("wordy"), check_reset)
+with_server("tight", lambda: check_too_much_unread(LONGEST["name"]), STET_MEMORY="128M")
