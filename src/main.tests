@@ -1416,6 +1416,57 @@ test "whatever a client has yet to read, its replies are saved and it misses not
   })
 }
 
+// ## Replies that are waiting behind a pass
+
+fn good_results(batch: Str) -> Text {
+  result("{batch}/assay/1", "100")
+    + result("{batch}/assay/2", "100")
+    + result("{batch}/water/1", "0.2")
+}
+
+test "a call doesn't say pass when a bad result came in the same write" {
+  (water, receipt, verdict) = each(
+    ("0.9", "disputed", "A1: reject"),
+    ("0.3", "disputed", "A1: hold"),
+    ("0.2", "recorded", "A1: pass"),
+  )
+  with_server(() => {
+    _ = send("lab", release("A1"))
+    expect send("lab", good_results("A1") + result("A1/water/1", water))
+      == repeated(3, "recorded") + [receipt, verdict]
+    expect send("lab", report("A1")) == [verdict]
+  })
+}
+
+test "nor when it came while the last good one was being saved" {
+  with_server(() => {
+    var slow = SlowLab()
+    slow.write(release("A1") + result("A1/assay/1", "100") + result("A1/assay/2", "100"))
+    wait(1s)
+    set_disk_fault(:slow(1s))
+    slow.write(result("A1/water/1", "0.2"))
+    wait(500ms)
+    slow.write(result("A1/water/1", "0.9"))
+    expect slow.hear_the_rest() == repeated(3, "recorded") + ["disputed", "A1: reject", "nothing"]
+  })
+}
+
+test "a pass doesn't wait for half a line" {
+  with_server(() => {
+    _ = send("lab", release("A1"))
+    expect send("lab", good_results("A1") + result("A1/water/1", "0.9").trim_end())
+      == repeated(3, "recorded") + ["A1: pass"]
+  })
+}
+
+test "a pass comes before the connection's next request, which may be the same call again" {
+  with_server(() => {
+    _ = send("lab", release("A1"))
+    expect send("lab", good_results("A1") + release("A1"))
+      == repeated(3, "recorded") + ["A1: pass", "A1: pass"]
+  })
+}
+
 // ## The server against a plain model
 //
 // It knows the example's tablets by heart, and calls none of the real code.
