@@ -1467,6 +1467,54 @@ test "a pass comes before the connection's next request, which may be the same c
   })
 }
 
+type Number = Int where 1 <= it <= 3
+
+table Spoiler | water: Str {
+  bad         | "0.9"
+  different   | "0.3"
+  garbled     | `"n/a"`
+}
+
+type Move =
+  | complete(Number)
+  | spoil(Number, Spoiler)
+  | long_reply  // for no batch, and more than the server reads at first
+  | ask
+  | notify
+
+type Moves = List<Move> where it.size <= 10
+
+test "whatever comes in one write, a call passes just if the replies that it came with allow" (
+  moves: Moves,
+) {
+  var lines = "", complete = Set<Int>(), spoiled = Set<Int>(), passes = Set<Text>()
+  for move in moves + [Move.notify] {
+    match move {
+      :complete(number) => {
+        lines.add(good_results("A{number}"))
+        complete.add(number)
+      }
+      :spoil(number, spoiler) => {
+        lines.add(result("A{number}/water/1", spoiler.water))
+        spoiled.add(number)
+      }
+      :long_reply => lines.add(spilled("B2/water/1").pad_start(6_000))
+      :ask => lines.add(report("B2"))
+      :notify => lines.add(message().put("method", "ping").finish() + "\n")
+    }
+
+    if move is (:ask | :notify) {
+      for number in complete.difference(spoiled) { passes.add("A{number}: pass") }
+    }
+  }
+
+  with_server(() => {
+    _ = send("lab", release("A1") + release("A2") + release("A3"))
+    expect send("lab", lines).filter(line => line.ends_with(": pass")).sorted()
+      == passes.keys().sorted()
+  })
+}
+
 // ## The server against a plain model
 //
 // It knows the example's tablets by heart, and calls none of the real code.
