@@ -23,6 +23,7 @@ None.
 13. **A call that was open for a withdrawn batch ends.** It never goes on with a new batch of that
     number, however soon that's opened.
 14. **A reply is saved however slowly its client reads,** and a receipt comes only once it's on disk.
+15. **A pass counts the replies that were already waiting on its connection.**
 
 ## Other rules
 - A batch keeps the product and the limits of its first release call. It's removed only by
@@ -60,5 +61,7 @@ None.
   time doesn't run out while the client has lines waiting to be sent.
 - A slow reader's calls go on at the server's pace, so a call may have ended, or run out of time,
   before its client has read its callbacks.
+- A call that was about to pass ends after the receipts of all the replies that it waited for, even if
+  an early one of them rejects it. Meanwhile the connection's other calls go on.
 - A client that closes its sending side, or sends a bad line, is still sent what was waiting for it.
 - A client's notifications are ignored, and JSON-RPC's arrays of requests are refused.

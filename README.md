@@ -105,6 +105,11 @@ left out.
 - `report` takes a `batch`, and returns at once what `release` would if its time ran out now. That's
   the **standing verdict**, which a later value can worsen but never turn from a rejection. A call
   that has ended isn't told of a later reply, even if it said pass.
+- Before a call ends in a pass, the replies that have already arrived on its connection count, up to
+  the first line that isn't a reply. It doesn't wait for half a line, or for a client that keeps
+  sending. **Any other reply may still come too late for the call:** one on another connection, one
+  behind a request, or one that arrives once the server has looked, even if the client hasn't read
+  the pass yet.
 - A `measure` also has `"reporting_limit": "0.05"` or `"answers": ["complies", "does not comply"]`
   if its test takes those.
 - Answer a `measure` with a `result`, or with an `error` if the sample can't be measured. Any
@@ -177,6 +182,7 @@ libraries' store works as its authors say.
   `"<0.05"` or `"complies"` from a reply that's unreadable.
 - Handing each request or reply to the right batch and test.
 - Waking an open call after a reply or a withdrawal, or when its time runs out.
+- Saving replies however slowly their client reads, and holding a pass back for those that are waiting.
 - Sending what was decided, under the right id: callbacks, cancels, receipts, results and errors.
 - Finding results and withdrawals again after a crash, or in a store that an earlier version wrote.
 
@@ -231,8 +237,9 @@ has been withdrawn:
 
 - It either ends, or asks at once for all the missing samples that it hasn't yet asked for, of the
   stages that were reached. It asks for no others.
-- It ends if the batch has passed or is rejected, or its time has run out. It stays open only while
-  the laboratory owes it an answer. While there's time, it ends in a hold only if the laboratory has
+- It ends if the batch has passed or is rejected, or its time has run out. A pass is held back for the
+  replies that are waiting, and the call is then woken again. Otherwise it stays open only while the
+  laboratory owes it an answer. While there's time, it ends in a hold only if the laboratory has
   answered for each missing sample since this call asked for it, with an error, `null` or something
   unreadable.
 - Only a rejection cancels callbacks, and it cancels just the unanswered ones.

@@ -1337,11 +1337,12 @@ test "a laboratory is cut off once it has neither read nor sent anything for an 
 
 test "a slow laboratory's lines may always be cut in the middle" {
   line = result("A1/impurity/1", "0.1")
+  pause = each(20s, 2m)
   with_server(() => {
     var slow = stalled_lab()
     slow.write(line[..20])
     for _ in 0..5 {
-      wait(20s)
+      wait(pause)
       slow.write(line[20..] + line[..20])
     }
 
@@ -1464,6 +1465,34 @@ test "a pass comes before the connection's next request, which may be the same c
     _ = send("lab", release("A1"))
     expect send("lab", good_results("A1") + release("A1"))
       == repeated(3, "recorded") + ["A1: pass", "A1: pass"]
+  })
+}
+
+test "a client that has closed its sending side still gets the verdict of all that it sent" {
+  (water, expected) =
+    each(("0.2", "recorded, A1: pass, closed"), ("0.9", "disputed, A1: reject, closed"))
+  with_server(() => {
+    var slow = SlowLab()
+    slow.write(release("A1") + good_results("A1") + result("A1/water/1", water))
+    Net.shutdown(slow.socket)
+    expect slow.hear_the_rest()[3..].join(", ") == expected
+  })
+}
+
+test "a client that keeps sending doesn't put a pass off, or hold up another call's deadline" {
+  with_server(() => {
+    var slow = SlowLab()
+    set_disk_fault(:slow(100ms))
+    again = result("A1/water/1", "0.2").repeat(10)
+    slow.write(release("B2", timeout_seconds: 1) + release("A1") + good_results("A1") + again)
+    for _ in 0..20 {
+      wait(500ms)
+      slow.write(again)
+    }
+
+    heard = slow.hear_the_rest()
+    expect without_receipts(heard) == ["B2: hold", "A1: pass", "nothing"]
+    expect heard.find("A1: pass") is some(at) and at < 100
   })
 }
 

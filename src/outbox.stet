@@ -78,8 +78,8 @@ pub fn Outbox.give_up_if_inactive(edit self) {
   if not @is_empty() and Clock.monotonic() - @last_active >= patience { @give_up(:inactive) }
 }
 
-fn Outbox.give_up(edit self, loss: Loss) {
-  self = Outbox { socket: @socket, last_active: @last_active, loss }
+pub fn Outbox.give_up(edit self, loss: Loss) {
+  self = Outbox { socket: @socket, last_active: @last_active, loss: @loss else loss }
 }
 
 // Removes the oldest bytes that haven't been sent, for a caller that can wait to send them.

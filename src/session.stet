@@ -28,6 +28,7 @@ data OpenCall {
   deadline: MonotonicTime,
   call: Call = Call(),
   revision_seen: Int? = none,
+  is_passing: Bool = false,  // It would pass, and waits for the replies that have already arrived.
 }
 
 pub fn Session.new(take client: Text) -> Session { Session { client } }
@@ -148,23 +149,31 @@ fn save_reply(id: RawJson, answer: rpc.Answer) -> Receipt {
 // ## Moving the calls along
 
 // The batches whose calls have a withdrawal or a new reply to look at, from any connection, or have
-// run out of time.
+// run out of time. Those that are passing are left to `passing`.
 pub fn Session.due(self, state: State, now: MonotonicTime) -> List<BatchId> {
   claim every id, open in @calls {
     if state.was_withdrawn(id, open.turn) { result.has(id) }
   }
 
   @calls.filter_map((id, open) => {
-    has_news = state.was_withdrawn(id, open.turn) or state.revision(id) != open.revision_seen
-    if has_news or open.deadline <= now { some(id) } else { none }
+    if state.was_withdrawn(id, open.turn) { return some(id) }
+    has_news = state.revision(id) != open.revision_seen or open.deadline <= now
+    if has_news and not open.is_passing { some(id) } else { none }
   })
+}
+
+// The batches whose calls were about to end in a pass. Advance them again once the replies that are
+// waiting on the connection have been saved.
+pub fn Session.passing(self) -> List<BatchId> {
+  @calls.filter_map((id, open) => if open.is_passing { some(id) } else { none })
 }
 
 pub fn Session.next_deadline(self) -> MonotonicTime? {
   @calls.map((_, open) => open.deadline).min()
 }
 
-// Returns the callbacks that the batch now needs, or else the lines that end its call.
+// Returns the callbacks that the batch now needs, or else the lines that end its call. The first
+// time that it finds a pass, it only marks the call as passing.
 pub fn Session.advance(edit self, id: BatchId, state: State, now: MonotonicTime) -> Text {
   // A verdict is sent only when the call has ended, and on the very results that ended it.
   claim before reports.of(_, reported) {
@@ -193,9 +202,14 @@ pub fn Session.advance(edit self, id: BatchId, state: State, now: MonotonicTime)
 
   batch = state.batch(id) else panic("a batch is saved before its call opens")
   open.revision_seen = batch.revision
+  may_pass = replace(edit open.is_passing, false)
 
   match open.call.advance(batch, open.deadline <= now) {
     :ask(samples) => samples.map(sample => measure(id, batch, sample)).join("")
+    :finish(_) if not may_pass and batch.verdict() is :pass => {
+      open.is_passing = true
+      ""
+    }
     :finish(unanswered) => {
       response = rpc.success(open.request_id, reports.of(id, batch))
       @calls.swap_remove(id)

@@ -2,6 +2,7 @@
 // sends whatever follows from it.
 import json { Json }
 import net
+import sockets { Sockets }
 import tasks
 import server/auth_throttle
 import server/config
@@ -100,21 +101,23 @@ fn converse(
     Net.peek,
     Net.wait_for_any,
     Net.write_some,
+    Sockets.get_option,
     listener.Connection.fill_buffer,
     listener.Connection.read_line,
     listener.Connection.wait_for_more_input_or,
   ]
 
   while outbox.loss is none {
-    advance_calls(edit outbox, edit session)
+    advance_calls(edit connection, edit outbox, edit session)
     if wait_for_line(edit connection, edit outbox, session) {
       handle_line(edit connection, edit outbox, edit session, catalog)
     }
   }
 
-  take_in(edit connection) catch _ {}  // What was taken in before a failure is still saved.
+  take_in(edit connection, edit outbox)
   while has_line(connection.buffered()) {
     handle_line(edit connection, edit outbox, edit session, catalog)
+    advance_calls(edit connection, edit outbox, edit session)
   }
 }
 
@@ -126,9 +129,6 @@ fn handle_line(
 ) {
   match rpc.parse(connection.read_line(max_line_size)) {
     :request(request) => {
-      // A batch may have been withdrawn during the wait, and its call mustn't hold its number.
-      if request.method == "release" { advance_calls(edit outbox, edit session) }
-
       response = session.handle_request(request, catalog) catch refused {
         rpc.failure(request.id, refused)
       }
@@ -140,14 +140,66 @@ fn handle_line(
   }
 }
 
-fn advance_calls(edit outbox: Outbox, edit session: Session) {
+// A call that comes to pass while those replies are being saved waits for a round of its own.
+fn advance_calls(edit connection: listener.Connection, edit outbox: Outbox, edit session: Session) {
+  loop {
+    advance_due_calls(edit outbox, edit session)
+    passing = session.passing()
+    if passing.is_empty() { return }
+
+    save_waiting_replies(edit connection, edit outbox, edit session)
+    for id in passing {
+      // Only a withdrawal could have ended it meanwhile, and a batch with results has none.
+      outbox.send(session.advance(id, database.state(), Clock.monotonic()))
+    }
+  }
+}
+
+fn advance_due_calls(edit outbox: Outbox, edit session: Session) {
   now = Clock.monotonic()
   due = session.due(database.state(), now)
   for id in due { outbox.send(session.advance(id, database.state(), now)) }
 }
 
-// Returns true if reading a line won't hold up an open call or the outbox. With neither, the read
-// does the waiting, under the listener's idle timeout.
+// Saves the replies that have already arrived, up to the first line that isn't one. It takes input
+// in only once, so a client that keeps sending can't keep it going.
+fn save_waiting_replies(
+  edit connection: listener.Connection,
+  edit outbox: Outbox,
+  edit session: Session,
+) {
+  save_buffered_replies(edit connection, edit outbox, edit session)
+  if has_line(connection.buffered()) or outbox.loss is not none { return }
+
+  take_in(edit connection, edit outbox)
+  save_buffered_replies(edit connection, edit outbox, edit session)
+}
+
+fn save_buffered_replies(
+  edit connection: listener.Connection,
+  edit outbox: Outbox,
+  edit session: Session,
+) {
+  while first_reply(connection.buffered()) is some(response) {
+    _ = connection.read_line(max_line_size)
+    outbox.send(session.handle_response(response))
+    advance_due_calls(edit outbox, edit session)
+  }
+}
+
+// Any other line is left where it is, to be carried out or refused in its turn.
+fn first_reply(input: [u8]) -> rpc.Response? {
+  line = input[..try input.find('\n')]
+  if (line.strip_suffix("\r") else line).size > max_line_size { return none }
+  :response(response) = (rpc.parse(line) catch _ { return none }) else return none
+  response
+}
+
+// Returns true if a line can be read without holding up an open call or the outbox. With neither,
+// the read does the waiting, under the listener's idle timeout.
+//
+// Otherwise it waits, and returns false even if a line came. The calls have to be advanced first,
+// since one whose batch was withdrawn during the wait mustn't hold its number.
 fn wait_for_line(
   edit connection: listener.Connection,
   edit outbox: Outbox,
@@ -171,7 +223,7 @@ fn wait_for_line(
     wait_for_room_or_input(edit connection, edit outbox, news.key, time_left else forever)
   }
 
-  has_line(connection.buffered())
+  false
 }
 
 fn wait_for_room_or_input(
@@ -197,12 +249,24 @@ fn wait_for_room_or_input(
   outbox.give_up_if_inactive()
 }
 
-// Buffers the input that has arrived, and doesn't wait for more.
-fn take_in(edit connection: listener.Connection) {
-  while connection.buffered_size() < max_backlog_size
-      and Net.peek(connection.socket) is not :quiet {
-    connection.fill_buffer() catch :closed { return }
+// Buffers the input that has arrived, and doesn't wait for more. If some of it can't be read, no
+// verdict may be sent without it, but the rest still has to be saved.
+fn take_in(edit connection: listener.Connection, edit outbox: Outbox) {
+  limit = connection.buffered_size() + most_arrived(connection.socket)
+  connection.mark_idle()
+  while connection.buffered_size() < limit and Net.peek(connection.socket) is not :quiet {
+    connection.fill_buffer() catch reason {
+      if reason is not :closed { outbox.give_up(:broken) }
+      return
+    }
   }
+}
+
+// The most input that the system can be holding. A client may refill that as fast as it's read, so
+// reading until there's none could go on and on. The extra MiB is for the rest of a long write.
+fn most_arrived(socket: net.Conn) -> Int {
+  :ok(:number(size)) = Sockets.get_option(socket, :receive_buffer) else return max_backlog_size
+  min(Int(size) + (1 << 20), max_backlog_size)
 }
 
 // A line that's too long counts, since the read refuses it at once. The 1 leaves room for a CR.

@@ -1,6 +1,10 @@
 #!/usr/bin/env python3
 """Runs the built server on real sockets, with as much waiting on one connection as it allows."""
+import signal
+import socket
+import threading
 import time
+from contextlib import suppress
 
 from harness import EXAMPLE, Client, line, product, release_line, start_server
 
@@ -56,15 +60,52 @@ def check_reset():
     wait_for_rejection("RESET")
 
 
-def with_server(data, *checks, **settings):
-    server = start_server(EXAMPLE + [LONGEST, WORDY], data, **settings)
-    try:
-        for check in checks:
-            check()
-    finally:
-        server.kill()
-        server.wait()
+def good_results(batch):
+    samples = {"assay/1": 100, "assay/2": 100, "water/1": 0.2}
+    return b"".join(line(id=f"{batch}/{sample}", result=value) for sample, value in samples.items())
 
 
-with_server("roomy", check_most_callbacks, lambda: check_too_much_unread("wordy"), check_reset)
-with_server("tight", lambda: check_too_much_unread(LONGEST["name"]), STET_MEMORY="128M")
+def check_bad_result_far_behind_a_pass(server):
+    """The server is paused, so that it finds more waiting than it reads at a time."""
+    lab = Client()
+    lab.release("FAR", "tablets")
+    assert all(lab.receive()["method"] == "measure" for _ in range(3))
+    again = line(id="FAR/water/1", result=0.2) * 1500
+    server.send_signal(signal.SIGSTOP)
+    lab.socket.sendall(good_results("FAR") + again)
+    lab.send(id="FAR/water/1", result=0.9)
+    server.send_signal(signal.SIGCONT)
+    assert lab.next_response(None)["result"]["verdict"] == "reject"
+
+
+def check_flood_behind_a_pass():
+    """The laboratory sends far faster than its replies can be saved, until it has its verdict."""
+    lab = Client()
+    again = line(id="FLOOD/water/1", result=0.2) * 1000
+
+    def flood():
+        with suppress(OSError):
+            lab.socket.sendall(release_line("FLOOD", "tablets") + good_results("FLOOD") + again)
+            while True:
+                lab.socket.sendall(again)
+
+    threading.Thread(target=flood, daemon=True).start()
+    heard = (lab.receive() for _ in range(100_000))
+    assert next(message for message in heard if "result" in message)["result"]["verdict"] == "pass"
+    lab.socket.shutdown(socket.SHUT_RDWR)
+
+
+server = start_server(EXAMPLE + [LONGEST, WORDY])
+try:
+    check_most_callbacks()
+    check_too_much_unread("wordy")
+    check_reset()
+    check_bad_result_far_behind_a_pass(server)
+    check_flood_behind_a_pass()
+
+    server.kill()
+    server.wait()
+    server = start_server(EXAMPLE + [LONGEST], data="tight", STET_MEMORY="128M")
+    check_too_much_unread(LONGEST["name"])
+finally:
+    server.kill()
