@@ -1544,6 +1544,75 @@ test "whatever comes in one write, a call passes just if the replies that it cam
   })
 }
 
+// ## The log
+
+// Sends lines, and returns what comes back and what's logged.
+fn send_and_log(connection: Str, lines: Str) -> (List<Text>, List<Text>) {
+  since = checkpoint()
+  heard = send(connection, lines)
+  (heard, since.log_lines())
+}
+
+const result_and_error = `{"jsonrpc":"2.0","id":"W2/water/1","result":0.9,"error":null}` + "\n"
+
+test "a result that comes just after a withdrawal is refused and logged" {
+  with_server(() => {
+    _ = send("lab", release("W1") + withdraw("W1"))
+    expect send_and_log("lab", result("W1/water/1", "0.9"))
+      == (
+        ["not_requested"],
+        ["refused the result 0.9 from lab for W1/water/1: it wasn't requested"],
+      )
+    expect send_and_log("lab", spilled("W1/water/1") + result("W1/water/1", "null"))
+      == (["not_requested", "not_requested"], [])
+  })
+}
+
+test "so is one in a line that isn't quite JSON-RPC" {
+  with_server(() => {
+    _ = send("lab", release("W2"))
+    (heard, logged) = send_and_log("lab", result_and_error)
+    expect heard == ["error -32600", "closed"]
+    expect logged == ["refused the result 0.9 from lab for W2/water/1: its line isn't JSON-RPC"]
+
+    connect("after")
+    expect standing_report("after", "W2").tests[1].results == [none]
+  })
+}
+
+test "of a line that isn't JSON or is too long, just the client and the reason are logged" {
+  (value, error, reason) = each(
+    ("Infinity", "error -32700", "it isn't valid JSON"),
+    ("9".repeat(70_000), "error -32600", "it's too long"),
+  )
+  with_server(() => {
+    (heard, logged) =
+      send_and_log("lab", `{"jsonrpc":"2.0","id":"W2/water/1","result":` + "{value}}\n")
+    expect heard == [error, "closed"] and logged == ["refused a line from lab: {reason}"]
+  })
+}
+
+test "nothing that a stranger sends is logged" {
+  line = each(
+    result("W2/water/1", "0.9"),
+    result_and_error,
+    result_and_error.replace("0.9", "Infinity"),
+    result_and_error.pad_start(70_000),
+  )
+  with_server(() => {
+    (heard, logged) = send_and_log("stranger", line)
+    expect heard.last() == "closed" and logged == []
+  })
+}
+
+test "a dispute is logged under its id, as the laboratory would write it" {
+  with_server(() => {
+    _ = send("lab", release("G5") + result("G5/water/1", "0.2"))
+    expect send_and_log("lab", result("G5/water/1", "0.3")).1
+      == ["the result from lab for G5/water/1 is disputed"]
+  })
+}
+
 // ## The server against a plain model
 //
 // It knows the example's tablets by heart, and calls none of the real code.
