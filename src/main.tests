@@ -1613,6 +1613,68 @@ test "a dispute is logged under its id, as the laboratory would write it" {
   })
 }
 
+// As it's sent, and as the log shows it.
+fn ids_to_log() -> List<(Text, Text)> {
+  [
+    (`"A1/water/1"`, "A1/water/1"),
+    (`"A1\/water\u002f1"`, "A1/water/1"),
+    (`"A1/water/2"`, "A1/water/2"),
+    (`"B2/loss on drying/1"`, `"B2/loss on drying/1"`),
+    (`"a\nb"`, `"a\x0ab"`),
+    ("17", "17"),
+    (json.quote("i" + "é".repeat(150)), json.quote("i" + "é".repeat(99))),
+  ]
+}
+
+fn results_to_log() -> List<(Text, Text)> {
+  [
+    ("0.90", "0.90"),
+    (`"does not comply"`, `"does not comply"`),
+    (`"null"`, "null"),
+    ("false", "false"),
+    ("[0.9]", `"[0.9]"`),
+    ("9".repeat(300), json.quote("9".repeat(200))),
+  ]
+}
+
+// The ways to send a result, and what can go wrong with them.
+type Delivery = plain | disk_full | with_error | with_method | version_1 | no_version | in_array
+
+fn Delivery.line(self, id: Str, value: Str) -> Text {
+  members = `"id":` + id + `,"result":` + value
+  match self {
+    :plain | :disk_full => `{"jsonrpc":"2.0",` + members + "}\n"
+    :with_error => `{"jsonrpc":"2.0","error":null,` + members + "}\n"
+    :with_method => `{"jsonrpc":"2.0","method":"measure",` + members + "}\n"
+    :version_1 => `{"jsonrpc":"1.0",` + members + "}\n"
+    :no_version => "\{" + members + "}\n"
+    :in_array => `[7,{"id":1,"result":null},{"jsonrpc":"2.0",` + members + "}]\n"
+  }
+}
+
+test "however a result is sent, it's either saved or logged with its client and its id" {
+  set_time_limit(120s)
+  delivery = each(Delivery.all)
+  (id, shown_id) = each(ids_to_log())
+  (value, shown_value) = each(results_to_log())
+  with_server(() => {
+    _ = send("lab", release("A1"))
+    if delivery is :disk_full { set_disk_fault(:full) }
+    (heard, logged) = send_and_log("lab", delivery.line(id, value))
+
+    is_saved = heard.has("recorded") or heard.has("unreadable")
+    expect is_saved == (delivery is :plain and shown_id == "A1/water/1")
+    expect logged.filter(line => line.starts_with("refused")).map(line => copy line.cut(':').0)
+      == repeated(
+        if is_saved { 0 } else { 1 },
+        "refused the result {shown_value} from lab for {shown_id}",
+      )
+    if heard.has("unreadable") {
+      expect logged.has("the result from lab for A1/water/1 is unreadable")
+    }
+  })
+}
+
 // ## The server against a plain model
 //
 // It knows the example's tablets by heart, and calls none of the real code.
