@@ -1,7 +1,10 @@
 # Notes
 
 ## Open questions
-None.
+- **Should results that come behind a refused line be logged?** A line that isn't JSON-RPC, or a reply
+  that can't be saved, ends the connection, and the lines after it aren't read. They get no receipt,
+  and aren't logged. So if a client sends several results with `"error": null` in one write, the log
+  has only the first.
 
 ## Rules that must always hold
 1. **A batch with a missing required result never passes.**
@@ -49,6 +52,8 @@ None.
 - A sample keeps its count of failed attempts, the last one's reason and each different disputed
   value, with no limit on how many. Those texts are cut to 200 bytes.
 - Each disputed or unreadable reply is logged.
+- The log shows an id or a result that's a string without JSON's quotes. It adds quotes of its own
+  around anything but a plain word of up to 63 bytes.
 - If a test's two ways both fail or both pass, its report shows the one that reached the later stage,
   and on a tie, the one with the first value. A result that only the other way called for is listed
   as not counted.

@@ -170,6 +170,14 @@ failed sign-in, and after any error whose id is null. A line that isn't valid JS
 with `"result": Infinity`, gets such an error and saves nothing. So it leaves no trace in a report,
 and the sample can be measured again.
 
+**A refused result is logged,** on standard error, with the client, the id and the result, each cut
+to 200 bytes. That's each result but `null` that gets `not_requested` or error 8, or is in a signed-in
+client's line that gets error -32600. For such a client's line that isn't JSON or is too long, the
+log has the client and the reason, and none of the line.
+
+    refused the result 0.9 from lab for W1/water/1: it wasn't requested
+    refused a line from lab: it isn't valid JSON
+
 ## What's proved
 
 `stet prove` shows the rules below for any limits and results. The proofs cover what the server
@@ -282,6 +290,7 @@ Besides the jobs that are named above:
   come in pieces, clients that read slowly or write before they read, and that no sample is listed twice in one
   round of callbacks. Two clients that call, answer, withdraw, hang up and lose power have to hear
   just what a plain model says (src/main.tests).
+- **The log:** that a result is either saved or logged, however it's sent.
 - **Crashes and races.** A result with a receipt survives a crash or a failing disk, and replies
   that race on several connections give one verdict. If a result races a withdrawal, just one of
   them is taken.

@@ -1659,7 +1659,7 @@ test "however a result is sent, it's either saved or logged with its client and 
   (value, shown_value) = each(results_to_log())
   with_server(() => {
     _ = send("lab", release("A1"))
-    if delivery is :disk_full { set_disk_fault(:full) }
+    if delivery is :disk_full { set_disk_fault(:full, optional: shown_id != "A1/water/1") }
     (heard, logged) = send_and_log("lab", delivery.line(id, value))
 
     is_saved = heard.has("recorded") or heard.has("unreadable")

@@ -38,6 +38,24 @@ fn read_message(message: json.Node) -> Message {
   }
 }
 
+pub data StrayResult { id: RawJson?, value: RawJson }
+
+// Whatever looks like a result in a line that `parse` refused, which may be an array of messages.
+pub fn stray_results(line: [u8]) -> List<StrayResult> {
+  document = json.parse(line) catch _ { return [] }
+  results_under(document.root())
+}
+
+fn results_under(node: json.Node) -> List<StrayResult> {
+  if node.as_list() is some(items) { return items.list().flat_map(item => results_under(item)) }
+  value = member(node, "result") else return []
+  [StrayResult { id: member(node, "id"), value }]
+}
+
+fn member(node: json.Node, name: Str) -> RawJson? {
+  (try node.get(name)).raw() catch _ { none }
+}
+
 pub fn Request.read_params<T: Json + Owned>(self) -> T {
   decode<T>(@params else fail Refusal(:invalid_params, "params are needed"))
 }

@@ -30,3 +30,14 @@ test "broken JSON is refused, and so is a name that's given twice" {
   line = each("hello", `{"jsonrpc":"2.0"`, `{"jsonrpc":"2.0","id":1,"result":1,"result":2}`)
   expect parse(line) fails Refusal { reason: :parse_error, .. }
 }
+
+test "each result in a refused line is found, with or without an id" {
+  found = stray_results(`[{"result":0.9},[{"id":{},"result":"ND"}],{"id":1},"result"]`)
+  expect found.map(stray => "{stray.id?.text() else "none"} {stray.value.text()}")
+    == ["none 0.9", `{} "ND"`]
+}
+
+test "even a result that's nested too deeply to read is found" {
+  value = "[".repeat(200) + "]".repeat(200)
+  expect stray_results(`{"result":` + "{value}}").map(stray => copy stray.value.text()) == [value]
+}

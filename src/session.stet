@@ -105,9 +105,16 @@ data ReceiptParams is Json { id: RawJson, status: Receipt }
 
 // Saves a reply to a callback, and returns its receipt once it's on disk.
 pub fn Session.handle_response(self, response: rpc.Response) -> Text {
-  receipt = save_reply(response.id, response.answer)
-  if receipt is (:disputed | :unreadable) {
-    Log.line("the result from {@client} for {response.id.text()} is {receipt}")
+  receipt = save_reply(response.id, response.answer) catch refused {
+    @log_refused_reply(response, "it may not have been saved")
+    fail refused
+  }
+
+  match receipt {
+    :recorded => {}
+    :disputed | :unreadable =>
+      Log.line("the result from {@client} for {for_log(response.id)} is {receipt}")
+    :not_requested => @log_refused_reply(response, "it wasn't requested")
   }
 
   rpc.notification("receipt", ReceiptParams { id: response.id, status: receipt })
@@ -144,6 +151,40 @@ fn save_reply(id: RawJson, answer: rpc.Answer) -> Receipt {
   }) catch e {
     fail not_saved(e)
   }
+}
+
+// ## Logging what was refused
+//
+// No report has it, so the log is the only place where an investigator can find it.
+
+fn Session.log_refused_reply(self, response: rpc.Response, reason: LogLine) {
+  if response.answer is :value(value) { @log_refused_result(response.id, value, reason) }
+}
+
+fn Session.log_refused_result(self, id: RawJson?, value: RawJson, reason: LogLine) {
+  if value.text() == "null" { return }
+
+  client = @client.first_bytes(max_kept_text_size)
+  sample: LogLine = if id is some(given) { "for {for_log(given)}" } else { "with no id" }
+  Log.line("refused the result {for_log(value)} from {client} {sample}: {reason}")
+}
+
+// For a line that `rpc.parse` refused. A line that isn't JSON could hold anything, even a token.
+pub fn Session.log_bad_line(self, line: [u8], refused: Refusal) {
+  if refused.reason is :parse_error { return @log_unread_line("it isn't valid JSON") }
+
+  for stray in rpc.stray_results(line) {
+    @log_refused_result(stray.id, stray.value, "its line isn't JSON-RPC")
+  }
+}
+
+pub fn Session.log_unread_line(self, reason: LogLine) {
+  Log.line("refused a line from {@client}: {reason}")
+}
+
+// A string loses its quotes, since the log would escape them and then add its own.
+fn for_log(value: RawJson) -> Text {
+  (json.try_decode<Text>(value.text()) else value.text()).first_bytes(max_kept_text_size)
 }
 
 // ## Moving the calls along

@@ -127,7 +127,7 @@ fn handle_line(
   edit session: Session,
   catalog: Catalog,
 ) {
-  match rpc.parse(connection.read_line(max_line_size)) {
+  match read_message(edit connection, session) {
     :request(request) => {
       response = session.handle_request(request, catalog) catch refused {
         rpc.failure(request.id, refused)
@@ -137,6 +137,18 @@ fn handle_line(
     }
     :response(response) => outbox.send(session.handle_response(response))
     :notification => {}
+  }
+}
+
+fn read_message(edit connection: listener.Connection, session: Session) -> rpc.Message {
+  line = connection.read_line(max_line_size) catch :too_long {
+    session.log_unread_line("it's too long")
+    fail listener.EndReason.too_long
+  }
+
+  rpc.parse(line) catch refused {
+    session.log_bad_line(line, refused)
+    fail refused
   }
 }
 
