@@ -1675,6 +1675,26 @@ test "however a result is sent, it's either saved or logged with its client and 
   })
 }
 
+fn overturned(logged: [Text]) -> List<Text> { logged.filter(line => line.contains("had passed")) }
+
+test "a pass that's overturned is logged once, and the call that gave it isn't told" {
+  with_server(() => {
+    for batch in ["P1", "P2"] {
+      expect send("lab", release(batch) + good_results(batch)).last() == "{batch}: pass"
+    }
+
+    expect send_and_log("lab", result("P1/water/1", "0.2") + result("P1/assay/3", "99")).1 == []
+
+    (heard, logged) = send_and_log("lab", result("P1/water/1", "0.9"))
+    expect heard == ["disputed"]
+    expect overturned(logged)
+      == ["batch P1 had passed and is now rejected, by the result from lab for P1/water/1"]
+    expect overturned(send_and_log("lab", result("P1/water/1", "0.9")).1) == []
+    expect overturned(send_and_log("lab", result("P2/water/1", "0.3")).1)
+      == ["batch P2 had passed and is now held, by the result from lab for P2/water/1"]
+  })
+}
+
 // ## The server against a plain model
 //
 // It knows the example's tablets by heart, and calls none of the real code.
