@@ -1825,9 +1825,16 @@ fn Model.act(edit self, action: Action) {
     }
     :answer(client, slot, answer) => {
       value = if slot == 4 { answer.water } else { answer.assay }
+      had_passed = @verdict() == "pass"
       receipt = @receipt(slot, answer)
-      expect send("{client}", result("A1/{slot_names[slot]}", value))
-        == [receipt] + @news(client, false)
+      (heard, logged) = send_and_log("{client}", result("A1/{slot_names[slot]}", value))
+      expect heard == [receipt] + @news(client, false)
+
+      now = if @verdict() == "reject" { "rejected" } else { "held" }
+      expect overturned(logged) == repeated(
+        if had_passed and @verdict() != "pass" { 1 } else { 0 },
+        "batch A1 had passed and is now {now}, by the result from lab for A1/{slot_names[slot]}",
+      )
     }
     :withdraw(client) => {
       heard = send("{client}", withdraw("A1"))
@@ -1888,5 +1895,22 @@ test "and so they do while the laboratory measures nothing" (actions: Actions) {
     for action in actions {
       model.act(if action is :answer(by, slot, _) { :answer(by, slot, :nothing) } else { action })
     }
+  })
+}
+
+// Drawn actions would seldom get as far as a pass, and then go on.
+test "and so they do once the batch has passed, and the log says if it no longer does" (
+  actions: Actions,
+) {
+  lead_in: List<Action> = [
+    :call(0),
+    :answer(0, 0, :good),
+    :answer(1, 1, :good),
+    :answer(0, 4, :good),
+  ]
+  with_server(() => {
+    for client in 0..2 { connect("{client}") }
+    var model = Model {}
+    for action in lead_in + actions { model.act(action) }
   })
 }
