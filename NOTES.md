@@ -52,6 +52,9 @@
 - A sample keeps its count of failed attempts, the last one's reason and each different disputed
   value, with no limit on how many. Those texts are cut to 200 bytes.
 - Each disputed or unreadable reply is logged.
+- An overturned pass is logged once, just after its reply is saved, even if no call had said pass. A
+  crash at that moment loses the line, but not the reply. A hold that then becomes a rejection is
+  logged only as a dispute.
 - The log shows an id or a result that's a string without JSON's quotes. It adds quotes of its own
   around anything but a plain word of up to 63 bytes.
 - If a test's two ways both fail or both pass, its report shows the one that reached the later stage,

@@ -178,6 +178,10 @@ log has the client and the reason, and none of the line.
     refused the result 0.9 from lab for W1/water/1: it wasn't requested
     refused a line from lab: it isn't valid JSON
 
+**So is an overturned pass,** whenever a saved reply turns a standing pass into a hold or a rejection.
+
+    batch P1 had passed and is now rejected, by the result from lab for P1/water/1
+
 ## What's proved
 
 `stet prove` shows the rules below for any limits and results. The proofs cover what the server
@@ -215,13 +219,14 @@ libraries' store works as its authors say.
   is then, unless it has failed. Every later stage counts the results that were already in.
 - A test that hasn't failed calls for just the samples that either of its ways calls for.
 
-**Replies and receipts** (src/state.stet, src/sheets.stet)
+**Replies and receipts** (src/state.stet, src/sheets.stet, src/batch_proofs.stet)
 
 - A reply changes only the batch, test and sample that it names, and a callback's id reads back as
   the sample that it was made from.
 - A value that gets `recorded` is saved under that sample. One that gets `disputed` or `unreadable`
   is kept there too, and the batch doesn't pass. A reply gets `not_requested` exactly when its
   batch or test is unknown, or its sample is beyond the last stage's.
+- A reply that gets `recorded` never undoes a pass.
 - `recorded`, `disputed` and `unreadable` are given only by a save that succeeded.
 - No change to the store loses or replaces a batch's results or disputes. Its limits stay too, unless
   it's withdrawn.
@@ -290,7 +295,8 @@ Besides the jobs that are named above:
   come in pieces, clients that read slowly or write before they read, and that no sample is listed twice in one
   round of callbacks. Two clients that call, answer, withdraw, hang up and lose power have to hear
   just what a plain model says (src/main.tests).
-- **The log:** that a result is either saved or logged, however it's sent.
+- **The log:** that a result is either saved or logged, however it's sent, and that a pass is logged
+  as overturned just when the plain model says so.
 - **Crashes and races.** A result with a receipt survives a crash or a failing disk, and replies
   that race on several connections give one verdict. If a result races a withdrawal, just one of
   them is taken.

@@ -191,3 +191,28 @@ pub proof fn rejection_is_final(earlier: Batch, later: Batch) {
     sheets.failure_stands(sheet, later.sheets[position])
   }
 }
+
+pub proof fn only_a_dispute_undoes_a_pass(
+  earlier: Batch,
+  later: Batch,
+  test: Str,
+  index: Size,
+  reply: Reply,
+) {
+  require later.has_filed(earlier, test, index, reply, :recorded)
+
+  // **Overturning.** A reply that gets `recorded` leaves a batch that has passed as a pass.
+  claim if earlier.verdict() is :pass { later.verdict() is :pass }
+
+  prove every position, sheet in earlier.sheets {
+    if sheet.disputes.is_empty() and sheet.decision() is :pass {
+      later.sheets[position].disputes.is_empty() and later.sheets[position].decision() is :pass
+    }
+  } by {
+    after = later.sheets[position]
+    prove after.disputes.is_empty()
+    sheets.has_one_way(sheet)
+    sheets.has_one_way(after)
+    stages.decision_is_final(sheet.test, sheet.results, after.results)
+  }
+}

@@ -105,7 +105,7 @@ data ReceiptParams is Json { id: RawJson, status: Receipt }
 
 // Saves a reply to a callback, and returns its receipt once it's on disk.
 pub fn Session.handle_response(self, response: rpc.Response) -> Text {
-  receipt = save_reply(response.id, response.answer) catch refused {
+  receipt = save_reply(@client, response.id, response.answer) catch refused {
     @log_refused_reply(response, "it may not have been saved")
     fail refused
   }
@@ -137,7 +137,7 @@ fn read_value(sent: RawJson, reporting_limit: Reading?) -> Value? {
   :number(try json.try_decode<Reading>(sent.text()))
 }
 
-fn save_reply(id: RawJson, answer: rpc.Answer) -> Receipt {
+fn save_reply(client: Str, id: RawJson, answer: rpc.Answer) -> Receipt {
   // A receipt is the one that a change gave, once that change was on disk.
   claim if succeeds and result is not :not_requested {
     any saved_state.Database<State>.change<Receipt>(_, _, _) returned saved { saved == result }
@@ -145,9 +145,19 @@ fn save_reply(id: RawJson, answer: rpc.Answer) -> Receipt {
 
   text = json.try_decode<Text>(id.text()) else return :not_requested
   sample = SampleName.read(text) else return :not_requested
-  database.change(rules.no_caller(), (state, _) => {
+  database.change(rules.no_caller(), (state, tx) => {
     test = state.test_of(sample) else return :not_requested
-    state.record(sample, read_reply(answer, test))
+    earlier = copy state
+    receipt = state.record(sample, read_reply(answer, test))
+
+    // Only a dispute can undo a pass, and judging a large batch takes time.
+    if receipt is (:disputed | :unreadable) and earlier.verdict(sample.batch) == :pass {
+      now = if state.verdict(sample.batch) == :reject { "rejected" } else { "held" }
+      cause: LogLine = "the result from {client} for {for_log(id)}"
+      tx.log_after_commit("batch {sample.batch} had passed and is now {now}, by {cause}")
+    }
+
+    receipt
   }) catch e {
     fail not_saved(e)
   }

@@ -1,7 +1,7 @@
 // The stored batches, and the rules that every change to them has to follow.
 import server/saved_state
 import server/store
-import ./batches { Batch }
+import ./batches { Batch, Verdict }
 import ./names { BatchId, Name, SampleName }
 import ./products { Catalog }
 import ./refusal { Refusal }
@@ -62,6 +62,8 @@ pub proof fn turns_start_in_order() { claim State {}.has_turns_in_order() }
 pub fn State.batch(self, id: BatchId) -> Batch? { @batches.get(id) }
 
 pub fn State.revision(self, id: BatchId) -> Int? { @batches.read(id, batch => batch.revision) }
+
+pub fn State.verdict(self, id: BatchId) -> Verdict? { @batches.read(id, batch => batch.verdict()) }
 
 pub fn State.turn(self, id: BatchId) -> Turn { @withdrawn.count_under(id) }
 
