@@ -2,6 +2,7 @@
 """Runs example/lab.py against the built server."""
 import json
 import os
+import random
 import re
 import subprocess
 import sys
@@ -41,6 +42,43 @@ def check_values_that_are_not_asked_for():
     assert printed_report("U1", "tablets", "water=0.9")["verdict"] == "reject"
 
 
+def saved_values(report):
+    """Each test, sample and value that a report has, whether or not it counts."""
+    found = set()
+    for test in report["tests"] if report else []:
+        found |= {(test["name"], at, value) for at, value in enumerate(test["results"], 1) if value}
+        for incident in test["incidents"]:
+            if match := re.match(r"sample (\d+) has the (?:disputed )?value (\S+)", incident):
+                found.add((test["name"], int(match[1]), match[2].strip('"')))
+    return found
+
+
+def check_drawn_runs():
+    """A run either saves every value or is refused, on a new batch or on one that has results."""
+    rng, server = random.Random(1), Client()
+    samples = {"assay": 4, "water": 1, "watr": 0}
+    values = {"assay": ["100", "100", "97", "80", "n/a"], "water": ["0.2", "0.2", "0.9"], "watr": ["0.9"]}
+    for number in range(120):
+        batch = f"D{number // 3}"
+        names = rng.sample(["assay", "water"], rng.randint(0, 2))
+        if rng.random() < 0.2:
+            names.insert(rng.randint(0, len(names)), rng.choice(list(samples)))
+        counts = [rng.choices([0, rng.randint(1, samples[name] or 1), samples[name] + 1], [1, 16, 2])[0] for name in names]
+        tests = [(name, rng.choices(values[name], k=count)) for name, count in zip(names, counts)]
+        at_fault = {name for name, listed in tests if names.count(name) > 1 or not 1 <= len(listed) <= samples[name]}
+        given = {(name, at, value) for name, listed in tests for at, value in enumerate(listed, 1)}
+
+        before = saved_values(server.report(batch))
+        done = run(batch, "tablets", *(f"{name}={','.join(listed)}" if listed else name for name, listed in tests))
+        standing = server.report(batch)
+        if at_fault:
+            expect_refusal(done, next((name for name in at_fault if name in done.stderr), "its test"))
+            assert not any(name in at_fault for name, _, _ in saved_values(standing) - before), tests
+        else:
+            assert done.returncode == 0 and json.loads(done.stdout) == standing, (tests, done.stderr)
+            assert saved_values(standing) == before | given, tests
+
+
 def check_readme():
     text = (ROOT / "README.md").read_text().replace("\\\n", "")
     runs = re.findall(r"example/lab\.py 7400 (.*?) +# (?:still )?(\w+)", text)
@@ -53,6 +91,7 @@ def check_readme():
 server = start_server(EXAMPLE)
 try:
     check_readme()
+    check_drawn_runs()
     check_refusals()
     check_values_that_are_not_asked_for()
 finally:
