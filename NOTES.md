@@ -73,3 +73,6 @@
   an early one of them rejects it. Meanwhile the connection's other calls go on.
 - A client that closes its sending side, or sends a bad line, is still sent what was waiting for it.
 - A client's notifications are ignored, and JSON-RPC's arrays of requests are refused.
+- The example laboratory sends no values in a run that it refuses, unless a test has more than its
+  stages so far take. It then tries that test's last value first, which is saved if there's such a
+  sample. A refused run may still have opened the batch.

@@ -22,6 +22,10 @@ Once it's listening, play the laboratory:
         disintegration=complies,complies,complies,complies,complies,complies \
         uniformity=99,101,98,102,100,97,103,100,99,101           # passes
 
+It sends every value that it's given, asked for or not, and prints the report that stands after them.
+It refuses a test that's named twice, has no `=`, isn't the product's, or has more values than
+samples. It then names the test and fails, with no verdict, and saves none of that test's values.
+
 `TOKENS` lists `name:token` pairs, with commas between them. Any token may do everything. There's no
 TLS, so keep the server on a private network or behind a tunnel.
 
@@ -297,6 +301,7 @@ Besides the jobs that are named above:
   just what a plain model says (src/main.tests).
 - **The log:** that a result is either saved or logged, however it's sent, and that a pass is logged
   as overturned just when the plain model says so.
+- **The example laboratory:** test/example_lab.py makes the runs above, and drawn ones.
 - **Crashes and races.** A result with a receipt survives a crash or a failing disk, and replies
   that race on several connections give one verdict. If a result races a withdrawal, just one of
   them is taken.
