@@ -46,6 +46,7 @@ pub fn stray_results(line: [u8]) -> List<StrayResult> {
   results_under(document.root())
 }
 
+// allow(deep-input): json.parse leaves values that are over 100 levels deep unparsed.
 fn results_under(node: json.Node) -> List<StrayResult> {
   if node.as_list() is some(items) { return items.list().flat_map(item => results_under(item)) }
   value = member(node, "result") else return []

@@ -41,3 +41,7 @@ test "even a result that's nested too deeply to read is found" {
   value = "[".repeat(200) + "]".repeat(200)
   expect stray_results(`{"result":` + "{value}}").map(stray => copy stray.value.text()) == [value]
 }
+
+test "the deepest arrays that fit in a line are searched safely" {
+  expect stray_results("[".repeat(32_768) + "]".repeat(32_768)).is_empty()
+}
