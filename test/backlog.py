@@ -49,14 +49,16 @@ def check_too_much_unread(name):
     raise AssertionError("the connection wasn't reset")
 
 
-def check_reset():
-    """Closing with unread input resets the connection, while the server still has replies to save."""
+def check_reset(server):
+    """Closing with unread input resets the connection, before the server has read the replies."""
     lab = Client()
     lab.socket.sendall(release_line("RESET", "tablets") + releases("wordy", 8))
     lab.receive()
+    server.send_signal(signal.SIGSTOP)
     lab.socket.sendall(line(id="RESET/assay/1", result=100) * 200 + line(id="RESET/water/1", result=0.9))
     lab.lines.close()
     lab.socket.close()
+    server.send_signal(signal.SIGCONT)
     wait_for_rejection("RESET")
 
 
@@ -99,7 +101,7 @@ server = start_server(EXAMPLE + [LONGEST, WORDY])
 try:
     check_most_callbacks()
     check_too_much_unread("wordy")
-    check_reset()
+    check_reset(server)
     check_bad_result_far_behind_a_pass(server)
     check_flood_behind_a_pass()
 
