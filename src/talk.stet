@@ -152,7 +152,8 @@ fn read_message(edit connection: listener.Connection, session: Session) -> rpc.M
   }
 }
 
-// A call that comes to pass while those replies are being saved waits for a round of its own.
+// Sends all that's due. A pass first waits for the replies that have already arrived, and a call
+// that comes to pass during that wait gets a round of its own.
 fn advance_calls(edit connection: listener.Connection, edit outbox: Outbox, edit session: Session) {
   loop {
     advance_due_calls(edit outbox, edit session)
@@ -170,7 +171,10 @@ fn advance_calls(edit connection: listener.Connection, edit outbox: Outbox, edit
 fn advance_due_calls(edit outbox: Outbox, edit session: Session) {
   now = Clock.monotonic()
   due = session.due(database.state(), now)
-  for id in due { outbox.send(session.advance(id, database.state(), now)) }
+  for id in due {
+    outbox.send(session.advance(id, database.state(), now))
+    _ = tasks.yield_now()  // Hundreds of large reports would hold up other connections' replies.
+  }
 }
 
 // Saves the replies that have already arrived, up to the first line that isn't one. It takes input
@@ -244,7 +248,7 @@ fn wait_for_room_or_input(
   news: tasks.Notify,
   timeout: Duration,
 ) {
-  // A socket doesn't say so when it has only a little room, but that too shows a client is reading.
+  // It tries again every 10 s, since a client that reads just a little doesn't end the wait.
   socket = connection.socket
   _ = tasks.limit_waits(min(timeout, 10s), () => {
     tasks.cancel_on_wake(news, () => Net.wait_for_any([socket], [socket]))
@@ -284,7 +288,8 @@ fn most_arrived(socket: net.Conn) -> Int {
 // A line that's too long counts, since the read refuses it at once. The 1 leaves room for a CR.
 fn has_line(input: [u8]) -> Bool { input.has('\n') or input.size > max_line_size + 1 }
 
-// The client may be waiting to write before it reads, so the server has to read as it writes.
+// Ends the conversation. No more lines are carried out, but the server still reads as it writes,
+// since the client may be waiting to write before it reads.
 fn send_the_rest(edit connection: listener.Connection, edit outbox: Outbox, client: Str) {
   if outbox.loss is some(loss) {
     if loss is not :broken { Log.line("cut off {client}: {loss}") }
