@@ -177,7 +177,8 @@ and the sample can be measured again.
 **A refused result is logged,** on standard error, with the client, the id and the result, each cut
 to 200 bytes. That's each result but `null` that gets `not_requested` or error 8, or is in a signed-in
 client's line that gets error -32600. For such a client's line that isn't JSON or is too long, the
-log has the client and the reason, and none of the line.
+log has the client and the reason, and none of the line. Lines that come behind one that closes the
+connection aren't read, so they're neither saved nor logged.
 
     refused the result 0.9 from lab for W1/water/1: it wasn't requested
     refused a line from lab: it isn't valid JSON
@@ -296,11 +297,12 @@ Besides the jobs that are named above:
   opens stores that earlier versions wrote, expects the reports that they gave, and withdraws a
   batch.
 - **The protocol:** the messages and their errors, timeouts, the limits on a connection, lines that
-  come in pieces, clients that read slowly or write before they read, and that no sample is listed twice in one
-  round of callbacks. Two clients that call, answer, withdraw, hang up and lose power have to hear
-  just what a plain model says (src/main.tests).
-- **The log:** that a result is either saved or logged, however it's sent, and that a pass is logged
-  as overturned just when the plain model says so.
+  come in pieces, clients that read slowly or write before they read, and that no sample is listed
+  twice in one round of callbacks. Two clients that call, answer, withdraw, hang up and lose power
+  have to hear just what a plain model says (src/main.tests). test/backlog.py reaches the limit on a
+  connection's memory, and floods a call that's about to pass.
+- **The log:** that refused results are in it, and that a pass is logged as overturned just when the
+  plain model says so.
 - **The example laboratory:** test/example_lab.py makes the runs above, and drawn ones.
 - **Crashes and races.** A result with a receipt survives a crash or a failing disk, and replies
   that race on several connections give one verdict. If a result races a withdrawal, just one of
