@@ -46,7 +46,7 @@ pub fn stray_results(line: [u8]) -> List<StrayResult> {
   results_under(document.root())
 }
 
-// allow(deep-input): json.parse leaves values that are over 100 levels deep unparsed.
+// allow(may-not-terminate): Each call goes a level deeper, and json.parse reads only 100 levels.
 fn results_under(node: json.Node) -> List<StrayResult> {
   if node.as_list() is some(items) { return items.list().flat_map(item => results_under(item)) }
   value = member(node, "result") else return []
