@@ -14,12 +14,19 @@ import ./samples
 with scenarios
 
 const token = "0123456789abcdef0123456789abcdef"
+const qa_token = "fedcba9876543210fedcba9876543210"
 
 // The scene begins with the connection "lab" signed in.
 fn with_server(scene: fn()) {
   scenarios.run(
     main,
-    settings: ["TOKENS=lab:{token}", "--listen", "127.0.0.1:8090", "--products", "products.json"],
+    settings: [
+      "TOKENS=lab:{token},qa:{qa_token}",
+      "--listen",
+      "127.0.0.1:8090",
+      "--products",
+      "products.json",
+    ],
     files: [("products.json", samples.catalog_json)],
     () => {
       connect("lab")
@@ -55,8 +62,9 @@ fn result(sample: Str, value: Str) -> Text {
   message().put("id", sample).raw("result", value).finish() + "\n"
 }
 
-fn spilled(sample: Str) -> Text {
-  message().put("id", sample).raw("error", `{"code":1,"message":"spilled"}`).finish() + "\n"
+fn spilled(sample: Str, reason: Str = "spilled") -> Text {
+  error = json.object().put("code", 1).put("message", reason)
+  message().put("id", sample).put("error", error.finish_raw()).finish() + "\n"
 }
 
 // Sends lines on the named connection, and returns a few words for each line that comes back.
@@ -157,6 +165,17 @@ test "a call that runs out of time is held, and a late result still counts" {
   })
 }
 
+test "a call with no timeout of its own is held after a day, and cancels nothing" {
+  call = request("T1", "release", json.object().put("batch", "T1").put("product", "tablets"))
+  with_server(() => {
+    expect send("lab", call) == for_tablets("measure", "T1")
+    wait(23h + 59m)
+    expect send("lab", "") == []
+    wait(1m)
+    expect send("lab", "") == ["T1: hold"]
+  })
+}
+
 test "a call ends on time while half of a line is waiting for the rest" {
   line = result("A1/water/1", "0.9")
   with_server(() => {
@@ -218,6 +237,33 @@ test "a sample that can't be measured holds the batch, and is asked for again" {
     expect send("lab", reply) == ["recorded", "A1: hold"]
     expect send("lab", release("A1")) == ["measure A1/water/1"]
     expect send("lab", result("A1/water/1", "0.1")) == ["recorded", "A1: pass"]
+  })
+}
+
+test "a sample's failed attempts are counted, and the last one's reason is cut to 200 bytes" {
+  with_server(() => {
+    _ = send("lab", release("T3"))
+    expect send("lab", spilled("T3/water/1") + result("T3/water/1", "null"))
+      == ["recorded", "recorded"]
+    expect standing_report("lab", "T3").tests[1].incidents
+      == ["sample 1 had 2 failed attempts: no result"]
+
+    expect send("lab", spilled("T3/water/1", "x" + "é".repeat(150))) == ["recorded"]
+    expect standing_report("lab", "T3").tests[1].incidents
+      == ["sample 1 had 3 failed attempts: x" + "é".repeat(99)]
+  })
+}
+
+test "a sample's number may have a leading zero, which its receipt keeps, but not a sign" {
+  with_server(() => {
+    _ = send("lab", release("T4"))
+    lines = write_bytes("lab", result("T4/water/01", "0.9"), 1s).bytes().utf8_lossy().lines()
+    expect json.parse(lines[0]).at("params").at("id").text() == "T4/water/01"
+    expect lines.map(line => summary(line))
+      == ["recorded", "cancel T4/assay/1", "cancel T4/assay/2", "T4: reject"]
+
+    expect send("lab", result("T4/water/1", "0.2")) == ["disputed"]
+    expect send("lab", result("T4/water/+1", "0.2")) == ["not_requested"]
   })
 }
 
@@ -1580,6 +1626,22 @@ test "so is one in a line that isn't quite JSON-RPC" {
   })
 }
 
+test "the lines behind one that closes the connection are neither saved nor logged" {
+  refused = `{"jsonrpc":"2.0","id":"T5/assay/2","result":90,"error":null}` + "\n"
+  with_server(() => {
+    _ = send("lab", release("T5"))
+    (heard, logged) =
+      send_and_log("lab", result("T5/assay/1", "100") + refused + result("T5/water/1", "0.9"))
+    expect heard == ["recorded", "error -32600", "closed"]
+    expect logged == ["refused the result 90 from lab for T5/assay/2: its line isn't JSON-RPC"]
+
+    connect("after")
+    shown = standing_report("after", "T5")
+    expect shown.verdict == :hold and shown.tests.all(test => test.incidents.is_empty())
+    expect shown.tests[0].results == ["100", none] and shown.tests[1].results == [none]
+  })
+}
+
 test "of a line that isn't JSON or is too long, just the client and the reason are logged" {
   (value, error, reason) = each(
     ("Infinity", "error -32700", "it isn't valid JSON"),
@@ -1692,6 +1754,54 @@ test "a pass that's overturned is logged once, and the call that gave it isn't t
     expect overturned(send_and_log("lab", result("P1/water/1", "0.9")).1) == []
     expect overturned(send_and_log("lab", result("P2/water/1", "0.3")).1)
       == ["batch P2 had passed and is now held, by the result from lab for P2/water/1"]
+  })
+}
+
+test "a pass that no call gave is logged when it's overturned, and not again when it's rejected" {
+  with_server(() => {
+    _ = send("lab", release("T6", timeout_seconds: 10))
+    wait(10s)
+    expect send("lab", "") == ["T6: hold"]
+    expect send("lab", good_results("T6")) == repeated(3, "recorded")
+
+    (heard, logged) = send_and_log("lab", result("T6/water/1", `"n/a"`))
+    expect heard == ["unreadable"]
+    expect overturned(logged)
+      == ["batch T6 had passed and is now held, by the result from lab for T6/water/1"]
+
+    since = checkpoint()
+    expect send("lab", result("T6/water/1", "0.9") + report("T6")) == ["disputed", "T6: reject"]
+    expect overturned(since.log_lines()) == []
+  })
+}
+
+test "each line of the log names the client that it's about" {
+  with_server(() => {
+    expect send("qa", sign_in(qa_token)) == ["signed in as qa"]
+    _ = send("qa", release("T1"))
+    since = checkpoint()
+    expect send("lab", good_results("T1")) == repeated(3, "recorded")
+    expect send("qa", "") == ["T1: pass"]
+    expect since.log_lines() == ["recommended to qa for batch T1: pass"]
+
+    expect overturned(send_and_log("lab", result("T1/water/1", "0.9")).1)
+      == ["batch T1 had passed and is now rejected, by the result from lab for T1/water/1"]
+
+    _ = send("lab", release("T2"))
+    expect send_and_log("qa", withdraw("T2"))
+      == (["withdrew T2 of tablets"], [`"qa" withdrew batch T2 of tablets`])
+  })
+}
+
+test "a client that has signed in can't sign in again as another" {
+  with_server(() => {
+    _ = send("lab", release("A1"))  // The store logs a line of its own at its first change.
+    expect send("lab", sign_in(qa_token)) == ["error -32601"]
+    expect send_and_log("lab", result("T9/water/1", "0.9"))
+      == (
+        ["not_requested"],
+        ["refused the result 0.9 from lab for T9/water/1: it wasn't requested"],
+      )
   })
 }
 
