@@ -8,14 +8,13 @@ import server/auth_throttle
 import server/config
 import server/listener
 import server/saved_state
+import ./framing
 import ./outbox { Outbox, patience }
 import ./products { Catalog }
 import ./refusal { Refusal }
 import ./rpc
 import ./session { Session }
 import ./state { database }
-
-const max_line_size = 64 << 10
 
 // The most input to take in at once. It's room for a reply of 256 bytes to each of 2,000 callbacks,
 // in each of 256 calls.
@@ -57,8 +56,8 @@ data SignedIn is Json { name: Text }
 // Returns the name of the token's owner, or none once the client has been told why not.
 fn sign_in(edit connection: listener.Connection, tokens: config.Tokens) -> Text? {
   connection.mark_idle()
-  :request(request) = rpc.parse(connection.read_line(max_line_size))
-    else fail Refusal(:not_signed_in, "sign in first")
+  :request(request) =
+    rpc.parse(framing.read_line(edit connection)) else fail Refusal(:not_signed_in, "sign in first")
 
   name = token_owner(connection, request, tokens) catch refused {
     connection.send(rpc.failure(request.id, refused))
@@ -115,7 +114,7 @@ fn converse(
   }
 
   take_in(edit connection, edit outbox)
-  while has_line(connection.buffered()) {
+  while framing.has_line(connection) {
     handle_line(edit connection, edit outbox, edit session, catalog)
     advance_calls(edit connection, edit outbox, edit session)
   }
@@ -141,7 +140,7 @@ fn handle_line(
 }
 
 fn read_message(edit connection: listener.Connection, session: Session) -> rpc.Message {
-  line = connection.read_line(max_line_size) catch :too_long {
+  line = framing.read_line(edit connection) catch :too_long {
     session.log_unread_line("it's too long")
     fail listener.EndReason.too_long
   }
@@ -185,7 +184,7 @@ fn save_waiting_replies(
   edit session: Session,
 ) {
   save_buffered_replies(edit connection, edit outbox, edit session)
-  if has_line(connection.buffered()) or outbox.loss is not none { return }
+  if framing.has_line(connection) or outbox.loss is not none { return }
 
   take_in(edit connection, edit outbox)
   save_buffered_replies(edit connection, edit outbox, edit session)
@@ -197,7 +196,7 @@ fn save_buffered_replies(
   edit session: Session,
 ) {
   while first_reply(connection.buffered()) is some(response) {
-    _ = connection.read_line(max_line_size)
+    _ = framing.read_line(edit connection)
     outbox.send(session.handle_response(response))
     advance_due_calls(edit outbox, edit session)
   }
@@ -205,8 +204,7 @@ fn save_buffered_replies(
 
 // Any other line is left where it is, to be carried out or refused in its turn.
 fn first_reply(input: [u8]) -> rpc.Response? {
-  line = input[..try input.find('\n')]
-  if (line.strip_suffix("\r") else line).size > max_line_size { return none }
+  :whole(line) = framing.next_line(input) else return none
   :response(response) = (rpc.parse(line) catch _ { return none }) else return none
   response
 }
@@ -223,7 +221,7 @@ fn wait_for_line(
 ) -> Bool {
   if outbox.loss is not none { return false }
   connection.mark_idle()
-  if has_line(connection.buffered()) { return true }
+  if framing.has_line(connection) { return true }
 
   now = Clock.monotonic()
   time_left = session.next_deadline().map(deadline => deadline - now)
@@ -285,9 +283,6 @@ fn most_arrived(socket: net.Conn) -> Int {
   min(Int(size) + (1 << 20), max_backlog_size)
 }
 
-// A line that's too long counts, since the read refuses it at once. The 1 leaves room for a CR.
-fn has_line(input: [u8]) -> Bool { input.has('\n') or input.size > max_line_size + 1 }
-
 // Ends the conversation. No more lines are carried out, but the server still reads as it writes,
 // since the client may be waiting to write before it reads.
 fn send_the_rest(edit connection: listener.Connection, edit outbox: Outbox, client: Str) {
@@ -308,7 +303,7 @@ pub fn send_goodbye(socket: net.Conn, reason: listener.EndReason) {
   refused = match reason {
     :full => Refusal(:try_later, "the server is full")
     :draining => Refusal(:try_later, "the server is stopping")
-    :too_long => Refusal(:invalid_request, "a line can have {max_line_size} bytes")
+    :too_long => Refusal(:invalid_request, "a line can have {framing.max_line_size} bytes")
     :idle | :stopped(_) | :closed | :aborted => return
   }
 
