@@ -1,6 +1,5 @@
 // Handles one connection: it waits for a message, a reply on another connection or a deadline, and
 // sends whatever follows from it.
-import json { Json }
 import net
 import sockets { Sockets }
 import tasks
@@ -9,16 +8,14 @@ import server/config
 import server/listener
 import server/saved_state
 import ./framing
-import ./outbox { Outbox, patience }
+import ./outbox { Outbox }
 import ./products { Catalog }
 import ./refusal { Refusal }
 import ./rpc
 import ./session { Session }
+import ./signing_in { sign_in }
 import ./state { database }
-
-// The most input to take in at once. It's room for a reply of 256 bytes to each of 2,000 callbacks,
-// in each of 256 calls.
-const max_backlog_size = 128 << 20
+import ./waiting
 
 pub const options: listener.Options = listener.Options {
   request_read_timeout: 30s,
@@ -50,41 +47,6 @@ pub fn handle_connection(
   }
 }
 
-data SignInParams is Json { token: Text }
-data SignedIn is Json { name: Text }
-
-// Returns the name of the token's owner, or none once the client has been told why not.
-fn sign_in(edit connection: listener.Connection, tokens: config.Tokens) -> Text? {
-  connection.mark_idle()
-  :request(request) =
-    rpc.parse(framing.read_line(edit connection)) else fail Refusal(:not_signed_in, "sign in first")
-
-  name = token_owner(connection, request, tokens) catch refused {
-    connection.send(rpc.failure(request.id, refused))
-    return none
-  }
-
-  connection.idle_timeout = 1h
-  connection.send(rpc.success(request.id, SignedIn { name }))
-  connection.flush()
-  name
-}
-
-fn token_owner(
-  connection: listener.Connection,
-  request: rpc.Request,
-  tokens: config.Tokens,
-) -> Text {
-  if request.method != "sign_in" { fail Refusal(:not_signed_in, "sign in first") }
-
-  SignInParams { token } = request.read_params<SignInParams>()
-  match auth_throttle.verify_token_text(connection.socket, token, tokens) {
-    :valid(name) => name
-    :invalid => fail Refusal(:not_signed_in, "that token isn't valid")
-    :try_later => fail Refusal(:try_later, "there have been too many wrong tokens")
-  }
-}
-
 // A Refusal from here ends the connection. After a bad line, the client may be speaking another
 // protocol. After a reply that wasn't saved, its calls mustn't go on to a verdict without it.
 //
@@ -113,7 +75,7 @@ fn converse(
     }
   }
 
-  take_in(edit connection, edit outbox)
+  waiting.take_in(edit connection, edit outbox)
   while framing.has_line(connection) {
     handle_line(edit connection, edit outbox, edit session, catalog)
     advance_calls(edit connection, edit outbox, edit session)
@@ -186,7 +148,7 @@ fn save_waiting_replies(
   save_buffered_replies(edit connection, edit outbox, edit session)
   if framing.has_line(connection) or outbox.loss is not none { return }
 
-  take_in(edit connection, edit outbox)
+  waiting.take_in(edit connection, edit outbox)
   save_buffered_replies(edit connection, edit outbox, edit session)
 }
 
@@ -231,72 +193,18 @@ fn wait_for_line(
     fail listener.EndReason.aborted
   }
 
-  if outbox.is_empty() {
-    _ = connection.wait_for_more_input_or(news.key, time_left else forever, () => news.is_due())
-  } else if not news.is_due() {
-    wait_for_room_or_input(edit connection, edit outbox, news.key, time_left else forever)
-  }
-
+  waiting.wait_for_activity(edit connection, edit outbox, news, time_left else forever)
   false
 }
 
-fn wait_for_room_or_input(
-  edit connection: listener.Connection,
-  edit outbox: Outbox,
-  news: tasks.Notify,
-  timeout: Duration,
-) {
-  // It tries again every 10 s, since a client that reads just a little doesn't end the wait.
-  socket = connection.socket
-  _ = tasks.limit_waits(min(timeout, 10s), () => {
-    tasks.cancel_on_wake(news, () => Net.wait_for_any([socket], [socket]))
-  })
-
-  if tasks.is_canceled() { fail listener.EndReason.draining }
-
-  if Net.peek(socket) is not :quiet {
-    connection.fill_buffer()
-    outbox.note_activity()
-  }
-
-  outbox.write()
-  outbox.give_up_if_inactive()
-}
-
-// Buffers the input that has arrived, and doesn't wait for more. If some of it can't be read, no
-// verdict may be sent without it, but the rest still has to be saved.
-fn take_in(edit connection: listener.Connection, edit outbox: Outbox) {
-  limit = connection.buffered_size() + most_arrived(connection.socket)
-  connection.mark_idle()
-  while connection.buffered_size() < limit and Net.peek(connection.socket) is not :quiet {
-    connection.fill_buffer() catch reason {
-      if reason is not :closed { outbox.give_up(:broken) }
-      return
-    }
-  }
-}
-
-// The most input that the system can be holding. A client may refill that as fast as it's read, so
-// reading until there's none could go on and on. The extra MiB is for the rest of a long write.
-fn most_arrived(socket: net.Conn) -> Int {
-  :ok(:number(size)) = Sockets.get_option(socket, :receive_buffer) else return max_backlog_size
-  min(Int(size) + (1 << 20), max_backlog_size)
-}
-
-// Ends the conversation. No more lines are carried out, but the server still reads as it writes,
-// since the client may be waiting to write before it reads.
+// Ends the conversation. No more lines are carried out.
 fn send_the_rest(edit connection: listener.Connection, edit outbox: Outbox, client: Str) {
   if outbox.loss is some(loss) {
     if loss is not :broken { Log.line("cut off {client}: {loss}") }
     fail listener.EndReason.aborted
   }
 
-  connection.write_timeout = patience
-  while outbox.take_chunk() is some(chunk) {
-    connection.send_while_reading(chunk, max_backlog_size)
-  }
-
-  connection.mark_idle()
+  waiting.drain(edit connection, edit outbox)
 }
 
 pub fn send_goodbye(socket: net.Conn, reason: listener.EndReason) {
