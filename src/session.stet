@@ -20,7 +20,7 @@ import ./statistics { Reading }
 const max_open_calls = 256
 const max_kept_text_size = 200
 
-pub type Session { client: Text, calls: Map<BatchId, OpenCall> = Map() }
+pub type Session { pub readonly client: Text, calls: Map<BatchId, OpenCall> = Map() }
 
 data OpenCall {
   request_id: RawJson,

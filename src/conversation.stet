@@ -1,0 +1,156 @@
+// The conversation with a signed-in client. It waits for a message, a reply on another connection
+// or a deadline, and sends whatever follows from it.
+import net
+import sockets { Sockets }
+import tasks
+import server/listener
+import ./framing
+import ./outbox { Outbox }
+import ./products { Catalog }
+import ./rpc
+import ./session { Session }
+import ./state { database }
+import ./waiting
+
+// The listener owns the connection, so the methods that read from it have it passed in.
+pub type Conversation { session: Session, outbox: Outbox }
+
+pub fn Conversation.new(take client: Text, socket: net.ConnId) -> Conversation {
+  Conversation { session: Session(client), outbox: Outbox(socket) }
+}
+
+// A Refusal from here ends the connection. After a bad line, the client may be speaking another
+// protocol. After a reply that wasn't saved, its calls mustn't go on to a verdict without it.
+//
+// It returns once nothing more can be sent, and it has carried out the lines that had arrived.
+pub fn Conversation.run(edit self, edit connection: listener.Connection, catalog: Catalog) {
+  // **Slow readers.** Nothing here waits for the client to read, since its replies would wait too.
+  claim never uses network.io except [
+    Net.peek,
+    Net.wait_for_any,
+    Net.write_some,
+    Sockets.get_option,
+    listener.Connection.fill_buffer,
+    listener.Connection.read_line,
+    listener.Connection.wait_for_more_input_or,
+  ]
+
+  while @outbox.loss is none {
+    @advance_calls(edit connection)
+    if @wait_for_line(edit connection) { @handle_line(edit connection, catalog) }
+  }
+
+  waiting.take_in(edit connection, edit @outbox)
+  while framing.has_line(connection) {
+    @handle_line(edit connection, catalog)
+    @advance_calls(edit connection)
+  }
+}
+
+fn Conversation.handle_line(edit self, edit connection: listener.Connection, catalog: Catalog) {
+  match @read_message(edit connection) {
+    :request(request) => {
+      response = @session.handle_request(request, catalog) catch refused {
+        rpc.failure(request.id, refused)
+      }
+
+      @outbox.send(response else return)
+    }
+    :response(response) => @outbox.send(@session.handle_response(response))
+    :notification => {}
+  }
+}
+
+fn Conversation.read_message(self, edit connection: listener.Connection) -> rpc.Message {
+  line = framing.read_line(edit connection) catch :too_long {
+    @session.log_unread_line("it's too long")
+    fail listener.EndReason.too_long
+  }
+
+  rpc.parse(line) catch refused {
+    @session.log_bad_line(line, refused)
+    fail refused
+  }
+}
+
+// Sends all that's due. A pass first waits for the replies that have already arrived, and a call
+// that comes to pass during that wait gets a round of its own.
+fn Conversation.advance_calls(edit self, edit connection: listener.Connection) {
+  loop {
+    @advance_due_calls()
+    passing = @session.passing()
+    if passing.is_empty() { return }
+
+    @save_waiting_replies(edit connection)
+    for id in passing {
+      // Only a withdrawal could have ended it meanwhile, and a batch with results has none.
+      @outbox.send(@session.advance(id, database.state(), Clock.monotonic()))
+    }
+  }
+}
+
+fn Conversation.advance_due_calls(edit self) {
+  now = Clock.monotonic()
+  due = @session.due(database.state(), now)
+  for id in due {
+    @outbox.send(@session.advance(id, database.state(), now))
+    _ = tasks.yield_now()  // Hundreds of large reports would hold up other connections' replies.
+  }
+}
+
+// Saves the replies that have already arrived, up to the first line that isn't one. It takes input
+// in only once, so a client that keeps sending can't keep it going.
+fn Conversation.save_waiting_replies(edit self, edit connection: listener.Connection) {
+  @save_buffered_replies(edit connection)
+  if framing.has_line(connection) or @outbox.loss is not none { return }
+
+  waiting.take_in(edit connection, edit @outbox)
+  @save_buffered_replies(edit connection)
+}
+
+fn Conversation.save_buffered_replies(edit self, edit connection: listener.Connection) {
+  while first_reply(connection.buffered()) is some(response) {
+    _ = framing.read_line(edit connection)
+    @outbox.send(@session.handle_response(response))
+    @advance_due_calls()
+  }
+}
+
+// Any other line is left where it is, to be carried out or refused in its turn.
+fn first_reply(input: [u8]) -> rpc.Response? {
+  :whole(line) = framing.next_line(input) else return none
+  :response(response) = (rpc.parse(line) catch _ { return none }) else return none
+  response
+}
+
+// Returns true if a line can be read without holding up an open call or the outbox. With neither,
+// the read does the waiting, under the listener's idle timeout.
+//
+// Otherwise it waits, and returns false even if a line came. The calls have to be advanced first,
+// since one whose batch was withdrawn during the wait mustn't hold its number.
+fn Conversation.wait_for_line(edit self, edit connection: listener.Connection) -> Bool {
+  if @outbox.loss is not none { return false }
+  connection.mark_idle()
+  if framing.has_line(connection) { return true }
+
+  now = Clock.monotonic()
+  time_left = @session.next_deadline().map(deadline => deadline - now)
+  if time_left is none and @outbox.is_empty() { return true }
+
+  news = database.watch(state => not @session.due(state, now).is_empty()) catch _ {
+    fail listener.EndReason.aborted
+  }
+
+  waiting.wait_for_activity(edit connection, edit @outbox, news, time_left else forever)
+  false
+}
+
+// Ends the conversation. No more lines are carried out.
+pub fn Conversation.send_the_rest(edit self, edit connection: listener.Connection) {
+  if @outbox.loss is some(loss) {
+    if loss is not :broken { Log.line("cut off {@session.client}: {loss}") }
+    fail listener.EndReason.aborted
+  }
+
+  waiting.drain(edit connection, edit @outbox)
+}
