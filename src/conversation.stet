@@ -1,10 +1,13 @@
 // The conversation with a signed-in client. It waits for a message, a reply on another connection
 // or a deadline, and sends whatever follows from it.
+part held_passes
+
 import net
 import sockets { Sockets }
 import tasks
 import server/listener
 import ./framing
+import ./names { BatchId }
 import ./outbox { Outbox }
 import ./products { Catalog }
 import ./rpc
@@ -13,7 +16,11 @@ import ./state { database }
 import ./waiting
 
 // The listener owns the connection, so the methods that read from it have it passed in.
-pub type Conversation { session: Session, outbox: Outbox }
+pub type Conversation {
+  session: Session,
+  outbox: Outbox,
+  held_passes: Set<BatchId> = Set(),  // Only held_passes.stet uses this.
+}
 
 pub fn Conversation.new(take client: Text, socket: net.ConnId) -> Conversation {
   Conversation { session: Session(client), outbox: Outbox(socket) }
@@ -36,14 +43,14 @@ pub fn Conversation.run(edit self, edit connection: listener.Connection, catalog
   ]
 
   while @outbox.loss is none {
-    @advance_calls(edit connection)
+    @send_what_is_due(edit connection)
     if @wait_for_line(edit connection) { @handle_line(edit connection, catalog) }
   }
 
   waiting.take_in(edit connection, edit @outbox)
   while framing.has_line(connection) {
     @handle_line(edit connection, catalog)
-    @advance_calls(edit connection)
+    @send_what_is_due(edit connection)
   }
 }
 
@@ -71,56 +78,6 @@ fn Conversation.read_message(self, edit connection: listener.Connection) -> rpc.
     @session.log_bad_line(line, refused)
     fail refused
   }
-}
-
-// Sends all that's due. A pass first waits for the replies that have already arrived, and a call
-// that comes to pass during that wait gets a round of its own.
-fn Conversation.advance_calls(edit self, edit connection: listener.Connection) {
-  loop {
-    @advance_due_calls()
-    passing = @session.passing()
-    if passing.is_empty() { return }
-
-    @save_waiting_replies(edit connection)
-    for id in passing {
-      // Only a withdrawal could have ended it meanwhile, and a batch with results has none.
-      @outbox.send(@session.advance(id, database.state(), Clock.monotonic()))
-    }
-  }
-}
-
-fn Conversation.advance_due_calls(edit self) {
-  now = Clock.monotonic()
-  due = @session.due(database.state(), now)
-  for id in due {
-    @outbox.send(@session.advance(id, database.state(), now))
-    _ = tasks.yield_now()  // Hundreds of large reports would hold up other connections' replies.
-  }
-}
-
-// Saves the replies that have already arrived, up to the first line that isn't one. It takes input
-// in only once, so a client that keeps sending can't keep it going.
-fn Conversation.save_waiting_replies(edit self, edit connection: listener.Connection) {
-  @save_buffered_replies(edit connection)
-  if framing.has_line(connection) or @outbox.loss is not none { return }
-
-  waiting.take_in(edit connection, edit @outbox)
-  @save_buffered_replies(edit connection)
-}
-
-fn Conversation.save_buffered_replies(edit self, edit connection: listener.Connection) {
-  while first_reply(connection.buffered()) is some(response) {
-    _ = framing.read_line(edit connection)
-    @outbox.send(@session.handle_response(response))
-    @advance_due_calls()
-  }
-}
-
-// Any other line is left where it is, to be carried out or refused in its turn.
-fn first_reply(input: [u8]) -> rpc.Response? {
-  :whole(line) = framing.next_line(input) else return none
-  :response(response) = (rpc.parse(line) catch _ { return none }) else return none
-  response
 }
 
 // Returns true if a line can be read without holding up an open call or the outbox. With neither,

@@ -28,7 +28,6 @@ data OpenCall {
   deadline: MonotonicTime,
   call: Call = Call(),
   revision_seen: Int? = none,
-  is_passing: Bool = false,  // It would pass, and waits for the replies that have already arrived.
 }
 
 pub fn Session.new(take client: Text) -> Session { Session { client } }
@@ -200,7 +199,7 @@ fn for_log(value: RawJson) -> Text {
 // ## Moving the calls along
 
 // The batches whose calls have a withdrawal or a new reply to look at, from any connection, or have
-// run out of time. Those that are passing are left to `passing`.
+// run out of time.
 pub fn Session.due(self, state: State, now: MonotonicTime) -> List<BatchId> {
   claim every id, open in @calls {
     if state.was_withdrawn(id, open.turn) { result.has(id) }
@@ -209,23 +208,28 @@ pub fn Session.due(self, state: State, now: MonotonicTime) -> List<BatchId> {
   @calls.filter_map((id, open) => {
     if state.was_withdrawn(id, open.turn) { return some(id) }
     has_news = state.revision(id) != open.revision_seen or open.deadline <= now
-    if has_news and not open.is_passing { some(id) } else { none }
+    if has_news { some(id) } else { none }
   })
 }
 
-// The batches whose calls were about to end in a pass. Advance them again once the replies that are
-// waiting on the connection have been saved.
-pub fn Session.passing(self) -> List<BatchId> {
-  @calls.filter_map((id, open) => if open.is_passing { some(id) } else { none })
-}
+pub fn Session.batches(self) -> List<BatchId> { @calls.keys() }
 
 pub fn Session.next_deadline(self) -> MonotonicTime? {
   @calls.map((_, open) => open.deadline).min()
 }
 
-// Returns the callbacks that the batch now needs, or else the lines that end its call. The first
-// time that it finds a pass, it only marks the call as passing.
-pub fn Session.advance(edit self, id: BatchId, state: State, now: MonotonicTime) -> Text {
+pub type Progress =
+  // the callbacks that the batch now needs, or else the lines that end its call
+  | send(lines: Text)
+  | would_pass  // The call is still open, but only because it wasn't allowed to pass.
+
+pub fn Session.advance(
+  edit self,
+  id: BatchId,
+  state: State,
+  now: MonotonicTime,
+  may_pass: Bool,
+) -> Progress {
   // A verdict is sent only when the call has ended, and on the very results that ended it.
   claim before reports.of(_, reported) {
     last Call.advance(_, judged, _) returned :finish(_) and identical(judged, reported)
@@ -248,24 +252,20 @@ pub fn Session.advance(edit self, id: BatchId, state: State, now: MonotonicTime)
     cancels = open.call.unanswered(withdrawn).map(sample => cancel(id, withdrawn, sample))
     response = rpc.failure(open.request_id, Refusal(:unknown_batch, "{id} was withdrawn"))
     @calls.swap_remove(id)
-    return cancels.join("") + response
+    return :send(cancels.join("") + response)
   }
 
   batch = state.batch(id) else panic("a batch is saved before its call opens")
   open.revision_seen = batch.revision
-  may_pass = replace(edit open.is_passing, false)
 
   match open.call.advance(batch, open.deadline <= now) {
-    :ask(samples) => samples.map(sample => measure(id, batch, sample)).join("")
-    :finish(_) if not may_pass and batch.verdict() is :pass => {
-      open.is_passing = true
-      ""
-    }
+    :ask(samples) => :send(samples.map(sample => measure(id, batch, sample)).join(""))
+    :finish(_) if not may_pass and batch.verdict() is :pass => :would_pass
     :finish(unanswered) => {
       response = rpc.success(open.request_id, reports.of(id, batch))
       @calls.swap_remove(id)
       Log.line("recommended to {@client} for batch {id}: {batch.verdict()}")
-      unanswered.map(sample => cancel(id, batch, sample)).join("") + response
+      :send(unanswered.map(sample => cancel(id, batch, sample)).join("") + response)
     }
   }
 }
