@@ -7,6 +7,7 @@ import sockets { Sockets }
 import tasks
 import server/listener
 import ./framing
+import ./logging
 import ./names { BatchId }
 import ./outbox { Outbox }
 import ./products { Catalog }
@@ -70,12 +71,12 @@ fn Conversation.handle_line(edit self, edit connection: listener.Connection, cat
 
 fn Conversation.read_message(self, edit connection: listener.Connection) -> rpc.Message {
   line = framing.read_line(edit connection) catch :too_long {
-    @session.log_unread_line("it's too long")
+    logging.unread_line(@session.client, "it's too long")
     fail listener.EndReason.too_long
   }
 
   rpc.parse(line) catch refused {
-    @session.log_bad_line(line, refused)
+    logging.bad_line(@session.client, line, refused)
     fail refused
   }
 }
@@ -105,7 +106,7 @@ fn Conversation.wait_for_line(edit self, edit connection: listener.Connection) -
 // Ends the conversation. No more lines are carried out.
 pub fn Conversation.send_the_rest(edit self, edit connection: listener.Connection) {
   if @outbox.loss is some(loss) {
-    if loss is not :broken { Log.line("cut off {@session.client}: {loss}") }
+    if loss is not :broken { logging.cut_off(@session.client, loss) }
     fail listener.EndReason.aborted
   }
 

@@ -4,8 +4,9 @@ import json { Json, RawJson }
 import server/rules
 import server/saved_state
 import ./arithmetic
-import ./batches { Batch, Sample }
+import ./batches { Batch, Sample, Verdict }
 import ./calls { Call }
+import ./logging
 import ./measurements { Value }
 import ./names { BatchId, Name, SampleName }
 import ./products { Catalog }
@@ -86,7 +87,7 @@ fn Session.open_call(edit self, request_id: RawJson, params: ReleaseParams, cata
 fn Session.withdraw(self, id: BatchId) -> Name {
   database.change(rules.no_caller(), (state, tx) => {
     product = state.withdraw(id)
-    tx.log_after_commit("{@client} withdrew batch {id} of {product}")
+    tx.log_after_commit(logging.withdrawal_line(@client, id, product))
     product
   }) catch error.Error(e) {
     fail not_saved(e)
@@ -94,7 +95,7 @@ fn Session.withdraw(self, id: BatchId) -> Name {
 }
 
 fn not_saved(cause: error.Error) -> Refusal {
-  Log.line("can't save a change: {cause}")
+  logging.failed_save(cause)
   Refusal(:not_saved, "it may not have been saved, so send it again")
 }
 
@@ -105,15 +106,14 @@ data ReceiptParams is Json { id: RawJson, status: Receipt }
 // Saves a reply to a callback, and returns its receipt once it's on disk.
 pub fn Session.handle_response(self, response: rpc.Response) -> Text {
   receipt = save_reply(@client, response.id, response.answer) catch refused {
-    @log_refused_reply(response, "it may not have been saved")
+    logging.refused_reply(@client, response, "it may not have been saved")
     fail refused
   }
 
   match receipt {
     :recorded => {}
-    :disputed | :unreadable =>
-      Log.line("the result from {@client} for {for_log(response.id)} is {receipt}")
-    :not_requested => @log_refused_reply(response, "it wasn't requested")
+    :disputed | :unreadable => logging.dispute(@client, response.id, receipt)
+    :not_requested => logging.refused_reply(@client, response, "it wasn't requested")
   }
 
   rpc.notification("receipt", ReceiptParams { id: response.id, status: receipt })
@@ -148,12 +148,8 @@ fn save_reply(client: Str, id: RawJson, answer: rpc.Answer) -> Receipt {
     test = state.test_of(sample) else return :not_requested
     earlier = copy state
     receipt = state.record(sample, read_reply(answer, test))
-
-    // Only a dispute can undo a pass, and judging a large batch takes time.
-    if receipt is (:disputed | :unreadable) and earlier.verdict(sample.batch) == :pass {
-      now = if state.verdict(sample.batch) == :reject { "rejected" } else { "held" }
-      cause: LogLine = "the result from {client} for {for_log(id)}"
-      tx.log_after_commit("batch {sample.batch} had passed and is now {now}, by {cause}")
+    if overturning_verdict(earlier, state, sample.batch, receipt) is some(verdict) {
+      tx.log_after_commit(logging.overturned_pass_line(client, id, sample.batch, verdict))
     }
 
     receipt
@@ -162,38 +158,12 @@ fn save_reply(client: Str, id: RawJson, answer: rpc.Answer) -> Receipt {
   }
 }
 
-// ## Logging what was refused
-//
-// No report has it, so the log is the only place where an investigator can find it.
-
-fn Session.log_refused_reply(self, response: rpc.Response, reason: LogLine) {
-  if response.answer is :value(value) { @log_refused_result(response.id, value, reason) }
-}
-
-fn Session.log_refused_result(self, id: RawJson?, value: RawJson, reason: LogLine) {
-  if value.text() == "null" { return }
-
-  client = @client.first_bytes(max_kept_text_size)
-  sample: LogLine = if id is some(given) { "for {for_log(given)}" } else { "with no id" }
-  Log.line("refused the result {for_log(value)} from {client} {sample}: {reason}")
-}
-
-// For a line that `rpc.parse` refused. A line that isn't JSON could hold anything, even a token.
-pub fn Session.log_bad_line(self, line: [u8], refused: Refusal) {
-  if refused.reason is :parse_error { return @log_unread_line("it isn't valid JSON") }
-
-  for stray in rpc.stray_results(line) {
-    @log_refused_result(stray.id, stray.value, "its line isn't JSON-RPC")
-  }
-}
-
-pub fn Session.log_unread_line(self, reason: LogLine) {
-  Log.line("refused a line from {@client}: {reason}")
-}
-
-// A string loses its quotes, since the log would escape them and then add its own.
-fn for_log(value: RawJson) -> Text {
-  (json.try_decode<Text>(value.text()) else value.text()).first_bytes(max_kept_text_size)
+// The batch's new verdict, if it had passed before the reply that got this receipt, and no longer
+// does.
+fn overturning_verdict(earlier: State, later: State, batch: BatchId, receipt: Receipt) -> Verdict? {
+  // Only a dispute can undo a pass, and judging a large batch takes time.
+  if receipt is not (:disputed | :unreadable) { return none }
+  if earlier.verdict(batch) == :pass { later.verdict(batch) } else { none }
 }
 
 // ## Moving the calls along
@@ -264,7 +234,7 @@ pub fn Session.advance(
     :finish(unanswered) => {
       response = rpc.success(open.request_id, reports.of(id, batch))
       @calls.swap_remove(id)
-      Log.line("recommended to {@client} for batch {id}: {batch.verdict()}")
+      logging.recommendation(@client, id, batch.verdict())
       :send(unanswered.map(sample => cancel(id, batch, sample)).join("") + response)
     }
   }
