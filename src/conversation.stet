@@ -11,6 +11,7 @@ import ./logging
 import ./names { BatchId }
 import ./outbox { Outbox }
 import ./products { Catalog }
+import ./replies
 import ./rpc
 import ./session { Session }
 import ./state { database }
@@ -64,7 +65,7 @@ fn Conversation.handle_line(edit self, edit connection: listener.Connection, cat
 
       @outbox.send(response else return)
     }
-    :response(response) => @outbox.send(@session.handle_response(response))
+    :response(response) => @outbox.send(replies.handle(@session.client, response))
     :notification => {}
   }
 }

@@ -48,7 +48,7 @@ fn Conversation.save_waiting_replies(edit self, edit connection: listener.Connec
       :whole(line) => {
         :response(response) = (rpc.parse(line) catch _ { return }) else return
         _ = framing.read_line(edit connection)
-        @outbox.send(@session.handle_response(response))
+        @outbox.send(replies.handle(@session.client, response))
         @send_all_but_passes()
       }
       :too_long => return

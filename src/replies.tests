@@ -72,7 +72,7 @@ test "a result that may be above the reporting limit, or is spelled another way,
   }
 }
 
-test "a test that complies or doesn't takes its two answers, in any letter case" {
+test "a test that complies or doesn't takes its two results, in any letter case" {
   (spelling, value) = each(
     (`"complies"`, Value.complies),
     (`"COMPLIES"`, :complies),
@@ -82,7 +82,7 @@ test "a test that complies or doesn't takes its two answers, in any letter case"
   expect reply_to(spelling, each("impurity", "uniformity")) == :unreadable(spelling)
 }
 
-test "and it takes nothing else, though null is still no result" {
+test "a test that complies or doesn't takes nothing else, though null is still no result" {
   expect reply_to("null", "appearance") == :failed("no result")
   spelling = each("1", `"1"`, "true", `"ND"`, `"<0.05"`, `"complies "`, `"does_not_comply"`)
   expect reply_to(spelling, "appearance") == :unreadable(spelling)
