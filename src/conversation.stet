@@ -12,6 +12,7 @@ import ./names { BatchId }
 import ./outbox { Outbox }
 import ./products { Catalog }
 import ./replies
+import ./requests
 import ./rpc
 import ./session { Session }
 import ./state { database }
@@ -59,7 +60,7 @@ pub fn Conversation.run(edit self, edit connection: listener.Connection, catalog
 fn Conversation.handle_line(edit self, edit connection: listener.Connection, catalog: Catalog) {
   match @read_message(edit connection) {
     :request(request) => {
-      response = @session.handle_request(request, catalog) catch refused {
+      response = requests.handle(edit @session, request, catalog) catch refused {
         rpc.failure(request.id, refused)
       }
 

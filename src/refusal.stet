@@ -1,7 +1,4 @@
 // Why a message wasn't carried out. The negative codes are JSON-RPC's own.
-import error
-import ./logging
-
 pub table Reason  | code: Int {
   parse_error     | -32700
   invalid_request | -32600
@@ -21,9 +18,3 @@ pub table Reason  | code: Int {
 pub data Refusal { reason: Reason, message: Text }
 
 pub fn Refusal.new(reason: Reason, take message: Text) -> Refusal { Refusal { reason, message } }
-
-// Logs the cause, which the client isn't told.
-pub fn not_saved(cause: error.Error) -> Refusal {
-  logging.failed_save(cause)
-  Refusal(:not_saved, "it may not have been saved, so send it again")
-}

@@ -6,11 +6,10 @@ import ./batches { Verdict }
 import ./logging
 import ./measurements { Value }
 import ./names { BatchId, SampleName }
-import ./refusal
 import ./rpc
 import ./sheets { Receipt, Reply }
 import ./stages { Test }
-import ./state { State, database }
+import ./state { State, database, not_saved }
 import ./statistics { Reading }
 
 const max_kept_text_size = 200
@@ -53,7 +52,7 @@ fn save_reply(client: Str, id: RawJson, answer: rpc.Answer) -> Receipt {
 
     receipt
   }) catch e {
-    fail refusal.not_saved(e)
+    fail not_saved(e)
   }
 }
 

@@ -1,18 +1,13 @@
-// One connection's open calls, and what each of its messages does.
-import error
-import json { Json, RawJson }
-import server/rules
-import ./arithmetic
-import ./batches { Batch, Sample }
+// One connection's open calls, and what each of them sends when it wakes.
+import json { RawJson }
+import ./callbacks { cancel, measure }
 import ./calls { Call }
 import ./logging
-import ./measurements
-import ./names { BatchId, Name, SampleName }
-import ./products { Catalog }
+import ./names { BatchId }
 import ./refusal { Refusal }
 import ./reports
 import ./rpc
-import ./state { State, Turn, database }
+import ./state { State, Turn }
 
 const max_open_calls = 256
 
@@ -28,68 +23,26 @@ data OpenCall {
 
 pub fn Session.new(take client: Text) -> Session { Session { client } }
 
-// ## The client's requests
-
-type Timeout = Int where it >= 1, "must be at least 1"
-
-data ReleaseParams is Json { batch: BatchId, product: Name, timeout_seconds: Timeout = 86_400 }
-data BatchParams is Json { batch: BatchId }
-data Withdrawal is Json { batch: BatchId, product: Name }
-
-// Returns the response, or none for a call that stays open.
-pub fn Session.handle_request(edit self, request: rpc.Request, catalog: Catalog) -> Text? {
-  match request.method {
-    "release" => {
-      @open_call(request.id, request.read_params<ReleaseParams>(), catalog)
-      none
-    }
-    "report" => {
-      BatchParams { batch: id } = request.read_params<BatchParams>()
-      batch = database.state().batch(id) else fail Refusal(:unknown_batch, "there's no such batch")
-      rpc.success(request.id, reports.of(id, batch))
-    }
-    "withdraw" => {
-      BatchParams { batch: id } = request.read_params<BatchParams>()
-      rpc.success(request.id, Withdrawal { batch: id, product: @withdraw(id) })
-    }
-    else => fail Refusal(:unknown_method, "there's no such method")
-  }
-}
-
-fn Session.open_call(edit self, request_id: RawJson, params: ReleaseParams, catalog: Catalog) {
-  if @calls.has(params.batch) {
-    fail Refusal(:already_open, "this connection already has a call open for {params.batch}")
+// This comes before the batch is saved, so that a call that is refused opens no batch.
+pub fn Session.check_room_for(self, id: BatchId) {
+  if @calls.has(id) {
+    fail Refusal(:already_open, "this connection already has a call open for {id}")
   }
 
   if @calls.size >= max_open_calls {
     fail Refusal(:too_many_calls, "a connection can have {max_open_calls} calls open")
   }
-
-  // The turn is read in the same change, since the batch may be withdrawn before that returns.
-  turn = database.change(rules.no_caller(), (state, _) => {
-    state.open(params.batch, params.product, catalog)
-    state.turn(params.batch)
-  }) catch error.Error(e) {
-    fail refusal.not_saved(e)
-  }
-
-  deadline = Clock.monotonic() + Duration.from_seconds(params.timeout_seconds)
-  @calls[params.batch] = OpenCall { request_id, turn, deadline }
 }
 
-// Returns the batch's product, once the withdrawal is on disk. Each of the batch's calls finds out
-// for itself, on this connection as on any other.
-fn Session.withdraw(self, id: BatchId) -> Name {
-  database.change(rules.no_caller(), (state, tx) => {
-    product = state.withdraw(id)
-    tx.log_after_commit(logging.withdrawal_line(@client, id, product))
-    product
-  }) catch error.Error(e) {
-    fail refusal.not_saved(e)
-  }
+pub fn Session.open_call(
+  edit self,
+  request_id: RawJson,
+  id: BatchId,
+  turn: Turn,
+  timeout: Duration,
+) {
+  @calls[id] = OpenCall { request_id, turn, deadline: Clock.monotonic() + timeout }
 }
-
-// ## Moving the calls along
 
 // The batches whose calls have a withdrawal or a new reply to look at, from any connection, or have
 // run out of time.
@@ -161,44 +114,4 @@ pub fn Session.advance(
       :send(unanswered.map(sample => cancel(id, batch, sample)).join("") + response)
     }
   }
-}
-
-data MeasureParams is Json {
-  batch: BatchId,
-  product: Name,
-  test: Name,
-  unit: Text,
-  stage: Int,
-  sample: Int,
-  reporting_limit: Text?,
-  answers: List<Text>?,
-}
-
-data CancelParams is Json { id: Text }
-
-fn measure(id: BatchId, batch: Batch, sample: Sample) -> Text {
-  name = name_of(id, batch, sample)
-  test = batch.sheet_of(sample).test
-  rpc.request(name.text(), "measure", MeasureParams {
-    batch: id,
-    product: batch.product,
-    test: test.name,
-    unit: test.unit,
-    stage: test.stages.count(stage => stage.sample_size < name.number()) + 1,
-    sample: name.number(),
-    reporting_limit: test.reporting_limit.map(limit => arithmetic.number(limit)),
-    answers: if test.is_qualitative() {
-      measurements.answers.map(each => each.text())
-    } else {
-      none
-    },
-  })
-}
-
-fn cancel(id: BatchId, batch: Batch, sample: Sample) -> Text {
-  rpc.notification("cancel", CancelParams { id: name_of(id, batch, sample).text() })
-}
-
-fn name_of(id: BatchId, batch: Batch, sample: Sample) -> SampleName {
-  SampleName { batch: id, test: batch.sheet_of(sample).test.name, index: sample.index }
 }

@@ -1,7 +1,9 @@
 // The stored batches, and the rules that every change to them has to follow.
+import error
 import server/saved_state
 import server/store
 import ./batches { Batch, Verdict }
+import ./logging
 import ./names { BatchId, Name, SampleName }
 import ./products { Catalog }
 import ./refusal { Refusal }
@@ -21,6 +23,12 @@ pub type State {
 pub State is store.Tables
 
 pub const database = saved_state.Database<State>.new()
+
+// The refusal for a change that failed. The cause is logged, since the client isn't told it.
+pub fn not_saved(cause: error.Error) -> Refusal {
+  logging.failed_save(cause)
+  Refusal(:not_saved, "it may not have been saved, so send it again")
+}
 
 pub State is saved_state.Stored {
   fn rules(before: State, after: State, edit tx: saved_state.Tx) {
