@@ -67,6 +67,41 @@ fn spilled(sample: Str, reason: Str = "spilled") -> Text {
   message().put("id", sample).put("error", error.finish_raw()).finish() + "\n"
 }
 
+// The samples of each product's first stages.
+const tablet_samples = "assay/1..2 water/1"
+const capsule_samples = "dissolution/1..6"
+const coated_samples = "appearance/1 disintegration/1..6 impurity/1..2 uniformity/1..10"
+
+// Spells out a list such as those, as in A1/assay/1, A1/assay/2 and A1/water/1.
+fn sample_ids(batch: Str, samples: Str) -> List<Text> {
+  samples.words().list().flat_map(range => {
+    (test, some(numbers)) = range.cut('/') else panic("{range} has no sample")
+    (start, end) = numbers.cut_text("..")
+    (some(first), some(last)) =
+      (start.to_int(), (end else start).to_int()) else panic("{range} isn't a range")
+    List.filled_by(last - first + 1, at => "{batch}/{test}/{first + at}")
+  })
+}
+
+const complies = `"complies"`
+const does_not_comply = `"does not comply"`
+
+fn good_result(sample: Str) -> Text {
+  result(sample, match sample.split('/').get(1) {
+    some("assay") | some("uniformity") => "100"
+    some("water") => "0.2"
+    some("impurity") => `"ND"`
+    some("appearance") | some("disintegration") => complies
+    else => panic("{sample} has no good result")
+  })
+}
+
+fn good_results(batch: Str, samples: Str = tablet_samples) -> Text {
+  sample_ids(batch, samples).map(sample => good_result(sample)).join("")
+}
+
+fn good_assays(batch: Str) -> Text { good_results(batch, "assay/1..2") }
+
 // Sends lines on the named connection, and returns a few words for each line that comes back.
 fn send(connection: Str, lines: Str) -> List<Text> {
   reply = write_bytes(connection, lines, 1s)
@@ -74,6 +109,25 @@ fn send(connection: Str, lines: Str) -> List<Text> {
   if reply.is_closed() { heard.push("closed") }
   heard
 }
+
+// Sends results such as "assay/1..2=97, water/1=0.2" for the batch A1, on the connection "lab".
+fn answer(results: Str) -> List<Text> {
+  lines = results.split_text(", ").list().flat_map(given => {
+    (samples, some(value)) = given.cut('=') else panic("{given} has no value")
+    sample_ids("A1", samples).map(sample => result(sample, value))
+  })
+
+  send("lab", lines.join(""))
+}
+
+// What a client hears when each of these samples is measured or canceled.
+fn for_samples(method: Str, batch: Str, samples: Str) -> List<Text> {
+  sample_ids(batch, samples).map(sample => "{method} {sample}")
+}
+
+fn repeated(count: Size, line: Str) -> List<Text> { List<Text>.filled(count, line) }
+
+fn without_receipts(heard: [Text]) -> List<Text> { heard.filter(line => line != "recorded") }
 
 // The batch's report as it now stands. The connection mustn't have anything else to hear.
 fn standing_report(connection: Str, batch: Str) -> Report {
@@ -129,7 +183,7 @@ test "a borderline batch is widened, and passes on all of its results" {
 test "a callback says which stage its sample belongs to" {
   with_server(() => {
     first = write_bytes("lab", release("A1", "capsules"), 1s).bytes().utf8_lossy()
-    answers = List.filled_by(6, index => result("A1/dissolution/{index + 1}", "80")).join("")
+    answers = sample_ids("A1", capsule_samples).map(sample => result(sample, "80")).join("")
     second = write_bytes("lab", answers, 1s).bytes().utf8_lossy()
     callbacks = (first + second).lines().filter(line => line.contains(`"measure"`))
     expect callbacks.size == 12
@@ -168,7 +222,7 @@ test "a call that runs out of time is held, and a late result still counts" {
 test "a call with no timeout of its own is held after a day, and cancels nothing" {
   call = request("T1", "release", json.object().put("batch", "T1").put("product", "tablets"))
   with_server(() => {
-    expect send("lab", call) == for_tablets("measure", "T1")
+    expect send("lab", call) == for_samples("measure", "T1", tablet_samples)
     wait(23h + 59m)
     expect send("lab", "") == []
     wait(1m)
@@ -233,7 +287,7 @@ test "a connection with no open call is closed after an hour's silence" {
 test "a sample that can't be measured holds the batch, and is asked for again" {
   reply = each(spilled("A1/water/1"), result("A1/water/1", "null"))
   with_server(() => {
-    _ = send("lab", release("A1") + result("A1/assay/1", "100") + result("A1/assay/2", "100"))
+    _ = send("lab", release("A1") + good_assays("A1"))
     expect send("lab", reply) == ["recorded", "A1: hold"]
     expect send("lab", release("A1")) == ["measure A1/water/1"]
     expect send("lab", result("A1/water/1", "0.1")) == ["recorded", "A1: pass"]
@@ -270,7 +324,7 @@ test "a sample's number may have a leading zero, which its receipt keeps, but no
 test "a result that can't be read exactly isn't rounded, and can't be tested away" {
   value = each("0.5000000001", "1e30", `">5"`)
   with_server(() => {
-    _ = send("lab", release("A1") + result("A1/assay/1", "100") + result("A1/assay/2", "100"))
+    _ = send("lab", release("A1") + good_assays("A1"))
     expect send("lab", result("A1/water/1", value)) == ["unreadable", "A1: hold"]
     expect send("lab", release("A1")) == ["measure A1/water/1"]
     expect send("lab", result("A1/water/1", "0.1")) == ["recorded", "A1: hold"]
@@ -285,7 +339,7 @@ test "a decimal in a string is judged by its value, however it's spelled" {
     (`"9e-1"`, "A1: reject"),
   )
   with_server(() => {
-    _ = send("lab", release("A1") + result("A1/assay/1", "100") + result("A1/assay/2", "100"))
+    _ = send("lab", release("A1") + good_assays("A1"))
     expect send("lab", result("A1/water/1", value)) == ["recorded", verdict]
   })
 }
@@ -308,7 +362,7 @@ test "a bad result is in the report, even if its sample was already disputed" {
 test "a bad value rejects the batch, whether it comes before a good one or after" {
   (first, second) = each(("0.2", "0.6"), ("0.6", "0.2"))
   with_server(() => {
-    _ = send("lab", release("A1") + result("A1/assay/1", "100") + result("A1/assay/2", "100"))
+    _ = send("lab", release("A1") + good_assays("A1"))
     expect send("lab", result("A1/water/1", first)).first() == "recorded"
     expect send("lab", result("A1/water/1", second)) == ["disputed"]
 
@@ -324,22 +378,11 @@ test "a bad value rejects the batch, whether it comes before a good one or after
   })
 }
 
-// Sends replies such as "assay/1=97 water/1=0.2" for the batch A1.
-fn answer(replies: Str) -> List<Text> {
-  lines = replies.words().map(reply => {
-    (sample, value) = reply.cut('=')
-    result("A1/{sample}", value else panic("{reply} has no value"))
-  })
-
-  send("lab", lines.join(""))
-}
-
 test "one extra value holds a batch, however it's spelled, and a second is a retest" {
   values = [`0.1`, `0.2`, `"0.20"`, `"ND"`]
   (first, step) = (each(0..4), each(1, 3))
   with_server(() => {
-    _ = send("lab", release("A1"))
-    _ = answer("assay/1=100 assay/2=100")
+    _ = send("lab", release("A1") + good_assays("A1"))
     for turn in 0..4 { _ = answer("water/1={values[(first + turn * step) % 4]}") }
     expect standing_report("lab", "A1").verdict == :hold
 
@@ -352,7 +395,7 @@ test "one extra value holds a batch, however it's spelled, and a second is a ret
 test "extra values are counted across a test's samples, but not across tests" {
   with_server(() => {
     _ = send("lab", release("A1"))
-    _ = answer("water/1=0.2 assay/1=100 assay/2=100 assay/1=101 water/1=0.1")
+    _ = answer("water/1=0.2, assay/1=100, assay/2=100, assay/1=101, water/1=0.1")
     expect standing_report("lab", "A1").verdict == :hold
 
     expect answer("assay/2=101") == ["disputed"]
@@ -364,7 +407,7 @@ test "extra values are counted across a test's samples, but not across tests" {
 test "an open call acts at once on an extra value that fails" {
   with_server(() => {
     _ = send("lab", release("A1"))
-    expect answer("water/1=0.2 assay/1=104 assay/2=96").last() == "measure A1/assay/4"
+    expect answer("water/1=0.2, assay/1=104, assay/2=96").last() == "measure A1/assay/4"
     expect answer("assay/1=96")
       == ["disputed", "cancel A1/assay/3", "cancel A1/assay/4", "A1: reject"]
   })
@@ -373,7 +416,7 @@ test "an open call acts at once on an extra value that fails" {
 test "an extra value that would widen the sample doesn't lift a rejection" {
   with_server(() => {
     _ = send("lab", release("A1"))
-    expect answer("water/1=0.2 assay/1=96 assay/2=96").last() == "A1: reject"
+    expect answer("water/1=0.2, assay/1=96, assay/2=96").last() == "A1: reject"
     expect answer("assay/1=104") == ["disputed"]
     expect send("lab", release("A1")) == ["A1: reject"]
   })
@@ -382,12 +425,12 @@ test "an extra value that would widen the sample doesn't lift a rejection" {
 test "a test calls for the samples that either way calls for" {
   (first, second) = each((100, 97), (97, 100))
   (stage_two, reason) = each(
-    ("assay/3=99 assay/4=100", "assay has a disputed result"),
+    ("assay/3=99, assay/4=100", "assay has a disputed result"),
     ("assay/3=80", "assay failed at stage 2"),
   )
   with_server(() => {
     _ = send("lab", release("A1"))
-    heard = answer("water/1=0.2 assay/1={first} assay/2=98")
+    heard = answer("water/1=0.2, assay/1={first}, assay/2=98")
     expect heard.last() == if first == 100 { "A1: pass" } else { "measure A1/assay/4" }
     expect answer("assay/1={second}") == ["disputed"]
     expect standing_report("lab", "A1").verdict == :hold
@@ -405,11 +448,12 @@ test "a bad result that comes early rejects the batch once its stage is reached"
   with_server(() => {
     _ = send("lab", release("A1"))
     expect answer("assay/3=80") == ["recorded"]
-    expect answer("water/1=0.2 assay/1=97 assay/2=98")
+    expect answer("water/1=0.2, assay/1=97, assay/2=98")
       == ["recorded", "recorded", "recorded", "A1: reject"]
     expect standing_report("lab", "A1").reasons == ["assay failed at stage 2"]
 
-    expect answer("assay/3=99 assay/4=100 assay/5=100") == ["disputed", "recorded", "not_requested"]
+    expect answer("assay/3=99, assay/4=100, assay/5=100")
+      == ["disputed", "recorded", "not_requested"]
     expect standing_report("lab", "A1").verdict == :reject
   })
 }
@@ -422,7 +466,7 @@ test "an early value isn't asked for, and a sample that only failed early is" {
   with_server(() => {
     _ = send("lab", release("A1"))
     expect answer("assay/3=99") + send("lab", failure) == ["recorded", receipt]
-    expect answer("water/1=0.2 assay/1=97 assay/2=98")
+    expect answer("water/1=0.2, assay/1=97, assay/2=98")
       == ["recorded", "recorded", "recorded", "measure A1/assay/4"]
     expect answer("assay/4=100") == ["recorded", verdict]
     expect standing_report("lab", "A1").tests[0].stages.map(stage => stage.sum) == ["195", "394"]
@@ -432,7 +476,7 @@ test "an early value isn't asked for, and a sample that only failed early is" {
 test "a value whose stage is never reached isn't counted, but is listed and can be disputed" {
   with_server(() => {
     _ = send("lab", release("A1"))
-    expect answer("assay/3=80 water/1=0.2 assay/1=100 assay/2=100").last() == "A1: pass"
+    expect answer("assay/3=80, water/1=0.2, assay/1=100, assay/2=100").last() == "A1: pass"
     assay = standing_report("lab", "A1").tests[0]
     expect assay.stages.map(stage => stage.sum) == ["200"]
     expect assay.incidents == ["sample 3 has the value 80 but is not counted"]
@@ -581,7 +625,7 @@ test "when a good and a bad value race for one sample, the batch is rejected" {
 
     expect receipts.sorted() == ["disputed", "recorded"]
 
-    _ = send("lab", result("A1/assay/1", "100") + result("A1/assay/2", "100"))
+    _ = send("lab", good_assays("A1"))
     expect send("lab", report("A1")) == ["A1: reject"]
   })
 }
@@ -590,7 +634,7 @@ test "two calls for one batch ask for the same samples, and share the answers" {
   with_server(() => {
     connect("other")
     expect send("lab", release("A1")) == send("other", release("A1"))
-    _ = send("lab", result("A1/assay/1", "100") + result("A1/assay/2", "100"))
+    _ = send("lab", good_assays("A1"))
     expect send("other", result("A1/water/1", "0.1")) == ["recorded", "A1: pass"]
     expect send("lab", "") == ["A1: pass"]
   })
@@ -624,7 +668,7 @@ test "hanging up doesn't shake off a bad result" {
 
 test "a reply that can't be saved ends the connection, and is asked for again" {
   with_server(() => {
-    _ = send("lab", release("A1") + result("A1/assay/1", "100") + result("A1/assay/2", "100"))
+    _ = send("lab", release("A1") + good_assays("A1"))
     set_disk_fault(:full)
     expect send("lab", result("A1/water/1", "0.1")) == ["error 8", "closed"]
     set_disk_fault(:ok)
@@ -646,7 +690,7 @@ test "whatever fails, a result that got its receipt is kept" {
 
 test "whatever fails, a verdict that another connection was given still stands" {
   with_server(() => {
-    _ = send("lab", release("A1") + result("A1/assay/1", "100") + result("A1/assay/2", "100"))
+    _ = send("lab", release("A1") + good_assays("A1"))
     connect("other")
     heard = simulate(() => {
       _ = send("other", result("A1/water/1", "0.1"))
@@ -699,36 +743,15 @@ test "nor will it start with an unknown field in any other object of the file" {
 
 // ## A coated tablet
 
-fn quoted(words: [Str]) -> List<Text> { words.map(word => json.quote(word)) }
-
-fn repeated(count: Size, value: Str) -> List<Text> { List<Text>.filled(count, value) }
-
-// Sends these results for one test of A1, from the sample `first` on.
-fn answer_test(test: Str, values: [Text], first: Int = 1) -> List<Text> {
-  lines = List.filled_by(values.size, at => result("A1/{test}/{first + at}", values[at]))
-  send("lab", lines.join(""))
-}
-
 // Opens A1, and gives good results for each of its tests but this one.
 fn release_coated_but_for(left_out: Str) {
   expect send("lab", release("A1", "coated")).size == 19
-  good = [
-    ("appearance", 1, `"complies"`),
-    ("disintegration", 6, `"complies"`),
-    ("impurity", 2, `"ND"`),
-    ("uniformity", 10, "100"),
-  ]
-  for (test, count, value) in good {
-    if test != left_out {
-      expect answer_test(test, repeated(count, value)) == repeated(count, "recorded")
+  for samples in coated_samples.words() {
+    if not samples.starts_with(left_out) {
+      expect send("lab", good_results("A1", samples))
+        == repeated(sample_ids("A1", samples).size, "recorded")
     }
   }
-}
-
-fn without_receipts(heard: [Text]) -> List<Text> { heard.filter(line => line != "recorded") }
-
-fn for_samples(method: Str, test: Str, first: Int, last: Int) -> List<Text> {
-  List.filled_by(last - first + 1, at => "{method} A1/{test}/{first + at}")
 }
 
 test "a coated tablet's callbacks say what they take, and it passes right on its limit" {
@@ -746,11 +769,10 @@ test "a coated tablet's callbacks say what they take, and it passes right on its
       expect line.ends_with(`"sample":` + "{params.at("params").at("sample").int()}{extra}}}")
     }
 
-    _ = answer_test("appearance", quoted(["Complies"]))
-    _ = answer_test("disintegration", repeated(6, `"complies"`))
-    _ = answer_test("impurity", quoted(["nd", "< 0.01"]))
-    expect answer_test("uniformity", repeated(2, "103") + repeated(2, "88") + repeated(6, "95.5"))
-        .last()
+    _ = answer(`appearance/1="Complies"`)
+    _ = answer("disintegration/1..6={complies}")
+    _ = answer(`impurity/1="nd", impurity/2="< 0.01"`)
+    expect answer("uniformity/1..2=103, uniformity/3..4=88, uniformity/5..10=95.5").last()
       == "A1: pass"
 
     shown = standing_report("lab", "A1")
@@ -770,7 +792,7 @@ test "a coated tablet's callbacks say what they take, and it passes right on its
 test "a mean above the reference is measured from its upper bound" {
   with_server(() => {
     release_coated_but_for("uniformity")
-    heard = answer_test("uniformity", repeated(2, "112") + repeated(2, "97") + repeated(6, "104.5"))
+    heard = answer("uniformity/1..2=112, uniformity/3..4=97, uniformity/5..10=104.5")
     expect without_receipts(heard) == ["A1: pass"]
     [stage] = standing_report("lab", "A1").tests[3].stages else panic("it was widened")
     expect stage.pass_if[0].arithmetic.has("M = 101.5")
@@ -780,21 +802,20 @@ test "a mean above the reference is measured from its upper bound" {
 test "an acceptance value that's over by a hair is widened" {
   with_server(() => {
     release_coated_but_for("uniformity")
-    values = repeated(2, "103") + ["88", "87.999999999"] + repeated(6, "95.5")
-    expect without_receipts(answer_test("uniformity", values))
-      == for_samples("measure", "uniformity", 11, 30)
+    values =
+      "uniformity/1..2=103, uniformity/3=88, uniformity/4=87.999999999, uniformity/5..10=95.5"
+    expect without_receipts(answer(values)) == for_samples("measure", "A1", "uniformity/11..30")
   })
 }
 
 test "tablets that are all alike and too weak are widened, and then rejected" {
   with_server(() => {
     release_coated_but_for("uniformity")
-    expect without_receipts(answer_test("uniformity", repeated(10, "80")))
-      == for_samples("measure", "uniformity", 11, 30)
+    expect without_receipts(answer("uniformity/1..10=80"))
+      == for_samples("measure", "A1", "uniformity/11..30")
     expect standing_report("lab", "A1").tests[3].stages[0].pass_if[0].arithmetic[5]
       .ends_with("= 18.5")
-    expect answer_test("uniformity", repeated(20, "80"), 11)
-      == repeated(20, "recorded") + ["A1: reject"]
+    expect answer("uniformity/11..30=80") == repeated(20, "recorded") + ["A1: reject"]
     expect standing_report("lab", "A1").reasons == ["uniformity failed at stage 2"]
   })
 }
@@ -804,9 +825,9 @@ test "one low tablet is judged against the M of all thirty" {
     each(("75", "100", "A1: pass"), ("74", "100", "A1: reject"), ("73.875", "98.5", "A1: pass"))
   with_server(() => {
     release_coated_but_for("uniformity")
-    expect without_receipts(answer_test("uniformity", repeated(1, low) + repeated(9, rest)))
-      == for_samples("measure", "uniformity", 11, 30)
-    expect answer_test("uniformity", repeated(20, rest), 11) == repeated(20, "recorded") + [verdict]
+    expect without_receipts(answer("uniformity/1={low}, uniformity/2..10={rest}"))
+      == for_samples("measure", "A1", "uniformity/11..30")
+    expect answer("uniformity/11..30={rest}") == repeated(20, "recorded") + [verdict]
 
     lines = standing_report("lab", "A1").tests[3].stages[1].pass_if[0].arithmetic
     if low == "74" {
@@ -819,7 +840,7 @@ test "one low tablet is judged against the M of all thirty" {
 test "a tablet that's too low for any M rejects the batch, with no second stage" {
   with_server(() => {
     release_coated_but_for("uniformity")
-    expect answer_test("uniformity", repeated(1, "73.8") + repeated(9, "100"))
+    expect answer("uniformity/1=73.8, uniformity/2..10=100")
       == repeated(10, "recorded") + ["A1: reject"]
     expect standing_report("lab", "A1").reasons == ["uniformity failed at stage 1"]
   })
@@ -830,7 +851,7 @@ test "an impurity that isn't detected counts as the reporting limit" {
     each((`"ND"`, "0.15", "A1: pass"), (`"ND"`, "0.16", "A1: reject"), ("0.04", "0.16", "A1: pass"))
   with_server(() => {
     release_coated_but_for("impurity")
-    expect answer_test("impurity", [first, second]) == ["recorded", "recorded", verdict]
+    expect answer("impurity/1={first}, impurity/2={second}") == ["recorded", "recorded", verdict]
   })
 }
 
@@ -845,7 +866,7 @@ test "a reply that its test doesn't take is unreadable, and holds the batch" {
   )
   with_server(() => {
     release_coated_but_for(test)
-    expect answer_test(test, [value]).first() == "unreadable"
+    expect answer("{test}/1={value}").first() == "unreadable"
     expect standing_report("lab", "A1").verdict == :hold
   })
 }
@@ -853,8 +874,8 @@ test "a reply that its test doesn't take is unreadable, and holds the batch" {
 test "results below the reporting limit are one value, and each number is another" {
   with_server(() => {
     release_coated_but_for("impurity")
-    expect answer(`impurity/2="ND" impurity/1="ND"`) == ["recorded", "recorded", "A1: pass"]
-    expect answer(`impurity/1="<0.05" impurity/1="<0.02"`) == ["recorded", "recorded"]
+    expect answer(`impurity/2="ND", impurity/1="ND"`) == ["recorded", "recorded", "A1: pass"]
+    expect answer(`impurity/1="<0.05", impurity/1="<0.02"`) == ["recorded", "recorded"]
     expect standing_report("lab", "A1").verdict == :pass
     expect answer("impurity/1=0.05") == ["disputed"]
     expect standing_report("lab", "A1").verdict == :hold
@@ -885,21 +906,18 @@ test "and they're a retest in any order, which a restart doesn't change" {
   })
 }
 
-const complies = `"complies"`
-const does_not_comply = `"does not comply"`
-
 test "a tablet that doesn't comply widens the sample, and a third rejects the batch at once" {
   is_bad = each(false, true)
   with_server(() => {
     release_coated_but_for("disintegration")
-    heard = answer_test("disintegration", repeated(1, does_not_comply) + repeated(5, complies))
-    expect without_receipts(heard) == for_samples("measure", "disintegration", 7, 18)
+    heard = answer("disintegration/1={does_not_comply}, disintegration/2..6={complies}")
+    expect without_receipts(heard) == for_samples("measure", "A1", "disintegration/7..18")
 
     if is_bad {
-      expect without_receipts(answer_test("disintegration", repeated(2, does_not_comply), 7))
-        == for_samples("cancel", "disintegration", 9, 18) + ["A1: reject"]
+      expect without_receipts(answer("disintegration/7..8={does_not_comply}"))
+        == for_samples("cancel", "A1", "disintegration/9..18") + ["A1: reject"]
     } else {
-      expect answer_test("disintegration", repeated(11, complies) + [does_not_comply], 7)
+      expect answer("disintegration/7..17={complies}, disintegration/18={does_not_comply}")
         == repeated(12, "recorded") + ["A1: pass"]
     }
 
@@ -910,10 +928,10 @@ test "a tablet that doesn't comply widens the sample, and a third rejects the ba
 test "an answer in words may come early, and counts once its stage is reached" {
   with_server(() => {
     release_coated_but_for("disintegration")
-    _ = answer_test("disintegration", repeated(2, does_not_comply), 17)
+    _ = answer("disintegration/17..18={does_not_comply}")
     expect standing_report("lab", "A1").tests[1].incidents.first()
       == "sample 17 has the value does not comply but is not counted"
-    heard = answer_test("disintegration", repeated(5, complies) + [does_not_comply])
+    heard = answer("disintegration/1..5={complies}, disintegration/6={does_not_comply}")
     expect without_receipts(heard) == ["A1: reject"]
   })
 }
@@ -922,9 +940,9 @@ test "an appearance that both complies and doesn't is rejected, in either order"
   (first, second) = each((complies, does_not_comply), (does_not_comply, complies))
   with_server(() => {
     release_coated_but_for("appearance")
-    expect answer_test("appearance", [first]).first() == "recorded"
-    expect answer_test("appearance", [first.upper_ascii()]) == ["recorded"]
-    expect answer_test("appearance", [second]) == ["disputed"]
+    expect answer("appearance/1={first}").first() == "recorded"
+    expect answer("appearance/1={first.upper_ascii()}") == ["recorded"]
+    expect answer("appearance/1={second}") == ["disputed"]
     expect standing_report("lab", "A1").verdict == :reject
   })
 }
@@ -942,7 +960,7 @@ test "a reply is read by the tests that its batch was opened with" {
     connect("after")
     expect send("after", result("A1/water/1", `"ND"`)) == ["unreadable"]
 
-    _ = send("after", release("B2") + result("B2/assay/1", "100") + result("B2/assay/2", "100"))
+    _ = send("after", release("B2") + good_assays("B2"))
     heard = write_bytes("after", result("B2/water/1", `"ND"`), 1s).bytes()
     expect heard.contains(`"status":"recorded"`) and heard.contains(`"verdict":"pass"`)
   })
@@ -965,48 +983,35 @@ test "the server won't start on a coated tablet that breaks a rule, and says whi
 
 // ## Withdrawing a batch
 
-fn for_capsules(method: Str, batch: Str) -> List<Text> {
-  List.filled_by(6, at => "{method} {batch}/dissolution/{at + 1}")
-}
-
-fn for_tablets(method: Str, batch: Str) -> List<Text> {
-  ["assay/1", "assay/2", "water/1"].map(sample => "{method} {batch}/{sample}")
-}
-
-fn answer_tablets(connection: Str, batch: Str, water: Str = "0.2") -> List<Text> {
-  assay = result("{batch}/assay/1", "100") + result("{batch}/assay/2", "100")
-  without_receipts(send(connection, assay + result("{batch}/water/1", water)))
-}
-
 test "a batch that was opened as the wrong product is withdrawn, and released as the right one" {
   with_server(() => {
     connect("other")
-    expect send("lab", release("W1", "capsules")) == for_capsules("measure", "W1")
+    expect send("lab", release("W1", "capsules")) == for_samples("measure", "W1", capsule_samples)
     expect send("other", release("W1")) == ["error 4"]
 
     since = checkpoint()
     lines = write_bytes("lab", withdraw("W1"), 1s).bytes().utf8_lossy().lines()
     expect lines.size == 8
     expect json.parse(lines[0]).at("result").raw().text() == `{"batch":"W1","product":"capsules"}`
-    expect lines[1..7].map(line => summary(line)) == for_capsules("cancel", "W1")
+    expect lines[1..7].map(line => summary(line)) == for_samples("cancel", "W1", capsule_samples)
     expect lines[7] == `{"jsonrpc":"2.0","id":"W1","error":{"code":3,"message":"W1 was withdrawn"}}`
     expect since.log_lines().count(line => line.contains(`"lab" withdrew batch W1 of capsules`))
       == 1
 
-    expect send("lab", release("W1")) == for_tablets("measure", "W1")
-    expect answer_tablets("lab", "W1") == ["W1: pass"]
+    expect send("lab", release("W1")) == for_samples("measure", "W1", tablet_samples)
+    expect send("lab", good_results("W1")) == repeated(3, "recorded") + ["W1: pass"]
   })
 }
 
 test "a batch whose samples couldn't be measured is withdrawn, and leaves no incidents" {
   with_server(() => {
     _ = send("lab", release("W2", "capsules"))
-    errors = List.filled_by(6, at => spilled("W2/dissolution/{at + 1}")).join("")
+    errors = sample_ids("W2", capsule_samples).map(sample => spilled(sample)).join("")
     expect without_receipts(send("lab", errors)) == ["W2: hold"]
     expect send("lab", withdraw("W2")) == ["withdrew W2 of capsules"]
 
     _ = send("lab", release("W2"))
-    expect answer_tablets("lab", "W2") == ["W2: pass"]
+    expect send("lab", good_results("W2")) == repeated(3, "recorded") + ["W2: pass"]
     expect standing_report("lab", "W2").tests.all(test => test.incidents.is_empty())
   })
 }
@@ -1018,20 +1023,19 @@ test "a withdrawal ends the batch's calls on every connection, and no others" {
     _ = send("second", release("W3", "capsules"))
 
     expect send("third", withdraw("W3") + release("W3"))
-      == ["withdrew W3 of capsules"] + for_tablets("measure", "W3")
+      == ["withdrew W3 of capsules"] + for_samples("measure", "W3", tablet_samples)
     for name in ["lab", "second"] {
-      expect send(name, "") == for_capsules("cancel", "W3") + ["error 3"]
+      expect send(name, "") == for_samples("cancel", "W3", capsule_samples) + ["error 3"]
     }
 
-    expect answer_tablets("lab", "W4") == ["W4: pass"]
+    expect send("lab", good_results("W4")) == repeated(3, "recorded") + ["W4: pass"]
   })
 }
 
 test "a withdrawal outlives the process, and leaves other batches as they were" {
   loses_power = each(false, true)
   with_server(() => {
-    _ = send("lab", release("W4"))
-    _ = answer_tablets("lab", "W4")
+    _ = send("lab", release("W4") + good_results("W4"))
     other = standing_report("lab", "W4")
     expect send("lab", release("W5", "capsules") + withdraw("W5")).has("withdrew W5 of capsules")
 
@@ -1052,9 +1056,9 @@ test "a number that was freed takes its product's current limits" {
     start([])
     connect("after")
     expect send("after", withdraw("W6") + release("W6"))
-      == ["withdrew W6 of tablets"] + for_tablets("measure", "W6")
+      == ["withdrew W6 of tablets"] + for_samples("measure", "W6", tablet_samples)
 
-    _ = send("after", result("W6/assay/1", "100") + result("W6/assay/2", "100"))
+    _ = send("after", good_assays("W6"))
     heard = write_bytes("after", result("W6/water/1", "0.4"), 1s).bytes()
     expect heard.contains(`"verdict":"reject"`)
   })
@@ -1111,7 +1115,7 @@ fn with_stalled_lab(scene: fn()) {
 // Sends lines on "lab", and returns what it hears after those callbacks.
 fn catch_up(lines: Str) -> List<Text> {
   heard = send("lab", lines)
-  expect heard.first_items(12) == for_samples("measure", "disintegration", 7, 18)
+  expect heard.first_items(12) == for_samples("measure", "A1", "disintegration/7..18")
   heard[12..]
 }
 
@@ -1141,7 +1145,8 @@ test "a call that wakes late ends on its own batch, whatever its number has been
     late.write(spilled("W1/assay/9") + release("W1", product))
     wait(10s)
     expect late.hear() == "not_requested"
-    expect List.filled_by(6, _ => late.hear()) == for_capsules("cancel", "W1")[1..] + ["error 3"]
+    expect List.filled_by(6, _ => late.hear())
+      == for_samples("cancel", "W1", capsule_samples)[1..] + ["error 3"]
     expect late.hear().starts_with("measure W1/")
   })
 }
@@ -1152,7 +1157,7 @@ test "and so does one whose client reads late" {
     _ = send("other", spilled("W1/dissolution/1") + withdraw("W1"))
     _ = send("other", release("W1", "capsules") + spilled("W1/dissolution/2") + withdraw("W1"))
     _ = send("other", release("W1", product))
-    expect catch_up("") == for_capsules("cancel", "W1")[1..] + ["error 3"]
+    expect catch_up("") == for_samples("cancel", "W1", capsule_samples)[1..] + ["error 3"]
   })
 }
 
@@ -1160,7 +1165,9 @@ test "a number is free at once, even on a connection whose call hasn't been told
   with_stalled_lab(() => {
     expect send("other", withdraw("W1")) == ["withdrew W1 of capsules"]
     expect catch_up(release("W1"))
-      == for_capsules("cancel", "W1") + ["error 3"] + for_tablets("measure", "W1")
+      == for_samples("cancel", "W1", capsule_samples)
+        + ["error 3"]
+        + for_samples("measure", "W1", tablet_samples)
   })
 }
 
@@ -1176,7 +1183,7 @@ test "when a withdrawal races a bad result, just one of them is taken" {
       expect heard[0] == "error 9" and send("lab", "").last() == "A1: reject"
     } else {
       expect heard == ["withdrew A1 of tablets", "not_requested"]
-      expect send("lab", "") == for_tablets("cancel", "A1") + ["error 3"]
+      expect send("lab", "") == for_samples("cancel", "A1", tablet_samples) + ["error 3"]
     }
   })
 }
@@ -1190,13 +1197,13 @@ test "when a call races a withdrawal and a new batch, it's only ever asked for i
     heard = simulate(only: [], () => tasks.map(racers, ((name, lines)) => send(name, lines)))
     [one, two] = List.filled_by(2, at => heard[at] + send(racers[at].0, "")) else panic("two ran")
 
-    asked = for_capsules("measure", "W1")
-    ended = for_capsules("cancel", "W1") + ["error 3"]
+    asked = for_samples("measure", "W1", capsule_samples)
+    ended = for_samples("cancel", "W1", capsule_samples) + ["error 3"]
     expect send("lab", "") == ended
     if two == ["withdrew W1 of capsules", "error 4"] {
       expect one == asked
     } else {
-      expect two == ["withdrew W1 of capsules"] + for_tablets("measure", "W1")
+      expect two == ["withdrew W1 of capsules"] + for_samples("measure", "W1", tablet_samples)
       expect one == asked + ended or one == ["error 3"] or one == ["error 4"]
     }
   })
@@ -1209,7 +1216,7 @@ test "a withdrawal that can't be saved leaves the batch's calls open" {
     since = checkpoint()
     expect send("lab", withdraw("A1")) == ["error 8"] and not since.was_logged("withdrew")
     set_disk_fault(:ok)
-    expect answer_tablets("lab", "A1") == ["A1: pass"]
+    expect send("lab", good_results("A1")) == repeated(3, "recorded") + ["A1: pass"]
   })
 }
 
@@ -1221,7 +1228,7 @@ test "a call on a number's second batch hears of its withdrawal after a disk fai
     set_disk_fault(:ok)
     wait(72h, jumps: 10)
     expect send("lab", withdraw("A1"))
-      == ["withdrew A1 of tablets"] + for_tablets("cancel", "A1") + ["error 3"]
+      == ["withdrew A1 of tablets"] + for_samples("cancel", "A1", tablet_samples) + ["error 3"]
   })
 }
 
@@ -1269,17 +1276,6 @@ fn release_coated(count: Size) -> Text {
   List.filled_by(count, at => release("A{at + 1}", "coated")).join("")
 }
 
-// A good result, unless it's for A1's appearance and that's to be bad.
-fn coated_result(sample: Str, first_appearance: Str) -> Text {
-  value = match sample.split('/').get(1) {
-    some("impurity") => `"ND"`
-    some("uniformity") => "100"
-    else => if sample == "A1/appearance/1" { first_appearance } else { complies }
-  }
-
-  result(sample, value)
-}
-
 // Answers callbacks until it has heard that many calls end, and returns all else that it heard.
 fn SlowLab.finish_calls(edit self, count: Size) -> List<Text> {
   var heard = List<Text>(), ended = 0
@@ -1287,7 +1283,7 @@ fn SlowLab.finish_calls(edit self, count: Size) -> List<Text> {
     line = @hear()
     expect line != "nothing" and line != "reset" and line != "closed"
     if line.strip_prefix("measure ") is some(sample) {
-      @write(coated_result(sample, complies))
+      @write(good_result(sample))
     } else {
       if line.contains(": ") { ended += 1 }
       heard.push(line)
@@ -1304,7 +1300,13 @@ test "a laboratory that answers a callback a second has each result saved, and s
     slow.write(release_coated(150))
     for second in 0..130 {
       sample = slow.hear().strip_prefix("measure ").map(id => copy id) else panic("no callback")
-      slow.write(coated_result(sample, does_not_comply))
+      slow.write(
+        if sample == "A1/appearance/1" {
+          result(sample, does_not_comply)
+        } else {
+          good_result(sample)
+        }
+      )
       wait(1s)
 
       shown = standing_report("lab", "A{second / 19 + 1}")
@@ -1465,12 +1467,6 @@ test "whatever a client has yet to read, its replies are saved and it misses not
 
 // ## Replies that are waiting behind a pass
 
-fn good_results(batch: Str) -> Text {
-  result("{batch}/assay/1", "100")
-    + result("{batch}/assay/2", "100")
-    + result("{batch}/water/1", "0.2")
-}
-
 test "a call doesn't say pass when a bad result came in the same write" {
   (water, receipt, verdict) = each(
     ("0.9", "disputed", "A1: reject"),
@@ -1488,7 +1484,7 @@ test "a call doesn't say pass when a bad result came in the same write" {
 test "nor when it came while the last good one was being saved" {
   with_server(() => {
     var slow = SlowLab()
-    slow.write(release("A1") + result("A1/assay/1", "100") + result("A1/assay/2", "100"))
+    slow.write(release("A1") + good_assays("A1"))
     wait(1s)
     set_disk_fault(:slow(1s))
     slow.write(result("A1/water/1", "0.2"))
