@@ -47,6 +47,18 @@ fn connect(connection: Str) {
   expect send(connection, sign_in(token)) == ["signed in as lab"]
 }
 
+fn reconnect(connection: Str) {
+  close(connection)
+  connect(connection)
+}
+
+// `crash` has to end the server. It's then started on the same disk, and "lab" signs in again.
+fn restart_after(crash: fn()) {
+  crash()
+  start([])
+  reconnect("lab")
+}
+
 fn release(batch: Str, product: Str = "tablets", timeout_seconds: Int = 86_400) -> Text {
   params = json.object().put("batch", batch).put("product", product)
   request(batch, "release", params.put("timeout_seconds", timeout_seconds))
@@ -351,10 +363,8 @@ test "a bad result is in the report, even if its sample was already disputed" {
     _ = send("lab", release("A1") + result("A1/water/1", "0.1") + result("A1/water/1", earlier))
     expect send("lab", result("A1/water/1", "0.9"))
       == ["disputed", "cancel A1/assay/1", "cancel A1/assay/2", "A1: reject"]
-    power_loss()
-    start([])
-    connect("after")
-    shown = write_bytes("after", report("A1"), 1s).bytes()
+    restart_after(power_loss)
+    shown = write_bytes("lab", report("A1"), 1s).bytes()
     expect shown.contains(mention)
   })
 }
@@ -371,10 +381,8 @@ test "a bad value rejects the batch, whether it comes before a good one or after
     expect shown.tests[1].results == ["0.6"] and shown.tests[1].stages[0].sum == "0.6"
     expect shown.tests[1].incidents == ["sample 1 has the disputed value 0.2"]
 
-    power_loss()
-    start([])
-    connect("after")
-    expect standing_report("after", "A1") == shown
+    restart_after(power_loss)
+    expect standing_report("lab", "A1") == shown
   })
 }
 
@@ -435,8 +443,7 @@ test "a test calls for the samples that either way calls for" {
     expect answer("assay/1={second}") == ["disputed"]
     expect standing_report("lab", "A1").verdict == :hold
 
-    close("lab")
-    connect("lab")
+    reconnect("lab")
     expect send("lab", release("A1")) == ["measure A1/assay/3", "measure A1/assay/4"]
     expect answer(stage_two).last()
       == if stage_two == "assay/3=80" { "A1: reject" } else { "A1: hold" }
@@ -516,12 +523,10 @@ test "a line that isn't JSON-RPC closes the connection, and the lines after it a
 test "a batch keeps its product and its results through a power failure" {
   with_server(() => {
     _ = send("lab", release("A1") + result("A1/assay/1", "90"))
-    power_loss()
-    start([])
-    connect("after")
-    expect send("after", release("A1", "capsules")) == ["error 4"]
-    expect send("after", release("A1")) == ["measure A1/assay/2", "measure A1/water/1"]
-    expect send("after", result("A1/assay/2", "106")).last() == "A1: reject"
+    restart_after(power_loss)
+    expect send("lab", release("A1", "capsules")) == ["error 4"]
+    expect send("lab", release("A1")) == ["measure A1/assay/2", "measure A1/water/1"]
+    expect send("lab", result("A1/assay/2", "106")).last() == "A1: reject"
   })
 }
 
@@ -658,8 +663,7 @@ test "when first calls for one batch race, one product wins and every call agree
 test "hanging up doesn't shake off a bad result" {
   with_server(() => {
     _ = send("lab", release("A1") + result("A1/assay/1", "90"))
-    close("lab")
-    connect("lab")
+    reconnect("lab")
     expect send("lab", release("A1")) == ["measure A1/assay/2", "measure A1/water/1"]
     expect send("lab", result("A1/assay/1", "100")) == ["disputed"]
     expect send("lab", result("A1/assay/2", "100")).last() == "A1: reject"
@@ -782,10 +786,8 @@ test "a coated tablet's callbacks say what they take, and it passes right on its
     expect lines[0] == "mean = 955 / 10 = 95.5"
     expect lines[3..6] == ["M = 98.5", "sd = 5", "acceptance value = |M - mean| + 2.4 * sd = 15"]
 
-    power_loss()
-    start([])
-    connect("after")
-    expect standing_report("after", "A1") == shown
+    restart_after(power_loss)
+    expect standing_report("lab", "A1") == shown
   })
 }
 
@@ -899,10 +901,8 @@ test "and they're a retest in any order, which a restart doesn't change" {
     shown = standing_report("lab", "A1")
     expect shown.verdict == :reject and shown.reasons.first() == "impurity was retested"
 
-    power_loss()
-    start([])
-    connect("after")
-    expect standing_report("after", "A1") == shown
+    restart_after(power_loss)
+    expect standing_report("lab", "A1") == shown
   })
 }
 
@@ -950,18 +950,19 @@ test "an appearance that both complies and doesn't is rejected, in either order"
 test "a reply is read by the tests that its batch was opened with" {
   with_server(() => {
     _ = send("lab", release("A1"))
-    power_loss()
-    water = `"name": "water",`
-    write_file(
-      "products.json",
-      samples.catalog_json.replace(water, water + `"reporting_limit": 0.1,`),
-    )
-    start([])
-    connect("after")
-    expect send("after", result("A1/water/1", `"ND"`)) == ["unreadable"]
+    restart_after(() => {
+      power_loss()
+      water = `"name": "water",`
+      write_file(
+        "products.json",
+        samples.catalog_json.replace(water, water + `"reporting_limit": 0.1,`),
+      )
+    })
 
-    _ = send("after", release("B2") + good_assays("B2"))
-    heard = write_bytes("after", result("B2/water/1", `"ND"`), 1s).bytes()
+    expect send("lab", result("A1/water/1", `"ND"`)) == ["unreadable"]
+
+    _ = send("lab", release("B2") + good_assays("B2"))
+    heard = write_bytes("lab", result("B2/water/1", `"ND"`), 1s).bytes()
     expect heard.contains(`"status":"recorded"`) and heard.contains(`"verdict":"pass"`)
   })
 }
@@ -1039,27 +1040,26 @@ test "a withdrawal outlives the process, and leaves other batches as they were" 
     other = standing_report("lab", "W4")
     expect send("lab", release("W5", "capsules") + withdraw("W5")).has("withdrew W5 of capsules")
 
-    if loses_power { power_loss() } else { kill() }
-    start([])
-    connect("after")
-    expect send("after", report("W5") + withdraw("W5") + spilled("W5/dissolution/1"))
+    restart_after(() => if loses_power { power_loss() } else { kill() })
+    expect send("lab", report("W5") + withdraw("W5") + spilled("W5/dissolution/1"))
       == ["error 3", "error 3", "not_requested"]
-    expect standing_report("after", "W4") == other
+    expect standing_report("lab", "W4") == other
   })
 }
 
 test "a number that was freed takes its product's current limits" {
   with_server(() => {
     _ = send("lab", release("W6"))
-    kill()
-    write_file("products.json", samples.catalog_json.replace(`"max": 0.5`, `"max": 0.3`))
-    start([])
-    connect("after")
-    expect send("after", withdraw("W6") + release("W6"))
+    restart_after(() => {
+      kill()
+      write_file("products.json", samples.catalog_json.replace(`"max": 0.5`, `"max": 0.3`))
+    })
+
+    expect send("lab", withdraw("W6") + release("W6"))
       == ["withdrew W6 of tablets"] + for_samples("measure", "W6", tablet_samples)
 
-    _ = send("after", good_assays("W6"))
-    heard = write_bytes("after", result("W6/water/1", "0.4"), 1s).bytes()
+    _ = send("lab", good_assays("W6"))
+    heard = write_bytes("lab", result("W6/water/1", "0.4"), 1s).bytes()
     expect heard.contains(`"verdict":"reject"`)
   })
 }
@@ -1091,34 +1091,6 @@ test "a result can't be withdrawn with its batch, and the refusal says why" {
   })
 }
 
-// "lab" has a call open for W1 as capsules, and can't be told anything about it. That's because
-// "lab" isn't reading, and the server is partway through callbacks for A1 that no socket could
-// hold.
-fn with_stalled_lab(scene: fn()) {
-  with_server(() => {
-    kill()
-    long_unit = json.quote("x".repeat(50_000))
-    write_file("products.json", samples.catalog_json.replace(`""`, long_unit))
-    start([])
-    close("lab")
-    for name in ["lab", "other"] { connect(name) }
-    _ = send("lab", release("W1", "capsules") + release("A1", "coated"))
-    widening = List.filled_by(6, at => {
-      result("A1/disintegration/{at + 1}", if at == 0 { does_not_comply } else { complies })
-    })
-
-    _ = send("other", widening.join(""))
-    scene()
-  })
-}
-
-// Sends lines on "lab", and returns what it hears after those callbacks.
-fn catch_up(lines: Str) -> List<Text> {
-  heard = send("lab", lines)
-  expect heard.first_items(12) == for_samples("measure", "A1", "disintegration/7..18")
-  heard[12..]
-}
-
 test "a call that wakes late ends on its own batch, whatever its number has been through" {
   product = each("capsules", "tablets")
   history = [
@@ -1146,28 +1118,8 @@ test "a call that wakes late ends on its own batch, whatever its number has been
     wait(10s)
     expect late.hear() == "not_requested"
     expect List.filled_by(6, _ => late.hear())
-      == for_samples("cancel", "W1", capsule_samples)[1..] + ["error 3"]
+      == for_samples("cancel", "W1", "dissolution/2..6") + ["error 3"]
     expect late.hear().starts_with("measure W1/")
-  })
-}
-
-test "and so does one whose client reads late" {
-  product = each("capsules", "tablets")
-  with_stalled_lab(() => {
-    _ = send("other", spilled("W1/dissolution/1") + withdraw("W1"))
-    _ = send("other", release("W1", "capsules") + spilled("W1/dissolution/2") + withdraw("W1"))
-    _ = send("other", release("W1", product))
-    expect catch_up("") == for_samples("cancel", "W1", capsule_samples)[1..] + ["error 3"]
-  })
-}
-
-test "a number is free at once, even on a connection whose call hasn't been told yet" {
-  with_stalled_lab(() => {
-    expect send("other", withdraw("W1")) == ["withdrew W1 of capsules"]
-    expect catch_up(release("W1"))
-      == for_samples("cancel", "W1", capsule_samples)
-        + ["error 3"]
-        + for_samples("measure", "W1", tablet_samples)
   })
 }
 
@@ -1337,29 +1289,76 @@ test "a bad result from a laboratory that reads nothing survives a crash" {
     slow = SlowLab()
     slow.write(release_coated(256) + result("A1/appearance/1", does_not_comply))
     wait(5s)
-    kill()
-    start([])
-    connect("after")
-    expect send("after", release("A1", "coated")) == ["A1: reject"]
+    restart_after(kill)
+    expect send("lab", release("A1", "coated")) == ["A1: reject"]
   })
 }
 
-// A laboratory with more callbacks waiting than its socket holds.
+const stalling_calls = 40
+
+// A laboratory with more callbacks waiting than its socket holds. Its calls go on all the same.
 fn stalled_lab() -> SlowLab {
   slow = SlowLab()
-  slow.write(release_coated(40))
+  slow.write(release_coated(stalling_calls))
   wait(5s)
   slow
 }
 
-// Reads all that there is, and returns what wasn't a callback, and then how the input ended.
-fn SlowLab.hear_the_rest(edit self) -> List<Text> {
+// Reads all that there is. The last item says how the input ended.
+fn SlowLab.hear_all(edit self) -> List<Text> {
   var heard = List<Text>()
   loop {
     line = @hear()
-    if not line.starts_with("measure ") { heard.push(line) }
+    heard.push(line)
     if line == "nothing" or line == "reset" or line == "closed" { return heard }
   }
+}
+
+fn SlowLab.hear_all_but_callbacks(edit self) -> List<Text> {
+  @hear_all().filter(line => not line.starts_with("measure "))
+}
+
+// Reads the callbacks that stalled it, and returns all that it hears after those.
+fn SlowLab.catch_up(edit self) -> List<Text> {
+  for number in 1..=stalling_calls {
+    for callback in for_samples("measure", "A{number}", coated_samples) {
+      expect @hear() == callback
+    }
+  }
+
+  @hear_all()
+}
+
+test "a slow laboratory hears a call end on its own batch, whatever its number has been through" {
+  product = each("capsules", "tablets")
+  with_server(() => {
+    var slow = stalled_lab()
+    slow.write(release("W1", "capsules"))
+    wait(1s)
+    _ = send("lab", spilled("W1/dissolution/1") + withdraw("W1"))
+    _ = send("lab", release("W1", "capsules") + spilled("W1/dissolution/2") + withdraw("W1"))
+    _ = send("lab", release("W1", product))
+    expect slow.catch_up()
+      == for_samples("measure", "W1", capsule_samples)
+        + for_samples("cancel", "W1", "dissolution/2..6")
+        + ["error 3", "nothing"]
+  })
+}
+
+test "a slow laboratory may release a withdrawn number before it has read of the withdrawal" {
+  with_server(() => {
+    var slow = stalled_lab()
+    slow.write(release("W1", "capsules"))
+    wait(1s)
+    expect send("lab", withdraw("W1")) == ["withdrew W1 of capsules"]
+    slow.write(release("W1"))
+    expect slow.catch_up()
+      == for_samples("measure", "W1", capsule_samples)
+        + for_samples("cancel", "W1", capsule_samples)
+        + ["error 3"]
+        + for_samples("measure", "W1", tablet_samples)
+        + ["nothing"]
+  })
 }
 
 test "a laboratory is cut off once it has neither read nor sent anything for an hour" {
@@ -1379,7 +1378,7 @@ test "a laboratory is cut off once it has neither read nor sent anything for an 
     expect not since.was_logged("cut off")
     wait(1m)
     expect since.was_logged("cut off lab: it neither read nor sent anything for an hour")
-    expect slow.hear_the_rest() == ["reset"]
+    expect slow.hear_all_but_callbacks() == ["reset"]
   })
 }
 
@@ -1394,7 +1393,7 @@ test "a slow laboratory's lines may always be cut in the middle" {
       slow.write(line[20..] + line[..20])
     }
 
-    expect slow.hear_the_rest() == repeated(5, "recorded") + ["nothing"]
+    expect slow.hear_all_but_callbacks() == repeated(5, "recorded") + ["nothing"]
   })
 }
 
@@ -1409,7 +1408,7 @@ test "however its connection ends, a slow laboratory first hears all that it's o
     slow.write(result("A1/impurity/1", "0.1") + last_words)
     if last_words == "" { Net.shutdown(slow.socket) }
     wait(5m)
-    expect slow.hear_the_rest().join(", ") == expected
+    expect slow.hear_all_but_callbacks().join(", ") == expected
   })
 }
 
@@ -1423,12 +1422,12 @@ test "a shutdown gives a slow laboratory a moment to read, and doesn't wait for 
     tasks.all(() => {
       _ = tasks.sleep(1s)
       if reads {
-        expect slow.hear_the_rest() == ["recorded", "error 7", "closed"]
+        expect slow.hear_all_but_callbacks() == ["recorded", "error 7", "closed"]
       }
     }, send_sigterm)
 
     expect since.exit_codes() == [0]
-    if not reads { expect slow.hear_the_rest() == ["reset"] }
+    if not reads { expect slow.hear_all_but_callbacks() == ["reset"] }
   })
 }
 
@@ -1490,7 +1489,8 @@ test "nor when it came while the last good one was being saved" {
     slow.write(result("A1/water/1", "0.2"))
     wait(500ms)
     slow.write(result("A1/water/1", "0.9"))
-    expect slow.hear_the_rest() == repeated(3, "recorded") + ["disputed", "A1: reject", "nothing"]
+    expect slow.hear_all_but_callbacks()
+      == repeated(3, "recorded") + ["disputed", "A1: reject", "nothing"]
   })
 }
 
@@ -1517,7 +1517,7 @@ test "a client that has closed its sending side still gets the verdict of all th
     var slow = SlowLab()
     slow.write(release("A1") + good_results("A1") + result("A1/water/1", water))
     Net.shutdown(slow.socket)
-    expect slow.hear_the_rest()[3..].join(", ") == expected
+    expect slow.hear_all_but_callbacks()[3..].join(", ") == expected
   })
 }
 
@@ -1532,7 +1532,7 @@ test "a client that keeps sending doesn't put a pass off, or hold up another cal
       slow.write(again)
     }
 
-    heard = slow.hear_the_rest()
+    heard = slow.hear_all_but_callbacks()
     expect without_receipts(heard) == ["B2: hold", "A1: pass", "nothing"]
     expect heard.find("A1: pass") is some(at) and at < 100
   })
@@ -1955,19 +1955,14 @@ fn Model.act(edit self, action: Action) {
       }
     }
     :hang_up(client) => {
-      close("{client}")
+      reconnect("{client}")
       @calls.swap_remove(client)
-      connect("{client}")
     }
     :time_out => wait(5m, jumps: 2)
     :cut_power => {
-      power_loss()
-      start([])
+      restart_after(power_loss)
       @calls.clear()
-      for client in 0..2 {
-        close("{client}")
-        connect("{client}")
-      }
+      for client in 0..2 { reconnect("{client}") }
     }
   }
 
