@@ -738,7 +738,7 @@ test "the server won't start on a misspelled limit, even if it's told only to wa
   expect_no_start(concat([before, `"mx": 102`, after else panic("the example has that limit")]))
 }
 
-test "nor will it start with an unknown field in any other object of the file" {
+test "the server won't start with an unknown field in any object of the products file" {
   example = samples.catalog_json
   starts = List.filled_by(example.size, at => at + 1).filter(at => example[at - 1] == '{')
   at = each(starts)
@@ -891,7 +891,7 @@ test "results below the reporting limit are one value, and each number is anothe
   })
 }
 
-test "and they're a retest in any order, which a restart doesn't change" {
+test "two numbers beside a result below the reporting limit are a retest, in any order" {
   values = [`"ND"`, `"<0.05"`, "0.05", `"<0.02"`, "0.03"]
   (first, step) = (each(0..5), each(1..5))
   with_server(() => {
@@ -925,7 +925,7 @@ test "a tablet that doesn't comply widens the sample, and a third rejects the ba
   })
 }
 
-test "an answer in words may come early, and counts once its stage is reached" {
+test "a result in words may come early, and counts once its stage is reached" {
   with_server(() => {
     release_coated_but_for("disintegration")
     _ = answer("disintegration/17..18={does_not_comply}")
@@ -1480,7 +1480,7 @@ test "a call doesn't say pass when a bad result came in the same write" {
   })
 }
 
-test "nor when it came while the last good one was being saved" {
+test "a call doesn't say pass when a bad result came while the last good one was being saved" {
   with_server(() => {
     var slow = SlowLab()
     slow.write(release("A1") + good_assays("A1"))
@@ -1610,7 +1610,7 @@ test "a result that comes just after a withdrawal is refused and logged" {
   })
 }
 
-test "so is one in a line that isn't quite JSON-RPC" {
+test "a result in a line that isn't quite JSON-RPC is refused and logged" {
   with_server(() => {
     _ = send("lab", release("W2"))
     (heard, logged) = send_and_log("lab", result_and_error)
@@ -1989,7 +1989,9 @@ test "two clients hear just what a plain model says" (opening: Slot, actions: Ac
 }
 
 // Drawn actions would seldom withdraw a batch, since any value bars that.
-test "and so they do while the laboratory measures nothing" (actions: Actions) {
+test "two clients hear what a plain model says while the laboratory measures nothing" (
+  actions: Actions,
+) {
   with_server(() => {
     for client in 0..2 { connect("{client}") }
     var model = Model {}
@@ -2000,7 +2002,7 @@ test "and so they do while the laboratory measures nothing" (actions: Actions) {
 }
 
 // Drawn actions would seldom get as far as a pass, and then go on.
-test "and so they do once the batch has passed, and the log says if it no longer does" (
+test "once a batch has passed, two clients and the log still agree with a plain model" (
   actions: Actions,
 ) {
   lead_in: List<Action> = [
