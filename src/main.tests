@@ -1,182 +1,19 @@
 // These tests run the real main on a simulated network, disk and clock.
 import json
-import net
-import streams
 import tasks
 import server/scenarios {
-  checkpoint, close, kill, power_loss, send_sigterm, set_disk_fault, start, wait, write_bytes,
-  write_file,
+  checkpoint, kill, power_loss, send_sigterm, set_disk_fault, wait, write_bytes, write_file,
 }
-import ./reports { Report }
-import ./reviewer { review }
 import ./samples
+import ./scenes/helpers {
+  answer, capsule_samples, coated_samples, complies, connect, does_not_comply, for_samples,
+  good_assays, good_result, good_results, message, overturned, qa_token, reconnect, release,
+  repeated, report, request, restart_after, result, sample_ids, send, send_and_log, sign_in,
+  spilled, standing_report, summary, tablet_samples, token, with_server, withdraw, without_receipts,
+}
+import ./scenes/slow_lab { SlowLab }
 
 with scenarios
-
-const token = "0123456789abcdef0123456789abcdef"
-const qa_token = "fedcba9876543210fedcba9876543210"
-
-// The scene begins with the connection "lab" signed in.
-fn with_server(scene: fn()) {
-  scenarios.run(
-    main,
-    settings: [
-      "TOKENS=lab:{token},qa:{qa_token}",
-      "--listen",
-      "127.0.0.1:8090",
-      "--products",
-      "products.json",
-    ],
-    files: [("products.json", samples.catalog_json)],
-    () => {
-      connect("lab")
-      scene()
-    },
-  )
-}
-
-fn message() -> json.Writer { json.object().put("jsonrpc", "2.0") }
-
-fn request(id: Str, method: Str, take params: json.Writer) -> Text {
-  message().put("id", id).put("method", method).put("params", params.finish_raw()).finish() + "\n"
-}
-
-fn sign_in(secret: Str) -> Text { request("in", "sign_in", json.object().put("token", secret)) }
-
-fn connect(connection: Str) {
-  expect send(connection, sign_in(token)) == ["signed in as lab"]
-}
-
-fn reconnect(connection: Str) {
-  close(connection)
-  connect(connection)
-}
-
-// `crash` has to end the server. It's then started on the same disk, and "lab" signs in again.
-fn restart_after(crash: fn()) {
-  crash()
-  start([])
-  reconnect("lab")
-}
-
-fn release(batch: Str, product: Str = "tablets", timeout_seconds: Int = 86_400) -> Text {
-  params = json.object().put("batch", batch).put("product", product)
-  request(batch, "release", params.put("timeout_seconds", timeout_seconds))
-}
-
-fn report(batch: Str) -> Text { request(batch, "report", json.object().put("batch", batch)) }
-
-fn withdraw(batch: Str) -> Text {
-  request("withdraw {batch}", "withdraw", json.object().put("batch", batch))
-}
-
-fn result(sample: Str, value: Str) -> Text {
-  message().put("id", sample).raw("result", value).finish() + "\n"
-}
-
-fn spilled(sample: Str, reason: Str = "spilled") -> Text {
-  error = json.object().put("code", 1).put("message", reason)
-  message().put("id", sample).put("error", error.finish_raw()).finish() + "\n"
-}
-
-// The samples of each product's first stages.
-const tablet_samples = "assay/1..2 water/1"
-const capsule_samples = "dissolution/1..6"
-const coated_samples = "appearance/1 disintegration/1..6 impurity/1..2 uniformity/1..10"
-
-// Spells out a list such as those, as in A1/assay/1, A1/assay/2 and A1/water/1.
-fn sample_ids(batch: Str, samples: Str) -> List<Text> {
-  samples.words().list().flat_map(range => {
-    (test, some(numbers)) = range.cut('/') else panic("{range} has no sample")
-    (start, end) = numbers.cut_text("..")
-    (some(first), some(last)) =
-      (start.to_int(), (end else start).to_int()) else panic("{range} isn't a range")
-    List.filled_by(last - first + 1, at => "{batch}/{test}/{first + at}")
-  })
-}
-
-const complies = `"complies"`
-const does_not_comply = `"does not comply"`
-
-fn good_result(sample: Str) -> Text {
-  result(sample, match sample.split('/').get(1) {
-    some("assay") | some("uniformity") => "100"
-    some("water") => "0.2"
-    some("impurity") => `"ND"`
-    some("appearance") | some("disintegration") => complies
-    else => panic("{sample} has no good result")
-  })
-}
-
-fn good_results(batch: Str, samples: Str = tablet_samples) -> Text {
-  sample_ids(batch, samples).map(sample => good_result(sample)).join("")
-}
-
-fn good_assays(batch: Str) -> Text { good_results(batch, "assay/1..2") }
-
-// Sends lines on the named connection, and returns a few words for each line that comes back.
-fn send(connection: Str, lines: Str) -> List<Text> {
-  reply = write_bytes(connection, lines, 1s)
-  var heard = reply.bytes().utf8_lossy().lines().map(line => summary(line))
-  if reply.is_closed() { heard.push("closed") }
-  heard
-}
-
-// Sends results such as "assay/1..2=97, water/1=0.2" for the batch A1, on the connection "lab".
-fn answer(results: Str) -> List<Text> {
-  lines = results.split_text(", ").list().flat_map(given => {
-    (samples, some(value)) = given.cut('=') else panic("{given} has no value")
-    sample_ids("A1", samples).map(sample => result(sample, value))
-  })
-
-  send("lab", lines.join(""))
-}
-
-// What a client hears when each of these samples is measured or canceled.
-fn for_samples(method: Str, batch: Str, samples: Str) -> List<Text> {
-  sample_ids(batch, samples).map(sample => "{method} {sample}")
-}
-
-fn repeated(count: Size, line: Str) -> List<Text> { List<Text>.filled(count, line) }
-
-fn without_receipts(heard: [Text]) -> List<Text> { heard.filter(line => line != "recorded") }
-
-// The batch's report as it now stands. The connection mustn't have anything else to hear.
-fn standing_report(connection: Str, batch: Str) -> Report {
-  received = json.parse(write_bytes(connection, report(batch), 1s).bytes())
-  shown = json.decode_strict<Report>(received.at("result").raw().text())
-  review(shown, samples.product(shown.product))
-  shown
-}
-
-// It also checks that a callback describes the sample that its id names, and reviews each report.
-fn summary(line: Str) -> Text {
-  received = json.parse(line)
-  if received.at("error").at("code").as_int() is some(code) { return "error {code}" }
-  if received.at("result").at("name").as_text() is some(name) { return "signed in as {name}" }
-  if received.at("id").as_text() is some(id) and id.starts_with("withdraw ") {
-    withdrawn = received.at("result")
-    return "withdrew {withdrawn.at("batch").text()} of {withdrawn.at("product").text()}"
-  }
-
-  params = received.at("params")
-  match received.at("method").as_text() {
-    some("measure") => {
-      id = received.at("id").text()
-      expect id
-        == "{params.at("batch").text()}/{params.at("test").text()}/{params.at("sample").int()}"
-      "measure {id}"
-    }
-    some("receipt") => params.at("status").text()
-    some(method) => "{method} {params.at("id").text()}"
-    none => {
-      shown = json.decode_strict<Report>(received.at("result").raw().text())
-      review(shown, samples.product(shown.product))
-      expect shown.batch == received.at("id").text()
-      "{shown.batch}: {received.at("result").at("verdict").text()}"
-    }
-  }
-}
 
 test "a borderline batch is widened, and passes on all of its results" {
   with_server(() => {
@@ -1201,28 +1038,6 @@ test "whatever fails, a withdrawal that anyone was told of stands, and no other 
 
 // ## A laboratory that reads slowly
 
-// A client that reads only when it's told to, where `send` reads all that there is.
-unique type SlowLab { socket: net.Conn, lines: streams.LineReader }
-
-fn SlowLab.new() -> SlowLab {
-  socket = net.connect("127.0.0.1", scenarios.port)
-  var lab = SlowLab { socket, lines: streams.LineReader.new(1 << 20) }
-  lab.write(sign_in(token))
-  expect lab.hear() == "signed in as lab"
-  lab
-}
-
-fn SlowLab.write(self, lines: Str) { @socket.add(lines) }
-
-// Reads one line, and returns its summary.
-fn SlowLab.hear(edit self) -> Text {
-  has_line = tasks.limit_waits(5s, () => @socket.next_line(edit @lines)) catch e {
-    return if e.cause is :timed_out { "nothing" } else { "reset" }
-  }
-
-  if has_line { summary(@lines.line().utf8_lossy()) } else { "closed" }
-}
-
 // Opens the batches A1, A2 and so on. Twenty have more callbacks than a simulated socket holds.
 fn release_coated(count: Size) -> Text {
   List.filled_by(count, at => release("A{at + 1}", "coated")).join("")
@@ -1302,20 +1117,6 @@ fn stalled_lab() -> SlowLab {
   slow.write(release_coated(stalling_calls))
   wait(5s)
   slow
-}
-
-// Reads all that there is. The last item says how the input ended.
-fn SlowLab.hear_all(edit self) -> List<Text> {
-  var heard = List<Text>()
-  loop {
-    line = @hear()
-    heard.push(line)
-    if line == "nothing" or line == "reset" or line == "closed" { return heard }
-  }
-}
-
-fn SlowLab.hear_all_but_callbacks(edit self) -> List<Text> {
-  @hear_all().filter(line => not line.starts_with("measure "))
 }
 
 // Reads the callbacks that stalled it, and returns all that it hears after those.
@@ -1406,7 +1207,7 @@ test "however its connection ends, a slow laboratory first hears all that it's o
   with_server(() => {
     var slow = stalled_lab()
     slow.write(result("A1/impurity/1", "0.1") + last_words)
-    if last_words == "" { Net.shutdown(slow.socket) }
+    if last_words == "" { slow.stop_sending() }
     wait(5m)
     expect slow.hear_all_but_callbacks().join(", ") == expected
   })
@@ -1516,7 +1317,7 @@ test "a client that has closed its sending side still gets the verdict of all th
   with_server(() => {
     var slow = SlowLab()
     slow.write(release("A1") + good_results("A1") + result("A1/water/1", water))
-    Net.shutdown(slow.socket)
+    slow.stop_sending()
     expect slow.hear_all_but_callbacks()[3..].join(", ") == expected
   })
 }
@@ -1587,13 +1388,6 @@ test "whatever comes in one write, a call passes just if the replies that it cam
 }
 
 // ## The log
-
-// Sends lines, and returns what comes back and what's logged.
-fn send_and_log(connection: Str, lines: Str) -> (List<Text>, List<Text>) {
-  since = checkpoint()
-  heard = send(connection, lines)
-  (heard, since.log_lines())
-}
 
 const result_and_error = `{"jsonrpc":"2.0","id":"W2/water/1","result":0.9,"error":null}` + "\n"
 
@@ -1733,8 +1527,6 @@ test "however a result is sent, it's either saved or logged with its client and 
   })
 }
 
-fn overturned(logged: [Text]) -> List<Text> { logged.filter(line => line.contains("had passed")) }
-
 test "a pass that's overturned is logged once, and the call that gave it isn't told" {
   with_server(() => {
     for batch in ["P1", "P2"] {
@@ -1802,8 +1594,6 @@ test "a client that has signed in can't sign in again as another" {
 }
 
 // ## The server against a plain model
-//
-// It knows the example's tablets by heart, and calls none of the real code.
 
 type Client = Int where 0 <= it <= 1
 type Slot = Int where 0 <= it <= 4
