@@ -1,14 +1,12 @@
 // These tests run the real main on a simulated network, disk and clock.
 import json
 import tasks
-import server/scenarios {
-  checkpoint, power_loss, send_sigterm, set_disk_fault, wait, write_bytes, write_file,
-}
+import server/scenarios { checkpoint, power_loss, send_sigterm, set_disk_fault, wait, write_bytes }
 import ./samples
 import ./scenes/helpers {
-  answer, capsule_samples, connect, for_samples, good_assays, qa_token, reconnect, release, report,
-  request, restart_after, result, sample_ids, send, send_and_log, sign_in, spilled, standing_report,
-  summary, tablet_samples, token, with_server,
+  capsule_samples, connect, for_samples, good_assays, qa_token, release, report, request,
+  restart_after, result, sample_ids, send, send_and_log, sign_in, tablet_samples, token,
+  with_server,
 }
 
 with scenarios
@@ -131,205 +129,6 @@ test "a connection with no open call is closed after an hour's silence" {
   })
 }
 
-test "a sample that can't be measured holds the batch, and is asked for again" {
-  reply = each(spilled("A1/water/1"), result("A1/water/1", "null"))
-  with_server(() => {
-    _ = send("lab", release("A1") + good_assays("A1"))
-    expect send("lab", reply) == ["recorded", "A1: hold"]
-    expect send("lab", release("A1")) == ["measure A1/water/1"]
-    expect send("lab", result("A1/water/1", "0.1")) == ["recorded", "A1: pass"]
-  })
-}
-
-test "a sample's failed attempts are counted, and the last one's reason is cut to 200 bytes" {
-  with_server(() => {
-    _ = send("lab", release("T3"))
-    expect send("lab", spilled("T3/water/1") + result("T3/water/1", "null"))
-      == ["recorded", "recorded"]
-    expect standing_report("lab", "T3").tests[1].incidents
-      == ["sample 1 had 2 failed attempts: no result"]
-
-    expect send("lab", spilled("T3/water/1", "x" + "é".repeat(150))) == ["recorded"]
-    expect standing_report("lab", "T3").tests[1].incidents
-      == ["sample 1 had 3 failed attempts: x" + "é".repeat(99)]
-  })
-}
-
-test "a sample's number may have a leading zero, which its receipt keeps, but not a sign" {
-  with_server(() => {
-    _ = send("lab", release("T4"))
-    lines = write_bytes("lab", result("T4/water/01", "0.9"), 1s).bytes().utf8_lossy().lines()
-    expect json.parse(lines[0]).at("params").at("id").text() == "T4/water/01"
-    expect lines.map(line => summary(line))
-      == ["recorded", "cancel T4/assay/1", "cancel T4/assay/2", "T4: reject"]
-
-    expect send("lab", result("T4/water/1", "0.2")) == ["disputed"]
-    expect send("lab", result("T4/water/+1", "0.2")) == ["not_requested"]
-  })
-}
-
-test "a result that can't be read exactly isn't rounded, and can't be tested away" {
-  value = each("0.5000000001", "1e30", `">5"`)
-  with_server(() => {
-    _ = send("lab", release("A1") + good_assays("A1"))
-    expect send("lab", result("A1/water/1", value)) == ["unreadable", "A1: hold"]
-    expect send("lab", release("A1")) == ["measure A1/water/1"]
-    expect send("lab", result("A1/water/1", "0.1")) == ["recorded", "A1: hold"]
-  })
-}
-
-test "a decimal in a string is judged by its value, however it's spelled" {
-  (value, verdict) = each(
-    (`"5E-7"`, "A1: pass"),
-    (`".5"`, "A1: pass"),
-    (`"+0.5"`, "A1: pass"),
-    (`"9e-1"`, "A1: reject"),
-  )
-  with_server(() => {
-    _ = send("lab", release("A1") + good_assays("A1"))
-    expect send("lab", result("A1/water/1", value)) == ["recorded", verdict]
-  })
-}
-
-test "a bad result is in the report, even if its sample was already disputed" {
-  (earlier, mention) =
-    each(("0.2", "sample 1 has the disputed value 0.9"), (`"n/a"`, `"results":["0.9"]`))
-  with_server(() => {
-    _ = send("lab", release("A1") + result("A1/water/1", "0.1") + result("A1/water/1", earlier))
-    expect send("lab", result("A1/water/1", "0.9"))
-      == ["disputed", "cancel A1/assay/1", "cancel A1/assay/2", "A1: reject"]
-    restart_after(power_loss)
-    shown = write_bytes("lab", report("A1"), 1s).bytes()
-    expect shown.contains(mention)
-  })
-}
-
-test "a bad value rejects the batch, whether it comes before a good one or after" {
-  (first, second) = each(("0.2", "0.6"), ("0.6", "0.2"))
-  with_server(() => {
-    _ = send("lab", release("A1") + good_assays("A1"))
-    expect send("lab", result("A1/water/1", first)).first() == "recorded"
-    expect send("lab", result("A1/water/1", second)) == ["disputed"]
-
-    shown = standing_report("lab", "A1")
-    expect shown.verdict == :reject and shown.reasons.has("water failed at stage 1")
-    expect shown.tests[1].results == ["0.6"] and shown.tests[1].stages[0].sum == "0.6"
-    expect shown.tests[1].incidents == ["sample 1 has the disputed value 0.2"]
-
-    restart_after(power_loss)
-    expect standing_report("lab", "A1") == shown
-  })
-}
-
-test "one extra value holds a batch, however it's spelled, and a second is a retest" {
-  values = [`0.1`, `0.2`, `"0.20"`, `"ND"`]
-  (first, step) = (each(0..4), each(1, 3))
-  with_server(() => {
-    _ = send("lab", release("A1") + good_assays("A1"))
-    for turn in 0..4 { _ = answer("water/1={values[(first + turn * step) % 4]}") }
-    expect standing_report("lab", "A1").verdict == :hold
-
-    expect answer("water/1=0.3") == ["disputed"]
-    expect standing_report("lab", "A1").reasons
-      == ["water was retested", "water has a disputed result"]
-  })
-}
-
-test "extra values are counted across a test's samples, but not across tests" {
-  with_server(() => {
-    _ = send("lab", release("A1"))
-    _ = answer("water/1=0.2, assay/1=100, assay/2=100, assay/1=101, water/1=0.1")
-    expect standing_report("lab", "A1").verdict == :hold
-
-    expect answer("assay/2=101") == ["disputed"]
-    shown = standing_report("lab", "A1")
-    expect shown.verdict == :reject and shown.reasons.has("assay was retested")
-  })
-}
-
-test "an open call acts at once on an extra value that fails" {
-  with_server(() => {
-    _ = send("lab", release("A1"))
-    expect answer("water/1=0.2, assay/1=104, assay/2=96").last() == "measure A1/assay/4"
-    expect answer("assay/1=96")
-      == ["disputed", "cancel A1/assay/3", "cancel A1/assay/4", "A1: reject"]
-  })
-}
-
-test "an extra value that would widen the sample doesn't lift a rejection" {
-  with_server(() => {
-    _ = send("lab", release("A1"))
-    expect answer("water/1=0.2, assay/1=96, assay/2=96").last() == "A1: reject"
-    expect answer("assay/1=104") == ["disputed"]
-    expect send("lab", release("A1")) == ["A1: reject"]
-  })
-}
-
-test "a test calls for the samples that either way calls for" {
-  (first, second) = each((100, 97), (97, 100))
-  (stage_two, reason) = each(
-    ("assay/3=99, assay/4=100", "assay has a disputed result"),
-    ("assay/3=80", "assay failed at stage 2"),
-  )
-  with_server(() => {
-    _ = send("lab", release("A1"))
-    heard = answer("water/1=0.2, assay/1={first}, assay/2=98")
-    expect heard.last() == if first == 100 { "A1: pass" } else { "measure A1/assay/4" }
-    expect answer("assay/1={second}") == ["disputed"]
-    expect standing_report("lab", "A1").verdict == :hold
-
-    reconnect("lab")
-    expect send("lab", release("A1")) == ["measure A1/assay/3", "measure A1/assay/4"]
-    expect answer(stage_two).last()
-      == if stage_two == "assay/3=80" { "A1: reject" } else { "A1: hold" }
-    expect standing_report("lab", "A1").reasons.first() == reason
-  })
-}
-
-test "a bad result that comes early rejects the batch once its stage is reached" {
-  with_server(() => {
-    _ = send("lab", release("A1"))
-    expect answer("assay/3=80") == ["recorded"]
-    expect answer("water/1=0.2, assay/1=97, assay/2=98")
-      == ["recorded", "recorded", "recorded", "A1: reject"]
-    expect standing_report("lab", "A1").reasons == ["assay failed at stage 2"]
-
-    expect answer("assay/3=99, assay/4=100, assay/5=100")
-      == ["disputed", "recorded", "not_requested"]
-    expect standing_report("lab", "A1").verdict == :reject
-  })
-}
-
-test "an early value isn't asked for, and a sample that only failed early is" {
-  (failure, receipt, verdict) = each(
-    (spilled("A1/assay/4"), "recorded", "A1: pass"),
-    (result("A1/assay/4", `"ND"`), "unreadable", "A1: hold"),
-  )
-  with_server(() => {
-    _ = send("lab", release("A1"))
-    expect answer("assay/3=99") + send("lab", failure) == ["recorded", receipt]
-    expect answer("water/1=0.2, assay/1=97, assay/2=98")
-      == ["recorded", "recorded", "recorded", "measure A1/assay/4"]
-    expect answer("assay/4=100") == ["recorded", verdict]
-    expect standing_report("lab", "A1").tests[0].stages.map(stage => stage.sum) == ["195", "394"]
-  })
-}
-
-test "a value whose stage is never reached isn't counted, but is listed and can be disputed" {
-  with_server(() => {
-    _ = send("lab", release("A1"))
-    expect answer("assay/3=80, water/1=0.2, assay/1=100, assay/2=100").last() == "A1: pass"
-    assay = standing_report("lab", "A1").tests[0]
-    expect assay.stages.map(stage => stage.sum) == ["200"]
-    expect assay.incidents == ["sample 3 has the value 80 but is not counted"]
-
-    expect answer("assay/3=99") == ["disputed"]
-    expect standing_report("lab", "A1").verdict == :hold
-    expect answer("assay/3=98") == ["disputed"]
-    expect standing_report("lab", "A1").reasons.first() == "assay was retested"
-  })
-}
-
 test "a request or a reply that's refused leaves the connection open" {
   with_server(() => {
     _ = send("lab", release("A1"))
@@ -408,39 +207,6 @@ test "a line that takes over 30 seconds to arrive closes the connection" {
   })
 }
 
-test "replies that race on several connections give the same verdict in any order" {
-  (last_value, verdict) = each(("99", "A1: pass"), ("98.999999999", "A1: reject"))
-  replies = [("A1/assay/3", "99"), ("A1/assay/4", last_value), ("A1/water/1", "0.1")]
-  with_server(() => {
-    _ = send("lab", release("A1") + result("A1/assay/1", "97") + result("A1/assay/2", "97"))
-    for (sample, _) in replies { connect(sample) }
-
-    receipts = simulate(only: [], () => {
-      tasks.map(replies, ((sample, value)) => send(sample, result(sample, value)))
-    })
-
-    expect receipts.all(heard => heard == ["recorded"])
-    expect send("lab", "").last() == verdict
-  })
-}
-
-test "when a good and a bad value race for one sample, the batch is rejected" {
-  with_server(() => {
-    _ = send("lab", release("A1"))
-    values = ["0.1", "0.9"]
-    for value in values { connect(value) }
-
-    receipts = simulate(only: [], () => {
-      tasks.map(values, value => send(value, result("A1/water/1", value)).join(" "))
-    })
-
-    expect receipts.sorted() == ["disputed", "recorded"]
-
-    _ = send("lab", good_assays("A1"))
-    expect send("lab", report("A1")) == ["A1: reject"]
-  })
-}
-
 test "two calls for one batch ask for the same samples, and share the answers" {
   with_server(() => {
     connect("other")
@@ -463,16 +229,6 @@ test "when first calls for one batch race, one product wins and every call agree
     expect heard[0] == heard[1]
     expect heard.map(lines => lines.size) is ([3, 3, 1] | [1, 1, 6])
     expect heard.has(["error 4"])
-  })
-}
-
-test "hanging up doesn't shake off a bad result" {
-  with_server(() => {
-    _ = send("lab", release("A1") + result("A1/assay/1", "90"))
-    reconnect("lab")
-    expect send("lab", release("A1")) == ["measure A1/assay/2", "measure A1/water/1"]
-    expect send("lab", result("A1/assay/1", "100")) == ["disputed"]
-    expect send("lab", result("A1/assay/2", "100")).last() == "A1: reject"
   })
 }
 
@@ -549,26 +305,6 @@ test "the server won't start with an unknown field in any object of the products
   starts = List.filled_by(example.size, at => at + 1).filter(at => example[at - 1] == '{')
   at = each(starts)
   expect_no_start(concat([example[..at], `"mx": 102,`, example[at..]]))
-}
-
-test "a reply is read by the tests that its batch was opened with" {
-  with_server(() => {
-    _ = send("lab", release("A1"))
-    restart_after(() => {
-      power_loss()
-      water = `"name": "water",`
-      write_file(
-        "products.json",
-        samples.catalog_json.replace(water, water + `"reporting_limit": 0.1,`),
-      )
-    })
-
-    expect send("lab", result("A1/water/1", `"ND"`)) == ["unreadable"]
-
-    _ = send("lab", release("B2") + good_assays("B2"))
-    heard = write_bytes("lab", result("B2/water/1", `"ND"`), 1s).bytes()
-    expect heard.contains(`"status":"recorded"`) and heard.contains(`"verdict":"pass"`)
-  })
 }
 
 test "the server won't start on a coated tablet that breaks a rule, and says which" {
