@@ -15,8 +15,6 @@ pub data Acceptance {
 pub data Reference { min: Reading, max: Reading }
   where 0 < min <= max, "min has to be above 0, and can't be over max"
 
-pub const hundred: Reading = 100
-
 // n M
 spec fn Reference.exact_target(self, values: [Reading]) -> Int {
   total = exact_sum(values)

@@ -1,15 +1,11 @@
 // Writes out the comparison behind each limit, so that a reviewer can repeat it by hand. A number
 // is exact unless it ends in "...", and those are only there to help the reader.
 import big
-import ./limits {
-  Acceptance, Band, Bounds, Compliance, IndividualBounds, Limit, Sides, Spread, hundred,
-}
+import ./limits { Acceptance, Band, Bounds, Compliance, IndividualBounds, Limit, Spread, hundred }
 import ./measurements { Value, readings }
-import ./statistics { Reading }
+import ./statistics { Reading, spell }
 
 const places = 9  // of a Reading
-
-pub fn number(value: Reading) -> Text { value.text().without_trailing_zeros() }
 
 pub fn sum(values: [Reading]) -> Text { wide_number(statistics.sum(values)) }
 
@@ -24,9 +20,9 @@ pub fn describe(limit: Limit) -> Text {
       which = if bounds.allowed_outside == 0 { "each" } else { "all but {bounds.allowed_outside}" }
       "{which} {describe_bounds(bounds.min, bounds.max)}"
     }
-    :range(spread) => "range at most {number(spread.max)}"
-    :sd(spread) => "sd at most {number(spread.max)}"
-    :rsd(spread) => "rsd at most {number(spread.max)}%"
+    :range(spread) => "range at most {spell(spread.max)}"
+    :sd(spread) => "sd at most {spell(spread.max)}"
+    :rsd(spread) => "rsd at most {spell(spread.max)}%"
     :acceptance_value(acceptance) => describe_acceptance(acceptance)
     :complies(compliance) if compliance.allowed_outside == 0 => "each complies"
     :complies(compliance) => "all but {compliance.allowed_outside} comply"
@@ -35,16 +31,16 @@ pub fn describe(limit: Limit) -> Text {
 
 fn describe_bounds(low: Reading?, high: Reading?) -> Text {
   var parts = List<Text>()
-  if low is some(lowest) { parts.push("at least {number(lowest)}") }
-  if high is some(highest) { parts.push("at most {number(highest)}") }
+  if low is some(lowest) { parts.push("at least {spell(lowest)}") }
+  if high is some(highest) { parts.push("at most {spell(highest)}") }
   parts.join(" and ")
 }
 
 fn describe_acceptance(acceptance: Acceptance) -> Text {
-  reference = "M from {number(acceptance.reference.min)} to {number(acceptance.reference.max)}"
-  terms = "with k {number(acceptance.k)} and {reference}"
-  each = acceptance.each_within.map(percent => ", and each within {number(percent)}% of M") else ""
-  "acceptance value at most {number(acceptance.max)}, {terms}{each}"
+  reference = "M from {spell(acceptance.reference.min)} to {spell(acceptance.reference.max)}"
+  terms = "with k {spell(acceptance.k)} and {reference}"
+  each = acceptance.each_within.map(percent => ", and each within {spell(percent)}% of M") else ""
+  "acceptance value at most {spell(acceptance.max)}, {terms}{each}"
 }
 
 pub fn steps(limit: Limit, values: [Value]) -> List<Text> {
@@ -64,7 +60,7 @@ pub fn steps(limit: Limit, values: [Value]) -> List<Text> {
 
 fn stand_ins(values: [Value]) -> List<Text> {
   some(:below(limit)) = values.first_where(value => value is :below(_)) else return []
-  ["{Value.below(limit).text()} counts as {number(limit)}, the most that it could be"]
+  ["{Value.below(limit).text()} counts as {spell(limit)}, the most that it could be"]
 }
 
 // Why part of a sample already breaks the limit.
@@ -85,14 +81,14 @@ fn mean_steps(bounds: Bounds, values: [Reading]) -> List<Text> {
   for bound in [bounds.min, bounds.max].filter_map(given => given) {
     needed = limits.sum_at_mean(bound, n)
     sign = relation(Int((total - needed).sign()))
-    lines.push("sum = {sum(values)} {sign} {n} * {number(bound)} = {wide_number(needed)}")
+    lines.push("sum = {sum(values)} {sign} {n} * {spell(bound)} = {wide_number(needed)}")
   }
 
   lines
 }
 
 fn individual_steps(bounds: IndividualBounds, values: [Reading]) -> List<Text> {
-  outside = values.filter(value => bounds.excludes(value)).map(value => number(value))
+  outside = values.filter(value => bounds.excludes(value)).map(value => spell(value))
   sign = relation(outside.size - bounds.allowed_outside)
   [
     "outside = [{outside.join(", ")}]",
@@ -109,16 +105,17 @@ fn range_steps(spread: Spread, values: [Reading]) -> List<Text> {
   (some(lowest), some(highest)) = (values.min(), values.max()) else panic("a range has values")
   width = i128(highest.units) - lowest.units
   sign = relation(Int((width - spread.max.units).sign()))
-  difference = "{number(highest)} - {number(lowest)}"
-  ["range = {difference} = {wide_number(width)} {sign} {number(spread.max)}"]
+  difference = "{spell(highest)} - {spell(lowest)}"
+  ["range = {difference} = {wide_number(width)} {sign} {spell(spread.max)}"]
 }
 
 fn sd_steps(spread: Spread, values: [Reading]) -> List<Text> {
   n = values.size
   sides = spread.sd_sides(values)
+  allowed = "{spell(spread.max)}^2 * {n} * {n - 1}"
   [
     "sd = {sd(values)}",
-    comparison(scatter_formula(n), "{number(spread.max)}^2 * {n} * {n - 1}", sides, 2 * places),
+    comparison(scatter_formula(n), sides.observed, allowed, sides.allowed, 2 * places),
   ]
 }
 
@@ -132,15 +129,16 @@ fn rsd_steps(spread: Spread, values: [Reading]) -> List<Text> {
 
   sides = spread.rsd_sides(values)
   observed = "100^2 * {n} * ({scatter_formula(n)})"
+  allowed = "{spell(spread.max)}^2 * sum^2 * {n - 1}"
   [
     "rsd = {root(sides.observed, statistics.square(total).mul_int(n - 1))}%",
-    comparison(observed, "{number(spread.max)}^2 * sum^2 * {n - 1}", sides, 4 * places),
+    comparison(observed, sides.observed, allowed, sides.allowed, 4 * places),
   ]
 }
 
 fn acceptance_steps(acceptance: Acceptance, values: [Reading]) -> List<Text> {
   (n, reference) = (values.size, acceptance.reference)
-  (k, most) = (number(acceptance.k), "{n} * {number(acceptance.max)}")
+  (k, most) = (spell(acceptance.k), "{n} * {spell(acceptance.max)}")
   (target, room) = (reference.target(values), acceptance.room(values))
   gap = "gap = |{n} * M - sum| = {wide_number(reference.gap(values))}"
   largest_gap = "{most} = {wide_number(limits.sum_at_mean(acceptance.max, n))}"
@@ -155,9 +153,10 @@ fn acceptance_steps(acceptance: Acceptance, values: [Reading]) -> List<Text> {
   ])
 
   if room >= 0 {
+    sides = acceptance.sides(values)
     observed = "{k}^2 * {n} * ({scatter_formula(n)})"
     allowed = "{n - 1} * ({most} - gap)^2"
-    lines.push(comparison(observed, allowed, acceptance.sides(values), 4 * places))
+    lines.push(comparison(observed, sides.observed, allowed, sides.allowed, 4 * places))
   }
 
   if acceptance.band(values) is some(band) { lines.append(band_steps(band, values, "M", "M")) }
@@ -176,24 +175,26 @@ fn acceptance_value(acceptance: Acceptance, values: [Reading]) -> Text {
 
 fn band_steps(band: Band, values: [Reading], low_name: Str, high_name: Str) -> List<Text> {
   (some(lowest), some(highest)) = (values.min(), values.max()) else panic("a band has values")
-  (under, over) = (number(hundred - band.percent), number(hundred + band.percent))
+  (under, over) = (spell(hundred - band.percent), spell(hundred + band.percent))
   scale = big.Integer.from_int(hundred.units).mul_int(band.count)
   factor = if band.count == 1 { "100" } else { "100 * {band.count}" }
-  outside = values.filter(value => not band.contains(value)).map(value => number(value))
+  outside = values.filter(value => not band.contains(value)).map(value => spell(value))
   [
     "{under}% of {low_name} = {cut_quotient(band.low(), scale).text()}",
     "{over}% of {high_name} = {cut_quotient(band.high(), scale).text()}",
     "outside = [{outside.join(", ")}]",
     comparison(
-      "{factor} * {number(lowest)}",
+      "{factor} * {spell(lowest)}",
+      band.scale(lowest),
       "{under} * {wide_number(band.low_target)}",
-      Sides { observed: band.scale(lowest), allowed: band.low() },
+      band.low(),
       2 * places,
     ),
     comparison(
-      "{factor} * {number(highest)}",
+      "{factor} * {spell(highest)}",
+      band.scale(highest),
       "{over} * {wide_number(band.high_target)}",
-      Sides { observed: band.scale(highest), allowed: band.high() },
+      band.high(),
       2 * places,
     ),
   ]
@@ -201,9 +202,16 @@ fn band_steps(band: Band, values: [Reading], low_name: Str, high_name: Str) -> L
 
 fn scatter_formula(n: Int) -> Text { "{n} * sum_of_squares - sum^2" }
 
-fn comparison(observed: Str, allowed: Str, sides: Sides, scale: Size) -> Text {
-  sign = relation(sides.observed.compare(sides.allowed))
-  "{observed} = {scaled(sides.observed, scale)} {sign} {allowed} = {scaled(sides.allowed, scale)}"
+// Shows which of two formulas comes to more. Both values have `scale` decimal places.
+fn comparison(
+  left: Str,
+  left_value: big.Integer,
+  right: Str,
+  right_value: big.Integer,
+  scale: Size,
+) -> Text {
+  sign = relation(left_value.compare(right_value))
+  "{left} = {scaled(left_value, scale)} {sign} {right} = {scaled(right_value, scale)}"
 }
 
 fn relation(difference: Int) -> Str {

@@ -1,10 +1,10 @@
 // The lines that ask the laboratory for a sample, and that call such a request off.
 import json { Json }
-import ./arithmetic
 import ./batches { Batch, Sample }
 import ./measurements
 import ./names { BatchId, Name, SampleName }
 import ./rpc
+import ./statistics { spell }
 
 data MeasureParams is Json {
   batch: BatchId,
@@ -29,7 +29,7 @@ pub fn measure(id: BatchId, batch: Batch, sample: Sample) -> Text {
     unit: test.unit,
     stage: test.stages.count(stage => stage.sample_size < name.number()) + 1,
     sample: name.number(),
-    reporting_limit: test.reporting_limit.map(limit => arithmetic.number(limit)),
+    reporting_limit: test.reporting_limit.map(limit => spell(limit)),
     answers: if test.is_qualitative() {
       measurements.answers.map(each => each.text())
     } else {

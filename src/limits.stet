@@ -11,6 +11,8 @@ import json { Json }
 import ./measurements { Value, readings }
 import ./statistics { Reading, exact_scatter, exact_sum, scatter, square, squared_deviations, sum }
 
+pub const hundred: Reading = 100  // for the limits that are percentages
+
 pub type Limit =
   | mean(Bounds)
   | individual(IndividualBounds)

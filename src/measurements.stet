@@ -1,7 +1,7 @@
 // What a laboratory can find for a sample.
 must only panic explicitly
 
-import ./statistics { Reading }
+import ./statistics { Reading, spell }
 
 pub type Value =
   | number(Reading)
@@ -29,8 +29,8 @@ pub fn readings(values: [Value]) -> List<Reading> { values.filter_map(value => v
 // How a report shows it.
 pub fn Value.text(self) -> Text {
   match self {
-    :number(reading) => reading.text().without_trailing_zeros()
-    :below(limit) => "<{limit.text().without_trailing_zeros()}"
+    :number(reading) => spell(reading)
+    :below(limit) => "<{spell(limit)}"
     :complies => "complies"
     :does_not_comply => "does not comply"
   }

@@ -6,6 +6,9 @@ import big
 
 pub type Reading = Decimal(9)
 
+// How a reading is written for a client.
+pub fn spell(reading: Reading) -> Text { reading.text().without_trailing_zeros() }
+
 // Σx
 pub spec fn exact_sum(values: [Reading]) -> Int { values.sum(value => value.units) }
 
