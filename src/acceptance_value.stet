@@ -79,8 +79,13 @@ fn Acceptance.has_each_within(self, values: [Reading]) -> Bool {
   @band(values)?.contains_all(values) else true
 }
 
+// It doesn't ask `widest_band`, whose big integers made the largest batch over ten times slower.
+// Every reply has this run on each result for each later stage, and one M's bounds fit in an i128.
 fn Acceptance.is_out_of_reach(self, value: Reading) -> Bool {
   claim result == @rules_out(value)
+
+  // These are the very bounds that a report shows.
+  claim result == (@widest_band() is some(band) and not band.contains(value))
 
   percent = @each_within else return false
   lowest = (i128(hundred.units) - percent.units) * @reference.min.units
