@@ -102,46 +102,44 @@ pub proof fn failures_are_not_tests(batch: Batch) {
   }
 }
 
-// `answers` is the batch with every value that the laboratory would ever give for it, and this one
+// `complete` is the batch with every value that the laboratory would ever give for it, and this one
 // has any part of those.
-pub spec fn Batch.is_part_of(self, answers: Batch) -> Bool {
-  @sheets.size == answers.sheets.size
-    and every position, sheet in @sheets { is_part(sheet, answers.sheets[position]) }
+pub spec fn Batch.is_part_of(self, complete: Batch) -> Bool {
+  @sheets.size == complete.sheets.size
+    and every position, sheet in @sheets { is_part(sheet, complete.sheets[position]) }
 }
 
 // Failures and disputes come only from the samples that the laboratory has no value for.
-pub spec fn is_part(seen: Sheet, answers: Sheet) -> Bool {
-  seen.test == answers.test
-    and stages.extends(answers.results, seen.results)
-    and (every index, answer in answers.results {
-      answer is none or seen.failure_count(index) == 0
-    })
-    and every index, _ in seen.disputes { is_needed_and_unanswered(answers, index) }
+pub spec fn is_part(seen: Sheet, complete: Sheet) -> Bool {
+  seen.test == complete.test
+    and stages.extends(complete.results, seen.results)
+    and (every index, final in complete.results { final is none or seen.failure_count(index) == 0 })
+    and every index, _ in seen.disputes { is_needed_but_unmeasurable(complete, index) }
 }
 
-pub spec fn is_needed_and_unanswered(answers: Sheet, index: Int) -> Bool {
-  answers.results.get(index) is some(none)
-    and if answers.required() returns required { index < required.size }
+pub spec fn is_needed_but_unmeasurable(complete: Sheet, index: Int) -> Bool {
+  complete.results.get(index) is some(none)
+    and if complete.required() returns required { index < required.size }
 }
 
-pub proof fn order_never_matters(seen: Batch, answers: Batch) {
-  require every sheet in answers.sheets { sheet.disputes.is_empty() }
-  require seen.is_part_of(answers)
+pub proof fn order_never_matters(seen: Batch, complete: Batch) {
+  require every sheet in complete.sheets { sheet.disputes.is_empty() }
+  require seen.is_part_of(complete)
   require seen.verdict() is :reject or every sample: Sample {
-    if seen.lacks(sample) { answers.place(sample) is some(none) }
+    if seen.lacks(sample) { complete.place(sample) is some(none) }
   }
 
   // Once the laboratory has nothing more that the batch wants, it has the verdict of them all.
-  claim seen.verdict() == answers.verdict()
+  claim seen.verdict() == complete.verdict()
 
   prove every position, sheet in seen.sheets {
     if sheet.decision() is not :wait or seen.verdict() is not :reject {
-      answers.sheets[position].decision() == sheet.decision()
+      complete.sheets[position].decision() == sheet.decision()
     }
   } by {
-    part_has_no_extra(sheet, answers.sheets[position])
+    part_has_no_extra(sheet, complete.sheets[position])
     sheets.has_one_way(sheet)
-    all_results = answers.sheets[position].results
+    all_results = complete.sheets[position].results
     if sheet.decision() is :wait {
       prove every index, place in sheet.required() { all_results[index] == place } by {
         prove seen.lacks(Sample { sheet: position, index }) == (place is none)
@@ -154,28 +152,28 @@ pub proof fn order_never_matters(seen: Batch, answers: Batch) {
   }
 
   prove every position, sheet in seen.sheets {
-    if not sheet.disputes.is_empty() { answers.sheets[position].decision() is not :pass }
+    if not sheet.disputes.is_empty() { complete.sheets[position].decision() is not :pass }
   } by {
-    dispute_has_no_answer(sheet, answers.sheets[position])
+    dispute_bars_a_pass(sheet, complete.sheets[position])
   }
 }
 
-proof fn part_has_no_extra(seen: Sheet, answers: Sheet) {
-  require is_part(seen, answers)
+proof fn part_has_no_extra(seen: Sheet, complete: Sheet) {
+  require is_part(seen, complete)
 
   claim seen.has_no_extra()
 }
 
-proof fn dispute_has_no_answer(seen: Sheet, answers: Sheet) {
-  require is_part(seen, answers), not seen.disputes.is_empty()
+proof fn dispute_bars_a_pass(seen: Sheet, complete: Sheet) {
+  require is_part(seen, complete), not seen.disputes.is_empty()
 
-  claim answers.decision() is not :pass
+  claim complete.decision() is not :pass
 
   index = seen.disputes.keys()[0]
-  prove is_needed_and_unanswered(answers, index)
-  prove answers.judged().get(index) is some(none)
-  prove answers.required().get(index) is some(none)
-  stages.all_received(answers.required())
+  prove is_needed_but_unmeasurable(complete, index)
+  prove complete.judged().get(index) is some(none)
+  prove complete.required().get(index) is some(none)
+  stages.all_received(complete.required())
 }
 
 pub proof fn rejection_is_final(earlier: Batch, later: Batch) {

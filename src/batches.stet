@@ -82,7 +82,10 @@ pub spec fn Batch.failures(self, sample: Sample) -> Int {
 
 // A rejected batch still takes replies, since they may have been on their way.
 pub fn Batch.record(edit self, test: Str, index: Size, reply: Reply) -> Receipt {
+  // The second claim covers this one. It stays because it's the store's own rule, which has to hold
+  // however `has_filed` is changed.
   claim @keeps(old self)
+
   claim @has_filed(old self, test, index, reply, result)
 
   position = @sheets.find_where(sheet => sheet.test.name == test) else return :not_requested

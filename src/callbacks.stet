@@ -31,7 +31,7 @@ pub fn measure(id: BatchId, batch: Batch, sample: Sample) -> Text {
     sample: name.number(),
     reporting_limit: test.reporting_limit.map(limit => spell(limit)),
     answers: if test.is_qualitative() {
-      measurements.answers.map(each => each.text())
+      measurements.compliance_values.map(each => each.text())
     } else {
       none
     },

@@ -40,8 +40,8 @@ test "a run ends with each verdict, even after a reply that's early, repeated or
     (:unreadable(">5"), :hold),
   )
   values: List<Reading> = [97, 98, 99, 100]
-  var answers = tablets(values)
-  if last is :measured(:number(_)) { _ = answers.record("water", 0, last) }
+  var complete = tablets(values)
+  if last is :measured(:number(_)) { _ = complete.record("water", 0, last) }
 
   var events: List<Event> = [:look, :reply("assay", 3, :measured(:number(100))), :call_again, :look]
   for index, value in values {
@@ -49,6 +49,6 @@ test "a run ends with each verdict, even after a reply that's early, repeated or
   }
 
   events.append([:reply("assay", 0, :measured(:number(97))), :look])
-  expect run(product("tablets"), events, answers) is none
-  expect run(product("tablets"), events + [:reply("water", 0, last), :look], answers) == verdict
+  expect run(product("tablets"), events, complete) is none
+  expect run(product("tablets"), events + [:reply("water", 0, last), :look], complete) == verdict
 }

@@ -39,7 +39,7 @@ pub fn overturned_pass_line(client: Str, id: RawJson, batch: BatchId, verdict: V
 // ## What was refused
 
 pub fn refused_reply(client: Str, response: rpc.Response, reason: LogLine) {
-  if response.answer is :value(value) { refused_result(client, response.id, value, reason) }
+  if response.outcome is :value(value) { refused_result(client, response.id, value, reason) }
 }
 
 // For a line that `rpc.parse` refused. A line that isn't JSON could hold anything, even a token.

@@ -10,7 +10,7 @@ pub type Value =
   | does_not_comply
 
 // The results of a test that complies or doesn't.
-pub const answers: List<Value> = [:complies, :does_not_comply]
+pub const compliance_values: List<Value> = [:complies, :does_not_comply]
 
 // The number that the value counts as. Below a reporting limit, that's the most that it could be.
 pub fn Value.reading(self) -> Reading? {
@@ -39,7 +39,7 @@ pub fn Value.text(self) -> Text {
 pub fn Value.read(text: Str, reporting_limit: Reading?) -> Value? {
   if reporting_limit is some(limit) and says_below(text, limit) { return :below(limit) }
   if Reading.read(text) is some(reading) { return :number(reading) }
-  answers.first_where(answer => text.equals_no_case_ascii(answer.text()))
+  compliance_values.first_where(value => text.equals_no_case_ascii(value.text()))
 }
 
 fn says_below(text: Str, limit: Reading) -> Bool {

@@ -12,7 +12,7 @@ pub proof fn same_replies_same_verdict(start: Batch, one: [Sent], other: [Sent])
   }
 
   if after(start, one) returns first and after(start, other) returns second {
-    same_answers_same_verdict(first, second)
+    same_contents_same_verdict(first, second)
   }
 }
 
@@ -82,9 +82,9 @@ proof fn holds_one_more(
   }
 }
 
-pub proof fn same_answers_same_verdict(one: Batch, other: Batch) {
+pub proof fn same_contents_same_verdict(one: Batch, other: Batch) {
   require one.sheets.size == other.sheets.size
-  require every position, sheet in one.sheets { sheet.has_same_answers(other.sheets[position]) }
+  require every position, sheet in one.sheets { sheet.holds_the_same_as(other.sheets[position]) }
 
   // The verdict depends on what each sample was given, and not on which of its values came first.
   claim one.verdict() == other.verdict()
@@ -95,6 +95,6 @@ pub proof fn same_answers_same_verdict(one: Batch, other: Batch) {
       and sheet.disputes.is_empty() == twin.disputes.is_empty()
       and if sheet.disputes.is_empty() { sheet.decision() == twin.decision() }
   } by {
-    sheets.same_answers_same_standing(sheet, other.sheets[position])
+    sheets.same_contents_same_standing(sheet, other.sheets[position])
   }
 }

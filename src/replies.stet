@@ -20,7 +20,7 @@ data ReceiptParams is Json { id: RawJson, status: Receipt }
 
 // Saves the reply, and returns its receipt once it's on disk.
 pub fn handle(client: Str, response: rpc.Response) -> Text {
-  receipt = save_reply(client, response.id, response.answer) catch refused {
+  receipt = save_reply(client, response.id, response.outcome) catch refused {
     logging.refused_reply(client, response, "it may not have been saved")
     fail refused
   }
@@ -34,7 +34,7 @@ pub fn handle(client: Str, response: rpc.Response) -> Text {
   rpc.notification("receipt", ReceiptParams { id: response.id, status: receipt })
 }
 
-fn save_reply(client: Str, id: RawJson, answer: rpc.Answer) -> Receipt {
+fn save_reply(client: Str, id: RawJson, outcome: rpc.Outcome) -> Receipt {
   // A receipt is the one that a change gave, once that change was on disk.
   claim if succeeds and result is not :not_requested {
     any saved_state.Database<State>.change<Receipt>(_, _, _) returned saved { saved == result }
@@ -45,7 +45,7 @@ fn save_reply(client: Str, id: RawJson, answer: rpc.Answer) -> Receipt {
   database.change(rules.no_caller(), (state, tx) => {
     test = state.test_of(sample) else return :not_requested
     earlier = copy state
-    receipt = state.record(sample, read_reply(answer, test))
+    receipt = state.record(sample, read_reply(outcome, test))
     if overturning_verdict(earlier, state, sample.batch, receipt) is some(verdict) {
       tx.log_after_commit(logging.overturned_pass_line(client, id, sample.batch, verdict))
     }
@@ -66,8 +66,8 @@ fn overturning_verdict(earlier: State, later: State, batch: BatchId, receipt: Re
 
 // ## Reading it
 
-fn read_reply(answer: rpc.Answer, test: Test) -> Reply {
-  match answer {
+fn read_reply(outcome: rpc.Outcome, test: Test) -> Reply {
+  match outcome {
     :error(message) => :failed(message.first_bytes(max_kept_text_size))
     :value(sent) if sent.text() == "null" => :failed("no result")
     :value(sent) => match read_value(sent, test.reporting_limit) {

@@ -104,24 +104,24 @@ fn incidents(sheet: Sheet) -> List<Text> {
       found.push("sample {index + 1} has the value {value.text()} but is not counted")
     }
 
-    for answer in answers_besides(place, sheet, index) {
-      found.push("sample {index + 1} has the disputed value {spell(answer)}")
+    for dispute in disputes_besides(place, sheet, index) {
+      found.push("sample {index + 1} has the disputed value {dispute_text(dispute)}")
     }
   }
 
   found
 }
 
-// A sample's other answers, in the order that they came.
-fn answers_besides(judged: Result, sheet: Sheet, index: Size) -> List<Dispute> {
-  var answers = List<Dispute>()
-  if sheet.results[index] is some(first) { answers.push(:value(first)) }
-  if sheet.disputes.get(index) is some(disputed) { answers.append(disputed.keys()) }
-  answers.filter(answer => not (answer is :value(value) and value == judged))
+// What else was sent for a sample, in the order that it came.
+fn disputes_besides(judged: Result, sheet: Sheet, index: Size) -> List<Dispute> {
+  var sent = List<Dispute>()
+  if sheet.results[index] is some(first) { sent.push(:value(first)) }
+  if sheet.disputes.get(index) is some(disputed) { sent.append(disputed.keys()) }
+  sent.filter(dispute => not (dispute is :value(value) and value == judged))
 }
 
-fn spell(answer: Dispute) -> Text {
-  match answer {
+fn dispute_text(dispute: Dispute) -> Text {
+  match dispute {
     :value(value) => value.text()
     :unreadable(text) => text
   }

@@ -6,8 +6,8 @@ pub type Message = request(Request) | response(Response) | notification
 
 // An id is a string or a number, and goes back exactly as it came.
 pub data Request { id: RawJson, method: Text, params: RawJson? }
-pub data Response { id: RawJson, answer: Answer }
-pub type Answer = value(RawJson) | error(message: Text)
+pub data Response { id: RawJson, outcome: Outcome }
+pub type Outcome = value(RawJson) | error(message: Text)
 
 pub fn parse(line: [u8]) -> Message {
   document = json.parse(line) catch e { fail Refusal(:parse_error, e.public_message()) }
@@ -30,9 +30,9 @@ fn read_message(message: json.Node) -> Message {
       params: RawJson? = if message.get("params") is some(given) { given.raw() } else { none }
       :request(Request { id: id.raw(), method: method.text(), params })
     }
-    (none, some(value), none) => :response(Response { id: id.raw(), answer: :value(value.raw()) })
+    (none, some(value), none) => :response(Response { id: id.raw(), outcome: :value(value.raw()) })
     (none, none, some(error)) => {
-      :response(Response { id: id.raw(), answer: :error(error.at("message").text()) })
+      :response(Response { id: id.raw(), outcome: :error(error.at("message").text()) })
     }
     else => fail message.error("must have exactly one of method, result and error")
   }

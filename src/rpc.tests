@@ -7,9 +7,9 @@ test "a request's id goes back as it came" {
 
 test "responses and notifications are told from requests" {
   expect parse(`{"jsonrpc":"2.0","id":1,"result":null}`)
-    is :response(Response { answer: :value(_), .. })
+    is :response(Response { outcome: :value(_), .. })
   expect parse(`{"jsonrpc":"2.0","id":1,"error":{"code":1,"message":"spilled"}}`)
-    is :response(Response { answer: :error("spilled"), .. })
+    is :response(Response { outcome: :error("spilled"), .. })
   expect parse(`{"jsonrpc":"2.0","method":"ping"}`) is :notification
 }
 

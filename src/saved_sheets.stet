@@ -7,14 +7,14 @@ pub Sheet is store.Row {
   fn upgrade(take old: SheetV3) -> Sheet {
     results = old.results.map(place => place.map(reading => Value.number(reading)))
     var disputes = Map<Int, Set<Dispute>>()
-    for index, answers in old.disputes {
+    for index, disputed in old.disputes {
       invariant every done, kept in disputes {
-        not kept.is_empty() and every answer in kept {
-          if answer is :value(value) { contradicts(value, results, done) }
+        not kept.is_empty() and every dispute in kept {
+          if dispute is :value(value) { contradicts(value, results, done) }
         }
       }
 
-      disputes[index] = Set.of(answers.map(answer => answer.upgraded()))
+      disputes[index] = Set.of(disputed.map(dispute => dispute.upgraded()))
     }
 
     Sheet { test: old.test, results, failures: old.failures, disputes }
@@ -38,9 +38,9 @@ type SheetV3 {
   failures: Map<Int, Failures> = Map(),
   disputes: Map<Int, Set<DisputeV3>> = Map(),
 } where results.size == test.most_samples()
-  claim every index, answers in @disputes {
-    not answers.is_empty() and every answer in answers {
-      if answer is :value(value) { contradicts_v3(value, @results, index) }
+  claim every index, disputed in @disputes {
+    not disputed.is_empty() and every dispute in disputed {
+      if dispute is :value(value) { contradicts_v3(value, @results, index) }
     }
   }
 

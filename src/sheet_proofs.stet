@@ -134,8 +134,8 @@ spec fn in_other_order(extra: Extra, sheet: Sheet, fuller: Sheet) -> Extra {
   extra
 }
 
-pub proof fn same_answers_same_standing(one: Sheet, other: Sheet) {
-  require one.has_same_answers(other)
+pub proof fn same_contents_same_standing(one: Sheet, other: Sheet) {
+  require one.holds_the_same_as(other)
 
   claim (one.decision() is :fail) == (other.decision() is :fail)
   claim one.disputes.is_empty() == other.disputes.is_empty()
@@ -151,7 +151,7 @@ pub proof fn same_answers_same_standing(one: Sheet, other: Sheet) {
 }
 
 proof fn dispute_stands(one: Sheet, other: Sheet) {
-  require one.has_same_answers(other), not one.disputes.is_empty()
+  require one.holds_the_same_as(other), not one.disputes.is_empty()
 
   claim not other.disputes.is_empty()
 

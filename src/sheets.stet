@@ -11,7 +11,7 @@ import ./statistics { Reading }
 // How often the laboratory has said that it couldn't measure a sample.
 pub data Failures { count: Int, last_reason: Text }
 
-// An answer that contradicted a sample's first value, or couldn't be read.
+// A reply that contradicted a sample's first value, or couldn't be read.
 pub type Dispute = value(Value) | unreadable(Text)
 
 pub type Sheet {
@@ -24,9 +24,9 @@ pub type Sheet {
   claim every place in @results {
     if place is some(:below(limit)) { @test.reporting_limit == limit }
   }
-  claim every index, answers in @disputes {
-    not answers.is_empty() and every answer in answers {
-      if answer is :value(value) { contradicts(value, @results, index) }
+  claim every index, disputed in @disputes {
+    not disputed.is_empty() and every dispute in disputed {
+      if dispute is :value(value) { contradicts(value, @results, index) }
     }
   }
 
@@ -64,19 +64,19 @@ fn Sheet.extras(self) -> Extras {
   }
 
   var found: Extra? = none
-  for index, answers in @disputes {
+  for index, disputed in @disputes {
     invariant every extra: Extra {
       (found == extra) == (@has_extra(extra) and not _rest.has(extra.index))
     }
 
     spec earlier = found
-    for answer in answers {
+    for dispute in disputed {
       invariant every extra: Extra {
         is_done = extra.index == index and not _rest.has(:value(extra.value))
         (found == extra) == (earlier == extra or (is_done and @has_extra(extra)))
       }
 
-      :value(value) = answer else continue
+      :value(value) = dispute else continue
       if found is some(first) {
         prove @are_two_extras(first, Extra { index, value })
         return :several
@@ -143,6 +143,9 @@ pub fn Sheet.missing(self) -> List<Size> {
 pub type Reply = measured(Value) | unreadable(Text) | failed(reason: Text)
 pub type Receipt = recorded | disputed | unreadable | not_requested
 
+// The last claim covers the other four, and is the one that other proofs use. But it follows the
+// code step by step, and could share a slip with it. So the four stay, to say in a line or two each
+// what must never go wrong.
 pub fn Sheet.record(edit self, index: Size, reply: Reply) -> Receipt {
   // **No testing away.** No reply changes or removes a result, a dispute or the limits.
   claim @keeps(old self)
@@ -162,6 +165,7 @@ pub fn Sheet.record(edit self, index: Size, reply: Reply) -> Receipt {
   // A value that contradicts a result or can't be read is never just dropped.
   claim if result is not :not_requested { @holds(index, reply) }
 
+  // All that the reply changes, and its exact receipt.
   claim @has_filed(old self, index, reply, result)
 
   if index >= @results.size { return :not_requested }
@@ -194,14 +198,14 @@ pub spec fn Sheet.holds(self, index: Int, reply: Reply) -> Bool {
   }
 }
 
-pub spec fn Sheet.has_same_answers(self, other: Sheet) -> Bool {
+pub spec fn Sheet.holds_the_same_as(self, other: Sheet) -> Bool {
   @test == other.test and every index: Int {
     every reply: Reply { @holds(index, reply) == other.holds(index, reply) }
   }
 }
 
-spec fn Sheet.has_disputed(self, index: Int, answer: Dispute) -> Bool {
-  @disputes.get(index) is some(answers) and answers.has(answer)
+spec fn Sheet.has_disputed(self, index: Int, dispute: Dispute) -> Bool {
+  @disputes.get(index) is some(disputed) and disputed.has(dispute)
 }
 
 // All that one reply does to a sheet, and the receipt that's due for it.
@@ -245,10 +249,10 @@ pub spec fn Sheet.holds_just(self, earlier: Sheet, index: Int, reply: Reply) -> 
   }
 }
 
-fn Sheet.add_dispute(edit self, index: Size, answer: Dispute) {
-  proved require if answer is :value(value) { contradicts(value, @results, index) }
+fn Sheet.add_dispute(edit self, index: Size, dispute: Dispute) {
+  proved require if dispute is :value(value) { contradicts(value, @results, index) }
 
-  @disputes.get_or_insert(index, Set()).add(answer)
+  @disputes.get_or_insert(index, Set()).add(dispute)
 }
 
 fn Sheet.add_failure(edit self, index: Size, reason: Str) {
