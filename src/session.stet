@@ -64,10 +64,9 @@ pub fn Session.next_deadline(self) -> MonotonicTime? {
   @calls.map((_, open) => open.deadline).min()
 }
 
-pub type Progress =
-  // the callbacks that the batch now needs, or else the lines that end its call
-  | send(lines: Text)
-  | would_pass  // The call is still open, but only because it wasn't allowed to pass.
+// `send` has the callbacks that the batch now needs, or else the lines that end its call.
+// `would_pass` means that the call is still open only because it wasn't allowed to pass.
+pub type Progress = send(lines: Text) | would_pass
 
 pub fn Session.advance(
   edit self,
