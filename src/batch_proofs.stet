@@ -102,80 +102,6 @@ pub proof fn failures_are_not_tests(batch: Batch) {
   }
 }
 
-// `complete` is the batch with every value that the laboratory would ever give for it, and this one
-// has any part of those.
-pub spec fn Batch.is_part_of(self, complete: Batch) -> Bool {
-  @sheets.size == complete.sheets.size
-    and every position, sheet in @sheets { is_part(sheet, complete.sheets[position]) }
-}
-
-// Failures and disputes come only from the samples that the laboratory has no value for.
-pub spec fn is_part(seen: Sheet, complete: Sheet) -> Bool {
-  seen.test == complete.test
-    and stages.extends(complete.results, seen.results)
-    and (every index, final in complete.results { final is none or seen.failure_count(index) == 0 })
-    and every index, _ in seen.disputes { is_needed_but_unmeasurable(complete, index) }
-}
-
-pub spec fn is_needed_but_unmeasurable(complete: Sheet, index: Int) -> Bool {
-  complete.results.get(index) is some(none)
-    and if complete.required() returns required { index < required.size }
-}
-
-pub proof fn order_never_matters(seen: Batch, complete: Batch) {
-  require every sheet in complete.sheets { sheet.disputes.is_empty() }
-  require seen.is_part_of(complete)
-  require seen.verdict() is :reject or every sample: Sample {
-    if seen.lacks(sample) { complete.place(sample) is some(none) }
-  }
-
-  // Once the laboratory has nothing more that the batch wants, it has the verdict of them all.
-  claim seen.verdict() == complete.verdict()
-
-  prove every position, sheet in seen.sheets {
-    if sheet.decision() is not :wait or seen.verdict() is not :reject {
-      complete.sheets[position].decision() == sheet.decision()
-    }
-  } by {
-    part_has_no_extra(sheet, complete.sheets[position])
-    sheets.has_one_way(sheet)
-    all_results = complete.sheets[position].results
-    if sheet.decision() is :wait {
-      prove every index, place in sheet.required() { all_results[index] == place } by {
-        prove seen.lacks(Sample { sheet: position, index }) == (place is none)
-      }
-
-      stages.waits_for_what_is_required(sheet.test, sheet.results, all_results)
-    } else {
-      stages.decision_is_final(sheet.test, sheet.results, all_results)
-    }
-  }
-
-  prove every position, sheet in seen.sheets {
-    if not sheet.disputes.is_empty() { complete.sheets[position].decision() is not :pass }
-  } by {
-    dispute_bars_a_pass(sheet, complete.sheets[position])
-  }
-}
-
-proof fn part_has_no_extra(seen: Sheet, complete: Sheet) {
-  require is_part(seen, complete)
-
-  claim seen.has_no_extra()
-}
-
-proof fn dispute_bars_a_pass(seen: Sheet, complete: Sheet) {
-  require is_part(seen, complete), not seen.disputes.is_empty()
-
-  claim complete.decision() is not :pass
-
-  index = seen.disputes.keys()[0]
-  prove is_needed_but_unmeasurable(complete, index)
-  prove complete.judged().get(index) is some(none)
-  prove complete.required().get(index) is some(none)
-  stages.all_received(complete.required())
-}
-
 pub proof fn rejection_is_final(earlier: Batch, later: Batch) {
   require later.keeps(earlier)
 

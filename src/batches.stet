@@ -1,7 +1,7 @@
 // A batch: a sheet for each of its product's tests, and the verdict that they add up to.
 must only panic explicitly
 
-part batch_proofs, order_proofs
+part batch_proofs, batch_order_proofs
 
 import server/store
 import ./names { Name }

@@ -1,7 +1,7 @@
 // An open release call. The results live in the store, so a call only remembers what it has asked.
 must only panic explicitly
 
-part call_proofs
+part call_order_proofs
 
 import ./batches { Batch, Sample, Verdict }
 import ./names { Name }

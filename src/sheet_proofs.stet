@@ -133,34 +133,3 @@ spec fn in_other_order(extra: Extra, sheet: Sheet, fuller: Sheet) -> Extra {
 
   extra
 }
-
-pub proof fn same_contents_same_standing(one: Sheet, other: Sheet) {
-  require one.holds_the_same_as(other)
-
-  claim (one.decision() is :fail) == (other.decision() is :fail)
-  claim one.disputes.is_empty() == other.disputes.is_empty()
-  claim if one.disputes.is_empty() { one.decision() == other.decision() }
-
-  if one.decision() is :fail { failure_stands(one, other) }
-  if other.decision() is :fail { failure_stands(other, one) }
-  if not one.disputes.is_empty() { dispute_stands(one, other) }
-  if not other.disputes.is_empty() { dispute_stands(other, one) }
-  if one.disputes.is_empty() {
-    prove every index, place in one.results { other.results[index] == place }
-  }
-}
-
-proof fn dispute_stands(one: Sheet, other: Sheet) {
-  require one.holds_the_same_as(other), not one.disputes.is_empty()
-
-  claim not other.disputes.is_empty()
-
-  index = one.disputes.keys()[0]
-  match one.disputes[index].key_at(0) {
-    :value(value) => {
-      prove other.holds(index, :measured(value))
-      if one.results[index] is some(first) { prove other.holds(index, :measured(first)) }
-    }
-    :unreadable(text) => prove other.holds(index, :unreadable(text))
-  }
-}

@@ -198,12 +198,6 @@ pub spec fn Sheet.holds(self, index: Int, reply: Reply) -> Bool {
   }
 }
 
-pub spec fn Sheet.holds_the_same_as(self, other: Sheet) -> Bool {
-  @test == other.test and every index: Int {
-    every reply: Reply { @holds(index, reply) == other.holds(index, reply) }
-  }
-}
-
 spec fn Sheet.has_disputed(self, index: Int, dispute: Dispute) -> Bool {
   @disputes.get(index) is some(disputed) and disputed.has(dispute)
 }

@@ -1,4 +1,7 @@
-// The standing verdict, proved of any replies in any order.
+// Reply order never changes a batch's standing verdict, whatever the replies are. The proof shows
+// that any order leaves the sheets with the same contents, and then that the contents decide the
+// verdict. call_order_proofs.stet has the other proof about order, for the verdict that a call ends
+// with.
 part of batches
 
 pub data Sent { test: Name, index: Size, reply: Reply }
@@ -15,6 +18,8 @@ pub proof fn same_replies_same_verdict(start: Batch, one: [Sent], other: [Sent])
     same_contents_same_verdict(first, second)
   }
 }
+
+// ## Any order leaves the same contents
 
 // The batch once it has had these replies. The server never calls this.
 pub fn after(start: Batch, replies: [Sent]) -> Batch {
@@ -82,9 +87,17 @@ proof fn holds_one_more(
   }
 }
 
+// ## The contents decide the verdict
+
+spec fn have_same_contents(one: Sheet, other: Sheet) -> Bool {
+  one.test == other.test and every index: Int {
+    every reply: Reply { one.holds(index, reply) == other.holds(index, reply) }
+  }
+}
+
 pub proof fn same_contents_same_verdict(one: Batch, other: Batch) {
   require one.sheets.size == other.sheets.size
-  require every position, sheet in one.sheets { sheet.holds_the_same_as(other.sheets[position]) }
+  require every position, sheet in one.sheets { have_same_contents(sheet, other.sheets[position]) }
 
   // The verdict depends on what each sample was given, and not on which of its values came first.
   claim one.verdict() == other.verdict()
@@ -95,6 +108,37 @@ pub proof fn same_contents_same_verdict(one: Batch, other: Batch) {
       and sheet.disputes.is_empty() == twin.disputes.is_empty()
       and if sheet.disputes.is_empty() { sheet.decision() == twin.decision() }
   } by {
-    sheets.same_contents_same_standing(sheet, other.sheets[position])
+    same_contents_same_standing(sheet, other.sheets[position])
+  }
+}
+
+pub proof fn same_contents_same_standing(one: Sheet, other: Sheet) {
+  require have_same_contents(one, other)
+
+  claim (one.decision() is :fail) == (other.decision() is :fail)
+  claim one.disputes.is_empty() == other.disputes.is_empty()
+  claim if one.disputes.is_empty() { one.decision() == other.decision() }
+
+  if one.decision() is :fail { sheets.failure_stands(one, other) }
+  if other.decision() is :fail { sheets.failure_stands(other, one) }
+  if not one.disputes.is_empty() { dispute_stands(one, other) }
+  if not other.disputes.is_empty() { dispute_stands(other, one) }
+  if one.disputes.is_empty() {
+    prove every index, place in one.results { other.results[index] == place }
+  }
+}
+
+proof fn dispute_stands(one: Sheet, other: Sheet) {
+  require have_same_contents(one, other), not one.disputes.is_empty()
+
+  claim not other.disputes.is_empty()
+
+  index = one.disputes.keys()[0]
+  match one.disputes[index].key_at(0) {
+    :value(value) => {
+      prove other.holds(index, :measured(value))
+      if one.results[index] is some(first) { prove other.holds(index, :measured(first)) }
+    }
+    :unreadable(text) => prove other.holds(index, :unreadable(text))
   }
 }
