@@ -9,7 +9,7 @@ from concurrent.futures import ThreadPoolExecutor
 from pathlib import Path
 
 sys.path.insert(0, str(Path(__file__).parent.parent / "test"))
-from harness import EXAMPLE, Client, start_server
+from harness import EXAMPLE, Client, running_server
 
 
 def measure(params):
@@ -63,18 +63,14 @@ def check_ten_minutes_away():
     assert set(finish(lab, 256)[0].values()) == {"pass"}
 
 
-server = start_server(EXAMPLE)
-try:
+with running_server(EXAMPLE):
     with ThreadPoolExecutor() as pool:
         list(pool.map(lambda check: check(), [check_one_a_second, check_ten_minutes_away]))
 
     lab = open_calls("C", 256)
     lab.send(id="C1/appearance/1", result="does not comply")
     time.sleep(5)
-    server.kill()
-    server.wait()
-    server = start_server(EXAMPLE)
+
+with running_server(EXAMPLE):
     lab = open_calls("C", 1)
     assert lab.receive()["result"]["verdict"] == "reject"
-finally:
-    server.kill()

@@ -6,7 +6,7 @@ import threading
 import time
 from contextlib import suppress
 
-from harness import EXAMPLE, Client, line, product, release_line, start_server
+from harness import EXAMPLE, Client, line, product, release_line, running_server
 
 STAGES = [{"sample_size": 2000, "pass_if": [{"of": "mean", "min": 50}]}]
 LONGEST = product("p" * 100, STAGES, "n" * 100)
@@ -56,8 +56,7 @@ def check_reset(server):
     lab.receive()
     server.send_signal(signal.SIGSTOP)
     lab.socket.sendall(line(id="RESET/assay/1", result=100) * 200 + line(id="RESET/water/1", result=0.9))
-    lab.lines.close()
-    lab.socket.close()
+    lab.close()
     server.send_signal(signal.SIGCONT)
     wait_for_rejection("RESET")
 
@@ -97,17 +96,12 @@ def check_flood_behind_a_pass():
     lab.socket.shutdown(socket.SHUT_RDWR)
 
 
-server = start_server(EXAMPLE + [LONGEST, WORDY])
-try:
+with running_server(EXAMPLE + [LONGEST, WORDY]) as server:
     check_most_callbacks()
     check_too_much_unread("wordy")
     check_reset(server)
     check_bad_result_far_behind_a_pass(server)
     check_flood_behind_a_pass()
 
-    server.kill()
-    server.wait()
-    server = start_server(EXAMPLE + [LONGEST], data="tight", STET_MEMORY="128M")
+with running_server(EXAMPLE + [LONGEST], data="tight", STET_MEMORY="128M"):
     check_too_much_unread(LONGEST["name"])
-finally:
-    server.kill()

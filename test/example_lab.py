@@ -7,7 +7,7 @@ import re
 import subprocess
 import sys
 
-from harness import EXAMPLE, PORT, ROOT, TOKEN, Client, start_server
+from harness import EXAMPLE, PORT, ROOT, TOKEN, Client, running_server
 
 
 def run(batch, product, *tests):
@@ -88,11 +88,8 @@ def check_readme():
         assert printed_report(*arguments.split())["verdict"] == verdicts[outcome]
 
 
-server = start_server(EXAMPLE)
-try:
+with running_server(EXAMPLE):
     check_readme()
     check_drawn_runs()
     check_refusals()
     check_values_that_are_not_asked_for()
-finally:
-    server.kill()

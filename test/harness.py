@@ -3,6 +3,7 @@ import json
 import os
 import socket
 import subprocess
+from contextlib import contextmanager
 from pathlib import Path
 
 PORT = int(os.environ["PORT"])
@@ -15,14 +16,37 @@ def product(name, stages, test="assay", **options):
     return {"name": name, "tests": [{"name": test, "unit": "mg", "stages": stages, **options}]}
 
 
-def start_server(products, data="data", **settings):
+@contextmanager
+def server_process(products, data, settings):
     with open("products.json", "w") as file:
         json.dump({"products": products}, file)
     command = [os.environ["PROGRAM"], "--listen", f"127.0.0.1:{PORT}", "--products", "products.json"]
     environment = {**os.environ, "TOKENS": f"lab:{TOKEN}", **settings}
-    server = subprocess.Popen(command + ["--data", data], env=environment, stdout=subprocess.PIPE)
-    server.stdout.readline()
-    return server
+    with subprocess.Popen(command + ["--data", data], env=environment, stdout=subprocess.PIPE) as server:
+        try:
+            yield server
+        finally:
+            server.kill()
+
+
+@contextmanager
+def running_server(products, data="data", **settings):
+    """The server is killed when the block ends, so a second block finds its data as after a crash."""
+    with server_process(products, data, settings) as server:
+        assert server.stdout.readline().startswith(b"listening")
+        yield server
+
+
+def stop_cleanly(server):
+    server.terminate()
+    assert server.wait(60) == 0
+
+
+def refused_start(products, data="data", **settings):
+    """Returns the exit code of a server that mustn't get as far as listening."""
+    with server_process(products, data, settings) as server:
+        assert server.communicate(timeout=60)[0] == b""
+        return server.returncode
 
 
 def line(**message):
@@ -45,6 +69,10 @@ class Client:
 
     def receive(self):
         return json.loads(self.lines.readline())
+
+    def close(self):
+        self.lines.close()
+        self.socket.close()
 
     def release(self, batch, product, **options):
         self.socket.sendall(release_line(batch, product, **options))

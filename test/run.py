@@ -8,7 +8,7 @@ from concurrent.futures import ThreadPoolExecutor
 from fractions import Fraction
 from pathlib import Path
 
-from harness import EXAMPLE, Client, product, start_server
+from harness import EXAMPLE, Client, product, refused_start, running_server, stop_cleanly
 
 HIGHEST = "9223372036.854775807"
 
@@ -17,38 +17,32 @@ HIGHEST = "9223372036.854775807"
 EARLIER = Path(__file__).parent / "earlier"
 
 
-def ten_stages(limit_for):
-    return [{"sample_size": size, "pass_if": [limit_for(size)]} for size in range(200, 2001, 200)]
+def ten_stages(limits_for):
+    return [{"sample_size": size, "pass_if": limits_for(size)} for size in range(200, 2001, 200)]
 
 
 # Only the last of ten stages allows any spread, so a batch takes all 2,000 samples.
-LARGEST = product("largest", [
-    {
-        "sample_size": size,
-        "pass_if": [
-            {"of": "mean", "max": HIGHEST},
-            {"of": "individual", "min": 0},
-            {"of": "range", "max": HIGHEST},
-            {"of": "sd", "max": HIGHEST},
-            {"of": "rsd", "max": 100 if size == 2000 else 0},
-        ],
-    }
-    for size in range(200, 2001, 200)
-])
+LARGEST = product("largest", ten_stages(lambda size: [
+    {"of": "mean", "max": HIGHEST},
+    {"of": "individual", "min": 0},
+    {"of": "range", "max": HIGHEST},
+    {"of": "sd", "max": HIGHEST},
+    {"of": "rsd", "max": 100 if size == 2000 else 0},
+]))
 # Nor do these pass before their last stage.
-UNIFORM = product("uniform", ten_stages(lambda size: {
+UNIFORM = product("uniform", ten_stages(lambda size: [{
     "of": "acceptance_value",
     "k": 2,
     "max": HIGHEST if size == 2000 else 0,
     "reference": {"min": 9_000_000_000, "max": HIGHEST},
     "each_within": 100,
-}))
-PURE = product("pure", ten_stages(lambda size: {
-    "of": "mean", "max": 2 if size == 2000 else 1,
-}), reporting_limit=1)
-SOUND = product("sound", ten_stages(lambda size: {
-    "of": "complies", "allowed_outside": size // 200 - (size < 2000),
-}))
+}]))
+PURE = product("pure", ten_stages(lambda size: [
+    {"of": "mean", "max": 2 if size == 2000 else 1},
+]), reporting_limit=1)
+SOUND = product("sound", ten_stages(lambda size: [
+    {"of": "complies", "allowed_outside": size // 200 - (size < 2000)},
+]))
 SMALL = product("small", [{"sample_size": 2, "pass_if": [{"of": "mean", "min": 50}]}])
 WIDE = product("wide", [{"sample_size": 2000, "pass_if": [{"of": "mean", "min": 50}]}], "n" * 100)
 
@@ -103,20 +97,16 @@ def check_largest_disputed_batch():
         client.send(id=f"BACKWARD/assay/{sample}", result=value)
         return client.receive()["params"]["status"]
 
-    def report():
-        client.send(id=1, method="report", params={"batch": "BACKWARD"})
-        return client.receive()["result"]
-
     client.release("BACKWARD", "largest")
     assert all(client.receive()["params"]["stage"] == 1 for _ in range(200))
     assert reply(2001, 1) == "not_requested"
     assert all(reply(sample, values[sample - 1]) == "recorded" for sample in range(2000, 1, -1))
-    assert sum("not counted" in line for line in report()["tests"][0]["incidents"]) == 1800
+    assert sum("not counted" in line for line in client.report("BACKWARD")["tests"][0]["incidents"]) == 1800
     assert reply(1, values[0]) == "recorded"
     assert client.receive()["result"]["verdict"] == "pass"
 
     assert reply(2000, -1) == "disputed"
-    rejection = report()
+    rejection = client.report("BACKWARD")
     assert rejection["reasons"][0] == "assay failed at stage 10"
     assert rejection["tests"][0]["results"][-1] == "-1"
     assert rejection["tests"][0]["incidents"] == [f"sample 2000 has the disputed value {HIGHEST}"]
@@ -170,16 +160,14 @@ def check_plain_client():
     for _ in range(16 * 2000):
         client.send(id=client.receive()["id"], result=50)
     assert client.receive()["params"]["status"] == "recorded"
-    client.lines.close()
-    client.socket.close()
+    client.close()
 
 
 def check_earlier_batches():
     """One has water "ND", one was widened and one has an extra value."""
     client = Client()
     for earlier in map(json.loads, (EARLIER / "reports.jsonl").read_text().splitlines()):
-        client.send(id=1, method="report", params={"batch": earlier["batch"]})
-        assert client.receive()["result"] == earlier
+        assert client.report(earlier["batch"]) == earlier
         assert client.withdraw(earlier["batch"])["error"]["code"] == 9
 
 
@@ -225,15 +213,14 @@ def check_timeout():
     assert time.monotonic() - began >= 1
 
 
-assert start_server([product("untested", [])]).wait(60) == 2
+assert refused_start([product("untested", [])]) == 2
 
 with tarfile.open(EARLIER / "store.tar.xz") as store:
     store.extractall("data")
 with tarfile.open(EARLIER / "untested.tar.xz") as store:
     store.extractall("untested")
 
-server = start_server([LARGEST, UNIFORM, PURE, SOUND, SMALL, WIDE])
-try:
+with running_server([LARGEST, UNIFORM, PURE, SOUND, SMALL, WIDE]):
     check_earlier_batches()
     largest_report = check_largest_batch()
     check_largest_disputed_batch()
@@ -245,20 +232,13 @@ try:
     check_plain_client()
     check_timeout()
 
-    # A batch outlives both the process and its product's place in the file.
-    server.kill()
-    server.wait()
-    server = start_server([SMALL])
+# A batch outlives both the process and its product's place in the file.
+with running_server([SMALL]) as server:
     client = Client()
     client.release("LARGEST", "largest")
     assert client.receive()["result"] == largest_report
+    stop_cleanly(server)
 
-    server.terminate()
-    assert server.wait(60) == 0
-
-    server = start_server(EXAMPLE, data="untested")
+with running_server(EXAMPLE, data="untested") as server:
     check_earlier_untested_batch()
-    server.terminate()
-    assert server.wait(60) == 0
-finally:
-    server.kill()
+    stop_cleanly(server)
