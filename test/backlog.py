@@ -96,12 +96,33 @@ def check_flood_behind_a_pass():
     lab.socket.shutdown(socket.SHUT_RDWR)
 
 
+def check_client_that_answers_as_it_reads():
+    """There are more callbacks than the sockets can hold."""
+    lab = Client()
+    lab.socket.sendall(releases(LONGEST["name"], 16, width=8))
+    for _ in range(16 * 2000):
+        lab.send(id=lab.receive()["id"], result=50)
+    assert lab.receive()["params"]["status"] == "recorded"
+    lab.close()
+
+
+def check_timeout():
+    lab = Client()
+    began = time.monotonic()
+    lab.release("SILENT", "tablets", timeout_seconds=1)
+    assert [lab.receive()["method"] for _ in range(3)] == ["measure"] * 3
+    assert lab.receive()["result"]["verdict"] == "hold"
+    assert time.monotonic() - began >= 1
+
+
 with running_server(EXAMPLE + [LONGEST, WORDY]) as server:
     check_most_callbacks()
     check_too_much_unread("wordy")
     check_reset(server)
     check_bad_result_far_behind_a_pass(server)
     check_flood_behind_a_pass()
+    check_client_that_answers_as_it_reads()
+    check_timeout()  # The server is still saving that client's replies.
 
 with running_server(EXAMPLE + [LONGEST], data="tight", STET_MEMORY="128M"):
     check_too_much_unread(LONGEST["name"])

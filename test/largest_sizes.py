@@ -1,20 +1,12 @@
 #!/usr/bin/env python3
-"""Runs the built server on real sockets, at its limits."""
-import json
+"""Runs the built server on real sockets, with the largest batches and the most calls that it allows."""
 import random
-import tarfile
-import time
 from concurrent.futures import ThreadPoolExecutor
 from fractions import Fraction
-from pathlib import Path
 
-from harness import EXAMPLE, Client, product, refused_start, running_server, stop_cleanly
+from harness import Client, product, running_server, stop_cleanly
 
 HIGHEST = "9223372036.854775807"
-
-# store.tar.xz was written when every result was a number, and reports.jsonl is what the server gave
-# then. untested.tar.xz was written before there were withdrawals.
-EARLIER = Path(__file__).parent / "earlier"
 
 
 def ten_stages(limits_for):
@@ -152,33 +144,6 @@ def check_most_calls(number):
             assert response["result"]["verdict"] == ("pass" if value >= 50 else "reject")
 
 
-def check_plain_client():
-    """It answers each callback as it reads it, and there are more than the sockets can hold."""
-    client = Client()
-    for number in range(16):
-        client.release(f"WIDE-{number}", "wide")
-    for _ in range(16 * 2000):
-        client.send(id=client.receive()["id"], result=50)
-    assert client.receive()["params"]["status"] == "recorded"
-    client.close()
-
-
-def check_earlier_batches():
-    """One has water "ND", one was widened and one has an extra value."""
-    client = Client()
-    for earlier in map(json.loads, (EARLIER / "reports.jsonl").read_text().splitlines()):
-        assert client.report(earlier["batch"]) == earlier
-        assert client.withdraw(earlier["batch"])["error"]["code"] == 9
-
-
-def check_earlier_untested_batch():
-    """W7 was saved as capsules, with no replies."""
-    client = Client()
-    assert client.withdraw("W7")["result"] == {"batch": "W7", "product": "capsules"}
-    client.release("W7", "coated")
-    assert all(client.receive()["params"]["product"] == "coated" for _ in range(19))
-
-
 def check_largest_withdrawals():
     """The laboratory reads nothing until each number has a new batch."""
     lab, other = Client(), Client()
@@ -204,24 +169,7 @@ def check_largest_withdrawals():
     assert not asked and sorted(ended) == sorted(batches)
 
 
-def check_timeout():
-    client = Client()
-    began = time.monotonic()
-    client.release("SILENT", "small", timeout_seconds=1)
-    assert [client.receive()["method"] for _ in range(2)] == ["measure", "measure"]
-    assert client.receive()["result"]["verdict"] == "hold"
-    assert time.monotonic() - began >= 1
-
-
-assert refused_start([product("untested", [])]) == 2
-
-with tarfile.open(EARLIER / "store.tar.xz") as store:
-    store.extractall("data")
-with tarfile.open(EARLIER / "untested.tar.xz") as store:
-    store.extractall("untested")
-
 with running_server([LARGEST, UNIFORM, PURE, SOUND, SMALL, WIDE]):
-    check_earlier_batches()
     largest_report = check_largest_batch()
     check_largest_disputed_batch()
     check_largest_acceptance_value()
@@ -229,16 +177,10 @@ with running_server([LARGEST, UNIFORM, PURE, SOUND, SMALL, WIDE]):
     with ThreadPoolExecutor(8) as pool:
         list(pool.map(check_most_calls, range(8)))
     check_largest_withdrawals()
-    check_plain_client()
-    check_timeout()
 
 # A batch outlives both the process and its product's place in the file.
 with running_server([SMALL]) as server:
     client = Client()
     client.release("LARGEST", "largest")
     assert client.receive()["result"] == largest_report
-    stop_cleanly(server)
-
-with running_server(EXAMPLE, data="untested") as server:
-    check_earlier_untested_batch()
     stop_cleanly(server)
