@@ -17,10 +17,10 @@ def product(name, stages, test="assay", **options):
 
 
 @contextmanager
-def server_process(products, data, settings):
+def server_process(products, data, port, settings):
     with open("products.json", "w") as file:
         json.dump({"products": products}, file)
-    command = [os.environ["PROGRAM"], "--listen", f"127.0.0.1:{PORT}", "--products", "products.json"]
+    command = [os.environ["PROGRAM"], "--listen", f"127.0.0.1:{port}", "--products", "products.json"]
     environment = {**os.environ, "TOKENS": f"lab:{TOKEN}", **settings}
     with subprocess.Popen(command + ["--data", data], env=environment, stdout=subprocess.PIPE) as server:
         try:
@@ -32,7 +32,7 @@ def server_process(products, data, settings):
 @contextmanager
 def running_server(products, data="data", **settings):
     """The server is killed when the block ends, so a second block finds its data as after a crash."""
-    with server_process(products, data, settings) as server:
+    with server_process(products, data, PORT, settings) as server:
         assert server.stdout.readline().startswith(b"listening")
         yield server
 
@@ -42,9 +42,9 @@ def stop_cleanly(server):
     assert server.wait(60) == 0
 
 
-def refused_start(products, data="data", **settings):
+def refused_start(products, data="data", port=PORT, **settings):
     """Returns the exit code of a server that mustn't get as far as listening."""
-    with server_process(products, data, settings) as server:
+    with server_process(products, data, port, settings) as server:
         assert server.communicate(timeout=60)[0] == b""
         return server.returncode
 

@@ -4,7 +4,7 @@ import json
 import tarfile
 from pathlib import Path
 
-from harness import EXAMPLE, Client, product, refused_start, running_server, stop_cleanly
+from harness import EXAMPLE, PORT, Client, product, refused_start, running_server, stop_cleanly
 
 # store.tar.xz was written when every result was a number, and reports.jsonl is what the server gave
 # then. untested.tar.xz was written before there were withdrawals.
@@ -55,6 +55,25 @@ def check_test_without_stages():
     assert refused_start([product("untested", [])]) == 2
 
 
+def check_data_that_is_in_use_or_missing():
+    with running_server(EXAMPLE) as server:
+        client = Client()
+        client.release("T8", "tablets")
+        client.next_response(lambda params: {"assay": 100, "water": 0.9}[params["test"]])
+        report = client.report("T8")
+        assert report["verdict"] == "reject"
+
+        assert refused_start(EXAMPLE, port=PORT + 1) == 3
+        assert client.report("T8") == report
+        assert refused_start(EXAMPLE, "mistyped", port=PORT + 1, DATA_THERE="1") == 2
+        assert not Path("mistyped").exists()
+        stop_cleanly(server)
+
+    with running_server(EXAMPLE, DATA_THERE="1"):
+        assert Client().report("T8") == report
+
+
 check_earlier_store()
 check_earlier_untested_batch()
 check_test_without_stages()
+check_data_that_is_in_use_or_missing()
