@@ -14,7 +14,7 @@ fn Conversation.send_what_is_due(edit self, edit connection: listener.Connection
     round = @session.batches().filter(id => @held_passes.has(id))
     @save_waiting_replies(edit connection)
     for id in round {
-      // It's still open, since nothing advances a call while it's held.
+      // Only a withdrawal could have ended it meanwhile, and a batch with results has none.
       @held_passes.swap_remove(id)
       @advance_call(id, Clock.monotonic(), may_pass: true)
     }
@@ -23,10 +23,8 @@ fn Conversation.send_what_is_due(edit self, edit connection: listener.Connection
 
 fn Conversation.send_all_but_passes(edit self) {
   now = Clock.monotonic()
-  due = @session.due(database.state(), now)
+  due = @session.due(database.state(), now, set_aside: @held_passes)
   for id in due {
-    if @held_passes.has(id) { continue }
-
     @advance_call(id, now, may_pass: false)
     _ = tasks.yield_now()  // Hundreds of large reports would hold up other connections' replies.
   }

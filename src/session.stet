@@ -45,14 +45,20 @@ pub fn Session.open_call(
 }
 
 // The batches whose calls have a withdrawal or a new reply to look at, from any connection, or have
-// run out of time.
-pub fn Session.due(self, state: State, now: MonotonicTime) -> List<BatchId> {
+// run out of time. A call in `set_aside` is due only for a withdrawal.
+pub fn Session.due(
+  self,
+  state: State,
+  now: MonotonicTime,
+  set_aside: Set<BatchId> = Set(),
+) -> List<BatchId> {
   claim every id, open in @calls {
     if state.was_withdrawn(id, open.turn) { result.has(id) }
   }
 
   @calls.filter_map((id, open) => {
     if state.was_withdrawn(id, open.turn) { return some(id) }
+    if set_aside.has(id) { return none }
     has_news = state.revision(id) != open.revision_seen or open.deadline <= now
     if has_news { some(id) } else { none }
   })
