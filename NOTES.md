@@ -32,9 +32,8 @@
   as well as `pass_if`.
 
 ### Batches
-- A batch's number is unique across products: 1 to 64 capital letters, digits, or any of `- _ . /`.
-- A batch keeps the product and the limits of its first release call, and its replies are read by
-  those tests. Only `withdraw` removes it, and its failed attempts go with it.
+- A reply is read by the tests that its batch was opened with.
+- Only `withdraw` removes a batch, and its failed attempts go with it.
 - Batches are held in memory. Once that's 75% full, a change that adds data gets error 8. A
   withdrawn batch's memory is freed at the next restart.
 

@@ -6,6 +6,7 @@ import random
 import re
 import subprocess
 import sys
+import textwrap
 
 from harness import EXAMPLE, PORT, ROOT, TOKEN, Client, running_server
 
@@ -81,6 +82,10 @@ def check_drawn_runs():
 
 def check_readme():
     text = (ROOT / "README.md").read_text().replace("\\\n", "")
+    first_run = re.search(r"example/lab\.py 7400 (.*)", text)[1]
+    shown = textwrap.dedent(re.search(r"^    \{$.*?^    \}\n", text, re.M | re.S)[0])
+    assert run(*first_run.split()).stdout == shown
+
     runs = re.findall(r"example/lab\.py 7400 (.*?) +# (?:still )?(\w+)", text)
     assert len(runs) == 5
     verdicts = {"passes": "pass", "held": "hold", "rejected": "reject"}
