@@ -2,7 +2,7 @@
 // real code.
 import server/scenarios { power_loss, wait }
 import ./helpers {
-  answer, connect, overturned, reconnect, release, repeated, report, restart_after, result, send,
+  connect, overturned, reconnect, release, repeated, report, restart_after, result, send,
   send_and_log, with_server, withdraw,
 }
 
